@@ -1,0 +1,83 @@
+// What a plan and a survey have in common: named rooms, the doors between them and an entrance.
+import system
+import unicode
+
+pub type Name = Text where is_name(it), "must not be blank or hold control characters"
+
+fn is_name(text: Str) -> Bool {
+  not unicode.trim(text).is_empty() and not text.chars.any(char => char.is_unsafe_to_print())
+}
+
+// A room's position in the file that lists it.
+pub type RoomId = Size
+
+pub type Layout {
+  pub readonly names: List<Name>,
+  pub readonly entrance: RoomId,
+  pub readonly neighbors: List<List<RoomId>>,  // For each room, the rooms that its doors lead to.
+}
+
+pub type Problem = repeated_name(Name) | unknown_room(Name) | door_to_itself(Name)
+
+pub Problem is Shown {
+  fn text(self) -> LogLine {
+    system.unquoted_line(match self {
+      :repeated_name(name) => "two rooms are named \"{name}\""
+      :unknown_room(name) => "no room is named \"{name}\""
+      :door_to_itself(name) => "a door leads from \"{name}\" to itself"
+    })
+  }
+}
+
+// A door that's noted from both of its sides counts once.
+pub fn Layout.new(names: [Name], entrance: Name, doors: [(Name, Name)]) -> Layout {
+  var ids = Map<Text, RoomId>()
+  for id, name in names {
+    key = unicode.name_key(name)
+    if ids.has(key) { fail Problem.repeated_name(name) }
+    ids[key] = id
+  }
+
+  var neighbors = List.filled(names.size, List<RoomId>())
+  for (from_name, to_name) in doors {
+    from = look_up(ids, from_name)
+    to = look_up(ids, to_name)
+    if from == to { fail Problem.door_to_itself(from_name) }
+    neighbors[from].push_unique(to)
+    neighbors[to].push_unique(from)
+  }
+
+  for edit rooms in neighbors { rooms.sort() }
+  Layout { names, entrance: look_up(ids, entrance), neighbors }
+}
+
+fn look_up(ids: Map<Text, RoomId>, name: Name) -> RoomId {
+  ids.get(unicode.name_key(name)) else fail Problem.unknown_room(name)
+}
+
+pub fn Layout.has_door(self, from: RoomId, to: RoomId) -> Bool { @neighbors[from].has(to) }
+
+// Lists each door once.
+pub fn Layout.doors(self) -> List<(RoomId, RoomId)> {
+  var doors = List<(RoomId, RoomId)>()
+  for from, rooms in @neighbors {
+    for to in rooms {
+      if from < to { doors.push((from, to)) }
+    }
+  }
+
+  doors
+}
+
+// Lists the rooms as someone would meet them who starts at the entrance, and sees all that's behind
+// one door before trying the next. Rooms that can't be reached that way come last.
+pub fn Layout.walk(self) -> List<RoomId> {
+  var seen = Set<RoomId>(), waiting = List<RoomId>()
+  for room in reverse 0..@names.size { waiting.push(room) }
+  waiting.push(@entrance)
+  while waiting.pop() is some(room) {
+    if seen.add(room) { waiting.append(@neighbors[room].reversed()) }
+  }
+
+  seen.keys()
+}
