@@ -1,0 +1,92 @@
+// Lays one or two measured rooms over a planned rectangle, and says how each side has changed.
+import ./lengths { Allowance, Length }
+import ./plan { Axis, Room }
+import ./survey { Sides }
+import ./tolerances { Tolerances }
+
+// How much longer than planned a side is. It's a range only if it includes a new partition, whose
+// thickness wasn't measured.
+pub data Change { least: Length, most: Length } where least <= most
+
+pub fn Change.exactly(amount: Length) -> Change { Change { least: amount, most: amount } }
+
+// How far the side certainly is from its planned length.
+pub fn Change.distance(self) -> Length {
+  if @least > 0 { @least } else if @most < 0 { -@most } else { 0 }
+}
+
+pub fn Change.exceeds(self, tolerances: Tolerances) -> Bool { @distance() > tolerances.side }
+
+// One way to lay what was measured over a planned room.
+pub data Overlay { x: Change, y: Change }
+
+pub fn Overlay.along(self, axis: Axis) -> Change {
+  if axis is :x { @x } else { @y }
+}
+
+pub fn Overlay.distance(self) -> Length { @x.distance() + @y.distance() }
+
+pub fn Overlay.changed_sides(self, tolerances: Tolerances) -> Int {
+  Int(@x.exceeds(tolerances)) + Int(@y.exceeds(tolerances))
+}
+
+// Returns the overlay that needs the least to have changed.
+pub fn simplest(overlays: [Overlay], tolerances: Tolerances) -> Overlay? {
+  overlays.min_by(overlay => (overlay.changed_sides(tolerances), overlay.distance()))
+}
+
+pub fn whole_overlays(room: Room, sides: Sides) -> [Overlay; 2] {
+  [overlay_of(room, sides.short, sides.long), overlay_of(room, sides.long, sides.short)]
+}
+
+fn overlay_of(room: Room, width: Length, length: Length) -> Overlay {
+  Overlay { x: Change.exactly(width - room.width), y: Change.exactly(length - room.length) }
+}
+
+pub spec fn is_within(room: Room, sides: Sides, tolerance: Allowance) -> Bool {
+  -tolerance <= sides.short - min(room.width, room.length) <= tolerance
+    and -tolerance <= sides.long - max(room.width, room.length) <= tolerance
+}
+
+pub fn has_planned_size(room: Room, sides: Sides, tolerances: Tolerances) -> Bool {
+  claim result == is_within(room, sides, tolerances.side)
+
+  whole_overlays(room, sides).any(overlay => overlay.changed_sides(tolerances) == 0)
+}
+
+// Lists the ways in which two rooms could be the parts of a planned one. The parts have to be
+// equally long beside the partition, and come closer to the plan together than either does alone.
+// One side of the room may also have changed, as it does if one of its walls was moved.
+pub fn divided_overlays(room: Room, a: Sides, b: Sides, tolerances: Tolerances) -> List<Overlay> {
+  // An addition can't hide as a part of a room that still has its planned size.
+  claim if is_within(room, a, tolerances.side) or is_within(room, b, tolerances.side) {
+    result.is_empty()
+  }
+
+  if has_planned_size(room, a, tolerances) or has_planned_size(room, b, tolerances) { return [] }
+
+  var overlays = List<Overlay>()
+  for (a_cut, a_shared) in a.both_ways() {
+    for (b_cut, b_shared) in b.both_ways() {
+      // Each of the two measurements may be off by the tolerance.
+      if (a_shared - b_shared).abs() > tolerances.side * 2 { continue }
+
+      for axis in Axis.all {
+        excess = a_cut + b_cut - room.side(axis)
+        cut = Change { least: excess, most: excess + tolerances.partition }
+        if cut.distance() >= room.side(axis) - max(a_cut, b_cut) { continue }
+
+        planned = room.side(axis.other())
+        kept = Change.exactly(farther_from_zero(a_shared - planned, b_shared - planned))
+        overlay = if axis is :x { Overlay { x: cut, y: kept } } else { Overlay { x: kept, y: cut } }
+        if overlay.changed_sides(tolerances) <= 1 { overlays.push_unique(overlay) }
+      }
+    }
+  }
+
+  overlays
+}
+
+fn farther_from_zero(a: Length, b: Length) -> Length {
+  if a.abs() >= b.abs() { a } else { b }
+}
