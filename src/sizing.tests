@@ -1,4 +1,4 @@
-const city = Tolerances { unit: :m, side: 0.05, gain_against_loss: 0.1, partition: 0.15 }
+import ./sketches { city }
 
 fn den() -> Room { Room { name: "Den", x: 0, y: 0, width: 5, length: 4 } }
 

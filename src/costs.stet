@@ -1,0 +1,66 @@
+// How far-fetched it is to take some measured rooms for a planned one. A house that was built to
+// its plan costs nothing. Costs only choose among pairings, and never decide what's in tolerance.
+import ./layout { RoomId }
+import ./plan { Axis }
+import ./site { Built, Site }
+import ./sizing { Overlay }
+
+// A door outweighs most changes of size, so a room that's in its planned place is recognized even
+// if it's much larger. One that's somewhere else has to be near its planned size, or it's cheaper
+// to call the planned room missing.
+pub const lost_door = 1000
+pub const missing_room = 500
+const changed_side = 200
+const wholly_changed_side = 1000  // A side adds the share of this by which it changed.
+const division = 250
+const distant_parts = 300
+const other_door_count = 100
+
+// The part of the cost that doesn't depend on how other rooms are paired. It's none for two rooms
+// that can't be the parts of this one.
+pub fn of_room(site: Site, planned: RoomId, built: Built) -> Int? {
+  is_entrance = planned == site.plan.layout.entrance
+  front_door = if is_entrance and not built.has(site.survey.layout.entrance) {
+    lost_door
+  } else {
+    0
+  }
+
+  if built is :missing { return missing_room + front_door }
+
+  overlay = try site.simplest_overlay(planned, built)
+  of_size(site, planned, overlay)
+    + of_division(site, built)
+    + of_door_count(site, planned, built)
+    + front_door
+}
+
+fn of_size(site: Site, planned: RoomId, overlay: Overlay) -> Int {
+  Axis.all.sum(axis => {
+    change = overlay.along(axis)
+    if not change.exceeds(site.tolerances) { return 0 }
+
+    longer = site.plan.rooms[planned].side(axis).units + max(change.least.units, 0)
+    changed_side + wholly_changed_side * change.distance().units / longer
+  })
+}
+
+// The parts of a room usually open onto each other, or onto the same room.
+fn of_division(site: Site, built: Built) -> Int {
+  :divided(a, b) = built else return 0
+  layout = site.survey.layout
+  is_near = layout.neighbors[a].any(room => room == b or layout.has_door(b, room))
+  if is_near { division } else { division + distant_parts }
+}
+
+fn of_door_count(site: Site, planned: RoomId, built: Built) -> Int {
+  drawn = site.plan.layout.neighbors[planned].size + Int(planned == site.plan.layout.entrance)
+  found = rooms_next_to(site, built).size + Int(built.has(site.survey.layout.entrance))
+  if drawn == found { 0 } else { other_door_count }
+}
+
+pub fn rooms_next_to(site: Site, built: Built) -> List<RoomId> {
+  var rooms = built.rooms().flat_map(room => site.survey.layout.neighbors[room]).sorted()
+  rooms.dedup()
+  rooms.filter(room => not built.has(room))
+}

@@ -1,0 +1,71 @@
+// One inspection's plan, survey and tolerances, and what a planned room may have been built as.
+import system
+import ./layout { RoomId }
+import ./lengths { Unit }
+import ./plan { Plan }
+import ./sizing { Overlay }
+import ./survey { Survey }
+import ./tolerances { Tolerances }
+
+pub type Site {
+  pub readonly plan: Plan,
+  pub readonly survey: Survey,
+  pub readonly tolerances: Tolerances,
+}
+  claim @plan.unit == @survey.unit and @plan.unit == @tolerances.unit
+
+pub data MixedUnits { plan: Unit, survey: Unit, tolerances: Unit }
+
+pub MixedUnits is Shown {
+  fn text(self) -> LogLine {
+    units = "{@plan} in the plan, {@survey} in the survey and {@tolerances} in the tolerances"
+    system.unquoted_line("the files must use one unit, but it's {units}")
+  }
+}
+
+pub fn Site.new(take plan: Plan, take survey: Survey, tolerances: Tolerances) -> Site {
+  if survey.unit != plan.unit or tolerances.unit != plan.unit {
+    fail MixedUnits { plan: plan.unit, survey: survey.unit, tolerances: tolerances.unit }
+  }
+
+  Site { plan, survey, tolerances }
+}
+
+// The measured rooms that stand where one room was planned.
+pub type Built = missing | whole(RoomId) | divided(RoomId, RoomId)
+
+pub fn Built.rooms(self) -> List<RoomId> {
+  match self {
+    :missing => []
+    :whole(room) => [room]
+    :divided(a, b) => [a, b]
+  }
+}
+
+pub fn Built.any(self, test: fn(RoomId) -> Bool) -> Bool {
+  match self {
+    :missing => false
+    :whole(room) => test(room)
+    :divided(a, b) => test(a) or test(b)
+  }
+}
+
+pub fn Built.has(self, measured: RoomId) -> Bool { @any(room => room == measured) }
+
+// Whether the inspector found a door from one to the other.
+pub fn Site.connects(self, a: Built, b: Built) -> Bool {
+  a.any(from => b.any(to => @survey.layout.has_door(from, to)))
+}
+
+pub fn Site.overlays(self, planned: RoomId, built: Built) -> List<Overlay> {
+  room = @plan.rooms[planned]
+  match built {
+    :missing => []
+    :whole(measured) => copy sizing.whole_overlays(room, @survey.rooms[measured])[..]
+    :divided(a, b) => sizing.divided_overlays(room, @survey.rooms[a], @survey.rooms[b], @tolerances)
+  }
+}
+
+pub fn Site.simplest_overlay(self, planned: RoomId, built: Built) -> Overlay? {
+  sizing.simplest(@overlays(planned, built), @tolerances)
+}

@@ -1,0 +1,60 @@
+// Short ways to write a house in a test. The first room is the entrance, and doors are "a-b a-c".
+import ./layout { Name }
+import ./lengths { Length }
+import ./plan { Drawing, Plan, Room }
+import ./site { Site }
+import ./survey { NotedRoom, Notes, Survey }
+import ./tolerances { Tolerances }
+
+pub const city = Tolerances { unit: :m, side: 0.05, gain_against_loss: 0.1, partition: 0.15 }
+
+// Each room is "name x y width length", and commas separate them.
+pub fn plan_of(rooms: Str, doors: Str) -> Plan {
+  drawn = rooms.split(',').map(room => {
+    [name, x, y, width, length] = room.words().list() else panic("a planned room has five words")
+    Room { name, x: number(x), y: number(y), width: number(width), length: number(length) }
+  })
+
+  Plan(Drawing {
+    unit: :m,
+    wall_thickness: 0.1,
+    entrance: drawn[0].name,
+    rooms: drawn,
+    doors: doors_of(doors),
+  })
+}
+
+// Each measured room is "name length width".
+pub fn site_of(approved: Plan, rooms: Str, doors: Str) -> Site {
+  noted = rooms.split(',').map(room => {
+    [name, length, width] = room.words().list() else panic("a measured room has three words")
+    NotedRoom { name, length: number(length), width: number(width) }
+  })
+
+  notes = Notes { unit: :m, entrance: noted[0].name, rooms: noted, doors: doors_of(doors) }
+  Site(approved, Survey(notes), city)
+}
+
+fn number(word: Str) -> Length { Length.read(word) else panic("a sketch has a bad number") }
+
+fn doors_of(doors: Str) -> List<(Name, Name)> {
+  var pairs = List<(Name, Name)>()
+  for door in doors.words() {
+    (from, some(to)) = door.cut('-') else panic("a door has two rooms")
+    pairs.push((from, to))
+  }
+
+  pairs
+}
+
+//   +------+-----+------+
+//   |      | Bed | Bath |
+//   | Hall +-----+------+
+//   |      | Den        |
+//   +------+------------+
+pub fn cottage() -> Plan {
+  plan_of(
+    "Hall 0 0 1.5 7.5, Den 1.5 0 6 4, Bed 1.5 4 4 3.5, Bath 5.5 4 2 3.5",
+    "Hall-Den Hall-Bed Bed-Bath",
+  )
+}
