@@ -1,0 +1,44 @@
+// Which measured rooms stand for which planned ones. No measured room can stand for two.
+import ./layout { RoomId }
+import ./site { Built, Site }
+
+pub type Pairing {
+  pub readonly built: List<Built>,         // By planned room.
+  pub readonly planned_as: List<RoomId?>,  // By measured room. It's none for an addition.
+}
+  claim every planned, built in @built {
+    every measured, owner in @planned_as { built.has(measured) == (owner == planned) }
+  }
+  claim every owner in @planned_as {
+    if owner is some(planned) { planned < @built.size }
+  }
+
+// At first every planned room is missing, and every measured room is an addition.
+pub fn Pairing.new(site: Site) -> Pairing {
+  Pairing {
+    built: List.filled(site.plan.rooms.size, Built.missing),
+    planned_as: List.filled(site.survey.rooms.size, none),
+  }
+}
+
+pub fn Pairing.is_free(self, built: Built) -> Bool {
+  not built.any(measured => @planned_as[measured] is not none)
+}
+
+pub fn Pairing.pair(edit self, planned: RoomId, built: Built) {
+  require @built[planned] is :missing and @is_free(built)
+
+  @built[planned] = built
+  mark(edit @planned_as, built, planned)
+}
+
+fn mark(edit planned_as: List<RoomId?>, built: Built, planned: RoomId?) {
+  match built {
+    :missing => {}
+    :whole(measured) => planned_as[measured] = planned
+    :divided(a, b) => {
+      planned_as[a] = planned
+      planned_as[b] = planned
+    }
+  }
+}

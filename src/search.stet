@@ -1,0 +1,107 @@
+// Pairs rooms by size and connection. It's a beam search: it walks through the plan from the
+// entrance, and after each room keeps the cheapest few hundred pairings so far. So a choice between
+// rooms of one size can still be settled by what's found behind them.
+import unicode
+import ./costs
+import ./layout { RoomId }
+import ./lengths { Length }
+import ./pairing { Pairing }
+import ./site { Built, Site }
+
+const beam_width = 256
+
+// Lower is better, and each field only breaks ties in the one before it.
+data Score { cost: Int = 0, renamed_rooms: Int = 0, distance: Length = 0 }
+
+Score is Ordered
+
+fn Score.plus(self, other: Score) -> Score {
+  Score {
+    cost: @cost + other.cost,
+    renamed_rooms: @renamed_rooms + other.renamed_rooms,
+    distance: @distance + other.distance,
+  }
+}
+
+data Choice { built: Built, score: Score }
+data Attempt { pairing: Pairing, score: Score }
+
+// An attempt with one more room paired, which is only copied out if it stays in the beam.
+data Extension { attempt: Size, built: Built, score: Score }
+
+pub fn pair_rooms(site: Site) -> Pairing {
+  var beam: List<Attempt> = [Attempt { pairing: Pairing(site), score: Score {} }]
+  var is_visited = List.filled(site.plan.rooms.size, false)
+  for planned in site.plan.layout.walk() {
+    beam = extend(site, beam, is_visited, planned)
+    is_visited[planned] = true
+  }
+
+  beam[0].pairing
+}
+
+fn extend(site: Site, beam: [Attempt], is_visited: [Bool], planned: RoomId) -> List<Attempt> {
+  choices = choices_for(site, planned)
+  var best = List<Extension>()
+  for index, attempt in beam {
+    cost_to_beat = best.get(beam_width - 1)?.score.cost
+    for choice in choices {
+      var score = attempt.score.plus(choice.score)
+      if cost_to_beat is some(cost) and score.cost > cost { break }
+      if not attempt.pairing.is_free(choice.built) { continue }
+
+      score.cost += costs.lost_door
+        * lost_doors(site, attempt.pairing, is_visited, planned, choice.built)
+      best.push(Extension { attempt: index, built: choice.built, score })
+    }
+
+    best.sort_by(extension => extension.score)
+    best.truncate(beam_width)
+  }
+
+  best.map(extension => {
+    var pairing = beam[extension.attempt].pairing
+    pairing.pair(planned, extension.built)
+    Attempt { pairing, score: extension.score }
+  })
+}
+
+// Counts the planned doors that this choice shows to be gone. A missing room loses all of its doors
+// at once, so that it doesn't look cheap until its neighbors have been visited.
+fn lost_doors(
+  site: Site,
+  pairing: Pairing,
+  is_visited: [Bool],
+  planned: RoomId,
+  built: Built,
+) -> Int {
+  site.plan.layout.neighbors[planned].count(neighbor => {
+    if not is_visited[neighbor] { return built is :missing }
+    other = pairing.built[neighbor]
+    other is not :missing and not site.connects(built, other)
+  })
+}
+
+// Lists all that a planned room could have been built as, cheapest first.
+fn choices_for(site: Site, planned: RoomId) -> List<Choice> {
+  var candidates: List<Built> = [:missing]
+  for measured in 0..site.survey.rooms.size {
+    candidates.push(:whole(measured))
+    for earlier in 0..measured { candidates.push(:divided(earlier, measured)) }
+  }
+
+  candidates
+    .filter_map(built => Choice { built, score: try room_score(site, planned, built) })
+    .sorted_by(choice => choice.score)
+}
+
+fn room_score(site: Site, planned: RoomId, built: Built) -> Score? {
+  cost = try costs.of_room(site, planned, built)
+  name = unicode.name_key(site.plan.layout.names[planned])
+  keeps_name = built.any(measured => unicode.name_key(site.survey.layout.names[measured]) == name)
+  Score {
+    cost,
+    renamed_rooms: Int(not keeps_name),
+    distance: site.simplest_overlay(planned, built)?.distance() else 0,
+  }
+}
