@@ -71,16 +71,18 @@ pub fn Plan.new(drawing: Drawing) -> Plan {
   Plan { unit: drawing.unit, wall_thickness: drawing.wall_thickness, rooms, layout }
 }
 
-// Whether `after` lies just across a wall from `before`, to its east or its north.
-pub fn Plan.shares_wall(self, before: RoomId, after: RoomId, axis: Axis) -> Bool {
-  spec a = @rooms[before]
-  spec b = @rooms[after]
-  claim result == match axis {
-    :x => 0 <= b.x - (a.x + a.width) <= @wall_thickness
+// Whether `b` lies just across a wall from `a`, to its east or its north.
+pub spec fn faces(a: Room, b: Room, axis: Axis, wall_thickness: Allowance) -> Bool {
+  match axis {
+    :x => 0 <= b.x - (a.x + a.width) <= wall_thickness
       and max(a.y, b.y) < min(a.y + a.length, b.y + b.length)
-    :y => 0 <= b.y - (a.y + a.length) <= @wall_thickness
+    :y => 0 <= b.y - (a.y + a.length) <= wall_thickness
       and max(a.x, b.x) < min(a.x + a.width, b.x + b.width)
   }
+}
+
+pub fn Plan.shares_wall(self, before: RoomId, after: RoomId, axis: Axis) -> Bool {
+  claim result == faces(@rooms[before], @rooms[after], axis, @wall_thickness)
 
   gap = @rooms[after].start(axis) - @rooms[before].end(axis)
   0 <= gap <= @wall_thickness and overlap_along(axis.other(), @rooms[before], @rooms[after])

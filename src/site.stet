@@ -57,7 +57,21 @@ pub fn Site.connects(self, a: Built, b: Built) -> Bool {
   a.any(from => b.any(to => @survey.layout.has_door(from, to)))
 }
 
+pub spec fn Site.is_overlay(self, planned: RoomId, built: Built, overlay: Overlay) -> Bool {
+  room = @plan.rooms.get(planned) else return false
+  measured = @survey.rooms
+  match built {
+    :missing => false
+    :whole(id) => measured.get(id) is some(sides) and sizing.is_whole_overlay(room, sides, overlay)
+    :divided(first, second) => measured.get(first) is some(a)
+      and measured.get(second) is some(b)
+      and sizing.is_divided_overlay(room, a, b, @tolerances.partition, overlay)
+  }
+}
+
 pub fn Site.overlays(self, planned: RoomId, built: Built) -> List<Overlay> {
+  claim every overlay in result { @is_overlay(planned, built, overlay) }
+
   room = @plan.rooms[planned]
   match built {
     :missing => []

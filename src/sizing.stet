@@ -35,6 +35,16 @@ pub fn simplest(overlays: [Overlay], tolerances: Tolerances) -> Overlay? {
   overlays.min_by(overlay => (overlay.changed_sides(tolerances), overlay.distance()))
 }
 
+// The plan's sides, changed by the overlay, are the measured ones.
+pub spec fn is_whole_overlay(room: Room, sides: Sides, overlay: Overlay) -> Bool {
+  width = room.width + overlay.x.least
+  length = room.length + overlay.y.least
+  overlay.x.least == overlay.x.most
+    and overlay.y.least == overlay.y.most
+    and min(width, length) == sides.short
+    and max(width, length) == sides.long
+}
+
 pub fn whole_overlays(room: Room, sides: Sides) -> [Overlay; 2] {
   [overlay_of(room, sides.short, sides.long), overlay_of(room, sides.long, sides.short)]
 }
@@ -54,10 +64,46 @@ pub fn has_planned_size(room: Room, sides: Sides, tolerances: Tolerances) -> Boo
   whole_overlays(room, sides).any(overlay => overlay.changed_sides(tolerances) == 0)
 }
 
+// One of the plan's sides, changed by the overlay, is a side of each part plus a partition, and the
+// other is a remaining side of one of the parts.
+pub spec fn is_divided_overlay(
+  room: Room,
+  a: Sides,
+  b: Sides,
+  partition: Allowance,
+  overlay: Overlay,
+) -> Bool {
+  is_cut(room.width, overlay.x, room.length, overlay.y, a, b, partition)
+    or is_cut(room.length, overlay.y, room.width, overlay.x, a, b, partition)
+}
+
+spec fn is_cut(
+  cut_side: Length,
+  cut: Change,
+  kept_side: Length,
+  kept: Change,
+  a: Sides,
+  b: Sides,
+  partition: Allowance,
+) -> Bool {
+  total = cut_side + cut.least
+  shared = kept_side + kept.least
+  cut.most == cut.least + partition
+    and kept.most == kept.least
+    and ((total == a.short + b.short and (shared == a.long or shared == b.long))
+      or (total == a.short + b.long and (shared == a.long or shared == b.short))
+      or (total == a.long + b.short and (shared == a.short or shared == b.long))
+      or (total == a.long + b.long and (shared == a.short or shared == b.short)))
+}
+
 // Lists the ways in which two rooms could be the parts of a planned one. The parts have to be
 // equally long beside the partition, and come closer to the plan together than either does alone.
 // One side of the room may also have changed, as it does if one of its walls was moved.
 pub fn divided_overlays(room: Room, a: Sides, b: Sides, tolerances: Tolerances) -> List<Overlay> {
+  claim every overlay in result {
+    is_divided_overlay(room, a, b, tolerances.partition, overlay)
+  }
+
   // An addition can't hide as a part of a room that still has its planned size.
   claim if is_within(room, a, tolerances.side) or is_within(room, b, tolerances.side) {
     result.is_empty()

@@ -1,0 +1,127 @@
+// Explains one room's gain and its neighbor's loss as a move of the wall between them.
+import ./layout { RoomId }
+import ./pairing { Pairing }
+import ./plan { Axis }
+import ./site { Site }
+import ./sizing { Change, Overlay }
+import ./tolerances { Tolerances }
+
+// A planned room on one side of a wall, and how it has to lie for that wall to have moved.
+pub data Flank { room: RoomId, overlay: Overlay }
+
+// `before` is to the west or the south of `after`.
+pub data MovedWall { axis: Axis, before: Flank, after: Flank }
+
+pub fn MovedWall.flank(self, room: RoomId) -> Flank? {
+  if @before.room == room { @before } else if @after.room == room { @after } else { none }
+}
+
+// One room gained and the other lost more than a side's tolerance, and the two cancel out.
+spec fn gain_matches_loss(gain: Change, loss: Change, tolerances: Tolerances) -> Bool {
+  gain.least > tolerances.side
+    and loss.most < -tolerances.side
+    and gain.least <= -loss.least + tolerances.gain_against_loss
+    and -loss.most <= gain.most + tolerances.gain_against_loss
+}
+
+// The two rooms share a wall in the plan, and changed by opposite amounts across it.
+spec fn has_moved(site: Site, wall: MovedWall) -> Bool {
+  a = site.plan.rooms.get(wall.before.room) else return false
+  b = site.plan.rooms.get(wall.after.room) else return false
+  before = wall.before.overlay.along(wall.axis)
+  after = wall.after.overlay.along(wall.axis)
+  plan.faces(a, b, wall.axis, site.plan.wall_thickness)
+    and (gain_matches_loss(before, after, site.tolerances)
+      or gain_matches_loss(after, before, site.tolerances))
+}
+
+// The flank's changes come from the measurements of the rooms that it's paired with.
+spec fn is_measured(site: Site, pairing: Pairing, flank: Flank) -> Bool {
+  pairing.built.get(flank.room) is some(built) and site.is_overlay(flank.room, built, flank.overlay)
+}
+
+pub spec fn is_borne_out(site: Site, pairing: Pairing, wall: MovedWall) -> Bool {
+  has_moved(site, wall)
+    and is_measured(site, pairing, wall.before)
+    and is_measured(site, pairing, wall.after)
+}
+
+fn are_opposite(a: Change, b: Change, tolerances: Tolerances) -> Bool {
+  total = Change { least: a.least + b.least, most: a.most + b.most }
+  a.exceeds(tolerances)
+    and b.exceeds(tolerances)
+    and (a.least > 0) != (b.least > 0)
+    and total.distance() <= tolerances.gain_against_loss
+}
+
+// A room lies only one way, and a change in one of its sides can't be put down to both of its ends.
+fn MovedWall.contradicts(self, other: MovedWall) -> Bool {
+  is_other_end = @before.room == other.after.room or @after.room == other.before.room
+  (@axis == other.axis and is_other_end) or other.turns(@before) or other.turns(@after)
+}
+
+fn MovedWall.turns(self, flank: Flank) -> Bool {
+  @flank(flank.room) is some(own) and own.overlay != flank.overlay
+}
+
+pub fn find_moved(site: Site, pairing: Pairing) -> List<MovedWall> {
+  claim every wall in result { is_borne_out(site, pairing, wall) }
+
+  flanks = changed_flanks(site, pairing)
+  var moved = List<MovedWall>()
+  for index, flank in flanks {
+    invariant every wall in moved { is_borne_out(site, pairing, wall) }
+
+    for earlier in flanks[..index] {
+      invariant every wall in moved { is_borne_out(site, pairing, wall) }
+
+      if wall_between(site, earlier, flank) is some(wall)
+          and not moved.any(other => wall.contradicts(other)) {
+        moved.push_unique(wall)
+      }
+    }
+  }
+
+  moved
+}
+
+fn wall_between(site: Site, a: Flank, b: Flank) -> MovedWall? {
+  claim if result is some(wall) {
+    has_moved(site, wall)
+      and ((wall.before, wall.after) == (a, b) or (wall.before, wall.after) == (b, a))
+  }
+
+  for axis in Axis.all {
+    for (before, after) in [(a, b), (b, a)] {
+      if site.plan.shares_wall(before.room, after.room, axis)
+          and are_opposite(before.overlay.along(axis), after.overlay.along(axis), site.tolerances) {
+        return MovedWall { axis, before, after }
+      }
+    }
+  }
+
+  none
+}
+
+// Lists each way that each room of a changed size could lie. Earlier ones get the first chance at a
+// wall, so the simplest come first, from the southwest. In a row of rooms that gained, lost, gained
+// and lost, that finds the two outer walls, where the middle one would leave two rooms unexplained.
+fn changed_flanks(site: Site, pairing: Pairing) -> List<Flank> {
+  claim every flank in result { is_measured(site, pairing, flank) }
+
+  var flanks = List<Flank>()
+  var fewest_changes = List.filled(pairing.built.size, 0)
+  for room, built in pairing.built {
+    invariant every flank in flanks { is_measured(site, pairing, flank) }
+
+    overlays = site.overlays(room, built)
+    simplest = sizing.simplest(overlays, site.tolerances) else continue
+    fewest_changes[room] = simplest.changed_sides(site.tolerances)
+    if fewest_changes[room] > 0 { flanks += overlays.map(overlay => Flank { room, overlay }) }
+  }
+
+  flanks.sorted_by(flank => {
+    room = site.plan.rooms[flank.room]
+    (flank.overlay.changed_sides(site.tolerances) - fewest_changes[flank.room], room.x, room.y)
+  })
+}
