@@ -1,0 +1,21 @@
+import ./search
+import ./sketches { cottage, site_of }
+
+fn in_cottage(rooms: Str, doors: Str) -> List<DoorChange> {
+  site = site_of(cottage(), rooms, doors)
+  changes(site, search.pair_rooms(site))
+}
+
+test "a door that was moved to another room is one added and one removed" {
+  expect in_cottage("h 1.5 7.5, d 6 4, b 4 3.5, w 2 3.5", "h-d h-b d-w")
+    == [:added(1, 3), :removed(2, 3)]
+}
+
+test "a porch has a new door, and moves the entrance" {
+  expect in_cottage("p 2 2, h 1.5 7.5, d 6 4, b 4 3.5, w 2 3.5", "p-h h-d h-b b-w")
+    == [:moved_entrance, :added(0, 1)]
+}
+
+test "the doors that come with a divided or a missing room aren't listed again" {
+  expect in_cottage("h 1.5 7.5, d 6 2, e 6 2, b 4 3.5", "h-d h-e d-e h-b").is_empty()
+}

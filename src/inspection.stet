@@ -1,0 +1,32 @@
+// The whole comparison of a house with its plan.
+import ./doors { DoorChange }
+import ./findings { Finding }
+import ./pairing { Pairing }
+import ./search
+import ./site { Site }
+
+pub data Inspection { pairing: Pairing, findings: List<Finding>, door_changes: List<DoorChange> }
+
+pub fn inspect(site: Site) -> Inspection {
+  // Every planned and measured room appears in exactly one finding.
+  claim every room in 0..site.plan.rooms.size {
+    result.findings.count(finding => finding.planned.has(room)) == 1
+  }
+
+  claim every room in 0..site.survey.rooms.size {
+    result.findings.count(finding => finding.measured.has(room)) == 1
+  }
+
+  claim every finding in result.findings { findings.is_sound(site, result.pairing, finding) }
+
+  pairs = search.pair_rooms(site)
+  Inspection {
+    findings: findings.explain(site, pairs).sorted_by(finding => Int(finding.kind)),
+    door_changes: doors.changes(site, pairs),
+    pairing: pairs,
+  }
+}
+
+pub fn Inspection.departure_count(self) -> Int {
+  @findings.count(finding => finding.is_departure()) + @door_changes.size
+}
