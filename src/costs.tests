@@ -7,8 +7,8 @@ test "a room that's as planned costs nothing, and costs more the more it changed
   site =
     site_of(cottage(), "h 1.5 7.5, same 4 6.05, wider 4 6.5, widest 4 8", "h-same h-wider h-widest")
   expect of_room(site, den, :whole(1)) == 0
-  expect of_room(site, den, :whole(2)) == changed_side + 76
-  expect of_room(site, den, :whole(3)) == changed_side + 250
+  expect of_room(site, den, :whole(2)) == changed_side + wholly_changed_side / 13
+  expect of_room(site, den, :whole(3)) == changed_side + wholly_changed_side / 4
 }
 
 test "the front door counts as a door" {

@@ -5,9 +5,9 @@ import ./layout { Layout, Name, RoomId }
 import ./lengths { Allowance, Coordinate, Length, Side, Unit }
 
 // x grows to the east, and y to the north.
-pub table Axis | title: Str    | forward: Str | backward: Str {
-  x            | "east-west"   | "east"       | "west"
-  y            | "north-south" | "north"      | "south"
+pub table Axis | forward: Str | backward: Str {
+  x            | "east"       | "west"
+  y            | "north"      | "south"
 }
 
 pub fn Axis.other(self) -> Axis {

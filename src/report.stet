@@ -1,0 +1,130 @@
+// Writes an inspection up for the inspector.
+import ./doors { DoorChange }
+import ./findings { Finding }
+import ./inspection { Inspection }
+import ./layout { RoomId }
+import ./lengths { Length }
+import ./pairing { Pairing }
+import ./plan { Axis }
+import ./site { Site }
+import ./survey { Sides }
+import ./walls { MovedWall }
+
+pub fn write(site: Site, inspection: Inspection) -> Text {
+  var departures = List<List<Text>>(), approved = List<Text>()
+  for finding in inspection.findings {
+    lines = finding_lines(site, inspection.pairing, finding)
+    if finding.is_departure() {
+      departures.push(["{finding.kind.title}"] + lines)
+    } else {
+      approved += lines
+    }
+  }
+
+  departures += inspection.door_changes.map(change => door_lines(site, change))
+
+  var blocks: List<Text> = [verdict(site, inspection.departure_count())]
+  for index, lines in departures { blocks.push("{index + 1}. {lines.join("\n   ")}") }
+  if not approved.is_empty() { blocks.push("As approved\n   {approved.join("\n   ")}") }
+  blocks.join("\n\n") + "\n"
+}
+
+fn verdict(site: Site, departures: Int) -> Text {
+  count = if departures == 0 {
+    "No departures"
+  } else {
+    departures.with_noun("departure", "departures")
+  }
+
+  "{count} from the approved plan, allowing {length_text(site, site.tolerances.side)} on each side."
+}
+
+fn finding_lines(site: Site, pairing: Pairing, finding: Finding) -> List<Text> {
+  if finding.kind is :addition {
+    return finding.measured.map(room => "{measured_room(site, room)} isn't in the plan.")
+  }
+
+  var lines = finding.walls.map(wall => wall_line(site, wall))
+  for room in finding.planned {
+    built = pairing.built[room]
+    if built is :missing {
+      lines.push("{planned_room(site, room)} wasn't found.")
+      continue
+    }
+
+    parts = built.rooms().map(part => measured_room(site, part)).join(" and ")
+    lines.push("{planned_room(site, room)} was measured as {parts}.")
+    lines += unexplained_changes(site, pairing, finding, room)
+  }
+
+  lines
+}
+
+fn wall_line(site: Site, wall: MovedWall) -> Text {
+  before = wall.before.overlay.along(wall.axis)
+  after = wall.after.overlay.along(wall.axis)
+  direction = if before.least > 0 { wall.axis.forward } else { wall.axis.backward }
+
+  // The two rooms may disagree a little about how far it went.
+  least = min(before.distance(), after.distance())
+  most = max(before.distance(), after.distance())
+  from = if least == most { "" } else { "{number_text(least)} to " }
+
+  names = site.plan.layout.names
+  rooms = "{names[wall.before.room]} and {names[wall.after.room]}"
+  "The wall between {rooms} moved {from}{length_text(site, most)} {direction}."
+}
+
+// Describes each side of a planned room that's out of tolerance, unless a moved wall covers it.
+fn unexplained_changes(site: Site, pairing: Pairing, finding: Finding, room: RoomId) -> List<Text> {
+  overlay = finding.walls.filter_map(wall => wall.flank(room)).first()?.overlay
+    else site.simplest_overlay(room, pairing.built[room])
+    else panic("rooms are only paired if they have an overlay")
+
+  Axis.all.filter_map(axis => {
+    change = overlay.along(axis)
+    is_explained = finding.walls.any(wall => wall.axis == axis and wall.flank(room) is not none)
+    if is_explained or not change.exceeds(site.tolerances) { return none }
+
+    side = length_text(site, site.plan.rooms[room].side(axis))
+    way = if change.least > 0 { "longer" } else { "shorter" }
+    some(
+      "  Its {side} side is {length_text(site, change.distance())} {way}, and no moved wall explains that."
+    )
+  })
+}
+
+fn door_lines(site: Site, change: DoorChange) -> List<Text> {
+  drawn = site.plan.layout
+  found = site.survey.layout
+  match change {
+    :moved_entrance => [
+      "Moved entrance",
+      "It opens into {found.names[found.entrance]}, and not into the plan's {drawn.names[drawn.entrance]}.",
+    ]
+    :added(a, b) => [
+      "New door",
+      "The door between {found.names[a]} and {found.names[b]} isn't in the plan.",
+    ]
+    :removed(a, b) => [
+      "Missing door",
+      "The plan's door between {drawn.names[a]} and {drawn.names[b]} wasn't found.",
+    ]
+  }
+}
+
+fn planned_room(site: Site, id: RoomId) -> Text {
+  room = site.plan.rooms[id]
+  room_text(site, room.name, Sides(room.width, room.length))
+}
+
+fn measured_room(site: Site, id: RoomId) -> Text {
+  room_text(site, site.survey.layout.names[id], site.survey.rooms[id])
+}
+
+fn room_text(site: Site, name: Str, sides: Sides) -> Text {
+  "{name} ({number_text(sides.short)} x {length_text(site, sides.long)})"
+}
+
+fn length_text(site: Site, length: Length) -> Text { "{number_text(length)} {site.plan.unit.name}" }
+fn number_text(length: Length) -> Text { length.text().without_trailing_zeros() }
