@@ -1,0 +1,152 @@
+// Makes up houses, alters them in known ways, and checks that an inspection finds just those.
+import random { Rng }
+import ./inspection { inspect }
+import ./layout { Name }
+import ./lengths { Length }
+import ./plan { Drawing, Plan, Room }
+import ./report
+import ./site { Site }
+import ./sketches { city }
+import ./survey { NotedRoom, Notes, Survey }
+
+// In a `suites` or a `maze` house, most rooms are the same size, and only doors tell them apart.
+type Style = varied | suites | maze
+
+// The rooms are on a grid. `built` starts out in the plan's order.
+type House {
+  rng: Rng,
+  columns: Int,
+  drawing: Drawing,
+  built: List<NotedRoom>,
+  doors: List<(Int, Int)>,
+}
+
+fn grid_sizes(edit rng: Rng, count: Int, style: Style) -> List<Length> {
+  List.filled_by(count, _ => {
+    Length.units(
+      if style is :varied { rng.between(2500, 7000) } else { 3000 + 1000 * Int(rng.chance(0.2)) }
+    )
+  })
+}
+
+fn House.new(seed: u64, style: Style, most_per_side: Int) -> House {
+  var rng = random.new(seed)
+  columns = rng.between(2, most_per_side)
+  rows = rng.between(2, most_per_side)
+  widths = grid_sizes(edit rng, columns, style)
+  depths = grid_sizes(edit rng, rows, style)
+
+  var rooms = List<Room>(), doors = List<(Int, Int)>()
+  for row, length in depths {
+    for column, width in widths {
+      id = rooms.size
+      x = widths[..column].sum(size => size + 0.1)
+      y = depths[..row].sum(size => size + 0.1)
+      rooms.push(Room { name: "P{id}", x, y, width, length })
+      if id == 0 { continue }
+
+      if style is :suites {
+        doors.push((id, if rng.chance(0.5) { 0 } else { rng.below(id) }))
+      } else {
+        goes_west = column > 0 and (row == 0 or rng.chance(0.5))
+        if goes_west { doors.push((id, id - 1)) }
+        if row > 0 and (not goes_west or rng.chance(0.3)) { doors.push((id, id - columns)) }
+      }
+    }
+  }
+
+  built = List.filled_by(rooms.size, id => NotedRoom {
+    name: "M{id}",
+    length: rooms[id].length,
+    width: rooms[id].width,
+  })
+
+  drawing = Drawing {
+    unit: :m,
+    wall_thickness: 0.1,
+    entrance: "P0",
+    rooms,
+    doors: named("P", doors),
+  }
+
+  House { rng, columns, drawing, built, doors }
+}
+
+fn named(prefix: Str, doors: [(Int, Int)]) -> List<(Name, Name)> {
+  var pairs = List<(Name, Name)>()
+  for (a, b) in doors { pairs.push(("{prefix}{a}", "{prefix}{b}")) }
+  pairs
+}
+
+fn House.add_room_behind(edit self, room: Int, length: Length, width: Length) {
+  @doors.push((room, @built.size))
+  @built.push(NotedRoom { name: "M{@built.size}", length, width })
+}
+
+// Moves a wall, divides a room and builds an addition, all in different rooms.
+fn House.renovate(edit self) {
+  count = @built.size
+  south = @rng.below(count - @columns)
+  north = south + @columns
+  shift = Length.units(@rng.between(150, 400))
+  @built[south].length += shift
+  @built[north].length -= shift
+
+  others = @rng.sample(List.filled_by(count, id => id).filter(id => id != south and id != north), 2)
+  part = Length.units(@rng.between(900, 1400))
+  @built[others[0]].width -= part + 0.1
+  @add_room_behind(others[0], @built[others[0]].length, part)
+  @add_room_behind(others[1], Length.units(@rng.between(1500, 5000)), 2.3)
+}
+
+// Measures each side with an error, and notes the rooms in any order.
+fn House.measure(edit self, error: Length) -> Notes {
+  var rooms = copy @built
+  for edit room in rooms {
+    room.length += Length.units(@rng.between(-error.units, error.units))
+    room.width += Length.units(@rng.between(-error.units, error.units))
+  }
+
+  @rng.shuffle(edit rooms)
+  Notes { unit: :m, entrance: "M0", rooms, doors: named("M", @doors) }
+}
+
+fn House.site(self, notes: Notes) -> Site { Site(Plan(@drawing), Survey(notes), city) }
+
+fn passes_as_planned(seed: u64, style: Style) -> Bool {
+  var house = House(seed, style, 6)
+  notes = house.measure(city.side)
+  inspect(house.site(notes)).departure_count() == 0
+}
+
+// The one door that's expected is the addition's.
+fn finds_renovations(seed: u64, style: Style) -> Bool {
+  var house = House(seed, style, 4)
+  house.renovate()
+  notes = house.measure(0.02)
+  result = inspect(house.site(notes))
+  kinds = result.findings.filter(finding => finding.is_departure()).map(finding => finding.kind)
+  kinds == [:addition, :divided, :moved_wall] and result.door_changes.size == 1
+}
+
+test "a house that was built to its plan is accused of nothing" {
+  expect passes_as_planned(u64(each(0..40)), each(Style.varied, Style.maze))
+}
+
+test "a moved wall, a divided room and an addition are found, and nothing else" {
+  expect finds_renovations(u64(each(0..100)), each(Style.varied, Style.maze))
+}
+
+test "swapping lengths and widths never changes the report" (seed: u64, style: Style, swaps: [u8]) {
+  var house = House(seed, style, 3)
+  house.renovate()
+  notes = house.measure(0.08)
+  var swapped = copy notes
+  for position in swaps {
+    edit room = swapped.rooms[Int(position) % notes.rooms.size]
+    swap(edit room.length, edit room.width)
+  }
+
+  (a, b) = (house.site(notes), house.site(swapped))
+  expect report.write(a, inspect(a)) == report.write(b, inspect(b))
+}
