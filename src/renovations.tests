@@ -130,7 +130,11 @@ fn finds_renovations(seed: u64, style: Style) -> Bool {
 }
 
 test "a house that was built to its plan is accused of nothing" {
-  expect passes_as_planned(u64(each(0..40)), each(Style.varied, Style.maze))
+  expect passes_as_planned(u64(each(0..40)), each(Style.all))
+}
+
+test "so is one with more lookalike rooms than the search can keep track of" {
+  expect passes_as_planned(u64(each(8, 68, 384)), :suites)
 }
 
 test "a moved wall, a divided room and an addition are found, and nothing else" {

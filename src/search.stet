@@ -5,19 +5,21 @@ import unicode
 import ./costs
 import ./layout { RoomId }
 import ./lengths { Length }
+import ./lookahead { Lookahead }
 import ./pairing { Pairing }
 import ./site { Built, Site }
 
 const beam_width = 256
 
 // Lower is better, and each field only breaks ties in the one before it.
-data Score { cost: Int = 0, renamed_rooms: Int = 0, distance: Length = 0 }
+data Score { cost: Int = 0, cost_ahead: Int = 0, renamed_rooms: Int = 0, distance: Length = 0 }
 
 Score is Ordered
 
 fn Score.plus(self, other: Score) -> Score {
   Score {
     cost: @cost + other.cost,
+    cost_ahead: @cost_ahead + other.cost_ahead,
     renamed_rooms: @renamed_rooms + other.renamed_rooms,
     distance: @distance + other.distance,
   }
@@ -30,18 +32,24 @@ data Attempt { pairing: Pairing, score: Score }
 data Extension { attempt: Size, built: Built, score: Score }
 
 pub fn pair_rooms(site: Site) -> Pairing {
+  ahead = Lookahead(site)
   var beam: List<Attempt> = [Attempt { pairing: Pairing(site), score: Score {} }]
   var is_visited = List.filled(site.plan.rooms.size, false)
   for planned in site.plan.layout.walk() {
-    beam = extend(site, beam, is_visited, planned)
+    beam = extend(site, beam, is_visited, planned, choices_for(site, ahead, planned))
     is_visited[planned] = true
   }
 
   beam[0].pairing
 }
 
-fn extend(site: Site, beam: [Attempt], is_visited: [Bool], planned: RoomId) -> List<Attempt> {
-  choices = choices_for(site, planned)
+fn extend(
+  site: Site,
+  beam: [Attempt],
+  is_visited: [Bool],
+  planned: RoomId,
+  choices: [Choice],
+) -> List<Attempt> {
   var best = List<Extension>()
   for index, attempt in beam {
     cost_to_beat = best.get(beam_width - 1)?.score.cost
@@ -83,16 +91,19 @@ fn lost_doors(
 }
 
 // Lists all that a planned room could have been built as, cheapest first.
-fn choices_for(site: Site, planned: RoomId) -> List<Choice> {
+fn choices_for(site: Site, ahead: Lookahead, planned: RoomId) -> List<Choice> {
   var candidates: List<Built> = [:missing]
   for measured in 0..site.survey.rooms.size {
     candidates.push(:whole(measured))
     for earlier in 0..measured { candidates.push(:divided(earlier, measured)) }
   }
 
-  candidates
-    .filter_map(built => Choice { built, score: try room_score(site, planned, built) })
-    .sorted_by(choice => choice.score)
+  choices = candidates.filter_map(built => {
+    score = try room_score(site, planned, built)
+    Choice { built, score: Score { ..score, cost_ahead: ahead.around(site, planned, built) } }
+  })
+
+  choices.sorted_by(choice => choice.score)
 }
 
 fn room_score(site: Site, planned: RoomId, built: Built) -> Score? {

@@ -1,0 +1,50 @@
+// Estimates how well the rooms around a planned room match those around a measured one. Where many
+// rooms are the same size, there are more equally cheap pairings than a search can keep, and this
+// tells it which of them are likely to stay cheap.
+import ./costs
+import ./layout { RoomId }
+import ./site { Built, Site }
+
+const doors_ahead = 5
+
+// By planned room and then by measured room: the cost of that pair, and a share of its neighbors'.
+pub type Lookahead { estimates: List<List<Int>> }
+
+pub fn Lookahead.new(site: Site) -> Lookahead {
+  own = for_each_pair(site, (planned, measured) => {
+    costs.of_room(site, planned, :whole(measured)) else panic("any whole room has a cost")
+  })
+
+  var ahead = Lookahead { estimates: own }
+  for _ in 1..doors_ahead {
+    estimates = for_each_pair(site, (planned, measured) => {
+      own[planned][measured] + ahead.around(site, planned, :whole(measured)).ceil_div(2)
+    })
+
+    ahead = Lookahead { estimates }
+  }
+
+  ahead
+}
+
+fn for_each_pair(site: Site, estimate: fn(RoomId, RoomId) -> Int) -> List<List<Int>> {
+  List.filled_by(site.plan.rooms.size, planned => {
+    List.filled_by(site.survey.rooms.size, measured => estimate(planned, measured))
+  })
+}
+
+// The average cost of a planned room's neighbors, if each could take its best match next to
+// `built`.
+pub fn Lookahead.around(self, site: Site, planned: RoomId, built: Built) -> Int {
+  neighbors = site.plan.layout.neighbors[planned]
+  if neighbors.is_empty() { return 0 }
+
+  nearby = costs.rooms_next_to(site, built)
+  total = neighbors.sum(neighbor => {
+    var best = costs.missing_room + costs.lost_door
+    for measured in nearby { best = min(best, @estimates[neighbor][measured]) }
+    best
+  })
+
+  total.ceil_div(neighbors.size)
+}
