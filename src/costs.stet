@@ -11,7 +11,8 @@ import ./sizing { Overlay }
 pub const lost_door = 1000
 pub const missing_room = 500
 const changed_side = 200
-const wholly_changed_side = 1500  // A side adds the share of this by which it changed.
+const wholly_changed_side = 1500       // A side adds the share of this by which it changed.
+pub const explained_side_refund = 150  // For a changed side that a moved wall explains.
 const division = 250
 const distant_parts = 300
 const other_door_count = 100

@@ -32,6 +32,15 @@ pub fn Pairing.pair(edit self, planned: RoomId, built: Built) {
   mark(edit @planned_as, built, planned)
 }
 
+// Has two planned rooms trade what they were built as.
+pub fn Pairing.exchanged(self, a: RoomId, b: RoomId) -> Pairing {
+  var built = @built, planned_as = @planned_as
+  built.swap(a, b)
+  mark(edit planned_as, built[a], a)
+  mark(edit planned_as, built[b], b)
+  Pairing { built, planned_as }
+}
+
 fn mark(edit planned_as: List<RoomId?>, built: Built, planned: RoomId?) {
   match built {
     :missing => {}

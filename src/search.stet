@@ -1,29 +1,15 @@
 // Pairs rooms by size and connection. It's a beam search: it walks through the plan from the
 // entrance, and after each room keeps the cheapest few hundred pairings so far. So a choice between
 // rooms of one size can still be settled by what's found behind them.
-import unicode
 import ./costs
+import ./exchanges
 import ./layout { RoomId }
-import ./lengths { Length }
 import ./lookahead { Lookahead }
 import ./pairing { Pairing }
+import ./scoring { Score }
 import ./site { Built, Site }
 
 const beam_width = 256
-
-// Lower is better, and each field only breaks ties in the one before it.
-data Score { cost: Int = 0, cost_ahead: Int = 0, renamed_rooms: Int = 0, distance: Length = 0 }
-
-Score is Ordered
-
-fn Score.plus(self, other: Score) -> Score {
-  Score {
-    cost: @cost + other.cost,
-    cost_ahead: @cost_ahead + other.cost_ahead,
-    renamed_rooms: @renamed_rooms + other.renamed_rooms,
-    distance: @distance + other.distance,
-  }
-}
 
 data Choice { built: Built, score: Score }
 data Attempt { pairing: Pairing, score: Score }
@@ -40,7 +26,10 @@ pub fn pair_rooms(site: Site) -> Pairing {
     is_visited[planned] = true
   }
 
-  beam[0].pairing
+  // Moved walls only show once the rooms on both sides are paired, so they're weighed last.
+  best = beam.min_by(attempt => scoring.of_house(site, attempt.pairing))
+    else panic("any room may be missing, so the beam is never empty")
+  exchanges.improve(site, best.pairing)
 }
 
 fn extend(
@@ -99,20 +88,9 @@ fn choices_for(site: Site, ahead: Lookahead, planned: RoomId) -> List<Choice> {
   }
 
   choices = candidates.filter_map(built => {
-    score = try room_score(site, planned, built)
+    score = try scoring.of_room(site, planned, built)
     Choice { built, score: Score { ..score, cost_ahead: ahead.around(site, planned, built) } }
   })
 
   choices.sorted_by(choice => choice.score)
-}
-
-fn room_score(site: Site, planned: RoomId, built: Built) -> Score? {
-  cost = try costs.of_room(site, planned, built)
-  name = unicode.name_key(site.plan.layout.names[planned])
-  keeps_name = built.any(measured => unicode.name_key(site.survey.layout.names[measured]) == name)
-  Score {
-    cost,
-    renamed_rooms: Int(not keeps_name),
-    distance: site.simplest_overlay(planned, built)?.distance() else 0,
-  }
 }

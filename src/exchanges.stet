@@ -1,0 +1,43 @@
+// Tries a finished pairing with two planned rooms the other way around.
+import ./costs
+import ./layout { RoomId }
+import ./pairing { Pairing }
+import ./scoring
+import ./site { Site }
+
+// In a row of equal bedrooms, sizes and doors can't say which one grew and which one shrank. This
+// puts the two side by side, where a moved wall explains them.
+pub fn improve(site: Site, take pairing: Pairing) -> Pairing {
+  var best = pairing, best_score = scoring.of_house(site, best)
+  loop {
+    score_at_start = best_score
+    for b in 0..best.built.size {
+      for a in 0..b {
+        trial = plausible_exchange(site, best, a, b) else continue
+        score = scoring.of_house(site, trial)
+        if score < best_score {
+          best = trial
+          best_score = score
+        }
+      }
+    }
+
+    if best_score == score_at_start { return best }
+  }
+}
+
+// Scoring a whole house is slow, so this passes over an exchange that costs its two rooms more than
+// a moved wall would win back.
+fn plausible_exchange(site: Site, pairing: Pairing, a: RoomId, b: RoomId) -> Pairing? {
+  trial = pairing.exchanged(a, b)
+  after = (try cost_with_doors(site, trial, a)) + (try cost_with_doors(site, trial, b))
+  before = (try cost_with_doors(site, pairing, a)) + (try cost_with_doors(site, pairing, b))
+  if after - before <= 2 * costs.explained_side_refund { trial } else { none }
+}
+
+fn cost_with_doors(site: Site, pairing: Pairing, planned: RoomId) -> Int? {
+  built = pairing.built[planned]
+  neighbors = site.plan.layout.neighbors[planned]
+  lost_doors = neighbors.count(neighbor => not site.connects(built, pairing.built[neighbor]))
+  (try costs.of_room(site, planned, built)) + costs.lost_door * lost_doors
+}

@@ -1,0 +1,55 @@
+// Ranks pairings by their cost, and breaks ties.
+import unicode
+import ./costs
+import ./layout { RoomId }
+import ./lengths { Length }
+import ./pairing { Pairing }
+import ./plan { Axis }
+import ./site { Built, Site }
+import ./walls
+
+// Lower is better, and each field only breaks ties in the one before it.
+pub data Score { cost: Int = 0, cost_ahead: Int = 0, renamed_rooms: Int = 0, distance: Length = 0 }
+
+pub Score is Ordered
+
+pub fn Score.plus(self, other: Score) -> Score {
+  Score {
+    cost: @cost + other.cost,
+    cost_ahead: @cost_ahead + other.cost_ahead,
+    renamed_rooms: @renamed_rooms + other.renamed_rooms,
+    distance: @distance + other.distance,
+  }
+}
+
+// Returns none for two rooms that can't be the parts of this one.
+pub fn of_room(site: Site, planned: RoomId, built: Built) -> Score? {
+  cost = try costs.of_room(site, planned, built)
+  name = unicode.name_key(site.plan.layout.names[planned])
+  keeps_name = built.any(measured => unicode.name_key(site.survey.layout.names[measured]) == name)
+  Score {
+    cost,
+    renamed_rooms: Int(not keeps_name),
+    distance: site.simplest_overlay(planned, built)?.distance() else 0,
+  }
+}
+
+pub fn of_house(site: Site, pairing: Pairing) -> Score {
+  var score = Score {}
+  for planned, built in pairing.built {
+    score =
+      score.plus(of_room(site, planned, built) else panic("rooms are only paired if they can be"))
+  }
+
+  for (a, b) in site.plan.layout.doors() {
+    if not site.connects(pairing.built[a], pairing.built[b]) { score.cost += costs.lost_door }
+  }
+
+  var explained = Set<(RoomId, Axis)>()
+  for wall in walls.find_moved(site, pairing) {
+    explained.extend([(wall.before.room, wall.axis), (wall.after.room, wall.axis)])
+  }
+
+  score.cost -= costs.explained_side_refund * explained.size
+  score
+}
