@@ -141,6 +141,11 @@ test "a moved wall, a divided room and an addition are found, and nothing else" 
   expect finds_renovations(u64(each(0..100)), each(Style.varied, Style.maze))
 }
 
+// The search isn't exact. Of the first 2,000 houses in this style, it misses 219, 1449 and 1985.
+test "they're also found among many lookalike rooms off one hall" {
+  expect finds_renovations(u64(each(1, 3, 4, 6, 10, 11, 18, 22, 280, 336)), :suites)
+}
+
 test "swapping lengths and widths never changes the report" (seed: u64, style: Style, swaps: [u8]) {
   var house = House(seed, style, 3)
   house.renovate()

@@ -8,8 +8,10 @@ import ./lookahead { Lookahead }
 import ./pairing { Pairing }
 import ./scoring { Score }
 import ./site { Built, Site }
+import ./sizing
 
 const beam_width = 256
+const shortlist_size = 4 * beam_width  // This leaves room for dropping equivalent attempts.
 
 data Choice { built: Built, score: Score }
 data Attempt { pairing: Pairing, score: Score }
@@ -22,8 +24,9 @@ pub fn pair_rooms(site: Site) -> Pairing {
   var beam: List<Attempt> = [Attempt { pairing: Pairing(site), score: Score {} }]
   var is_visited = List.filled(site.plan.rooms.size, false)
   for planned in site.plan.layout.walk() {
-    beam = extend(site, beam, is_visited, planned, choices_for(site, ahead, planned))
+    extensions = shortlist(site, beam, is_visited, planned, choices_for(site, ahead, planned))
     is_visited[planned] = true
+    beam = next_beam(site, beam, is_visited, planned, extensions)
   }
 
   // Moved walls only show once the rooms on both sides are paired, so they're weighed last.
@@ -32,16 +35,17 @@ pub fn pair_rooms(site: Site) -> Pairing {
   exchanges.improve(site, best.pairing)
 }
 
-fn extend(
+// Returns the cheapest ways to pair one more room, in order.
+fn shortlist(
   site: Site,
   beam: [Attempt],
   is_visited: [Bool],
   planned: RoomId,
   choices: [Choice],
-) -> List<Attempt> {
+) -> List<Extension> {
   var best = List<Extension>()
   for index, attempt in beam {
-    cost_to_beat = best.get(beam_width - 1)?.score.cost
+    cost_to_beat = best.get(shortlist_size - 1)?.score.cost
     for choice in choices {
       var score = attempt.score.plus(choice.score)
       if cost_to_beat is some(cost) and score.cost > cost { break }
@@ -53,13 +57,49 @@ fn extend(
     }
 
     best.sort_by(extension => extension.score)
-    best.truncate(beam_width)
+    best.truncate(shortlist_size)
   }
 
-  best.map(extension => {
+  best
+}
+
+// Attempts that only differ in the order of unchanged rooms, all of whose doors have been tried,
+// will fare the same from here on. Only the best of those is kept, or they'd fill the beam.
+fn next_beam(
+  site: Site,
+  beam: [Attempt],
+  is_visited: [Bool],
+  planned: RoomId,
+  extensions: [Extension],
+) -> List<Attempt> {
+  is_finished = site.plan.layout.neighbors.map(rooms => rooms.all(room => is_visited[room]))
+  var kept = List<Attempt>(), seen = Set<List<Role>>()
+  for extension in extensions {
     var pairing = beam[extension.attempt].pairing
     pairing.pair(planned, extension.built)
-    Attempt { pairing, score: extension.score }
+    if seen.add(roles(site, pairing, is_finished)) {
+      kept.push(Attempt { pairing, score: extension.score })
+    }
+
+    if kept.size == beam_width { break }
+  }
+
+  kept
+}
+
+// What a measured room still means for the rest of the search.
+type Role = free | settled | stands_for(RoomId)
+
+fn roles(site: Site, pairing: Pairing, is_finished: [Bool]) -> List<Role> {
+  List.filled_by(site.survey.rooms.size, measured => {
+    planned = pairing.planned_as[measured] else return Role.free
+    is_settled = is_finished[planned]
+      and sizing.has_planned_size(
+        site.plan.rooms[planned],
+        site.survey.rooms[measured],
+        site.tolerances,
+      )
+    if is_settled { Role.settled } else { Role.stands_for(planned) }
   })
 }
 
