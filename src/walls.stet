@@ -67,7 +67,35 @@ fn MovedWall.turns(self, flank: Flank) -> Bool {
 pub fn find_moved(site: Site, pairing: Pairing) -> List<MovedWall> {
   claim every wall in result { is_borne_out(site, pairing, wall) }
 
-  flanks = changed_flanks(site, pairing)
+  var flanks = changed_flanks(site, pairing)
+  loop {
+    invariant every flank in flanks { is_measured(site, pairing, flank) }
+
+    moved = walls_among(site, pairing, flanks)
+    rejected =
+      flanks.find_last_where(flank => is_far_fetched(site, pairing, flank, moved)) else return moved
+    _ = flanks.remove(rejected)
+  }
+}
+
+// Any oblong room seems to have gained on one side and lost on the other if it's given a quarter
+// turn. So a wall may only rely on such a turn if walls explain both of those changes.
+fn is_far_fetched(site: Site, pairing: Pairing, flank: Flank, moved: [MovedWall]) -> Bool {
+  explained =
+    Axis.all.count(axis => moved.any(wall => wall.axis == axis and wall.flank(flank.room) == flank))
+  changed = flank.overlay.changed_sides(site.tolerances)
+  if explained == 0 or explained == changed { return false }
+
+  simplest = site.simplest_overlay(flank.room, pairing.built[flank.room])
+    else panic("a flank has an overlay")
+  changed > simplest.changed_sides(site.tolerances)
+    or flank.overlay.distance() > simplest.distance() + site.tolerances.side * 2
+}
+
+fn walls_among(site: Site, pairing: Pairing, flanks: [Flank]) -> List<MovedWall> {
+  proved require every flank in flanks { is_measured(site, pairing, flank) }
+  claim every wall in result { is_borne_out(site, pairing, wall) }
+
   var moved = List<MovedWall>()
   for index, flank in flanks {
     invariant every wall in moved { is_borne_out(site, pairing, wall) }

@@ -55,3 +55,8 @@ test "a room may lie the less obvious way if its neighbors bear that out" {
   corner = plan_of("A 0 0 3 4, North 0 4 3 2, East 3 0 6 4", "")
   expect moved(corner, "a 4 3.5, n 3 2.5, e 5 4") == "A|East A|North"
 }
+
+test "a room isn't turned just to match one neighbor's change" {
+  expect moved(plan_of("A 0 0 3.63 5, B 3.63 0 6.41 5", ""), "a 3.57 5, b 7 5") == ""
+  expect moved(two_rooms(), "a 3.07 5.07, b 2 5") == ""
+}
