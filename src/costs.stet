@@ -17,6 +17,9 @@ const division = 250
 const distant_parts = 300
 const other_door_count = 100
 
+// Pairings whose costs are this close are about equally likely.
+pub const negligible = 25
+
 // The part of the cost that doesn't depend on how other rooms are paired. It's none for two rooms
 // that can't be the parts of this one.
 pub fn of_room(site: Site, planned: RoomId, built: Built) -> Int? {

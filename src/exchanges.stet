@@ -26,6 +26,31 @@ pub fn improve(site: Site, take pairing: Pairing) -> Pairing {
   }
 }
 
+// A planned room's departure could just as well be in one of its lookalikes.
+pub data Doubt { room: RoomId, lookalikes: List<RoomId> }
+
+pub fn doubts(site: Site, pairing: Pairing, departed: [RoomId]) -> List<Doubt> {
+  chosen = scoring.of_house(site, pairing)
+  var found = List<Doubt>()
+  for index, room in departed {
+    var lookalikes = List<RoomId>()
+    for other in 0..pairing.built.size {
+      if departed[..index].has(other) or pairing.built[other] == pairing.built[room] { continue }
+
+      trial = plausible_exchange(site, pairing, room, other) else continue
+      score = scoring.of_house(site, trial)
+      if score.cost <= chosen.cost + costs.negligible
+          and score.renamed_rooms <= chosen.renamed_rooms {
+        lookalikes.push(other)
+      }
+    }
+
+    if not lookalikes.is_empty() { found.push(Doubt { room, lookalikes }) }
+  }
+
+  found
+}
+
 // Scoring a whole house is slow, so this passes over an exchange that costs its two rooms more than
 // a moved wall would win back.
 fn plausible_exchange(site: Site, pairing: Pairing, a: RoomId, b: RoomId) -> Pairing? {

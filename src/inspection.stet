@@ -1,11 +1,17 @@
 // The whole comparison of a house with its plan.
 import ./doors { DoorChange }
+import ./exchanges { Doubt }
 import ./findings { Finding }
 import ./pairing { Pairing }
 import ./search
 import ./site { Site }
 
-pub data Inspection { pairing: Pairing, findings: List<Finding>, door_changes: List<DoorChange> }
+pub data Inspection {
+  pairing: Pairing,
+  findings: List<Finding>,
+  door_changes: List<DoorChange>,
+  doubts: List<Doubt>,
+}
 
 pub fn inspect(site: Site) -> Inspection {
   // Every planned and measured room appears in exactly one finding.
@@ -20,8 +26,11 @@ pub fn inspect(site: Site) -> Inspection {
   claim every finding in result.findings { findings.is_sound(site, result.pairing, finding) }
 
   pairs = search.pair_rooms(site)
+  found = findings.explain(site, pairs).sorted_by(finding => Int(finding.kind))
+  departed = found.filter(finding => finding.is_departure()).flat_map(finding => finding.planned)
   Inspection {
-    findings: findings.explain(site, pairs).sorted_by(finding => Int(finding.kind)),
+    findings: found,
+    doubts: exchanges.doubts(site, pairs, departed),
     door_changes: doors.changes(site, pairs),
     pairing: pairs,
   }

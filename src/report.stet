@@ -1,5 +1,6 @@
 // Writes an inspection up for the inspector.
 import ./doors { DoorChange }
+import ./exchanges { Doubt }
 import ./findings { Finding }
 import ./inspection { Inspection }
 import ./layout { RoomId }
@@ -26,6 +27,9 @@ pub fn write(site: Site, inspection: Inspection) -> Text {
   var blocks: List<Text> = [verdict(site, inspection.departure_count())]
   for index, lines in departures { blocks.push("{index + 1}. {lines.join("\n   ")}") }
   if not approved.is_empty() { blocks.push("As approved\n   {approved.join("\n   ")}") }
+
+  doubts = inspection.doubts.map(doubt => doubt_line(site, doubt))
+  if not doubts.is_empty() { blocks.push("To check on site\n   {doubts.join("\n   ")}") }
   blocks.join("\n\n") + "\n"
 }
 
@@ -111,6 +115,12 @@ fn door_lines(site: Site, change: DoorChange) -> List<Text> {
       "The plan's door between {drawn.names[a]} and {drawn.names[b]} wasn't found.",
     ]
   }
+}
+
+fn doubt_line(site: Site, doubt: Doubt) -> Text {
+  names = site.plan.layout.names
+  others = doubt.lookalikes.map(room => names[room]).join(" or ")
+  "Sizes and doors can't tell {names[doubt.room]} from {others}."
 }
 
 fn planned_room(site: Site, id: RoomId) -> Text {
