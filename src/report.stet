@@ -16,7 +16,7 @@ pub fn write(site: Site, inspection: Inspection) -> Text {
   for finding in inspection.findings {
     lines = finding_lines(site, inspection.pairing, finding)
     if finding.is_departure() {
-      departures.push(["{finding.kind.title}"] + lines)
+      departures.push([title(inspection.pairing, finding)] + lines)
     } else {
       approved += lines
     }
@@ -41,6 +41,13 @@ fn verdict(site: Site, departures: Int) -> Text {
   }
 
   "{count} from the approved plan, allowing {length_text(site, site.tolerances.side)} on each side."
+}
+
+// A room is in only one finding, so one that was divided may be in a moved wall's.
+fn title(pairing: Pairing, finding: Finding) -> Text {
+  is_also_divided = finding.kind is :moved_wall
+    and finding.planned.any(room => pairing.built[room] is :divided(_, _))
+  "{finding.kind.title}{if is_also_divided { " and divided room" } else { "" }}"
 }
 
 fn finding_lines(site: Site, pairing: Pairing, finding: Finding) -> List<Text> {

@@ -60,3 +60,8 @@ test "a porch, a resized room, a missing room and a moved door" {
 
     """
 }
+
+test "a moved wall doesn't hide that a room was divided" {
+  expect on_cottage("h 7.5 1.5, d 6 2.2, e 6 2.1, b 4 3.1, w 2 3.1", "h-d d-e h-b b-w")
+    .contains("1. Moved wall and divided room\n")
+}
