@@ -2,12 +2,13 @@
 import random { Rng }
 import ./inspection { inspect }
 import ./layout { Name }
-import ./lengths { Length }
+import ./lengths { Length, Side }
 import ./plan { Drawing, Plan, Room }
 import ./report
 import ./site { Site }
 import ./sketches { city }
 import ./survey { NotedRoom, Notes, Survey }
+import ./tolerances { Tolerances }
 
 // In a `suites` or a `maze` house, most rooms are the same size, and only doors tell them apart.
 type Style = varied | suites | maze
@@ -158,4 +159,32 @@ test "swapping lengths and widths never changes the report" (seed: u64, style: S
 
   (a, b) = (house.site(notes), house.site(swapped))
   expect report.write(a, inspect(a)) == report.write(b, inspect(b))
+}
+
+test "the report describes each room once, however odd the measurements and tolerances" (
+  seed: u64,
+  style: Style,
+  odd_sides: [(u8, Side)],
+  odd_tolerances: Tolerances?,
+  doors_kept: u8,
+) {
+  var house = House(seed, style, 3)
+  house.renovate()
+  var notes = house.measure(0.08)
+  notes.doors.truncate(doors_kept)
+  for (position, side) in odd_sides { notes.rooms[Int(position) % notes.rooms.size].width = side }
+
+  allowed = Tolerances { ..(odd_tolerances else city), unit: :m }
+  place = Site(Plan(house.drawing), Survey(notes), allowed)
+  result = inspect(place)
+  text = report.write(place, result)
+  for name in place.plan.layout.names + place.survey.layout.names {
+    expect text.count("{name} (") == 1
+  }
+
+  for finding in result.findings {
+    for wall in finding.walls {
+      expect finding.planned.has(wall.before.room) and finding.planned.has(wall.after.room)
+    }
+  }
 }

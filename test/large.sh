@@ -1,0 +1,31 @@
+#!/bin/sh
+# Finds the one moved wall along a corridor of 200 equal rooms, which is far more than a house has.
+set -eu
+
+drawn='{"name": "Hall", "x": 0, "y": 0, "width": 603, "length": 2}'
+found='{"name": "Hall", "length": 603, "width": 2}'
+drawn_doors=
+found_doors=
+for room in $(seq 200); do
+  case $room in
+    17) width=3.4 ;;
+    150) width=2.6 ;;
+    *) width=3 ;;
+  esac
+  drawn="$drawn, {\"name\": \"P$room\", \"x\": $((room * 3)), \"y\": 2, \"width\": 3, \"length\": 5}"
+  found="$found, {\"name\": \"M$room\", \"length\": 5, \"width\": $width}"
+  drawn_doors="$drawn_doors,[\"Hall\", \"P$room\"]"
+  found_doors="$found_doors,[\"Hall\", \"M$room\"]"
+done
+
+common='"unit": "m", "entrance": "Hall"'
+echo "{$common, \"wall_thickness\": 0, \"rooms\": [$drawn], \"doors\": [${drawn_doors#,}]}" > plan
+echo "{$common, \"rooms\": [$found], \"doors\": [${found_doors#,}]}" > survey
+echo '{"unit": "m", "side": 0.05, "gain_against_loss": 0.1, "partition": 0.15}' > tolerances
+
+code=0
+"$PROGRAM" plan survey tolerances > out || code=$?
+test "$code" = 1
+grep -q '^1 departure from' out
+grep -q 'moved 0.4 m' out
+test "$(grep -c 'was measured as' out)" = 201
