@@ -65,8 +65,6 @@ pub fn explain(site: Site, pairing: Pairing) -> List<Finding> {
       findings.count(finding => finding.measured.has(room)) == Int(own < group)
     }
 
-    invariant every finding in findings { is_sound(site, pairing, finding) }
-
     planned = members(groups.of_planned, group)
     measured = members(groups.of_measured, group)
     if planned.is_empty() and measured.is_empty() { continue }

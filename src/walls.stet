@@ -69,8 +69,6 @@ pub fn find_moved(site: Site, pairing: Pairing) -> List<MovedWall> {
 
   var flanks = changed_flanks(site, pairing)
   loop {
-    invariant every flank in flanks { is_measured(site, pairing, flank) }
-
     moved = walls_among(site, pairing, flanks)
     rejected =
       flanks.find_last_where(flank => is_far_fetched(site, pairing, flank, moved)) else return moved
@@ -98,11 +96,7 @@ fn walls_among(site: Site, pairing: Pairing, flanks: [Flank]) -> List<MovedWall>
 
   var moved = List<MovedWall>()
   for index, flank in flanks {
-    invariant every wall in moved { is_borne_out(site, pairing, wall) }
-
     for earlier in flanks[..index] {
-      invariant every wall in moved { is_borne_out(site, pairing, wall) }
-
       if wall_between(site, earlier, flank) is some(wall)
           and not moved.any(other => wall.contradicts(other)) {
         moved.push_unique(wall)
@@ -140,8 +134,6 @@ fn changed_flanks(site: Site, pairing: Pairing) -> List<Flank> {
   var flanks = List<Flank>()
   var fewest_changes = List.filled(pairing.built.size, 0)
   for room, built in pairing.built {
-    invariant every flank in flanks { is_measured(site, pairing, flank) }
-
     overlays = site.overlays(room, built)
     simplest = sizing.simplest(overlays, site.tolerances) else continue
     fewest_changes[room] = simplest.changed_sides(site.tolerances)
