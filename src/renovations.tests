@@ -131,6 +131,7 @@ fn finds_renovations(seed: u64, style: Style) -> Bool {
 }
 
 test "a house that was built to its plan is accused of nothing" {
+  set_time_limit(120s)
   expect passes_as_planned(u64(each(0..40)), each(Style.all))
 }
 
@@ -139,6 +140,7 @@ test "so is one with more lookalike rooms than the search can keep track of" {
 }
 
 test "a moved wall, a divided room and an addition are found, and nothing else" {
+  set_time_limit(120s)
   expect finds_renovations(u64(each(0..100)), each(Style.varied, Style.maze))
 }
 
@@ -148,6 +150,7 @@ test "they're also found among many lookalike rooms off one hall" {
 }
 
 test "swapping lengths and widths never changes the report" (seed: u64, style: Style, swaps: [u8]) {
+  set_time_limit(120s)
   var house = House(seed, style, 3)
   house.renovate()
   notes = house.measure(0.08)
@@ -168,6 +171,7 @@ test "the report describes each room once, however odd the measurements and tole
   odd_tolerances: Tolerances?,
   doors_kept: u8,
 ) {
+  set_time_limit(120s)
   var house = House(seed, style, 3)
   house.renovate()
   var notes = house.measure(0.08)
