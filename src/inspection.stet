@@ -25,6 +25,22 @@ pub fn inspect(site: Site) -> Inspection {
 
   claim every finding in result.findings { findings.is_sound(site, result.pairing, finding) }
 
+  // A room that's labeled with a planned room's name is that room or a part of it. They share a
+  // finding, and there's no doubt about it.
+  claim every planned in 0..site.plan.rooms.size {
+    every measured in 0..site.survey.rooms.size {
+      if site.is_labeled(measured, planned) {
+        result.pairing.built[planned].has(measured)
+          and (every finding in result.findings {
+            finding.planned.has(planned) == finding.measured.has(measured)
+          })
+          and (every doubt in result.doubts {
+            doubt.room != planned and not doubt.lookalikes.has(planned)
+          })
+      }
+    }
+  }
+
   pairs = search.pair_rooms(site)
   found = findings.explain(site, pairs).sorted_by(finding => Int(finding.kind))
   departed = found.filter(finding => finding.is_departure()).flat_map(finding => finding.planned)

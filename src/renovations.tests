@@ -67,16 +67,14 @@ fn House.new(seed: u64, style: Style, most_per_side: Int) -> House {
     wall_thickness: 0.1,
     entrance: "P0",
     rooms,
-    doors: named("P", doors),
+    doors: named(rooms.map(room => room.name), doors),
   }
 
   House { rng, columns, drawing, built, doors }
 }
 
-fn named(prefix: Str, doors: [(Int, Int)]) -> List<(Name, Name)> {
-  var pairs = List<(Name, Name)>()
-  for (a, b) in doors { pairs.push(("{prefix}{a}", "{prefix}{b}")) }
-  pairs
+fn named(names: [Name], doors: [(Int, Int)]) -> List<(Name, Name)> {
+  doors.map(((a, b)) => (names[a], names[b]))
 }
 
 fn House.add_room_behind(edit self, room: Int, length: Length, width: Length) {
@@ -109,7 +107,15 @@ fn House.measure(edit self, error: Length) -> Notes {
   }
 
   @rng.shuffle(edit rooms)
-  Notes { unit: :m, entrance: "M0", rooms, doors: named("M", @doors) }
+  names = @built.map(room => room.name)
+  Notes { unit: :m, entrance: names[0], rooms, doors: named(names, @doors) }
+}
+
+// Labels about this share of the planned rooms with their own names.
+fn House.label(edit self, share: F64) {
+  for id, room in @drawing.rooms {
+    if @rng.chance(share) { @built[id].name = room.name }
+  }
 }
 
 fn House.site(self, notes: Notes) -> Site { Site(Plan(@drawing), Survey(notes), city) }
@@ -190,5 +196,68 @@ test "the report describes each room once, however odd the measurements and tole
     for wall in finding.walls {
       expect finding.planned.has(wall.before.room) and finding.planned.has(wall.after.room)
     }
+  }
+}
+
+test "with every room labeled, a moved wall is reported where it is, and as it moved" {
+  var house = House(u64(each(0..100)), each(Style.all), 4)
+  house.label(1.0)
+  south = house.rng.below(house.built.size - house.columns)
+  north = south + house.columns
+
+  // Half of the walls move just far enough for their rooms to trade sizes, if those differ.
+  trade = house.built[north].length - house.built[south].length
+  shift = if trade.abs() > city.side and house.rng.chance(0.5) {
+    trade
+  } else {
+    Length.units(house.rng.between(100, 2000) * if house.rng.chance(0.5) { 1 } else { -1 })
+  }
+
+  house.built[south].length += shift
+  house.built[north].length -= shift
+  notes = house.measure(0)
+  place = house.site(notes)
+  text = report.write(place, inspect(place))
+  way =
+    "{shift.abs().text().without_trailing_zeros()} m {if shift > 0 { "north" } else { "south" }}"
+  expect text.starts_with("1 departure from") and not text.contains("To check on site")
+  expect text.contains("The wall between P{south} and P{north} moved {way}.")
+}
+
+test "a house that was built to its plan passes, whichever rooms have their own names" {
+  set_time_limit(120s)
+  var house = House(u64(each(0..20)), each(Style.all), 6)
+  house.label(each(0.1, 0.5, 1.0))
+  notes = house.measure(city.side)
+  expect inspect(house.site(notes)).departure_count() == 0
+}
+
+test "any room that's labeled with a planned room's name is reported as that room, with no doubt" (
+  seed: u64,
+  style: Style,
+  odd_sides: [(u8, Side)],
+  doors_kept: u8,
+) {
+  set_time_limit(120s)
+  var house = House(seed, style, 3)
+  house.renovate()
+  house.doors.truncate(doors_kept)
+
+  // The labels go on rooms at random, so most of them are mistaken.
+  count = house.rng.between(1, house.drawing.rooms.size)
+  labeled = house.rng.sample(List.filled_by(house.built.size, id => id), count)
+  planned = house.rng.sample(List.filled_by(house.drawing.rooms.size, id => id), count)
+  for index, room in labeled { house.built[room].name = " p{planned[index]} " }
+
+  var notes = house.measure(0.08)
+  for (position, side) in odd_sides { notes.rooms[Int(position) % notes.rooms.size].width = side }
+
+  place = house.site(notes)
+  text = report.write(place, inspect(place))
+  doubts = text.cut_text("To check on site").1 else ""
+  for id in planned {
+    expect text.count(" p{id}  (") == 1
+    expect text.lines().any(line => line.starts_with("   P{id} (") and line.contains(" p{id}  ("))
+    expect not doubts.words().any(word => word.trim_suffix(".") == "P{id}")
   }
 }

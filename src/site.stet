@@ -1,5 +1,6 @@
 // One inspection's plan, survey and tolerances, and what a planned room may have been built as.
 import system
+import unicode
 import ./layout { RoomId }
 import ./lengths { Unit }
 import ./plan { Plan }
@@ -29,6 +30,13 @@ pub fn Site.new(take plan: Plan, take survey: Survey, tolerances: Tolerances) ->
   }
 
   Site { plan, survey, tolerances }
+}
+
+// The inspector labeled this measured room with this planned room's name.
+pub spec fn Site.is_labeled(self, measured: RoomId, planned: RoomId) -> Bool {
+  @survey.layout.names.get(measured) is some(label)
+    and @plan.layout.names.get(planned) is some(name)
+    and unicode.name_key(label) == unicode.name_key(name)
 }
 
 // The measured rooms that stand where one room was planned.
