@@ -20,9 +20,11 @@ const other_door_count = 100
 // Pairings whose costs are this close are about equally likely.
 pub const negligible = 25
 
-// The part of the cost that doesn't depend on how other rooms are paired. It's none for two rooms
-// that can't be the parts of this one.
+// The part of the cost that doesn't depend on how other rooms are paired. It's none if the labels
+// rule the pair out, and for two rooms that can't be the parts of this one.
 pub fn of_room(site: Site, planned: RoomId, built: Built) -> Int? {
+  if not site.labels_allow(planned, built) { return none }
+
   is_entrance = planned == site.plan.layout.entrance
   front_door = if is_entrance and not built.has(site.survey.layout.entrance) {
     lost_door

@@ -39,10 +39,7 @@ pub fn doubts(site: Site, pairing: Pairing, departed: [RoomId]) -> List<Doubt> {
 
       trial = plausible_exchange(site, pairing, room, other) else continue
       score = scoring.of_house(site, trial)
-      if score.cost <= chosen.cost + costs.negligible
-          and score.renamed_rooms <= chosen.renamed_rooms {
-        lookalikes.push(other)
-      }
+      if score.cost <= chosen.cost + costs.negligible { lookalikes.push(other) }
     }
 
     if not lookalikes.is_empty() { found.push(Doubt { room, lookalikes }) }
@@ -52,7 +49,8 @@ pub fn doubts(site: Site, pairing: Pairing, departed: [RoomId]) -> List<Doubt> {
 }
 
 // Scoring a whole house is slow, so this passes over an exchange that costs its two rooms more than
-// a moved wall would win back.
+// a moved wall would win back. A room that's labeled with the plan's name is never exchanged, since
+// it has no cost as any other room.
 fn plausible_exchange(site: Site, pairing: Pairing, a: RoomId, b: RoomId) -> Pairing? {
   trial = pairing.exchanged(a, b)
   after = (try cost_with_doors(site, trial, a)) + (try cost_with_doors(site, trial, b))

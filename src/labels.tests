@@ -141,3 +141,15 @@ test "without the plan's names, rooms that traded sizes pass unseen" {
 
     """
 }
+
+test "two rooms with the plan's names are never the parts of one" {
+  text = on_flat("Hall 6.7 1.2, Study 3 2.5, Bedroom 3 1.4", "Hall-Study Study-Bedroom")
+  expect text.contains("Study (3 x 4 m) was measured as Study (2.5 x 3 m).")
+  expect text.contains("Bedroom (3.6 x 4 m) was measured as Bedroom (1.4 x 3 m).")
+}
+
+test "doubts about lookalike rooms leave out the labeled one" {
+  row = plan_of("Hall 0 0 9 2, A 0 2 3 5, B 3 2 3 5, C 6 2 3 5", "Hall-A Hall-B Hall-C")
+  expect report_on(row, "h 9 2, a 3 5, x 3 5, y 3.6 5", "h-a h-x h-y")
+    .ends_with("To check on site\n   Sizes and doors can't tell C from B.\n")
+}

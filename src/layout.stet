@@ -55,6 +55,11 @@ fn look_up(ids: Map<Text, RoomId>, name: Name) -> RoomId {
   ids.get(unicode.name_key(name)) else fail Problem.unknown_room(name)
 }
 
+pub fn Layout.find(self, name: Name) -> RoomId? {
+  key = unicode.name_key(name)
+  @names.find_where(own => unicode.name_key(own) == key)
+}
+
 pub fn Layout.has_door(self, from: RoomId, to: RoomId) -> Bool { @neighbors[from].has(to) }
 
 // Lists each door once.

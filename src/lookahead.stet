@@ -6,13 +6,14 @@ import ./layout { RoomId }
 import ./site { Built, Site }
 
 const doors_ahead = 5
+const no_match = costs.missing_room + costs.lost_door
 
 // By planned room and then by measured room: the cost of that pair, and a share of its neighbors'.
 pub type Lookahead { estimates: List<List<Int>> }
 
 pub fn Lookahead.new(site: Site) -> Lookahead {
   own = for_each_pair(site, (planned, measured) => {
-    costs.of_room(site, planned, :whole(measured)) else panic("any whole room has a cost")
+    costs.of_room(site, planned, :whole(measured)) else no_match
   })
 
   var ahead = Lookahead { estimates: own }
@@ -41,7 +42,7 @@ pub fn Lookahead.around(self, site: Site, planned: RoomId, built: Built) -> Int 
 
   nearby = costs.rooms_next_to(site, built)
   total = neighbors.sum(neighbor => {
-    var best = costs.missing_room + costs.lost_door
+    var best = no_match
     for measured in nearby { best = min(best, @estimates[neighbor][measured]) }
     best
   })

@@ -1,5 +1,4 @@
 // Ranks pairings by their cost, and breaks ties.
-import unicode
 import ./costs
 import ./layout { RoomId }
 import ./lengths { Length }
@@ -9,7 +8,7 @@ import ./site { Built, Site }
 import ./walls
 
 // Lower is better, and each field only breaks ties in the one before it.
-pub data Score { cost: Int = 0, cost_ahead: Int = 0, renamed_rooms: Int = 0, distance: Length = 0 }
+pub data Score { cost: Int = 0, cost_ahead: Int = 0, distance: Length = 0 }
 
 pub Score is Ordered
 
@@ -17,21 +16,14 @@ pub fn Score.plus(self, other: Score) -> Score {
   Score {
     cost: @cost + other.cost,
     cost_ahead: @cost_ahead + other.cost_ahead,
-    renamed_rooms: @renamed_rooms + other.renamed_rooms,
     distance: @distance + other.distance,
   }
 }
 
-// Returns none for two rooms that can't be the parts of this one.
+// Returns none if the planned room can't have been built that way.
 pub fn of_room(site: Site, planned: RoomId, built: Built) -> Score? {
   cost = try costs.of_room(site, planned, built)
-  name = unicode.name_key(site.plan.layout.names[planned])
-  keeps_name = built.any(measured => unicode.name_key(site.survey.layout.names[measured]) == name)
-  Score {
-    cost,
-    renamed_rooms: Int(not keeps_name),
-    distance: site.simplest_overlay(planned, built)?.distance() else 0,
-  }
+  Score { cost, distance: site.simplest_overlay(planned, built)?.distance() else 0 }
 }
 
 pub fn of_house(site: Site, pairing: Pairing) -> Score {

@@ -31,7 +31,7 @@ pub fn pair_rooms(site: Site) -> Pairing {
 
   // Moved walls only show once the rooms on both sides are paired, so they're weighed last.
   best = beam.min_by(attempt => scoring.of_house(site, attempt.pairing))
-    else panic("any room may be missing, so the beam is never empty")
+    else panic("any room may be missing or be the room with its name, so the beam is never empty")
   exchanges.improve(site, best.pairing)
 }
 

@@ -16,8 +16,14 @@ fn twin_bedrooms(doors: Str) -> Plan {
   plan_of("Hall 0 0 10 1.5, East 0 1.5 4 3, West 4 1.5 4 3, Bath 8 1.5 2 3", doors)
 }
 
-test "rooms are paired by size, whatever their order and their names" {
-  expect paired(cottage(), "h 7.5 1.5, Den 2 3.5, b 3.5 4, d 4 6", "h-d h-b b-Den") == "h d b Den"
+test "rooms are paired by size, whatever their order" {
+  expect paired(cottage(), "h 7.5 1.5, w 2 3.5, b 3.5 4, d 4 6", "h-d h-b b-w") == "h d b w"
+}
+
+// With the bathroom labeled as the den, it and the bedroom come closest to the den's size.
+test "a mistaken label is believed" {
+  expect paired(cottage(), "h 7.5 1.5, Den 2 3.5, b 3.5 4, d 4 6", "h-d h-b b-Den")
+    == "h Den+b d none"
 }
 
 test "rooms of one size are told apart by what's behind them" {
@@ -26,7 +32,7 @@ test "rooms of one size are told apart by what's behind them" {
   expect paired(twins, "h 10 1.5, a 4 3, b 4 3, c 2 3", "h-a h-b b-c") == "h a b c"
 }
 
-test "names only settle what sizes and doors leave open" {
+test "the plan's names tell lookalike rooms apart" {
   twins = twin_bedrooms("Hall-East Hall-West Hall-Bath")
   expect paired(twins, "h 10 1.5, west 4 3, east 4 3, c 2 3", "h-west h-east h-c")
     == "h east west c"

@@ -12,6 +12,8 @@ pub type Site {
   pub readonly plan: Plan,
   pub readonly survey: Survey,
   pub readonly tolerances: Tolerances,
+  bearer_of: List<RoomId?>,    // By planned room: the measured room that's labeled with its name.
+  named_after: List<RoomId?>,  // By measured room: the planned room whose name is its label.
 }
   claim @plan.unit == @survey.unit and @plan.unit == @tolerances.unit
 
@@ -29,7 +31,9 @@ pub fn Site.new(take plan: Plan, take survey: Survey, tolerances: Tolerances) ->
     fail MixedUnits { plan: plan.unit, survey: survey.unit, tolerances: tolerances.unit }
   }
 
-  Site { plan, survey, tolerances }
+  bearer_of = plan.layout.names.map(name => survey.layout.find(name))
+  named_after = survey.layout.names.map(label => plan.layout.find(label))
+  Site { plan, survey, tolerances, bearer_of, named_after }
 }
 
 // The inspector labeled this measured room with this planned room's name.
@@ -59,6 +63,13 @@ pub fn Built.any(self, test: fn(RoomId) -> Bool) -> Bool {
 }
 
 pub fn Built.has(self, measured: RoomId) -> Bool { @any(room => room == measured) }
+
+// A label that's a planned room's name is taken at its word. That planned room has to include the
+// labeled room, and no other may.
+pub fn Site.labels_allow(self, planned: RoomId, built: Built) -> Bool {
+  if @bearer_of[planned] is some(measured) and not built.has(measured) { return false }
+  not built.any(measured => @named_after[measured] is some(named) and named != planned)
+}
 
 // Whether the inspector found a door from one to the other.
 pub fn Site.connects(self, a: Built, b: Built) -> Bool {
