@@ -153,3 +153,31 @@ test "doubts about lookalike rooms leave out the labeled one" {
   expect report_on(row, "h 9 2, a 3 5, x 3 5, y 3.6 5", "h-a h-x h-y")
     .ends_with("To check on site\n   Sizes and doors can't tell C from B.\n")
 }
+
+// Each wing is a hall with twelve equal bedrooms, and a row of eight closets that lead into each
+// other. Either wing could be the east one, but for the label on its last closet.
+test "a house built to plan passes when one distant label tells two wings apart" {
+  var drawn = "Lobby 0 0 5 5", found = "Lobby 5 5", doors = ""
+  for index, wing in ["East", "West"] {
+    y = 10 + 10 * index
+    drawn += ", {wing} 0 {y} 20 2"
+    doors += " Lobby-{wing}"
+    for room in 0..20 {
+      size = if room < 12 { "3 4" } else { "2 3" }
+      drawn += ", {wing}{room} {room * 3} {y + 2} {size}"
+      doors += if room <= 12 { " {wing}-{wing}{room}" } else { " {wing}{room - 1}-{wing}{room}" }
+    }
+  }
+
+  (east, west) = each(("a", "b"), ("b", "a"))
+  for wing in ["a", "b"] {
+    found += ", {wing} 20 2"
+    for room in 0..20 {
+      found += ", {wing}{room} {if room < 12 { "3 4" } else { "2 3" }}"
+    }
+  }
+
+  found_doors = doors.replace("East", east).replace("West", west).replace("{east}19", "East19")
+  expect report_on(plan_of(drawn, doors), found.replace("{east}19", "East19"), found_doors)
+    .starts_with("No departures")
+}

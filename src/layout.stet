@@ -1,4 +1,5 @@
 // What a plan and a survey have in common: named rooms, the doors between them and an entrance.
+import graph { Network }
 import system
 import unicode
 
@@ -72,6 +73,16 @@ pub fn Layout.doors(self) -> List<(RoomId, RoomId)> {
   }
 
   doors
+}
+
+// For each room, the fewest doors between it and each of the landmarks, or none if there's no way.
+pub fn Layout.doors_away(self, landmarks: [RoomId]) -> List<List<Int?>> {
+  require every room in landmarks { room < @names.size }
+
+  edges = @doors().map(((from, to)) => (Int(from), Int(to)))
+  network = Network.undirected(@names.size, edges) else panic("a door joins two of the rooms")
+  paths = landmarks.map(room => network.shortest_paths([room], List.filled(edges.size, u32(1))))
+  List.filled_by(@names.size, room => paths.map(from_landmark => from_landmark.cost(room)))
 }
 
 // Lists the rooms as someone would meet them who starts at the entrance, and sees all that's behind

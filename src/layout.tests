@@ -21,3 +21,9 @@ test "a name can't be blank or forge a line of the report" {
   expect not is_name(each("", " ", "Den\nNo departures."))
   expect is_name("Salle à manger")
 }
+
+test "a room's distance from a landmark is the fewest doors between them" {
+  doors: List<(Name, Name)> = [("Hall", "Den"), ("Hall", "Bed"), ("Den", "Bed"), ("Bed", "Bath")]
+  layout = Layout(["Hall", "Den", "Bed", "Bath", "Shed"], "Hall", doors)
+  expect layout.doors_away([0, 3]) == [[0, 2], [1, 2], [1, 1], [2, 0], [none, none]]
+}

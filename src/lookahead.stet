@@ -7,13 +7,20 @@ import ./site { Built, Site }
 
 const doors_ahead = 5
 const no_match = costs.missing_room + costs.lost_door
+const misplaced = 100
 
 // By planned room and then by measured room: the cost of that pair, and a share of its neighbors'.
 pub type Lookahead { estimates: List<List<Int>> }
 
 pub fn Lookahead.new(site: Site) -> Lookahead {
+  // A label settles which room is which even if it's too many doors ahead to be seen. So a pair
+  // should also be equally far from each room that has the plan's name.
+  labeled = site.named_after.filter_map(planned => planned)
+  drawn = site.plan.layout.doors_away(labeled)
+  found = site.survey.layout.doors_away(labeled.filter_map(planned => site.bearer_of[planned]))
   own = for_each_pair(site, (planned, measured) => {
-    costs.of_room(site, planned, :whole(measured)) else no_match
+    cost = costs.of_room(site, planned, :whole(measured)) else return no_match
+    if drawn[planned] == found[measured] { cost } else { cost + misplaced }
   })
 
   var ahead = Lookahead { estimates: own }

@@ -12,8 +12,10 @@ pub type Site {
   pub readonly plan: Plan,
   pub readonly survey: Survey,
   pub readonly tolerances: Tolerances,
-  bearer_of: List<RoomId?>,    // By planned room: the measured room that's labeled with its name.
-  named_after: List<RoomId?>,  // By measured room: the planned room whose name is its label.
+  // By planned room: the measured room that's labeled with its name.
+  pub readonly bearer_of: List<RoomId?>,
+  // By measured room: the planned room whose name is its label.
+  pub readonly named_after: List<RoomId?>,
 }
   claim @plan.unit == @survey.unit and @plan.unit == @tolerances.unit
 
