@@ -8,6 +8,9 @@ import ./site { Site }
 // In a row of equal bedrooms, sizes and doors can't say which one grew and which one shrank. This
 // puts the two side by side, where a moved wall explains them.
 pub fn improve(site: Site, take pairing: Pairing) -> Pairing {
+  proved require pairing.keeps_labels(site)
+  claim result.keeps_labels(site)
+
   var best = pairing, best_score = scoring.of_house(site, best)
   loop {
     score_at_start = best_score
@@ -29,12 +32,25 @@ pub fn improve(site: Site, take pairing: Pairing) -> Pairing {
 // A planned room's departure could just as well be in one of its lookalikes.
 pub data Doubt { room: RoomId, lookalikes: List<RoomId> }
 
+pub spec fn is_about_unlabeled_rooms(site: Site, doubt: Doubt) -> Bool {
+  not site.has_label(doubt.room) and every room in doubt.lookalikes { not site.has_label(room) }
+}
+
 pub fn doubts(site: Site, pairing: Pairing, departed: [RoomId]) -> List<Doubt> {
+  proved require pairing.keeps_labels(site)
+  claim every doubt in result { is_about_unlabeled_rooms(site, doubt) }
+
   chosen = scoring.of_house(site, pairing)
   var found = List<Doubt>()
   for index, room in departed {
+    invariant every doubt in found { is_about_unlabeled_rooms(site, doubt) }
+
     var lookalikes = List<RoomId>()
     for other in 0..pairing.built.size {
+      invariant every lookalike in lookalikes {
+        not site.has_label(room) and not site.has_label(lookalike)
+      }
+
       if departed[..index].has(other) or pairing.built[other] == pairing.built[room] { continue }
 
       trial = plausible_exchange(site, pairing, room, other) else continue
@@ -52,6 +68,11 @@ pub fn doubts(site: Site, pairing: Pairing, departed: [RoomId]) -> List<Doubt> {
 // a moved wall would win back. A room that's labeled with the plan's name is never exchanged, since
 // it has no cost as any other room.
 fn plausible_exchange(site: Site, pairing: Pairing, a: RoomId, b: RoomId) -> Pairing? {
+  proved require pairing.keeps_labels(site)
+  claim if result is some(trial) {
+    trial.keeps_labels(site) and (a == b or not (site.has_label(a) or site.has_label(b)))
+  }
+
   trial = pairing.exchanged(a, b)
   after = (try cost_with_doors(site, trial, a)) + (try cost_with_doors(site, trial, b))
   before = (try cost_with_doors(site, pairing, a)) + (try cost_with_doors(site, pairing, b))

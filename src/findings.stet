@@ -37,9 +37,20 @@ spec fn is_one_room_of_planned_size(site: Site, planned: [RoomId], measured: [Ro
 pub spec fn is_sound(site: Site, pairing: Pairing, finding: Finding) -> Bool {
   (every wall in finding.walls { walls.is_borne_out(site, pairing, wall) })
     and (finding.kind is :moved_wall) == (finding.walls.size > 0)
+    and (finding.kind is not :addition or finding.planned.size == 0)
+    and (finding.kind is not :missing or finding.measured.size == 0)
     and (finding.kind is :as_approved)
       == (finding.walls.size == 0
         and is_one_room_of_planned_size(site, finding.planned, finding.measured))
+}
+
+// A measured room is in the same finding as the planned room that it's paired with.
+pub spec fn follows_pairing(site: Site, pairing: Pairing, finding: Finding) -> Bool {
+  every measured in 0..site.survey.rooms.size {
+    if pairing.planned_as.get(measured) is some(some(planned)) {
+      finding.planned.has(planned) == finding.measured.has(measured)
+    }
+  }
 }
 
 pub fn explain(site: Site, pairing: Pairing) -> List<Finding> {
@@ -52,6 +63,7 @@ pub fn explain(site: Site, pairing: Pairing) -> List<Finding> {
   }
 
   claim every finding in result { is_sound(site, pairing, finding) }
+  claim every finding in result { follows_pairing(site, pairing, finding) }
 
   moved = walls.find_moved(site, pairing)
   groups = group_rooms(site, pairing, moved)
@@ -85,6 +97,11 @@ fn group_rooms(site: Site, pairing: Pairing, moved: [MovedWall]) -> Groups {
   claim result.of_measured.size == site.survey.rooms.size
   claim every group in result.of_planned { 0 <= group < result.count }
   claim every group in result.of_measured { 0 <= group < result.count }
+  claim every room, group in result.of_measured {
+    if pairing.planned_as.get(room) is some(some(planned)) {
+      result.of_planned.get(planned) == group
+    }
+  }
 
   var joined = UnionFind()
   for wall in moved { _ = joined.union(wall.before.room, wall.after.room) }
@@ -115,6 +132,8 @@ fn members(groups: [Int], group: Int) -> List<RoomId> {
 fn kind_of(site: Site, planned: [RoomId], measured: [RoomId]) -> Kind {
   claim (result is :as_approved) == is_one_room_of_planned_size(site, planned, measured)
   claim result is not :moved_wall
+  claim if result is :addition { planned.size == 0 }
+  claim if result is :missing { measured.size == 0 }
 
   match (planned, measured) {
     ([], [_]) => :addition

@@ -1,4 +1,5 @@
 // The whole comparison of a house with its plan.
+import unicode
 import ./doors { DoorChange }
 import ./exchanges { Doubt }
 import ./findings { Finding }
@@ -27,9 +28,9 @@ pub fn inspect(site: Site) -> Inspection {
 
   // A room that's labeled with a planned room's name is that room or a part of it. They share a
   // finding, and there's no doubt about it.
-  claim every planned in 0..site.plan.rooms.size {
-    every measured in 0..site.survey.rooms.size {
-      if site.is_labeled(measured, planned) {
+  claim every planned, name in site.plan.layout.names {
+    every measured, label in site.survey.layout.names {
+      if unicode.name_key(label) == unicode.name_key(name) {
         result.pairing.built[planned].has(measured)
           and (every finding in result.findings {
             finding.planned.has(planned) == finding.measured.has(measured)

@@ -17,6 +17,11 @@ pub type Layout {
   pub readonly entrance: RoomId,
   pub readonly neighbors: List<List<RoomId>>,  // For each room, the rooms that its doors lead to.
 }
+  claim every a, first in @names {
+    every b, second in @names {
+      if unicode.name_key(first) == unicode.name_key(second) { a == b }
+    }
+  }
 
 pub type Problem = repeated_name(Name) | unknown_room(Name) | door_to_itself(Name)
 
@@ -34,6 +39,8 @@ pub Problem is Shown {
 pub fn Layout.new(names: [Name], entrance: Name, doors: [(Name, Name)]) -> Layout {
   var ids = Map<Text, RoomId>()
   for id, name in names {
+    invariant every earlier in 0..id { ids.get(unicode.name_key(names[earlier])) == earlier }
+
     key = unicode.name_key(name)
     if ids.has(key) { fail Problem.repeated_name(name) }
     ids[key] = id
@@ -57,6 +64,10 @@ fn look_up(ids: Map<Text, RoomId>, name: Name) -> RoomId {
 }
 
 pub fn Layout.find(self, name: Name) -> RoomId? {
+  claim every room, own in @names {
+    if unicode.name_key(own) == unicode.name_key(name) { result == room }
+  }
+
   key = unicode.name_key(name)
   @names.find_where(own => unicode.name_key(own) == key)
 }
@@ -88,10 +99,14 @@ pub fn Layout.doors_away(self, landmarks: [RoomId]) -> List<List<Int?>> {
 // Lists the rooms as someone would meet them who starts at the entrance, and sees all that's behind
 // one door before trying the next. Rooms that can't be reached that way come last.
 pub fn Layout.walk(self) -> List<RoomId> {
+  claim every room in 0..@names.size { result.has(room) }
+
   var seen = Set<RoomId>(), waiting = List<RoomId>()
   for room in reverse 0..@names.size { waiting.push(room) }
   waiting.push(@entrance)
   while waiting.pop() is some(room) {
+    invariant every other in 0..@names.size { seen.has(other) or waiting.has(other) }
+
     if seen.add(room) { waiting.append(@neighbors[room].reversed()) }
   }
 

@@ -21,6 +21,14 @@ pub fn Pairing.new(site: Site) -> Pairing {
   }
 }
 
+pub spec fn Pairing.covers(self, site: Site) -> Bool {
+  @built.size == site.plan.rooms.size and @planned_as.size == site.survey.rooms.size
+}
+
+pub spec fn Pairing.keeps_labels(self, site: Site) -> Bool {
+  @covers(site) and every planned, built in @built { site.keeps_label(planned, built) }
+}
+
 pub fn Pairing.is_free(self, built: Built) -> Bool {
   not built.any(measured => @planned_as[measured] is not none)
 }

@@ -48,6 +48,7 @@ pub type Plan {
   pub readonly rooms: List<Room>,
   pub readonly layout: Layout,
 }
+  claim @rooms.size == @layout.names.size
 
 pub data Overlap { first: Name, second: Name }
 

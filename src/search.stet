@@ -20,10 +20,17 @@ data Attempt { pairing: Pairing, score: Score }
 data Extension { attempt: Size, built: Built, score: Score }
 
 pub fn pair_rooms(site: Site) -> Pairing {
+  claim result.keeps_labels(site)
+
   ahead = Lookahead(site)
   var beam: List<Attempt> = [Attempt { pairing: Pairing(site), score: Score {} }]
   var is_visited = List.filled(site.plan.rooms.size, false)
-  for planned in site.plan.layout.walk() {
+  route = site.plan.layout.walk()
+  for step, planned in route {
+    invariant is_visited.size == site.plan.rooms.size
+    invariant every room in route[..step] { is_visited.get(room) == true }
+    invariant every attempt in beam { keeps_labels_of(site, attempt.pairing, is_visited, none) }
+
     extensions = shortlist(site, beam, is_visited, planned, choices_for(site, ahead, planned))
     is_visited[planned] = true
     beam = next_beam(site, beam, is_visited, planned, extensions)
@@ -35,6 +42,13 @@ pub fn pair_rooms(site: Site) -> Pairing {
   exchanges.improve(site, best.pairing)
 }
 
+// The visited rooms keep their labels, except for one that's about to be paired.
+spec fn keeps_labels_of(site: Site, pairing: Pairing, is_visited: [Bool], next: RoomId?) -> Bool {
+  pairing.covers(site) and every planned, built in pairing.built {
+    if is_visited.get(planned) == true and planned != next { site.keeps_label(planned, built) }
+  }
+}
+
 // Returns the cheapest ways to pair one more room, in order.
 fn shortlist(
   site: Site,
@@ -43,6 +57,9 @@ fn shortlist(
   planned: RoomId,
   choices: [Choice],
 ) -> List<Extension> {
+  proved require every choice in choices { site.keeps_label(planned, choice.built) }
+  claim every extension in result { site.keeps_label(planned, extension.built) }
+
   var best = List<Extension>()
   for index, attempt in beam {
     cost_to_beat = best.get(shortlist_size - 1)?.score.cost
@@ -72,6 +89,13 @@ fn next_beam(
   planned: RoomId,
   extensions: [Extension],
 ) -> List<Attempt> {
+  proved require every extension in extensions { site.keeps_label(planned, extension.built) }
+  proved require every attempt in beam {
+    keeps_labels_of(site, attempt.pairing, is_visited, planned)
+  }
+
+  claim every attempt in result { keeps_labels_of(site, attempt.pairing, is_visited, none) }
+
   is_finished = site.plan.layout.neighbors.map(rooms => rooms.all(room => is_visited[room]))
   var kept = List<Attempt>(), seen = Set<List<Role>>()
   for extension in extensions {
@@ -121,6 +145,8 @@ fn lost_doors(
 
 // Lists all that a planned room could have been built as, cheapest first.
 fn choices_for(site: Site, ahead: Lookahead, planned: RoomId) -> List<Choice> {
+  claim every choice in result { site.keeps_label(planned, choice.built) }
+
   var candidates: List<Built> = [:missing]
   for measured in 0..site.survey.rooms.size {
     candidates.push(:whole(measured))

@@ -18,6 +18,15 @@ pub type Site {
   pub readonly named_after: List<RoomId?>,
 }
   claim @plan.unit == @survey.unit and @plan.unit == @tolerances.unit
+  claim @bearer_of.size == @plan.rooms.size
+  claim every bearer in @bearer_of {
+    if bearer is some(measured) { measured < @survey.rooms.size }
+  }
+  claim every planned, name in @plan.layout.names {
+    every measured, label in @survey.layout.names {
+      if unicode.name_key(label) == unicode.name_key(name) { @bearer_of[planned] == measured }
+    }
+  }
 
 pub data MixedUnits { plan: Unit, survey: Unit, tolerances: Unit }
 
@@ -36,13 +45,6 @@ pub fn Site.new(take plan: Plan, take survey: Survey, tolerances: Tolerances) ->
   bearer_of = plan.layout.names.map(name => survey.layout.find(name))
   named_after = survey.layout.names.map(label => plan.layout.find(label))
   Site { plan, survey, tolerances, bearer_of, named_after }
-}
-
-// The inspector labeled this measured room with this planned room's name.
-pub spec fn Site.is_labeled(self, measured: RoomId, planned: RoomId) -> Bool {
-  @survey.layout.names.get(measured) is some(label)
-    and @plan.layout.names.get(planned) is some(name)
-    and unicode.name_key(label) == unicode.name_key(name)
 }
 
 // The measured rooms that stand where one room was planned.
@@ -65,6 +67,15 @@ pub fn Built.any(self, test: fn(RoomId) -> Bool) -> Bool {
 }
 
 pub fn Built.has(self, measured: RoomId) -> Bool { @any(room => room == measured) }
+
+pub spec fn Site.has_label(self, planned: RoomId) -> Bool {
+  @bearer_of.get(planned) is some(some(_))
+}
+
+// If a room is labeled with this planned room's name, it's in `built`.
+pub spec fn Site.keeps_label(self, planned: RoomId, built: Built) -> Bool {
+  if @bearer_of.get(planned) is some(some(measured)) { built.has(measured) }
+}
 
 // A label that's a planned room's name is taken at its word. That planned room has to include the
 // labeled room, and no other may.

@@ -27,6 +27,7 @@ pub type Survey {
   pub readonly rooms: List<Sides>,
   pub readonly layout: Layout,
 }
+  claim @rooms.size == @layout.names.size
 
 pub fn Survey.new(notes: Notes) -> Survey {
   Survey {
