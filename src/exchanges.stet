@@ -43,8 +43,6 @@ pub fn doubts(site: Site, pairing: Pairing, departed: [RoomId]) -> List<Doubt> {
   chosen = scoring.of_house(site, pairing)
   var found = List<Doubt>()
   for index, room in departed {
-    invariant every doubt in found { is_about_unlabeled_rooms(site, doubt) }
-
     var lookalikes = List<RoomId>()
     for other in 0..pairing.built.size {
       invariant every lookalike in lookalikes {

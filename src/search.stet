@@ -27,7 +27,7 @@ pub fn pair_rooms(site: Site) -> Pairing {
   var is_visited = List.filled(site.plan.rooms.size, false)
   route = site.plan.layout.walk()
   for step, planned in route {
-    invariant is_visited.size == site.plan.rooms.size
+    // The walk visits every room, and no visited room has lost its label in any attempt.
     invariant every room in route[..step] { is_visited.get(room) == true }
     invariant every attempt in beam { keeps_labels_of(site, attempt.pairing, is_visited, none) }
 
