@@ -29,3 +29,12 @@ test "$code" = 1
 grep -q '^1 departure from' out
 grep -q 'moved 0.4 m' out
 test "$(grep -c 'was measured as' out)" = 201
+
+# With the plan's names, the rooms that changed are known, and they aren't neighbors.
+sed 's/"M/"P/g' survey > labeled
+code=0
+"$PROGRAM" plan labeled tolerances > out || code=$?
+test "$code" = 1
+grep -q '^2 departures from' out
+test "$(grep -c 'Resized room' out)" = 2
+test "$(grep -c '^   \(P[0-9]*\) (.*) was measured as \1 (' out)" = 200
