@@ -6,6 +6,7 @@ import ./exchanges
 import ./layout { RoomId }
 import ./lookahead { Lookahead }
 import ./pairing { Pairing }
+import ./perfect_fit
 import ./scoring { Score }
 import ./site { Built, Site }
 import ./sizing
@@ -20,6 +21,15 @@ data Attempt { pairing: Pairing, score: Score }
 data Extension { attempt: Size, built: Built, score: Score }
 
 pub fn pair_rooms(site: Site) -> Pairing {
+  claim result.keeps_labels(site)
+
+  // The beam can miss things, so no house is accused until it's sure that no perfect fit exists.
+  cheapest = cheapest_found(site)
+  if perfect_fit.is_perfect(site, cheapest) { return cheapest }
+  perfect_fit.find(site) else cheapest
+}
+
+fn cheapest_found(site: Site) -> Pairing {
   claim result.keeps_labels(site)
 
   ahead = Lookahead(site)
