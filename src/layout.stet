@@ -22,6 +22,13 @@ pub type Layout {
       if unicode.name_key(first) == unicode.name_key(second) { a == b }
     }
   }
+  claim @entrance < @names.size and @neighbors.size == @names.size
+  // A door joins two of the rooms, and works both ways.
+  claim every from, rooms in @neighbors {
+    every to in rooms {
+      to != from and to < @neighbors.size and @neighbors[to].has(from)
+    }
+  }
 
 pub type Problem = repeated_name(Name) | unknown_room(Name) | door_to_itself(Name)
 
@@ -35,11 +42,30 @@ pub Problem is Shown {
   }
 }
 
+spec fn is_same_name(a: Name, b: Name) -> Bool { unicode.name_key(a) == unicode.name_key(b) }
+
+spec fn joins(door: (Name, Name), a: Name, b: Name) -> Bool {
+  (is_same_name(door.0, a) and is_same_name(door.1, b))
+    or (is_same_name(door.0, b) and is_same_name(door.1, a))
+}
+
+// It has just the rooms, the entrance and the doors that a file gives.
+pub spec fn Layout.is_as_noted(self, names: [Name], entrance: Name, doors: [(Name, Name)]) -> Bool {
+  @names == names and is_same_name(@names[@entrance], entrance) and every a, first in @names {
+    every b, second in @names {
+      @neighbors[a].has(b) == doors.any(door => joins(door, first, second))
+    }
+  }
+}
+
 // A door that's noted from both of its sides counts once.
 pub fn Layout.new(names: [Name], entrance: Name, doors: [(Name, Name)]) -> Layout {
+  claim if succeeds { result.is_as_noted(names, entrance, doors) }
+
   var ids = Map<Text, RoomId>()
   for id, name in names {
     invariant every earlier in 0..id { ids.get(unicode.name_key(names[earlier])) == earlier }
+    invariant every key, room in ids { room < id and unicode.name_key(names[room]) == key }
 
     key = unicode.name_key(name)
     if ids.has(key) { fail Problem.repeated_name(name) }
@@ -47,7 +73,18 @@ pub fn Layout.new(names: [Name], entrance: Name, doors: [(Name, Name)]) -> Layou
   }
 
   var neighbors = List.filled(names.size, List<RoomId>())
-  for (from_name, to_name) in doors {
+  for index, (from_name, to_name) in doors {
+    invariant neighbors.size == names.size
+    invariant every a, rooms in neighbors {
+      every b in rooms { b != a and b < neighbors.size and neighbors[b].has(a) }
+    }
+
+    invariant every a, first in names {
+      every b, second in names {
+        neighbors[a].has(b) == doors[..index].any(door => joins(door, first, second))
+      }
+    }
+
     from = look_up(ids, from_name)
     to = look_up(ids, to_name)
     if from == to { fail Problem.door_to_itself(from_name) }
@@ -76,6 +113,16 @@ pub fn Layout.has_door(self, from: RoomId, to: RoomId) -> Bool { @neighbors[from
 
 // Lists each door once.
 pub fn Layout.doors(self) -> List<(RoomId, RoomId)> {
+  claim every door in result {
+    door.0 < door.1 < @names.size and @neighbors[door.0].has(door.1)
+  }
+
+  claim every from, rooms in @neighbors {
+    every to in rooms {
+      if from < to { result.has((from, to)) }
+    }
+  }
+
   var doors = List<(RoomId, RoomId)>()
   for from, rooms in @neighbors {
     for to in rooms {

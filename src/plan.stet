@@ -59,6 +59,16 @@ pub Overlap is Shown {
 }
 
 pub fn Plan.new(drawing: Drawing) -> Plan {
+  claim if succeeds {
+    result.rooms == drawing.rooms
+      and result.wall_thickness == drawing.wall_thickness
+      and result.layout.is_as_noted(
+        drawing.rooms.map(room => room.name),
+        drawing.entrance,
+        drawing.doors,
+      )
+  }
+
   rooms = drawing.rooms
   layout = Layout(rooms.map(room => room.name), drawing.entrance, drawing.doors)
   for id, room in rooms {

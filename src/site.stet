@@ -38,6 +38,10 @@ pub MixedUnits is Shown {
 }
 
 pub fn Site.new(take plan: Plan, take survey: Survey, tolerances: Tolerances) -> Site {
+  claim if succeeds {
+    (result.plan, result.survey, result.tolerances) == (old plan, old survey, tolerances)
+  }
+
   if survey.unit != plan.unit or tolerances.unit != plan.unit {
     fail MixedUnits { plan: plan.unit, survey: survey.unit, tolerances: tolerances.unit }
   }

@@ -30,6 +30,14 @@ pub type Survey {
   claim @rooms.size == @layout.names.size
 
 pub fn Survey.new(notes: Notes) -> Survey {
+  claim if succeeds {
+    result.layout.is_as_noted(notes.rooms.map(room => room.name), notes.entrance, notes.doors)
+      and every id, room in notes.rooms {
+        result.rooms[id].short == min(room.length, room.width)
+          and result.rooms[id].long == max(room.length, room.width)
+      }
+  }
+
   Survey {
     unit: notes.unit,
     rooms: notes.rooms.map(room => Sides(room.length, room.width)),
