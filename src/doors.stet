@@ -8,22 +8,75 @@ pub type DoorChange =
   | added(RoomId, RoomId)    // Between two measured rooms.
   | removed(RoomId, RoomId)  // Between two planned rooms.
 
+// The inspector found this door. It leads into an addition, or joins two planned rooms that the
+// plan doesn't join.
+spec fn is_added(site: Site, pairing: Pairing, from: RoomId, to: RoomId) -> Bool {
+  site.survey.layout.is_door(from, to) and match (pairing.owner(from), pairing.owner(to)) {
+    (some(a), some(b)) => a != b and not site.plan.layout.is_door(a, b)
+    else => true
+  }
+}
+
+// The plan has this door, and both of its rooms were found, but no door joins any of their parts.
+spec fn is_removed(site: Site, pairing: Pairing, from: RoomId, to: RoomId) -> Bool {
+  a = pairing.built.get(from) else return false
+  b = pairing.built.get(to) else return false
+  site.plan.layout.is_door(from, to)
+    and a is not :missing
+    and b is not :missing
+    and not a.any(first => b.any(second => site.survey.layout.is_door(first, second)))
+}
+
+// A door is named with its lower room first.
+spec fn is_real(site: Site, pairing: Pairing, change: DoorChange) -> Bool {
+  match change {
+    :moved_entrance => pairing.owner(site.survey.layout.entrance) != site.plan.layout.entrance
+    :added(from, to) => from < to and is_added(site, pairing, from, to)
+    :removed(from, to) => from < to and is_removed(site, pairing, from, to)
+  }
+}
+
+pub spec fn are_the_changes(site: Site, pairing: Pairing, listed: [DoorChange]) -> Bool {
+  (every change in listed { is_real(site, pairing, change) })
+    and (every change: DoorChange {
+      if is_real(site, pairing, change) { listed.has(change) }
+    })
+}
+
 // A door in a new partition and the doors of a missing room are left out, since those rooms'
 // findings cover them.
 pub fn changes(site: Site, pairing: Pairing) -> List<DoorChange> {
+  claim are_the_changes(site, pairing, result)
+
   var found = List<DoorChange>()
   if pairing.planned_as[site.survey.layout.entrance] != site.plan.layout.entrance {
     found.push(:moved_entrance)
   }
 
-  for (from, to) in site.survey.layout.doors() {
+  noted = site.survey.layout.doors()
+  for index, (from, to) in noted {
+    invariant if is_real(site, pairing, :moved_entrance) { found.has(:moved_entrance) }
+    invariant every door in noted[..index] {
+      if is_added(site, pairing, door.0, door.1) { found.has(:added(door.0, door.1)) }
+    }
+
     is_expected = pairing.planned_as[from] is some(a)
       and pairing.planned_as[to] is some(b)
       and (a == b or site.plan.layout.has_door(a, b))
     if not is_expected { found.push(:added(from, to)) }
   }
 
-  for (from, to) in site.plan.layout.doors() {
+  drawn = site.plan.layout.doors()
+  for index, (from, to) in drawn {
+    invariant if is_real(site, pairing, :moved_entrance) { found.has(:moved_entrance) }
+    invariant every door in noted {
+      if is_added(site, pairing, door.0, door.1) { found.has(:added(door.0, door.1)) }
+    }
+
+    invariant every door in drawn[..index] {
+      if is_removed(site, pairing, door.0, door.1) { found.has(:removed(door.0, door.1)) }
+    }
+
     (a, b) = (pairing.built[from], pairing.built[to])
     if a is not :missing and b is not :missing and not site.connects(a, b) {
       found.push(:removed(from, to))

@@ -25,6 +25,7 @@ pub fn inspect(site: Site) -> Inspection {
   }
 
   claim every finding in result.findings { findings.is_sound(site, result.pairing, finding) }
+  claim doors.are_the_changes(site, result.pairing, result.door_changes)
 
   // A room that's labeled with a planned room's name is that room or a part of it. They share a
   // finding, and there's no doubt about it.

@@ -109,14 +109,15 @@ pub fn Layout.find(self, name: Name) -> RoomId? {
   @names.find_where(own => unicode.name_key(own) == key)
 }
 
+pub spec fn Layout.is_door(self, from: RoomId, to: RoomId) -> Bool {
+  @neighbors.get(from) is some(rooms) and rooms.has(to)
+}
+
 pub fn Layout.has_door(self, from: RoomId, to: RoomId) -> Bool { @neighbors[from].has(to) }
 
 // Lists each door once.
 pub fn Layout.doors(self) -> List<(RoomId, RoomId)> {
-  claim every door in result {
-    door.0 < door.1 < @names.size and @neighbors[door.0].has(door.1)
-  }
-
+  claim every door in result { door.0 < door.1 and @is_door(door.0, door.1) }
   claim every from, rooms in @neighbors {
     every to in rooms {
       if from < to { result.has((from, to)) }

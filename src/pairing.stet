@@ -9,6 +9,7 @@ pub type Pairing {
   claim every planned, built in @built {
     every measured, owner in @planned_as { built.has(measured) == (owner == planned) }
   }
+  claim every built in @built { not built.any(measured => measured >= @planned_as.size) }
   claim every owner in @planned_as {
     if owner is some(planned) { planned < @built.size }
   }
@@ -24,6 +25,8 @@ pub fn Pairing.new(site: Site) -> Pairing {
 pub spec fn Pairing.covers(self, site: Site) -> Bool {
   @built.size == site.plan.rooms.size and @planned_as.size == site.survey.rooms.size
 }
+
+pub spec fn Pairing.owner(self, measured: RoomId) -> RoomId? { @planned_as.get(measured) else none }
 
 pub spec fn Pairing.keeps_labels(self, site: Site) -> Bool {
   @covers(site) and every planned, built in @built { site.keeps_label(planned, built) }
