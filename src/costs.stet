@@ -23,7 +23,7 @@ pub const negligible = 25
 // The part of the cost that doesn't depend on how other rooms are paired. It's none if the labels
 // rule the pair out, and for two rooms that can't be the parts of this one.
 pub fn of_room(site: Site, planned: RoomId, built: Built) -> Int? {
-  claim if result is not none { site.keeps_label(planned, built) }
+  claim if result is not none { site.allows(planned, built) }
 
   if not site.labels_allow(planned, built) { return none }
 

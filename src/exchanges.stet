@@ -8,8 +8,8 @@ import ./site { Site }
 // In a row of equal bedrooms, sizes and doors can't say which one grew and which one shrank. This
 // puts the two side by side, where a moved wall explains them.
 pub fn improve(site: Site, take pairing: Pairing) -> Pairing {
-  proved require pairing.keeps_labels(site)
-  claim result.keeps_labels(site)
+  proved require pairing.is_allowed(site)
+  claim result.is_allowed(site)
 
   var best = pairing, best_score = scoring.of_house(site, best)
   loop {
@@ -37,7 +37,7 @@ pub spec fn is_about_unlabeled_rooms(site: Site, doubt: Doubt) -> Bool {
 }
 
 pub fn doubts(site: Site, pairing: Pairing, departed: [RoomId]) -> List<Doubt> {
-  proved require pairing.keeps_labels(site)
+  proved require pairing.is_allowed(site)
   claim every doubt in result { is_about_unlabeled_rooms(site, doubt) }
 
   chosen = scoring.of_house(site, pairing)
@@ -66,9 +66,9 @@ pub fn doubts(site: Site, pairing: Pairing, departed: [RoomId]) -> List<Doubt> {
 // a moved wall would win back. A room that's labeled with the plan's name is never exchanged, since
 // it has no cost as any other room.
 fn plausible_exchange(site: Site, pairing: Pairing, a: RoomId, b: RoomId) -> Pairing? {
-  proved require pairing.keeps_labels(site)
+  proved require pairing.is_allowed(site)
   claim if result is some(trial) {
-    trial.keeps_labels(site) and (a == b or not (site.has_label(a) or site.has_label(b)))
+    trial.is_allowed(site) and (a == b or not (site.has_label(a) or site.has_label(b)))
   }
 
   trial = pairing.exchanged(a, b)

@@ -27,6 +27,9 @@ pub fn inspect(site: Site) -> Inspection {
   claim every finding in result.findings { findings.is_sound(site, result.pairing, finding) }
   claim doors.are_the_changes(site, result.pairing, result.door_changes)
 
+  // An addition is never passed off as half of a room that still has its planned size.
+  claim every planned, built in result.pairing.built { site.hides_no_addition(planned, built) }
+
   // A room that's labeled with a planned room's name is that room or a part of it. They share a
   // finding, and there's no doubt about it.
   claim every planned, name in site.plan.layout.names {

@@ -28,8 +28,8 @@ pub spec fn Pairing.covers(self, site: Site) -> Bool {
 
 pub spec fn Pairing.owner(self, measured: RoomId) -> RoomId? { @planned_as.get(measured) else none }
 
-pub spec fn Pairing.keeps_labels(self, site: Site) -> Bool {
-  @covers(site) and every planned, built in @built { site.keeps_label(planned, built) }
+pub spec fn Pairing.is_allowed(self, site: Site) -> Bool {
+  @covers(site) and every planned, built in @built { site.allows(planned, built) }
 }
 
 pub fn Pairing.is_free(self, built: Built) -> Bool {

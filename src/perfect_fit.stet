@@ -16,7 +16,7 @@ data Pair { planned: RoomId, measured: RoomId }
 data Distances { drawn: List<List<Int?>>, found: List<List<Int?>> }
 
 pub fn is_perfect(site: Site, pairing: Pairing) -> Bool {
-  claim if result and pairing.covers(site) { pairing.keeps_labels(site) }
+  claim if result and pairing.covers(site) { pairing.is_allowed(site) }
 
   for planned, built in pairing.built {
     :whole(measured) = built else return false
@@ -27,7 +27,7 @@ pub fn is_perfect(site: Site, pairing: Pairing) -> Bool {
 }
 
 pub fn find(site: Site) -> Pairing? {
-  claim if result is some(pairing) { pairing.keeps_labels(site) }
+  claim if result is some(pairing) { pairing.is_allowed(site) }
 
   if site.plan.rooms.size != site.survey.rooms.size { return none }
 

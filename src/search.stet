@@ -21,7 +21,7 @@ data Attempt { pairing: Pairing, score: Score }
 data Extension { attempt: Size, built: Built, score: Score }
 
 pub fn pair_rooms(site: Site) -> Pairing {
-  claim result.keeps_labels(site)
+  claim result.is_allowed(site)
 
   // The beam can miss things, so no house is accused until it's sure that no perfect fit exists.
   cheapest = cheapest_found(site)
@@ -30,16 +30,16 @@ pub fn pair_rooms(site: Site) -> Pairing {
 }
 
 fn cheapest_found(site: Site) -> Pairing {
-  claim result.keeps_labels(site)
+  claim result.is_allowed(site)
 
   ahead = Lookahead(site)
   var beam: List<Attempt> = [Attempt { pairing: Pairing(site), score: Score {} }]
   var is_visited = List.filled(site.plan.rooms.size, false)
   route = site.plan.layout.walk()
   for step, planned in route {
-    // The walk visits every room, and no visited room has lost its label in any attempt.
+    // The walk visits every room, and every attempt pairs the visited rooms as the rules allow.
     invariant every room in route[..step] { is_visited.get(room) == true }
-    invariant every attempt in beam { keeps_labels_of(site, attempt.pairing, is_visited, none) }
+    invariant every attempt in beam { is_allowed_so_far(site, attempt.pairing, is_visited, none) }
 
     extensions = shortlist(site, beam, is_visited, planned, choices_for(site, ahead, planned))
     is_visited[planned] = true
@@ -52,10 +52,10 @@ fn cheapest_found(site: Site) -> Pairing {
   exchanges.improve(site, best.pairing)
 }
 
-// The visited rooms keep their labels, except for one that's about to be paired.
-spec fn keeps_labels_of(site: Site, pairing: Pairing, is_visited: [Bool], next: RoomId?) -> Bool {
+// The visited rooms are paired as the rules allow, except for one that's about to be paired.
+spec fn is_allowed_so_far(site: Site, pairing: Pairing, is_visited: [Bool], next: RoomId?) -> Bool {
   pairing.covers(site) and every planned, built in pairing.built {
-    if is_visited.get(planned) == true and planned != next { site.keeps_label(planned, built) }
+    if is_visited.get(planned) == true and planned != next { site.allows(planned, built) }
   }
 }
 
@@ -67,8 +67,8 @@ fn shortlist(
   planned: RoomId,
   choices: [Choice],
 ) -> List<Extension> {
-  proved require every choice in choices { site.keeps_label(planned, choice.built) }
-  claim every extension in result { site.keeps_label(planned, extension.built) }
+  proved require every choice in choices { site.allows(planned, choice.built) }
+  claim every extension in result { site.allows(planned, extension.built) }
 
   var best = List<Extension>()
   for index, attempt in beam {
@@ -99,12 +99,12 @@ fn next_beam(
   planned: RoomId,
   extensions: [Extension],
 ) -> List<Attempt> {
-  proved require every extension in extensions { site.keeps_label(planned, extension.built) }
+  proved require every extension in extensions { site.allows(planned, extension.built) }
   proved require every attempt in beam {
-    keeps_labels_of(site, attempt.pairing, is_visited, planned)
+    is_allowed_so_far(site, attempt.pairing, is_visited, planned)
   }
 
-  claim every attempt in result { keeps_labels_of(site, attempt.pairing, is_visited, none) }
+  claim every attempt in result { is_allowed_so_far(site, attempt.pairing, is_visited, none) }
 
   is_finished = site.plan.layout.neighbors.map(rooms => rooms.all(room => is_visited[room]))
   var kept = List<Attempt>(), seen = Set<List<Role>>()
@@ -155,7 +155,7 @@ fn lost_doors(
 
 // Lists all that a planned room could have been built as, cheapest first.
 fn choices_for(site: Site, ahead: Lookahead, planned: RoomId) -> List<Choice> {
-  claim every choice in result { site.keeps_label(planned, choice.built) }
+  claim every choice in result { site.allows(planned, choice.built) }
 
   var candidates: List<Built> = [:missing]
   for measured in 0..site.survey.rooms.size {

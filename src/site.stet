@@ -77,8 +77,27 @@ pub spec fn Site.has_label(self, planned: RoomId) -> Bool {
 }
 
 // If a room is labeled with this planned room's name, it's in `built`.
-pub spec fn Site.keeps_label(self, planned: RoomId, built: Built) -> Bool {
+spec fn Site.keeps_label(self, planned: RoomId, built: Built) -> Bool {
   if @bearer_of.get(planned) is some(some(measured)) { built.has(measured) }
+}
+
+// The measured room is within tolerance of the planned one.
+pub spec fn Site.has_size_of(self, planned: RoomId, measured: RoomId) -> Bool {
+  @plan.rooms.get(planned) is some(room)
+    and @survey.rooms.get(measured) is some(sides)
+    and sizing.is_within(room, sides, @tolerances.side)
+}
+
+// A divided room has two different parts, and neither of them has the size of the whole.
+pub spec fn Site.hides_no_addition(self, planned: RoomId, built: Built) -> Bool {
+  if built is :divided(a, b) {
+    a != b and not @has_size_of(planned, a) and not @has_size_of(planned, b)
+  }
+}
+
+// The rules that bind the search, whatever a pairing costs.
+pub spec fn Site.allows(self, planned: RoomId, built: Built) -> Bool {
+  @keeps_label(planned, built) and @hides_no_addition(planned, built)
 }
 
 // A label that's a planned room's name is taken at its word. That planned room has to include the
@@ -107,11 +126,13 @@ pub spec fn Site.is_overlay(self, planned: RoomId, built: Built, overlay: Overla
 
 pub fn Site.overlays(self, planned: RoomId, built: Built) -> List<Overlay> {
   claim every overlay in result { @is_overlay(planned, built, overlay) }
+  claim if not result.is_empty() { @hides_no_addition(planned, built) }
 
   room = @plan.rooms[planned]
   match built {
     :missing => []
     :whole(measured) => copy sizing.whole_overlays(room, @survey.rooms[measured])[..]
+    :divided(a, b) if a == b => []
     :divided(a, b) => sizing.divided_overlays(room, @survey.rooms[a], @survey.rooms[b], @tolerances)
   }
 }
