@@ -44,16 +44,46 @@ pub spec fn is_sound(site: Site, pairing: Pairing, finding: Finding) -> Bool {
         and is_one_room_of_planned_size(site, finding.planned, finding.measured))
 }
 
-// A measured room is in the same finding as the planned room that it's paired with.
+// Each of the rooms exists, and is listed once.
+spec fn are_rooms(rooms: [RoomId], count: Int) -> Bool {
+  every index, room in rooms { room < count and not rooms[..index].has(room) }
+}
+
+// A measured room is in the same finding as the planned room that it's paired with. If it's paired
+// with none, it's an addition. So the report, which prints from the pairing, prints just these.
 pub spec fn follows_pairing(site: Site, pairing: Pairing, finding: Finding) -> Bool {
-  every measured in 0..site.survey.rooms.size {
-    if pairing.planned_as.get(measured) is some(some(planned)) {
-      finding.planned.has(planned) == finding.measured.has(measured)
+  are_rooms(finding.planned, site.plan.rooms.size)
+    and are_rooms(finding.measured, site.survey.rooms.size)
+    and every measured in 0..site.survey.rooms.size {
+      match pairing.owner(measured) {
+        some(planned) => finding.planned.has(planned) == finding.measured.has(measured)
+        none => if finding.measured.has(measured) { finding.kind is :addition }
+      }
     }
+}
+
+// Without a moved wall, a finding is about one room, and its kind says what became of that room.
+pub spec fn has_its_kind(site: Site, pairing: Pairing, finding: Finding) -> Bool {
+  if finding.kind is :moved_wall { return true }
+
+  match (finding.planned, finding.measured) {
+    ([], [measured]) => finding.kind is :addition and pairing.owner(measured) is none
+    ([planned], _) => match pairing.built.get(planned) {
+      some(:missing) => finding.kind is :missing
+      some(:divided(_, _)) => finding.kind is :divided
+      some(:whole(measured)) => if site.has_size_of(planned, measured) {
+        finding.kind is :as_approved
+      } else {
+        finding.kind is :resized
+      }
+      none => false
+    }
+    else => false
   }
 }
 
 pub fn explain(site: Site, pairing: Pairing) -> List<Finding> {
+  proved require pairing.is_allowed(site)
   claim every room in 0..site.plan.rooms.size {
     result.count(finding => finding.planned.has(room)) == 1
   }
@@ -64,6 +94,7 @@ pub fn explain(site: Site, pairing: Pairing) -> List<Finding> {
 
   claim every finding in result { is_sound(site, pairing, finding) }
   claim every finding in result { follows_pairing(site, pairing, finding) }
+  claim every finding in result { has_its_kind(site, pairing, finding) }
 
   moved = walls.find_moved(site, pairing)
   groups = group_rooms(site, pairing, moved)
@@ -83,7 +114,20 @@ pub fn explain(site: Site, pairing: Pairing) -> List<Finding> {
 
     own_walls = moved.filter(wall => planned.has(wall.before.room))
     kind = if own_walls.is_empty() { kind_of(site, planned, measured) } else { Kind.moved_wall }
-    findings.push(Finding { kind, planned, measured, walls: own_walls })
+    prove if planned.size > 0 {
+      planned.has(planned[0]) and groups.of_planned[planned[0]] == group
+    }
+
+    prove every room in measured { groups.of_measured[room] == group }
+    prove every room in measured {
+      if pairing.owner(room) is none { planned.size == 0 }
+    }
+
+    prove if planned.size == 0 { own_walls.is_empty() }
+    finding = Finding { kind, planned, measured, walls: own_walls }
+    prove follows_pairing(site, pairing, finding)
+    proof counts_give_the_kind(site, pairing, finding)
+    findings.push(finding)
   }
 
   findings
@@ -95,11 +139,12 @@ data Groups { count: Int, of_planned: List<Int>, of_measured: List<Int> }
 fn group_rooms(site: Site, pairing: Pairing, moved: [MovedWall]) -> Groups {
   claim result.of_planned.size == site.plan.rooms.size
   claim result.of_measured.size == site.survey.rooms.size
-  claim every group in result.of_planned { 0 <= group < result.count }
+  claim every group in result.of_planned { 0 <= group < result.of_planned.size <= result.count }
   claim every group in result.of_measured { 0 <= group < result.count }
   claim every room, group in result.of_measured {
-    if pairing.planned_as.get(room) is some(some(planned)) {
-      result.of_planned.get(planned) == group
+    match pairing.owner(room) {
+      some(planned) => result.of_planned.get(planned) == group
+      none => group == result.of_planned.size + room
     }
   }
 
@@ -119,6 +164,7 @@ fn group_rooms(site: Site, pairing: Pairing, moved: [MovedWall]) -> Groups {
 
 fn members(groups: [Int], group: Int) -> List<RoomId> {
   claim every room, own in groups { result.has(room) == (own == group) }
+  claim are_rooms(result, groups.size)
 
   var rooms = List<RoomId>()
   for room, own in groups {
@@ -128,12 +174,51 @@ fn members(groups: [Int], group: Int) -> List<RoomId> {
   rooms
 }
 
+// What the numbers of rooms say about a finding that has no moved wall.
+spec fn suits_counts(site: Site, kind: Kind, planned: [RoomId], measured: [RoomId]) -> Bool {
+  planned.size <= 1
+    and measured.size <= planned.size + 1
+    and kind is not :moved_wall
+    and (kind is :addition) == (planned.size == 0)
+    and (kind is :missing) == (measured.size == 0)
+    and (kind is :divided) == (measured.size == 2)
+    and (kind is :as_approved) == is_one_room_of_planned_size(site, planned, measured)
+}
+
+proof fn counts_give_the_kind(site: Site, pairing: Pairing, finding: Finding) {
+  require pairing.is_allowed(site) and follows_pairing(site, pairing, finding)
+  require finding.kind is :moved_wall
+    or suits_counts(site, finding.kind, finding.planned, finding.measured)
+  claim has_its_kind(site, pairing, finding)
+
+  parts = finding.measured
+  prove if parts.size >= 1 { parts.has(parts[0]) }
+  prove if parts.size >= 2 { parts.has(parts[1]) and parts[0] != parts[1] }
+  if finding.kind is not :moved_wall and finding.planned is [planned] {
+    prove every room in 0..site.survey.rooms.size {
+      pairing.built[planned].has(room) == parts.has(room)
+    }
+
+    match pairing.built[planned] {
+      :missing => { prove parts.size == 0 }
+      :whole(room) => {
+        prove parts.has(room) and parts.size == 1 and parts[0] == room
+      }
+      :divided(a, b) => {
+        prove site.allows(planned, pairing.built[planned])
+        prove a != b
+        prove a < site.survey.rooms.size and b < site.survey.rooms.size
+        prove pairing.built[planned].has(a) and pairing.built[planned].has(b)
+        prove parts.has(a) and parts.has(b)
+        prove parts.size == 2
+      }
+    }
+  }
+}
+
 // Without a moved wall, a finding has at most one planned room.
 fn kind_of(site: Site, planned: [RoomId], measured: [RoomId]) -> Kind {
-  claim (result is :as_approved) == is_one_room_of_planned_size(site, planned, measured)
-  claim result is not :moved_wall
-  claim if result is :addition { planned.size == 0 }
-  claim if result is :missing { measured.size == 0 }
+  claim suits_counts(site, result, planned, measured)
 
   match (planned, measured) {
     ([], [_]) => :addition
