@@ -82,6 +82,16 @@ pub spec fn has_its_kind(site: Site, pairing: Pairing, finding: Finding) -> Bool
   }
 }
 
+// A moved wall's two rooms are in its finding, and no room is there without a wall of its own.
+pub spec fn Finding.has_its_walls_rooms(self) -> Bool {
+  (every wall in @walls {
+    @planned.has(wall.before.room) and @planned.has(wall.after.room)
+  })
+    and (@walls.is_empty() or every room in @planned {
+      any wall in @walls { wall.borders(room) }
+    })
+}
+
 pub fn explain(site: Site, pairing: Pairing) -> List<Finding> {
   proved require pairing.is_allowed(site)
   claim every room in 0..site.plan.rooms.size {
@@ -95,6 +105,7 @@ pub fn explain(site: Site, pairing: Pairing) -> List<Finding> {
   claim every finding in result { is_sound(site, pairing, finding) }
   claim every finding in result { follows_pairing(site, pairing, finding) }
   claim every finding in result { has_its_kind(site, pairing, finding) }
+  claim every finding in result { finding.has_its_walls_rooms() }
 
   moved = walls.find_moved(site, pairing)
   groups = group_rooms(site, pairing, moved)
@@ -127,6 +138,7 @@ pub fn explain(site: Site, pairing: Pairing) -> List<Finding> {
     finding = Finding { kind, planned, measured, walls: own_walls }
     prove follows_pairing(site, pairing, finding)
     proof counts_give_the_kind(site, pairing, finding)
+    prove finding.has_its_walls_rooms()
     findings.push(finding)
   }
 
@@ -137,6 +149,10 @@ pub fn explain(site: Site, pairing: Pairing) -> List<Finding> {
 data Groups { count: Int, of_planned: List<Int>, of_measured: List<Int> }
 
 fn group_rooms(site: Site, pairing: Pairing, moved: [MovedWall]) -> Groups {
+  proved require every wall in moved {
+    wall.before.room < site.plan.rooms.size and wall.after.room < site.plan.rooms.size
+  }
+
   claim result.of_planned.size == site.plan.rooms.size
   claim result.of_measured.size == site.survey.rooms.size
   claim every group in result.of_planned { 0 <= group < result.of_planned.size <= result.count }
@@ -148,8 +164,33 @@ fn group_rooms(site: Site, pairing: Pairing, moved: [MovedWall]) -> Groups {
     }
   }
 
+  claim every wall in moved {
+    result.of_planned[wall.before.room] == result.of_planned[wall.after.room]
+  }
+
+  claim every room, group in result.of_planned {
+    every other, own in result.of_planned {
+      if room != other and group == own {
+        any wall in moved { wall.borders(room) }
+      }
+    }
+  }
+
   var joined = UnionFind()
-  for wall in moved { _ = joined.union(wall.before.room, wall.after.room) }
+  for index, wall in moved {
+    invariant every done in moved[..index] {
+      joined.smallest_in_set(done.before.room) == joined.smallest_in_set(done.after.room)
+    }
+
+    invariant every room: RoomId, other: RoomId {
+      if room != other and joined.smallest_in_set(room) == joined.smallest_in_set(other) {
+        any done in moved { done.borders(room) }
+      }
+    }
+
+    _ = joined.union(wall.before.room, wall.after.room)
+  }
+
   of_planned = joined.labels(site.plan.rooms.size).map(label => Int(label))
   of_measured = List.filled_by(site.survey.rooms.size, room => {
     if pairing.planned_as[room] is some(planned) {

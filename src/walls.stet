@@ -16,6 +16,10 @@ pub fn MovedWall.flank(self, room: RoomId) -> Flank? {
   if @before.room == room { @before } else if @after.room == room { @after } else { none }
 }
 
+pub spec fn MovedWall.borders(self, room: RoomId) -> Bool {
+  @before.room == room or @after.room == room
+}
+
 // One room gained and the other lost more than a side's tolerance, and the two cancel out.
 spec fn gain_matches_loss(gain: Change, loss: Change, tolerances: Tolerances) -> Bool {
   gain.least > tolerances.side
@@ -35,9 +39,12 @@ spec fn has_moved(site: Site, wall: MovedWall) -> Bool {
       or gain_matches_loss(after, before, site.tolerances))
 }
 
-// The flank's changes come from the measurements of the rooms that it's paired with.
+// The flank's changes come from the measurements of the rooms that it's paired with. A room
+// that has its planned size hasn't changed, though a quarter turn would make it seem to have.
 spec fn is_measured(site: Site, pairing: Pairing, flank: Flank) -> Bool {
-  pairing.built.get(flank.room) is some(built) and site.is_overlay(flank.room, built, flank.overlay)
+  pairing.built.get(flank.room) is some(built)
+    and site.is_overlay(flank.room, built, flank.overlay)
+    and not (built is :whole(measured) and site.has_size_of(flank.room, measured))
 }
 
 pub spec fn is_borne_out(site: Site, pairing: Pairing, wall: MovedWall) -> Bool {
