@@ -92,6 +92,16 @@ pub spec fn Finding.has_its_walls_rooms(self) -> Bool {
     })
 }
 
+pub spec fn misses_no_wall(site: Site, pairing: Pairing, findings: [Finding]) -> Bool {
+  every wall: MovedWall {
+    if walls.is_evident(site, pairing, wall) {
+      any finding in findings {
+        any found in finding.walls { found.accounts_for(wall) }
+      }
+    }
+  }
+}
+
 pub fn explain(site: Site, pairing: Pairing) -> List<Finding> {
   proved require pairing.is_allowed(site)
   claim every room in 0..site.plan.rooms.size {
@@ -106,6 +116,7 @@ pub fn explain(site: Site, pairing: Pairing) -> List<Finding> {
   claim every finding in result { follows_pairing(site, pairing, finding) }
   claim every finding in result { has_its_kind(site, pairing, finding) }
   claim every finding in result { finding.has_its_walls_rooms() }
+  claim misses_no_wall(site, pairing, result)
 
   moved = walls.find_moved(site, pairing)
   groups = group_rooms(site, pairing, moved)
@@ -117,6 +128,12 @@ pub fn explain(site: Site, pairing: Pairing) -> List<Finding> {
 
     invariant every room, own in groups.of_measured {
       findings.count(finding => finding.measured.has(room)) == Int(own < group)
+    }
+
+    invariant every wall in moved {
+      if groups.of_planned[wall.before.room] < group {
+        any finding in findings { finding.walls.has(wall) }
+      }
     }
 
     planned = members(groups.of_planned, group)

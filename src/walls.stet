@@ -53,6 +53,41 @@ pub spec fn is_borne_out(site: Site, pairing: Pairing, wall: MovedWall) -> Bool 
     and is_measured(site, pairing, wall.after)
 }
 
+// The room is undivided and out of tolerance, and this is an obvious way for it to lie: only one of
+// its sides changed, or turning it would be no simpler.
+spec fn is_obvious(site: Site, pairing: Pairing, flank: Flank) -> Bool {
+  room = site.plan.rooms.get(flank.room) else return false
+  some(:whole(measured)) = pairing.built.get(flank.room) else return false
+  sides = site.survey.rooms.get(measured) else return false
+  overlay = flank.overlay
+  is_measured(site, pairing, flank)
+    and (overlay.changed_sides(site.tolerances) == 1 or every other: Overlay {
+      if sizing.is_whole_overlay(room, sides, other) {
+        other.changed_sides(site.tolerances) == 2 and other.distance() >= overlay.distance()
+      }
+    })
+}
+
+// The measurements plainly show that this wall moved.
+pub spec fn is_evident(site: Site, pairing: Pairing, wall: MovedWall) -> Bool {
+  has_moved(site, wall)
+    and is_obvious(site, pairing, wall.before)
+    and is_obvious(site, pairing, wall.after)
+}
+
+// A reported wall accounts for itself, and for one whose room it has already explained, from the
+// room's other end or as lying the other way.
+pub spec fn MovedWall.accounts_for(self, wall: MovedWall) -> Bool {
+  self == wall
+    or (@axis == wall.axis and (@after.room == wall.before.room or @before.room == wall.after.room))
+    or lies_otherwise(@before, wall.before)
+    or lies_otherwise(@before, wall.after)
+    or lies_otherwise(@after, wall.before)
+    or lies_otherwise(@after, wall.after)
+}
+
+spec fn lies_otherwise(a: Flank, b: Flank) -> Bool { a.room == b.room and a.overlay != b.overlay }
+
 fn are_opposite(a: Change, b: Change, tolerances: Tolerances) -> Bool {
   total = Change { least: a.least + b.least, most: a.most + b.most }
   a.exceeds(tolerances)
@@ -73,9 +108,19 @@ fn MovedWall.turns(self, flank: Flank) -> Bool {
 
 pub fn find_moved(site: Site, pairing: Pairing) -> List<MovedWall> {
   claim every wall in result { is_borne_out(site, pairing, wall) }
+  claim every wall: MovedWall {
+    if is_evident(site, pairing, wall) {
+      any found in result { found.accounts_for(wall) }
+    }
+  }
 
   var flanks = changed_flanks(site, pairing)
   loop {
+    invariant every flank in flanks { is_measured(site, pairing, flank) }
+    invariant every flank: Flank {
+      if is_obvious(site, pairing, flank) { flanks.has(flank) }
+    }
+
     moved = walls_among(site, pairing, flanks)
     rejected =
       flanks.find_last_where(flank => is_far_fetched(site, pairing, flank, moved)) else return moved
@@ -86,6 +131,9 @@ pub fn find_moved(site: Site, pairing: Pairing) -> List<MovedWall> {
 // Any oblong room seems to have gained on one side and lost on the other if it's given a quarter
 // turn. So a wall may only rely on such a turn if walls explain both of those changes.
 fn is_far_fetched(site: Site, pairing: Pairing, flank: Flank, moved: [MovedWall]) -> Bool {
+  proved require every wall in moved { has_moved(site, wall) }
+  claim if is_obvious(site, pairing, flank) { not result }
+
   explained =
     Axis.all.count(axis => moved.any(wall => wall.axis == axis and wall.flank(flank.room) == flank))
   changed = flank.overlay.changed_sides(site.tolerances)
@@ -97,13 +145,30 @@ fn is_far_fetched(site: Site, pairing: Pairing, flank: Flank, moved: [MovedWall]
     or flank.overlay.distance() > simplest.distance() + site.tolerances.side * 2
 }
 
+// Each wall that moved between one of `firsts` and one of `seconds` is accounted for.
+spec fn covers_walls(site: Site, moved: [MovedWall], firsts: [Flank], seconds: [Flank]) -> Bool {
+  every wall: MovedWall {
+    is_between = (firsts.has(wall.before) and seconds.has(wall.after))
+      or (firsts.has(wall.after) and seconds.has(wall.before))
+    if is_between and has_moved(site, wall) {
+      any found in moved { found.accounts_for(wall) }
+    }
+  }
+}
+
 fn walls_among(site: Site, pairing: Pairing, flanks: [Flank]) -> List<MovedWall> {
   proved require every flank in flanks { is_measured(site, pairing, flank) }
   claim every wall in result { is_borne_out(site, pairing, wall) }
+  claim covers_walls(site, result, flanks, flanks)
 
   var moved = List<MovedWall>()
   for index, flank in flanks {
-    for earlier in flanks[..index] {
+    invariant covers_walls(site, moved, flanks[..index], flanks[..index])
+
+    for at, earlier in flanks[..index] {
+      invariant covers_walls(site, moved, flanks[..index], flanks[..index])
+      invariant covers_walls(site, moved, flanks[..at], [flank])
+
       if wall_between(site, earlier, flank) is some(wall)
           and not moved.any(other => wall.contradicts(other)) {
         moved.push_unique(wall)
@@ -118,6 +183,11 @@ fn wall_between(site: Site, a: Flank, b: Flank) -> MovedWall? {
   claim if result is some(wall) {
     has_moved(site, wall)
       and ((wall.before, wall.after) == (a, b) or (wall.before, wall.after) == (b, a))
+  }
+
+  claim every wall: MovedWall {
+    is_between = (wall.before, wall.after) == (a, b) or (wall.before, wall.after) == (b, a)
+    if is_between and has_moved(site, wall) { result == wall }
   }
 
   for axis in Axis.all {
@@ -137,10 +207,17 @@ fn wall_between(site: Site, a: Flank, b: Flank) -> MovedWall? {
 // and lost, that finds the two outer walls, where the middle one would leave two rooms unexplained.
 fn changed_flanks(site: Site, pairing: Pairing) -> List<Flank> {
   claim every flank in result { is_measured(site, pairing, flank) }
+  claim every flank: Flank {
+    if is_obvious(site, pairing, flank) { result.has(flank) }
+  }
 
   var flanks = List<Flank>()
   var fewest_changes = List.filled(pairing.built.size, 0)
   for room, built in pairing.built {
+    invariant every flank: Flank {
+      if flank.room < room and is_obvious(site, pairing, flank) { flanks.has(flank) }
+    }
+
     overlays = site.overlays(room, built)
     simplest = sizing.simplest(overlays, site.tolerances) else continue
     fewest_changes[room] = simplest.changed_sides(site.tolerances)
