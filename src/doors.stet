@@ -28,7 +28,7 @@ spec fn is_removed(site: Site, pairing: Pairing, from: RoomId, to: RoomId) -> Bo
 }
 
 // A door is named with its lower room first.
-spec fn is_real(site: Site, pairing: Pairing, change: DoorChange) -> Bool {
+pub spec fn is_real(site: Site, pairing: Pairing, change: DoorChange) -> Bool {
   match change {
     :moved_entrance => pairing.owner(site.survey.layout.entrance) != site.plan.layout.entrance
     :added(from, to) => from < to and is_added(site, pairing, from, to)

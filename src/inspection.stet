@@ -1,4 +1,6 @@
 // The whole comparison of a house with its plan.
+part proofs/inspection
+
 import unicode
 import ./doors { DoorChange }
 import ./exchanges { Doubt }
@@ -6,12 +8,35 @@ import ./findings { Finding }
 import ./pairing { Pairing }
 import ./search
 import ./site { Site }
+import ./walls
 
 pub data Inspection {
   pairing: Pairing,
   findings: List<Finding>,
   door_changes: List<DoorChange>,
   doubts: List<Doubt>,
+}
+
+// Room for room, the house has the plan's sizes, entrance and doors, and it has no other rooms.
+pub spec fn matches_plan(site: Site, pairing: Pairing) -> Bool {
+  pairing.covers(site) and has_planned_rooms(site, pairing) and has_planned_doors(site, pairing)
+}
+
+spec fn has_planned_rooms(site: Site, pairing: Pairing) -> Bool {
+  (every planned, built in pairing.built {
+    built is :whole(measured) and site.has_size_of(planned, measured)
+  }) and every owner in pairing.planned_as { owner is not none }
+}
+
+spec fn has_planned_doors(site: Site, pairing: Pairing) -> Bool {
+  pairing.owner(site.survey.layout.entrance) == site.plan.layout.entrance
+    and every a, first in pairing.built {
+      every b, second in pairing.built {
+        if first is :whole(from) and second is :whole(to) {
+          site.plan.layout.is_door(a, b) == site.survey.layout.is_door(from, to)
+        }
+      }
+    }
 }
 
 pub fn inspect(site: Site) -> Inspection {
@@ -30,6 +55,9 @@ pub fn inspect(site: Site) -> Inspection {
   claim every finding in result.findings { finding.has_its_walls_rooms() }
   claim findings.misses_no_wall(site, result.pairing, result.findings)
   claim doors.are_the_changes(site, result.pairing, result.door_changes)
+
+  // A house passes just when nothing in it differs from the plan.
+  claim (result.departure_count() == 0) == matches_plan(site, result.pairing)
 
   // An addition is never passed off as half of a room that still has its planned size.
   claim every planned, built in result.pairing.built { site.hides_no_addition(planned, built) }
@@ -53,10 +81,13 @@ pub fn inspect(site: Site) -> Inspection {
   pairs = search.pair_rooms(site)
   found = findings.explain(site, pairs).sorted_by(finding => Int(finding.kind))
   departed = found.filter(finding => finding.is_departure()).flat_map(finding => finding.planned)
+  door_changes = doors.changes(site, pairs)
+  proof rooms_pass_if_planned(site, pairs, found)
+  proof doors_pass_if_planned(site, pairs, door_changes)
   Inspection {
     findings: found,
     doubts: exchanges.doubts(site, pairs, departed),
-    door_changes: doors.changes(site, pairs),
+    door_changes,
     pairing: pairs,
   }
 }

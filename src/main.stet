@@ -51,6 +51,17 @@ fn load(options: Options) -> Site {
 fn read_json(file: cli.File) -> Text { io.read_text(file.path()).trim_prefix("\u{feff}") }
 
 fn main() -> u8 {
+  // Apart from a request such as --help, only a house that matches its plan exits with 0.
+  claim if result == 0 and cli.read<Options> never failed { inspection.inspect returned _ }
+  claim before inspection.inspect(house) { last load returned loaded and identical(loaded, house) }
+  claim every inspection.inspect(house) returned outcome {
+    result == 3
+      or (result == if inspection.matches_plan(house, outcome.pairing) { 0 } else { 1 }
+        and io.printed() == report.write(house, outcome).bytes)
+  }
+
+  claim (result == 3) == (io.with_stdout failed _)
+
   options = cli.read<Options>("asbuilt") catch e { return cli.report(e) }
   house = load(options) catch e {
     return io.report(Exit.bad_input.code, "asbuilt: {system.unquoted_line(e.message)}")

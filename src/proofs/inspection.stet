@@ -1,0 +1,66 @@
+// Why a house has no departures just when it matches its plan.
+part of inspection
+
+proof fn rooms_pass_if_planned(site: Site, pairing: Pairing, found: [Finding]) {
+  require pairing.covers(site)
+  require every room in 0..site.plan.rooms.size {
+    found.count(finding => finding.planned.has(room)) == 1
+  }
+
+  require every room in 0..site.survey.rooms.size {
+    found.count(finding => finding.measured.has(room)) == 1
+  }
+
+  require every finding in found { findings.is_sound(site, pairing, finding) }
+  require every finding in found { findings.follows_pairing(site, pairing, finding) }
+  require every finding in found { findings.has_its_kind(site, pairing, finding) }
+  claim (found.count(finding => finding.is_departure()) == 0) == has_planned_rooms(site, pairing)
+
+  if has_planned_rooms(site, pairing) {
+    prove every finding in found { not finding.is_departure() } by {
+      prove if finding.walls.size > 0 { walls.is_borne_out(site, pairing, finding.walls[0]) }
+      prove finding.kind is not :moved_wall
+      prove if finding.measured.size > 0 { finding.measured.has(finding.measured[0]) }
+      prove if finding.planned.size > 0 { finding.planned.has(finding.planned[0]) }
+    }
+  } else if found.count(finding => finding.is_departure()) == 0 {
+    prove every finding in found { finding.kind is :as_approved }
+    prove every planned, built in pairing.built {
+      built is :whole(measured) and site.has_size_of(planned, measured)
+    } by {
+      prove any finding in found { finding.planned.has(planned) }
+    }
+
+    prove every measured, owner in pairing.planned_as { owner is not none } by {
+      prove any finding in found { finding.measured.has(measured) }
+    }
+  }
+}
+
+proof fn doors_pass_if_planned(site: Site, pairing: Pairing, changes: [DoorChange]) {
+  require pairing.covers(site) and doors.are_the_changes(site, pairing, changes)
+  claim if has_planned_rooms(site, pairing) {
+    (changes.size == 0) == has_planned_doors(site, pairing)
+  }
+
+  if not has_planned_rooms(site, pairing) { return }
+
+  if changes.size == 0 {
+    prove not doors.is_real(site, pairing, :moved_entrance)
+    prove every a, first in pairing.built {
+      every b, second in pairing.built {
+        if first is :whole(from) and second is :whole(to) {
+          not doors.is_real(site, pairing, :added(from, to))
+            and not doors.is_real(site, pairing, :added(to, from))
+            and not doors.is_real(site, pairing, :removed(a, b))
+            and not doors.is_real(site, pairing, :removed(b, a))
+        }
+      }
+    }
+
+    prove has_planned_doors(site, pairing)
+  } else {
+    prove doors.is_real(site, pairing, changes[0])
+    prove not has_planned_doors(site, pairing)
+  }
+}
