@@ -12,6 +12,8 @@ import ./survey { Sides }
 import ./walls { MovedWall }
 
 pub fn write(site: Site, inspection: Inspection) -> Text {
+  claim result.starts_with("No departures") == (inspection.departure_count() == 0)
+
   var departures = List<List<Text>>(), approved = List<Text>()
   for finding in inspection.findings {
     lines = finding_lines(site, inspection.pairing, finding)
