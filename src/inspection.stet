@@ -39,6 +39,15 @@ spec fn has_planned_doors(site: Site, pairing: Pairing) -> Bool {
     }
 }
 
+// Every planned room is paired with the room that's labeled with its name.
+spec fn is_by_label(site: Site, pairing: Pairing) -> Bool {
+  every planned, name in site.plan.layout.names {
+    pairing.built.get(planned) is some(:whole(measured))
+      and site.survey.layout.names.get(measured) is some(label)
+      and unicode.name_key(label) == unicode.name_key(name)
+  }
+}
+
 pub fn inspect(site: Site) -> Inspection {
   // Every planned and measured room appears in exactly one finding.
   claim every room in 0..site.plan.rooms.size {
@@ -58,6 +67,11 @@ pub fn inspect(site: Site) -> Inspection {
 
   // A house passes just when nothing in it differs from the plan.
   claim (result.departure_count() == 0) == matches_plan(site, result.pairing)
+
+  // One that was built to its plan, and whose rooms all have the plan's names, always passes.
+  claim every truth: Pairing {
+    if matches_plan(site, truth) and is_by_label(site, truth) { result.departure_count() == 0 }
+  }
 
   // An addition is never passed off as half of a room that still has its planned size.
   claim every planned, built in result.pairing.built { site.hides_no_addition(planned, built) }
@@ -84,6 +98,7 @@ pub fn inspect(site: Site) -> Inspection {
   door_changes = doors.changes(site, pairs)
   proof rooms_pass_if_planned(site, pairs, found)
   proof doors_pass_if_planned(site, pairs, door_changes)
+  proof labels_settle_a_match(site, pairs)
   Inspection {
     findings: found,
     doubts: exchanges.doubts(site, pairs, departed),

@@ -64,3 +64,26 @@ proof fn doors_pass_if_planned(site: Site, pairing: Pairing, changes: [DoorChang
     prove not has_planned_doors(site, pairing)
   }
 }
+
+// A labeled room that has its planned size can't be a part, so it has to be the whole.
+proof fn labels_settle_a_match(site: Site, chosen: Pairing) {
+  require chosen.is_allowed(site)
+  claim every truth: Pairing {
+    if matches_plan(site, truth) and is_by_label(site, truth) { matches_plan(site, chosen) }
+  } by {
+    prove every planned, built in truth.built { chosen.built[planned] == built } by {
+      prove site.allows(planned, chosen.built[planned])
+      prove built is :whole(measured) and site.bearer_of[planned] == measured
+      prove built is :whole(measured) and chosen.built[planned].has(measured)
+    }
+
+    prove chosen.built == truth.built
+    prove every measured, owner in truth.planned_as { chosen.planned_as[measured] == owner } by {
+      prove owner is some(planned)
+        and truth.built[planned].has(measured)
+        and chosen.built[planned].has(measured)
+    }
+
+    prove chosen.planned_as == truth.planned_as
+  }
+}
