@@ -82,8 +82,11 @@ fn House.add_room_behind(edit self, room: Int, length: Length, width: Length) {
   @built.push(NotedRoom { name: "M{@built.size}", length, width })
 }
 
+// Rooms are positions in `built`. The addition is behind `host`.
+data Renovation { south: Int, north: Int, divided: Int, new_part: Int, host: Int, addition: Int }
+
 // Moves a wall, divides a room and builds an addition, all in different rooms.
-fn House.renovate(edit self) {
+fn House.renovate(edit self) -> Renovation {
   count = @built.size
   south = @rng.below(count - @columns)
   north = south + @columns
@@ -96,6 +99,14 @@ fn House.renovate(edit self) {
   @built[others[0]].width -= part + 0.1
   @add_room_behind(others[0], @built[others[0]].length, part)
   @add_room_behind(others[1], Length.units(@rng.between(1500, 5000)), 2.3)
+  Renovation {
+    south,
+    north,
+    divided: others[0],
+    new_part: count,
+    host: others[1],
+    addition: count + 1,
+  }
 }
 
 // Measures each side with an error, and notes the rooms in any order.
@@ -127,13 +138,37 @@ fn passes_as_planned(seed: u64, style: Style) -> Bool {
 }
 
 // The one door that's expected is the addition's.
-fn finds_renovations(seed: u64, style: Style) -> Bool {
+fn expect_renovations_found(seed: u64, style: Style, share_labeled: F64 = 0.0) {
   var house = House(seed, style, 4)
-  house.renovate()
-  notes = house.measure(0.02)
-  result = inspect(house.site(notes))
-  kinds = result.findings.filter(finding => finding.is_departure()).map(finding => finding.kind)
-  kinds == [:addition, :divided, :moved_wall] and result.door_changes.size == 1
+  work = house.renovate()
+  if share_labeled > 0.0 { house.label(share_labeled) }
+  place = house.site(house.measure(0.02))
+  result = inspect(place)
+  departures = result.findings.filter(finding => finding.is_departure())
+  expect departures.map(finding => finding.kind) == [:addition, :divided, :moved_wall]
+
+  // The survey's order is shuffled, so this gives a measured room's position in `built`.
+  built_as = place.survey.layout.names.map(name => {
+    house.built.find_where(room => room.name == name) else panic("every measured room was built")
+  })
+
+  measured = departures.map(finding => finding.measured.map(room => Int(built_as[room])).sorted())
+  expect measured == [[work.addition], [work.divided, work.new_part], [work.south, work.north]]
+
+  [:added(from, to)] = result.door_changes else panic("the doors changed by {result.door_changes}")
+  expect [Int(built_as[from]), Int(built_as[to])].sorted() == [work.host, work.addition]
+
+  // Nothing tells unlabeled twins apart, so one may be named for the other if the report says so.
+  for room in [work.divided, work.south, work.north] {
+    at = built_as.find(room) else panic("every room was measured")
+    taken_for = result.pairing.planned_as[at] else panic("it isn't an addition")
+    is_in_doubt = result.doubts.any(doubt => {
+      (doubt.room == taken_for and doubt.lookalikes.has(room))
+        or (doubt.room == room and doubt.lookalikes.has(taken_for))
+    })
+
+    expect taken_for == room or is_in_doubt
+  }
 }
 
 test "a house that was built to its plan is accused of nothing" {
@@ -147,18 +182,23 @@ test "so is one with more lookalike rooms than the search can keep track of" {
 
 test "a moved wall, a divided room and an addition are found, and nothing else" {
   set_time_limit(120s)
-  expect finds_renovations(u64(each(0..100)), each(Style.varied, Style.maze))
+  expect_renovations_found(u64(each(0..100)), each(Style.varied, Style.maze))
 }
 
 // The search isn't exact. Of the first 2,000 houses in this style, it misses 219, 1449 and 1985.
 test "they're also found among many lookalike rooms off one hall" {
-  expect finds_renovations(u64(each(1, 3, 4, 6, 10, 11, 18, 22, 280, 336)), :suites)
+  expect_renovations_found(u64(each(1, 3, 4, 6, 10, 11, 18, 22, 280, 336)), :suites)
+}
+
+test "with every room labeled, they're found in just the right rooms, in any style of house" {
+  set_time_limit(120s)
+  expect_renovations_found(u64(each(0..40)), each(Style.all), share_labeled: 1.0)
 }
 
 test "swapping lengths and widths never changes the report" (seed: u64, style: Style, swaps: [u8]) {
   set_time_limit(120s)
   var house = House(seed, style, 3)
-  house.renovate()
+  _ = house.renovate()
   notes = house.measure(0.08)
   var swapped = copy notes
   for position in swaps {
@@ -179,7 +219,7 @@ test "the report describes each room once, however odd the measurements and tole
 ) {
   set_time_limit(120s)
   var house = House(seed, style, 3)
-  house.renovate()
+  _ = house.renovate()
   var notes = house.measure(0.08)
   notes.doors.truncate(doors_kept)
   for (position, side) in odd_sides { notes.rooms[Int(position) % notes.rooms.size].width = side }
@@ -252,7 +292,7 @@ test "any room that's labeled with a planned room's name is reported as that roo
 ) {
   set_time_limit(120s)
   var house = House(seed, style, 3)
-  house.renovate()
+  _ = house.renovate()
   house.doors.truncate(doors_kept)
 
   // The labels go on rooms at random, so most of them are mistaken.
