@@ -19,3 +19,11 @@ test "a porch has a new door, and moves the entrance" {
 test "the doors that come with a divided or a missing room aren't listed again" {
   expect in_cottage("h 1.5 7.5, d 6 2, e 6 2, b 4 3.5", "h-d h-e d-e h-b").is_empty()
 }
+
+test "either part of a divided room can have its door, and any other door of theirs is new" {
+  rooms = "Hall 1.5 7.5, Den 3 4, e 2.9 4, Bed 4 3.5, Bath 2 3.5"
+  doors = "Den-e Hall-Bed Bed-Bath"
+  expect in_cottage(rooms, "{doors} {each("Hall-Den", "Hall-e")}").is_empty()
+  expect in_cottage(rooms, "{doors} Hall-Den e-Bath") == [:added(2, 4)]
+  expect in_cottage(rooms, doors) == [:removed(0, 1)]
+}

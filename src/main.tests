@@ -84,3 +84,99 @@ test "a damaged file gives a report or a refusal" (input: Input, position: u16, 
     expect result.exit_code == if result.stdout.is_empty() { 2 } else { 1 }
   })
 }
+
+// A row of four rooms, with their widths. All are 4 m long, and the first is the plan's entrance.
+const row: List<(Text, Text)> = [("A", "2"), ("B", "3"), ("C", "5"), ("D", "6")]
+const row_doors: List<(Text, Text)> = [("A", "B"), ("B", "C"), ("B", "D")]
+
+fn house_json(entrance: Str, rooms: [Text], doors: [(Text, Text)], rest: Str = "") -> Text {
+  pairs = doors.map(((a, b)) => "[\"{a}\", \"{b}\"]").join(",")
+  fields = "\"entrance\": \"{entrance}\", \"rooms\": [{rooms.join(",")}], \"doors\": [{pairs}]"
+  "\{\"unit\": \"m\", {fields}{rest}}"
+}
+
+fn room_json(name: Str, width: Str, rest: Str = "") -> Text {
+  "\{\"name\": \"{name}\", \"width\": {width}, \"length\": 4{rest}}"
+}
+
+fn run_on_row(entrance: Str, rooms: [(Text, Text)], doors: [(Text, Text)]) -> CommandResult {
+  drawn = List.filled_by(row.size, id => {
+    room_json(row[id].0, row[id].1, ", \"x\": {[0, 2, 5, 10][id]}, \"y\": 0")
+  })
+
+  write_file("plan", house_json("A", drawn, row_doors, ", \"wall_thickness\": 0"))
+  write_file(
+    "survey",
+    house_json(entrance, rooms.map(((name, width)) => room_json(name, width)), doors),
+  )
+  run()
+}
+
+test "every choice of doors and entrance gives just its changes, and only the plan's exits with 0"
+    with scenarios {
+  set_time_limit(120s)
+  entrance = each("A", "B", "C", "D")
+  with_example(() => {
+    pairs: List<(Text, Text)> = [
+      ("A", "B"),
+      ("A", "C"),
+      ("A", "D"),
+      ("B", "C"),
+      ("B", "D"),
+      ("C", "D"),
+    ]
+    for chosen in 0..64 {
+      var doors = List<(Text, Text)>(), added = List<Text>(), removed = List<Text>()
+      for bit, (a, b) in pairs {
+        is_built = ((chosen >> bit) & 1) == 1
+        is_drawn = row_doors.has((a, b))
+        if is_built { doors += [(b, a), (a, b)] }  // It's noted from both sides.
+        if is_built and not is_drawn {
+          added.push("New door\n   The door between {a} and {b} isn't in the plan.")
+        } else if is_drawn and not is_built {
+          removed.push("Missing door\n   The plan's door between {a} and {b} wasn't found.")
+        }
+      }
+
+      var changes = added + removed
+      if entrance != "A" {
+        changes.insert(0, "Moved entrance\n   It opens into {entrance}, and not into the plan's A.")
+      }
+
+      result = run_on_row(entrance, row, doors)
+      blocks = result.stdout.split_text("\n\n").list()
+      expect result.exit_code == if changes.is_empty() { 0 } else { 1 }
+      expect blocks[0].starts_with(if changes.is_empty() { "No " } else { "{changes.size} " })
+      expect blocks.size == changes.size + 2
+      for index, change in changes { expect blocks[index + 1] == "{index + 1}. {change}" }
+    }
+  })
+}
+
+// Each room is "name width".
+table Alteration | rooms: Str                     | heading: Str {
+  at_tolerance   | "A 2.05, B 2.95, C 5, D 6"     | "As approved"
+  past_tolerance | "A 2, B 3, C 5, D 6.051"       | "1. Resized room"
+  shed           | "A 2, B 3, C 5, D 6, Shed 0.1" | "1. Addition without a permit"
+  partition      | "A 2, B 3, C 5, D 3, E 2.9"    | "1. Divided room"
+  moved_wall     | "A 2.051, B 2.949, C 5, D 6"   | "1. Moved wall"
+  demolition     | "A 2, B 3, C 5"                | "1. Missing room"
+}
+
+test "any one departure in the rooms is enough to exit with 1" with scenarios {
+  alteration = each(Alteration.all)
+  with_example(() => {
+    var rooms = List<(Text, Text)>()
+    for room in alteration.rooms.split(',') {
+      [name, width] = room.words().list() else panic("a room has two words")
+      rooms.push((name, width))
+    }
+
+    doors = row_doors.filter(door => rooms.any(room => room.0 == door.1))
+    result = run_on_row("A", rooms, doors)
+    passes = alteration is :at_tolerance
+    expect result.exit_code == if passes { 0 } else { 1 }
+    expect result.stdout.starts_with(if passes { "No departures " } else { "1 departure " })
+    expect result.stdout.lines()[2] == alteration.heading
+  })
+}

@@ -36,6 +36,12 @@ expect_text out 'The wall between Den and Bed moved 2 ft east.'
 expect_exit 0 "$PROGRAM" plan survey loose
 expect_text out 'No departures'
 
+# A house doesn't pass if its report is lost.
+if [ -w /dev/full ]; then
+  expect_exit 3 sh -c '"$PROGRAM" plan survey loose > /dev/full'
+  expect_text err 'the report is incomplete'
+fi
+
 expect_exit 2 "$PROGRAM" plan survey missing
 expect_text err 'no such file or folder'
 
