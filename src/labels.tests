@@ -109,6 +109,15 @@ test "a room with another label can be a labeled room's second part" {
     """
 }
 
+// The study grew by 0.5 m, and then had a closet cut from it.
+test "two rooms aren't the parts of one if either comes closer to the plan alone" {
+  doors = "Hall-Study Hall-Bedroom Study-Closet"
+  expect on_flat("Hall 6.7 1.2, Study 2.59 4, Closet 0.81 4, Bedroom 3.1 4", doors)
+    .contains("1. Moved wall and divided room\n")
+  expect on_flat("Hall 6.7 1.2, Study 2.7 4, Closet 0.7 4, Bedroom 3.1 4", doors)
+    .contains("1. Addition without a permit\n   Closet (")
+}
+
 test "a labeled room is neither missing nor an addition, whatever its size and doors" {
   expect on_flat("Hall 6.7 1.2, Study 3 4, Bedroom 3.6 9", "Hall-Study Study-Bedroom") == """
     3 departures from the approved plan, allowing 0.05 m on each side.

@@ -3,7 +3,7 @@ import random { Rng }
 import ./inspection { inspect }
 import ./layout { Name }
 import ./lengths { Length, Side }
-import ./plan { Drawing, Plan, Room }
+import ./plan { Axis, Drawing, Plan, Room }
 import ./report
 import ./site { Site }
 import ./sketches { city }
@@ -80,6 +80,10 @@ fn named(names: [Name], doors: [(Int, Int)]) -> List<(Name, Name)> {
 fn House.add_room_behind(edit self, room: Int, length: Length, width: Length) {
   @doors.push((room, @built.size))
   @built.push(NotedRoom { name: "M{@built.size}", length, width })
+}
+
+fn House.stretch(edit self, room: Int, axis: Axis, amount: Length) {
+  if axis is :x { @built[room].width += amount } else { @built[room].length += amount }
 }
 
 // Rooms are positions in `built`. The addition is behind `host`.
@@ -312,4 +316,71 @@ test "any room that's labeled with a planned room's name is reported as that roo
     expect text.lines().any(line => line.starts_with("   P{id} (") and line.contains(" p{id}  ("))
     expect not doubts.words().any(word => word.trim_suffix(".") == "P{id}")
   }
+}
+
+// No claim says that a wall is found if it's beside a divided room.
+test "a wall that moved in any direction is found, even beside a room that was divided either way" {
+  set_time_limit(120s)
+  var house = House(u64(each(0..40)), :varied, 3)
+  axis = each(Axis.all)
+  cut = each<Axis?>(none, :x, :y)
+  house.label(1.0)
+  step = if axis is :x { 1 } else { house.columns }
+  firsts = List
+    .filled_by(house.built.size - step, id => id)
+    .filter(id => axis is :y or (id + 1) % house.columns != 0)
+  first = house.rng.choice(firsts) else panic("a house has two rows and two columns")
+  second = first + step
+
+  // A shorter move could hide in the partition's allowance.
+  shift = Length.units(house.rng.between(250, 500) * if house.rng.chance(0.5) { 1 } else { -1 })
+  house.stretch(first, axis, shift)
+  house.stretch(second, axis, -shift)
+  var outlines: List<NotedRoom> = [house.built[first], house.built[second]]
+  var least = shift.abs()
+  if cut is some(across) {
+    room = if house.rng.chance(0.5) { first } else { second }
+
+    // A narrower part of a room that grew counts as an addition, as a test in labels.tests shows.
+    part = Length.units(house.rng.between(850, 1000))
+    whole = house.built[room]
+
+    // Across the partition, the room is only sure to have changed by this much.
+    is_gain = (room == first) == (shift > 0)
+    if across == axis {
+      least -= if is_gain { 0.1 } else { city.partition - 0.1 }
+    }
+
+    house.stretch(room, across, -part - 0.1)
+    if across is :x {
+      house.add_room_behind(room, whole.length, part)
+    } else {
+      house.add_room_behind(room, part, whole.width)
+    }
+
+    outlines.push(house.built[room])
+  }
+
+  place = house.site(house.measure(0))
+  lines = report.write(place, inspect(place)).lines().map(line => copy line)
+  way = match (axis, shift > 0) {
+    (:x, true) => "east"
+    (:x, false) => "west"
+    (:y, true) => "north"
+    (:y, false) => "south"
+  }
+
+  expect lines[0].starts_with("1 departure from")
+  expect lines[2] == if cut is none { "1. Moved wall" } else { "1. Moved wall and divided room" }
+  expect lines[3].starts_with("   The wall between P{first} and P{second} moved ")
+  expect lines[3].ends_with(" m {way}.")
+
+  // Either side of a room or a part that's nearly square could be the one that changed, and a
+  // partition blurs that further. Otherwise the distance has to be exact.
+  blur: Length = if cut is none { city.side } else { city.side + city.partition }
+  is_nearly_square = outlines.any(room => (room.length - room.width).abs() <= blur)
+  slack: Length = if is_nearly_square { blur } else { 0 }
+  distances = lines[3].words().filter_map(word => Length.read(word))
+  expect (distances[0] - least).abs() <= slack
+  expect (distances[distances.size - 1] - shift.abs()).abs() <= slack
 }
