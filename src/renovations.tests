@@ -241,6 +241,21 @@ test "the report describes each room once, however odd the measurements and tole
       expect finding.planned.has(wall.before.room) and finding.planned.has(wall.after.room)
     }
   }
+
+  // The departures are numbered in order, and the approved rooms share the block after them.
+  blocks = text.split_text("\n\n").list()
+  for index, finding in result.findings {
+    number = if finding.is_departure() { index + 1 } else { result.departure_count() + 1 }
+    block = blocks[number]
+    expect block.starts_with(
+      if finding.is_departure() { "{number}. {finding.kind.title}" } else { "As approved\n" }
+    )
+    expect block.count("The wall between") == finding.walls.size
+    for room in finding.planned { expect block.contains(" {place.plan.layout.names[room]} (") }
+    for room in finding.measured {
+      expect block.contains(" {place.survey.layout.names[room]} (")
+    }
+  }
 }
 
 test "with every room labeled, a moved wall is reported where it is, and as it moved" {
