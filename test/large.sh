@@ -38,3 +38,21 @@ test "$code" = 1
 grep -q '^2 departures from' out
 test "$(grep -c 'Resized room' out)" = 2
 test "$(grep -c '^   \(P[0-9]*\) (.*) was measured as \1 (' out)" = 200
+
+# 200 unlabeled rooms of nearly one size, all within tolerance. The beam search alone accuses them.
+drawn='{"name": "Hall", "x": 0, "y": 0, "width": 804, "length": 2}'
+found='{"name": "Hall", "length": 804, "width": 2}'
+for room in $(seq 200); do
+  width=$((3000 + room * room * room % 401))
+  length=$((5000 + room * room % 199))
+  drawn="$drawn, {\"name\": \"P$room\", \"x\": $((room * 4)), \"y\": 2,"
+  drawn="$drawn \"width\": ${width}e-3, \"length\": ${length}e-3}"
+  width=$((width + room * 53 % 101 - 50))
+  length=$((length + room * 71 % 101 - 50))
+  found="$found, {\"name\": \"M$room\", \"width\": ${width}e-3, \"length\": ${length}e-3}"
+done
+
+echo "{$common, \"wall_thickness\": 0, \"rooms\": [$drawn], \"doors\": [${drawn_doors#,}]}" > plan
+echo "{$common, \"rooms\": [$found], \"doors\": [${found_doors#,}]}" > survey
+"$PROGRAM" plan survey tolerances > out
+grep -q '^No departures' out
