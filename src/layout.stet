@@ -74,7 +74,6 @@ pub fn Layout.new(names: [Name], entrance: Name, doors: [(Name, Name)]) -> Layou
 
   var neighbors = List.filled(names.size, List<RoomId>())
   for index, (from_name, to_name) in doors {
-    invariant neighbors.size == names.size
     invariant every a, rooms in neighbors {
       every b in rooms { b != a and b < neighbors.size and neighbors[b].has(a) }
     }

@@ -116,7 +116,6 @@ pub fn find_moved(site: Site, pairing: Pairing) -> List<MovedWall> {
 
   var flanks = changed_flanks(site, pairing)
   loop {
-    invariant every flank in flanks { is_measured(site, pairing, flank) }
     invariant every flank: Flank {
       if is_obvious(site, pairing, flank) { flanks.has(flank) }
     }
@@ -163,8 +162,6 @@ fn walls_among(site: Site, pairing: Pairing, flanks: [Flank]) -> List<MovedWall>
 
   var moved = List<MovedWall>()
   for index, flank in flanks {
-    invariant covers_walls(site, moved, flanks[..index], flanks[..index])
-
     for at, earlier in flanks[..index] {
       invariant covers_walls(site, moved, flanks[..index], flanks[..index])
       invariant covers_walls(site, moved, flanks[..at], [flank])

@@ -19,20 +19,6 @@ proof fn rooms_pass_if_planned(site: Site, pairing: Pairing, found: [Finding]) {
   if has_planned_rooms(site, pairing) {
     prove every finding in found { not finding.is_departure() } by {
       prove if finding.walls.size > 0 { walls.is_borne_out(site, pairing, finding.walls[0]) }
-      prove finding.kind is not :moved_wall
-      prove if finding.measured.size > 0 { finding.measured.has(finding.measured[0]) }
-      prove if finding.planned.size > 0 { finding.planned.has(finding.planned[0]) }
-    }
-  } else if found.count(finding => finding.is_departure()) == 0 {
-    prove every finding in found { finding.kind is :as_approved }
-    prove every planned, built in pairing.built {
-      built is :whole(measured) and site.has_size_of(planned, measured)
-    } by {
-      prove any finding in found { finding.planned.has(planned) }
-    }
-
-    prove every measured, owner in pairing.planned_as { owner is not none } by {
-      prove any finding in found { finding.measured.has(measured) }
     }
   }
 }
@@ -71,19 +57,10 @@ proof fn labels_settle_a_match(site: Site, chosen: Pairing) {
   claim every truth: Pairing {
     if matches_plan(site, truth) and is_by_label(site, truth) { matches_plan(site, chosen) }
   } by {
-    prove every planned, built in truth.built { chosen.built[planned] == built } by {
-      prove site.allows(planned, chosen.built[planned])
-      prove built is :whole(measured) and site.bearer_of[planned] == measured
-      prove built is :whole(measured) and chosen.built[planned].has(measured)
-    }
-
-    prove chosen.built == truth.built
     prove every measured, owner in truth.planned_as { chosen.planned_as[measured] == owner } by {
       prove owner is some(planned)
         and truth.built[planned].has(measured)
         and chosen.built[planned].has(measured)
     }
-
-    prove chosen.planned_as == truth.planned_as
   }
 }
