@@ -19,7 +19,7 @@ None.
 - A wall is the stretch that two planned rooms share, with or without a door. A long wall that moved is reported once for each pair of changed rooms along it.
 - Moved walls that share a room are one finding. It also gives any change in those rooms that the walls don't explain.
 - A change in one side of a room is put down to only one of its two ends. If both ends moved, the rooms are reported as resized.
-- Two rooms can be the parts of one if their sides along the partition agree within twice `side`, and together they come closer to the plan than either does alone. One side of the whole may also have changed.
+- Two rooms can be the parts of one if their sides along the partition agree within twice `side`, and together they come closer to the plan than either does alone. One side of the whole may also have changed. So a narrow closet that's cut from a room that grew can be reported as an addition, and then the wall that moved is missed.
 - If a room became three, at least one is reported as an addition. Two rooms that became one are a resized room and a missing room.
 - A door in a new partition and the doors of a missing room aren't listed. A door into an addition is.
 - A room that no door leads to, such as a garage, is paired by its label or its size.
