@@ -116,6 +116,8 @@ pub fn find_moved(site: Site, pairing: Pairing) -> List<MovedWall> {
 
   var flanks = changed_flanks(site, pairing)
   loop {
+    // Flanks are only taken away, and never an obvious one.
+    invariant every flank in flanks { is_measured(site, pairing, flank) }
     invariant every flank: Flank {
       if is_obvious(site, pairing, flank) { flanks.has(flank) }
     }
