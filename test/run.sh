@@ -42,6 +42,15 @@ if [ -w /dev/full ]; then
   expect_text err 'the report is incomplete'
 fi
 
+# Nor if its reader has gone away.
+mkfifo pipe
+true < pipe &
+exec 4> pipe
+wait
+expect_exit 3 sh -c '"$PROGRAM" plan survey loose >&4'
+expect_text err 'the report is incomplete'
+exec 4>&-
+
 expect_exit 2 "$PROGRAM" plan survey missing
 expect_text err 'no such file or folder'
 
