@@ -60,7 +60,7 @@ fn main() -> u8 {
         and io.printed() == report.write(house, outcome).bytes)
   }
 
-  claim (result == 3) == (io.with_stdout failed _)
+  claim (result == 3) == (io.write_stdout failed _)
 
   options = cli.read<Options>("asbuilt") catch e { return cli.report(e) }
   house = load(options) catch e {
@@ -68,7 +68,7 @@ fn main() -> u8 {
   }
 
   outcome = inspection.inspect(house)
-  io.with_stdout(print => print(report.write(house, outcome))) catch e {
+  io.write_stdout(report.write(house, outcome)) catch e {
     return io.report(Exit.output_lost.code, "asbuilt: the report is incomplete: {e}")
   }
 
