@@ -51,6 +51,11 @@ test "a row of gains and losses is explained in full" {
   expect moved(row, "b 3.5 6, c 2.5 6, a 3.5 6, d 4.5 6") == "A|B C|D"
 }
 
+test "so is a column of them, wherever its rooms' west ends are" {
+  column = plan_of("A 1 0 6 3, B 0 3 7 4, C 0 7 7 2, D 1 9 6 5", "")
+  expect moved(column, "a 6 3.5, b 7 3.5, c 7 2.5, d 6 4.5") == "A|B C|D"
+}
+
 test "a room may lie the less obvious way if its neighbors bear that out" {
   corner = plan_of("A 0 0 3 4, North 0 4 3 2, East 3 0 6 4", "")
   expect moved(corner, "a 4 3.5, n 3 2.5, e 5 4") == "A|East A|North"
@@ -59,4 +64,11 @@ test "a room may lie the less obvious way if its neighbors bear that out" {
 test "a room isn't turned just to match one neighbor's change" {
   expect moved(plan_of("A 0 0 3.63 5, B 3.63 0 6.41 5", ""), "a 3.57 5, b 7 5") == ""
   expect moved(two_rooms(), "a 3.07 5.07, b 2 5") == ""
+}
+
+// A lost 0.48 m to the east and 0.42 m to the south. Turned, it would have lost 0.62 m and 0.28 m,
+// and the den's gain would just match that too.
+test "a room lies the way that explains the most, and not the first way that explains something" {
+  corner = plan_of("Den 0 0 5.6 4.8, A 0 4.8 3.1 2.9, B 3.2 4.8 2.4 2.9", "")
+  expect moved(corner, "d 5.6 5.18, a 2.62 2.48, b 2.9 2.51") == "A|B Den|A Den|B"
 }
