@@ -279,20 +279,9 @@ test "with every room labeled, a moved wall is reported where it is, and as it m
   text = report.write(place, inspect(place))
   expect text.starts_with("1 departure from") and not text.contains("To check on site")
 
-  // If a room is now nearly square, either of its sides could be the one that changed. The report
-  // may then give a range, which has the true distance at one end.
-  is_nearly_square = [house.built[south], house.built[north]].any(
-    room => 0 < (room.length - room.width).abs() <= city.side
-  )
-  line = text.lines()[3].trim()
-  wall = "The wall between P{south} and P{north} moved"
   distance = shift.abs().text().without_trailing_zeros()
-  way = if shift > 0 { "m north." } else { "m south." }
-  if is_nearly_square {
-    expect line.starts_with(wall) and line.contains(" {distance} ") and line.ends_with(way)
-  } else {
-    expect line == "{wall} {distance} {way}"
-  }
+  way = if shift > 0 { "north" } else { "south" }
+  expect text.lines()[3] == "   The wall between P{south} and P{north} moved {distance} m {way}."
 }
 
 test "a house that was built to its plan passes, whichever rooms have their own names" {

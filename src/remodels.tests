@@ -1,0 +1,159 @@
+// Makes up houses whose rooms don't line up, and moves several of their walls at once. Every room
+// has the plan's name and is measured exactly, so the report has to give just what was done.
+import random { Rng }
+import ./inspection { inspect }
+import ./lengths { Length }
+import ./plan { Axis, Drawing, Plan, Room }
+import ./report
+import ./site { Site }
+import ./sketches { city }
+import ./survey { NotedRoom, Notes, Survey }
+
+// A straight wall, which may have several rooms on each side. It's 100 mm thick.
+data Line { axis: Axis, drawn_at: Int, shift: Int = 0 }
+
+// By axis: the positions in `lines` of a room's two ends.
+data Cell { starts: [Int; 2], ends: [Int; 2] }
+
+// Lengths are in millimeters. The first four lines are the outside walls.
+type Floor { rng: Rng, lines: List<Line>, cells: List<Cell> }
+
+// Cuts a rectangle in two, and then one of its rooms, and so on.
+fn Floor.new(seed: u64) -> Floor {
+  var rng = random.new(seed)
+  var lines: List<Line> = [
+    Line { axis: :x, drawn_at: 0 },
+    Line { axis: :y, drawn_at: 0 },
+    Line { axis: :x, drawn_at: 100 * rng.between(90, 160) },
+    Line { axis: :y, drawn_at: 100 * rng.between(90, 140) },
+  ]
+  var cells: List<Cell> = [Cell { starts: [0, 1], ends: [2, 3] }]
+  for _ in 0..rng.between(8, 24) {
+    room = rng.below(cells.size)
+    axis = if rng.chance(0.5) { Axis.x } else { Axis.y }
+    least = lines[cells[room].starts[Int(axis)]].drawn_at + 2500
+    most = lines[cells[room].ends[Int(axis)]].drawn_at - 2500
+    if least > most { continue }
+
+    var beyond = cells[room]
+    beyond.starts[Int(axis)] = lines.size
+    cells[room].ends[Int(axis)] = lines.size
+    cells.push(beyond)
+    lines.push(Line { axis, drawn_at: 100 * rng.between(least / 100, most / 100) })
+  }
+
+  Floor { rng, lines, cells }
+}
+
+// Moves up to three inside walls, but never both ends of a room.
+fn Floor.move_walls(edit self) {
+  for distance in [300, 450, 600] {
+    line = @rng.between(4, @lines.size - 1)
+    axis = Int(@lines[line].axis)
+    is_taken = @cells.any(cell => {
+      ends = [cell.starts[axis], cell.ends[axis]]
+      ends.has(line) and ends.any(end => @lines[end].shift != 0)
+    })
+
+    if not is_taken {
+      @lines[line].shift = if @rng.chance(0.5) { distance } else { -distance }
+    }
+  }
+}
+
+fn Floor.start(self, room: Int, axis: Axis) -> Int {
+  @lines[@cells[room].starts[Int(axis)]].drawn_at
+}
+
+fn Floor.end(self, room: Int, axis: Axis) -> Int {
+  @lines[@cells[room].ends[Int(axis)]].drawn_at - 100
+}
+
+fn Floor.drawn_side(self, room: Int, axis: Axis) -> Length {
+  Length.units(@end(room, axis) - @start(room, axis))
+}
+
+fn Floor.built_side(self, room: Int, axis: Axis) -> Length {
+  cell = @cells[room]
+  gain = @lines[cell.ends[Int(axis)]].shift - @lines[cell.starts[Int(axis)]].shift
+  @drawn_side(room, axis) + Length.units(gain)
+}
+
+// The stretch of a line that two rooms share.
+data Stretch { before: Int, after: Int, line: Line }
+
+fn Floor.stretches(self) -> List<Stretch> {
+  var found = List<Stretch>()
+  for before, first in @cells {
+    for after, second in @cells {
+      for axis in Axis.all {
+        line = first.ends[Int(axis)]
+        along = axis.other()
+        is_shared = second.starts[Int(axis)] == line
+          and @start(before, along) < @end(after, along)
+          and @start(after, along) < @end(before, along)
+        if is_shared { found.push(Stretch { before, after, line: @lines[line] }) }
+      }
+    }
+  }
+
+  found
+}
+
+// The lines that the report should have about walls.
+fn Floor.moved_walls(self) -> List<Text> {
+  moved = @stretches().filter(stretch => stretch.line.shift != 0)
+  moved
+    .map(stretch => {
+      line = stretch.line
+      distance = Length.units(line.shift.abs()).text().without_trailing_zeros()
+      way = if line.shift > 0 { line.axis.forward } else { line.axis.backward }
+      "   The wall between P{stretch.before} and P{stretch.after} moved {distance} m {way}."
+    })
+    .sorted()
+}
+
+// Rooms that share a wall have a door.
+fn Floor.drawing(self) -> Drawing {
+  Drawing {
+    unit: :m,
+    wall_thickness: 0.1,
+    entrance: "P0",
+    rooms: List.filled_by(@cells.size, room => Room {
+      name: "P{room}",
+      x: Length.units(@start(room, :x)),
+      y: Length.units(@start(room, :y)),
+      width: @drawn_side(room, :x),
+      length: @drawn_side(room, :y),
+    }),
+    doors: @stretches().map(stretch => ("P{stretch.before}", "P{stretch.after}")),
+  }
+}
+
+fn Floor.notes(self) -> Notes {
+  rooms = List.filled_by(@cells.size, room => NotedRoom {
+    name: "P{room}",
+    width: @built_side(room, :x),
+    length: @built_side(room, :y),
+  })
+
+  Notes { unit: :m, entrance: "P0", rooms, doors: @drawing().doors }
+}
+
+fn Floor.report_on(self, notes: Notes) -> Text {
+  site = Site(Plan(@drawing()), Survey(notes), city)
+  report.write(site, inspect(site))
+}
+
+fn wall_lines(text: Str) -> List<Text> {
+  text.lines().filter(line => line.contains("The wall between")).map(line => copy line).sorted()
+}
+
+test "each wall that moved is reported as it moved, with no other wall and nothing unexplained" {
+  set_time_limit(120s)
+  var floor = Floor(u64(each(0..1000)))
+  floor.move_walls()
+  text = floor.report_on(floor.notes())
+  expect wall_lines(text) == floor.moved_walls()
+  expect not text.contains("no moved wall explains")
+}
