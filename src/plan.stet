@@ -21,7 +21,7 @@ pub fn Room.side(self, axis: Axis) -> Side {
   if axis is :x { @width } else { @length }
 }
 
-fn Room.start(self, axis: Axis) -> Length {
+pub fn Room.start(self, axis: Axis) -> Length {
   if axis is :x { @x } else { @y }
 }
 

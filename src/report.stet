@@ -6,10 +6,9 @@ import ./inspection { Inspection }
 import ./layout { RoomId }
 import ./lengths { Length }
 import ./pairing { Pairing }
-import ./plan { Axis }
 import ./site { Site }
 import ./survey { Sides }
-import ./walls { MovedWall }
+import ./walls { Flank, MovedWall }
 
 pub fn write(site: Site, inspection: Inspection) -> Text {
   claim result.starts_with("No departures") == (inspection.departure_count() == 0)
@@ -90,20 +89,14 @@ fn wall_line(site: Site, wall: MovedWall) -> Text {
 
 // Describes each side of a planned room that's out of tolerance, unless a moved wall covers it.
 fn unexplained_changes(site: Site, pairing: Pairing, finding: Finding, room: RoomId) -> List<Text> {
-  overlay = finding.walls.filter_map(wall => wall.flank(room)).first()?.overlay
-    else site.simplest_overlay(room, pairing.built[room])
+  overlay = walls.overlay_of(site, pairing, finding.walls, room)
     else panic("rooms are only paired if they have an overlay")
 
-  Axis.all.filter_map(axis => {
+  walls.unexplained_axes(site, finding.walls, Flank { room, overlay }).map(axis => {
     change = overlay.along(axis)
-    is_explained = finding.walls.any(wall => wall.axis == axis and wall.flank(room) is not none)
-    if is_explained or not change.exceeds(site.tolerances) { return none }
-
     side = length_text(site, site.plan.rooms[room].side(axis))
     way = if change.least > 0 { "longer" } else { "shorter" }
-    some(
-      "  Its {side} side is {length_text(site, change.distance())} {way}, and no moved wall explains that."
-    )
+    "  Its {side} side is {length_text(site, change.distance())} {way}, and no moved wall explains that."
   })
 }
 

@@ -38,7 +38,7 @@ pub fn of_house(site: Site, pairing: Pairing) -> Score {
   }
 
   var explained = Set<(RoomId, Axis)>()
-  for wall in walls.find_moved(site, pairing) {
+  for wall in walls.guess_moved(site, pairing) {
     explained.extend([(wall.before.room, wall.axis), (wall.after.room, wall.axis)])
   }
 

@@ -1,5 +1,6 @@
 // Explains one room's gain and its neighbor's loss as a move of the wall between them.
 import ./layout { RoomId }
+import ./lengths { Length }
 import ./pairing { Pairing }
 import ./plan { Axis }
 import ./site { Site }
@@ -88,12 +89,17 @@ pub spec fn MovedWall.accounts_for(self, wall: MovedWall) -> Bool {
 
 spec fn lies_otherwise(a: Flank, b: Flank) -> Bool { a.room == b.room and a.overlay != b.overlay }
 
-fn are_opposite(a: Change, b: Change, tolerances: Tolerances) -> Bool {
+// How far two changes certainly are from canceling out.
+fn gap(a: Change, b: Change) -> Length {
   total = Change { least: a.least + b.least, most: a.most + b.most }
+  total.distance()
+}
+
+fn are_opposite(a: Change, b: Change, tolerances: Tolerances) -> Bool {
   a.exceeds(tolerances)
     and b.exceeds(tolerances)
     and (a.least > 0) != (b.least > 0)
-    and total.distance() <= tolerances.gain_against_loss
+    and gap(a, b) <= tolerances.gain_against_loss
 }
 
 // A room lies only one way, and a change in one of its sides can't be put down to both of its ends.
@@ -106,104 +112,201 @@ fn MovedWall.turns(self, flank: Flank) -> Bool {
   @flank(flank.room) is some(own) and own.overlay != flank.overlay
 }
 
-pub fn find_moved(site: Site, pairing: Pairing) -> List<MovedWall> {
-  claim every wall in result { is_borne_out(site, pairing, wall) }
-  claim every wall: MovedWall {
-    if is_evident(site, pairing, wall) {
-      any found in result { found.accounts_for(wall) }
-    }
-  }
-
-  var flanks = changed_flanks(site, pairing)
-  loop {
-    // Flanks are only taken away, and never an obvious one.
-    invariant every flank in flanks { is_measured(site, pairing, flank) }
-    invariant every flank: Flank {
-      if is_obvious(site, pairing, flank) { flanks.has(flank) }
-    }
-
-    moved = walls_among(site, pairing, flanks)
-    rejected =
-      flanks.find_last_where(flank => is_far_fetched(site, pairing, flank, moved)) else return moved
-    _ = flanks.remove(rejected)
-  }
-}
-
-// Any oblong room seems to have gained on one side and lost on the other if it's given a quarter
-// turn. So a wall may only rely on such a turn if walls explain both of those changes.
-fn is_far_fetched(site: Site, pairing: Pairing, flank: Flank, moved: [MovedWall]) -> Bool {
-  proved require every wall in moved { has_moved(site, wall) }
-  claim if is_obvious(site, pairing, flank) { not result }
-
-  explained =
-    Axis.all.count(axis => moved.any(wall => wall.axis == axis and wall.flank(flank.room) == flank))
-  changed = flank.overlay.changed_sides(site.tolerances)
-  if explained == 0 or explained == changed { return false }
-
-  simplest = site.simplest_overlay(flank.room, pairing.built[flank.room])
-    else panic("a flank has an overlay")
-  changed > simplest.changed_sides(site.tolerances)
-    or flank.overlay.distance() > simplest.distance() + site.tolerances.side * 2
-}
-
-// Each wall that moved between one of `firsts` and one of `seconds` is accounted for.
-spec fn covers_walls(site: Site, moved: [MovedWall], firsts: [Flank], seconds: [Flank]) -> Bool {
+spec fn misses_none(site: Site, pairing: Pairing, moved: [MovedWall]) -> Bool {
   every wall: MovedWall {
-    is_between = (firsts.has(wall.before) and seconds.has(wall.after))
-      or (firsts.has(wall.after) and seconds.has(wall.before))
-    if is_between and has_moved(site, wall) {
+    if is_evident(site, pairing, wall) {
       any found in moved { found.accounts_for(wall) }
     }
   }
 }
 
-fn walls_among(site: Site, pairing: Pairing, flanks: [Flank]) -> List<MovedWall> {
-  proved require every flank in flanks { is_measured(site, pairing, flank) }
-  claim every wall in result { is_borne_out(site, pairing, wall) }
-  claim covers_walls(site, result, flanks, flanks)
-
-  var moved = List<MovedWall>()
-  for index, flank in flanks {
-    for at, earlier in flanks[..index] {
-      invariant covers_walls(site, moved, flanks[..index], flanks[..index])
-      invariant covers_walls(site, moved, flanks[..at], [flank])
-
-      if wall_between(site, earlier, flank) is some(wall)
-          and not moved.any(other => wall.contradicts(other)) {
-        moved.push_unique(wall)
-      }
-    }
-  }
-
-  moved
+// This is much quicker than `find_moved`, and near enough for ranking pairings.
+pub fn guess_moved(site: Site, pairing: Pairing) -> List<MovedWall> {
+  choose(site, pairing, [], possible_walls(site, pairing))
 }
 
-fn wall_between(site: Site, a: Flank, b: Flank) -> MovedWall? {
+// A wall that fits by chance can shut out the real ones. So each wall that was left out gets a turn
+// at going first, and stays if that explains the house better.
+pub fn find_moved(site: Site, pairing: Pairing) -> List<MovedWall> {
+  claim every wall in result { is_borne_out(site, pairing, wall) }
+  claim misses_none(site, pairing, result)
+
+  possible = possible_walls(site, pairing)
+  var best = choose(site, pairing, [], possible), least = misfit(site, pairing, best)
+  loop {
+    invariant every wall in best { is_borne_out(site, pairing, wall) }
+    invariant misses_none(site, pairing, best)
+
+    at_start = least
+    for next in possible {
+      invariant every wall in best { is_borne_out(site, pairing, wall) }
+      invariant misses_none(site, pairing, best)
+
+      if best.has(next) { continue }
+
+      trial = choose(site, pairing, [next] + best[..], possible)
+      left_over = misfit(site, pairing, trial)
+      if left_over < least {
+        best = trial
+        least = left_over
+      }
+    }
+
+    if least == at_start { return best }
+  }
+}
+
+// What some moved walls leave to be desired. Each field only breaks ties in the one before it.
+data Misfit { unexplained_sides: Int, changed_sides: Int, fewer_walls: Int, disagreement: Length }
+
+Misfit is Ordered
+
+fn misfit(site: Site, pairing: Pairing, moved: [MovedWall]) -> Misfit {
+  var unexplained_sides = 0, changed_sides = 0
+  for room in 0..pairing.built.size {
+    overlay = overlay_of(site, pairing, moved, room) else continue
+    unexplained_sides += unexplained_axes(site, moved, Flank { room, overlay }).size
+    changed_sides += overlay.changed_sides(site.tolerances)
+  }
+
+  disagreement = moved.sum(wall => {
+    gap(wall.before.overlay.along(wall.axis), wall.after.overlay.along(wall.axis))
+  })
+
+  Misfit { unexplained_sides, changed_sides, fewer_walls: -moved.size, disagreement }
+}
+
+// A room lies as its moved walls need it to, or else in the simplest way. It's none if it's
+// missing.
+pub fn overlay_of(site: Site, pairing: Pairing, moved: [MovedWall], room: RoomId) -> Overlay? {
+  for wall in moved {
+    if wall.flank(room) is some(flank) { return flank.overlay }
+  }
+
+  site.simplest_overlay(room, pairing.built[room])
+}
+
+// Lists the room's sides that are out of tolerance, unless a moved wall covers them.
+pub fn unexplained_axes(site: Site, moved: [MovedWall], flank: Flank) -> List<Axis> {
+  Axis.all.filter(axis => {
+    flank.overlay.along(axis).exceeds(site.tolerances)
+      and not moved.any(wall => wall.axis == axis and wall.flank(flank.room) == flank)
+  })
+}
+
+// Takes the favored walls and then the possible ones, as far as they agree with those before them.
+fn choose(
+  site: Site,
+  pairing: Pairing,
+  favored: [MovedWall],
+  possible: [MovedWall],
+) -> List<MovedWall> {
+  proved require every wall in favored { is_borne_out(site, pairing, wall) }
+  proved require every wall in possible { is_borne_out(site, pairing, wall) }
+  proved require has_the_evident(site, pairing, possible)
+  claim every wall in result { is_borne_out(site, pairing, wall) }
+  claim misses_none(site, pairing, result)
+
+  var walls = favored + possible
+  loop {
+    // Walls are only taken away, and never an evident one.
+    invariant every wall in walls { is_borne_out(site, pairing, wall) }
+    invariant has_the_evident(site, pairing, walls)
+
+    moved = without_contradictions(walls)
+    flanks = moved.flat_map(wall => [wall.before, wall.after])
+    rejected =
+      flanks.last_where(flank => is_far_fetched(site, pairing, flank, moved)) else return moved
+    walls.retain(wall => wall.before != rejected and wall.after != rejected)
+  }
+}
+
+fn without_contradictions(walls: [MovedWall]) -> List<MovedWall> {
+  claim every wall in result { walls.has(wall) }
+  claim every wall in walls {
+    any found in result { found.accounts_for(wall) }
+  }
+
+  var kept = List<MovedWall>()
+  for wall in walls {
+    if not kept.any(other => other == wall or wall.contradicts(other)) { kept.push(wall) }
+  }
+
+  kept
+}
+
+// Any oblong room seems to have gained on one side and lost on the other if it's given a quarter
+// turn. So a wall may only rely on such a turn if walls explain both of those changes.
+fn is_far_fetched(site: Site, pairing: Pairing, flank: Flank, moved: [MovedWall]) -> Bool {
+  claim if is_obvious(site, pairing, flank) { not result }
+
+  if unexplained_axes(site, moved, flank).is_empty() { return false }
+
+  simplest = site.simplest_overlay(flank.room, pairing.built[flank.room])
+    else panic("a flank has an overlay")
+  extra_changes(site, pairing, flank) > 0
+    or flank.overlay.distance() > simplest.distance() + site.tolerances.side * 2
+}
+
+spec fn has_the_evident(site: Site, pairing: Pairing, walls: [MovedWall]) -> Bool {
+  every wall: MovedWall {
+    if is_evident(site, pairing, wall) { walls.has(wall) }
+  }
+}
+
+// Lists each wall that could have moved, for each way that its rooms could lie. The simplest come
+// first, and then the farthest west or south. In a row of rooms that gained, lost, gained and lost,
+// that favors the two outer walls, where the middle one would leave two rooms unexplained.
+fn possible_walls(site: Site, pairing: Pairing) -> List<MovedWall> {
+  claim every wall in result { is_borne_out(site, pairing, wall) }
+  claim has_the_evident(site, pairing, result)
+
+  flanks = changed_flanks(site, pairing)
+  var possible = List<MovedWall>()
+  for index, before in flanks {
+    invariant every wall: MovedWall {
+      if flanks[..index].has(wall.before) and flanks.has(wall.after) and has_moved(site, wall) {
+        possible.has(wall)
+      }
+    }
+
+    possible += flanks.filter_map(after => wall_between(site, before, after))
+  }
+
+  possible.sorted_by(wall => {
+    (before, after) = (site.plan.rooms[wall.before.room], site.plan.rooms[wall.after.room])
+    extra = extra_changes(site, pairing, wall.before) + extra_changes(site, pairing, wall.after)
+    (extra, before.start(wall.axis), after.x, after.y)
+  })
+}
+
+// How many more sides changed if the room lies this way than if it lies in the simplest.
+fn extra_changes(site: Site, pairing: Pairing, flank: Flank) -> Int {
+  simplest = site.simplest_overlay(flank.room, pairing.built[flank.room])
+    else panic("a flank has an overlay")
+  flank.overlay.changed_sides(site.tolerances) - simplest.changed_sides(site.tolerances)
+}
+
+fn wall_between(site: Site, before: Flank, after: Flank) -> MovedWall? {
   claim if result is some(wall) {
-    has_moved(site, wall)
-      and ((wall.before, wall.after) == (a, b) or (wall.before, wall.after) == (b, a))
+    has_moved(site, wall) and wall.before == before and wall.after == after
   }
 
   claim every wall: MovedWall {
-    is_between = (wall.before, wall.after) == (a, b) or (wall.before, wall.after) == (b, a)
-    if is_between and has_moved(site, wall) { result == wall }
+    if wall.before == before and wall.after == after and has_moved(site, wall) { result == wall }
   }
 
   for axis in Axis.all {
-    for (before, after) in [(a, b), (b, a)] {
-      if site.plan.shares_wall(before.room, after.room, axis)
-          and are_opposite(before.overlay.along(axis), after.overlay.along(axis), site.tolerances) {
-        return MovedWall { axis, before, after }
-      }
+    if site.plan.shares_wall(before.room, after.room, axis)
+        and are_opposite(before.overlay.along(axis), after.overlay.along(axis), site.tolerances) {
+      return MovedWall { axis, before, after }
     }
   }
 
   none
 }
 
-// Lists each way that each room of a changed size could lie. Earlier ones get the first chance at a
-// wall, so the simplest come first, from the southwest. In a row of rooms that gained, lost, gained
-// and lost, that finds the two outer walls, where the middle one would leave two rooms unexplained.
+// Lists each way that each room of a changed size could lie.
 fn changed_flanks(site: Site, pairing: Pairing) -> List<Flank> {
   claim every flank in result { is_measured(site, pairing, flank) }
   claim every flank: Flank {
@@ -211,7 +314,6 @@ fn changed_flanks(site: Site, pairing: Pairing) -> List<Flank> {
   }
 
   var flanks = List<Flank>()
-  var fewest_changes = List.filled(pairing.built.size, 0)
   for room, built in pairing.built {
     invariant every flank: Flank {
       if flank.room < room and is_obvious(site, pairing, flank) { flanks.has(flank) }
@@ -219,12 +321,10 @@ fn changed_flanks(site: Site, pairing: Pairing) -> List<Flank> {
 
     overlays = site.overlays(room, built)
     simplest = sizing.simplest(overlays, site.tolerances) else continue
-    fewest_changes[room] = simplest.changed_sides(site.tolerances)
-    if fewest_changes[room] > 0 { flanks += overlays.map(overlay => Flank { room, overlay }) }
+    if simplest.changed_sides(site.tolerances) > 0 {
+      flanks += overlays.map(overlay => Flank { room, overlay })
+    }
   }
 
-  flanks.sorted_by(flank => {
-    room = site.plan.rooms[flank.room]
-    (flank.overlay.changed_sides(site.tolerances) - fewest_changes[flank.room], room.x, room.y)
-  })
+  flanks
 }
