@@ -157,3 +157,56 @@ test "each wall that moved is reported as it moved, with no other wall and nothi
   expect wall_lines(text) == floor.moved_walls()
   expect not text.contains("no moved wall explains")
 }
+
+// Cuts a part of 0.75 m or more from a room, and gives it a door from the rest. It's too wide to be
+// just what the room gained, which would leave a room of the planned size and so be an addition.
+fn Floor.divide(edit self, edit notes: Notes, room: Int) {
+  axis = if @rng.chance(0.5) { Axis.x } else { Axis.y }
+  side = @built_side(room, axis)
+  cut = Length.units(@rng.between(750, side.units / 2))
+  var part = NotedRoom { ..notes.rooms[room], name: "Part" }
+  if axis is :x {
+    (part.width, notes.rooms[room].width) = (cut, side - cut - 0.1)
+  } else {
+    (part.length, notes.rooms[room].length) = (cut, side - cut - 0.1)
+  }
+
+  notes.rooms.push(part)
+  notes.doors.push(("P{room}", "Part"))
+}
+
+// Beside a divided room, the partition blurs how far a wall moved.
+fn without_distances(lines: [Text]) -> List<Text> {
+  lines.map(line => "{line.cut_text(" moved ").0} {line.cut_last(' ').1 else ""}")
+}
+
+test "a room that was also divided is no addition, and hides none of those walls" {
+  set_time_limit(120s)
+  var floor = Floor(u64(each(0..500)))
+  floor.move_walls()
+  var notes = floor.notes()
+  room = floor.rng.below(floor.cells.size)
+  floor.divide(edit notes, room)
+  text = floor.report_on(notes)
+  expect text.lines().any(line => line.starts_with("   P{room} (") and line.contains(" and Part ("))
+  expect without_distances(wall_lines(text)) == without_distances(floor.moved_walls())
+}
+
+test "an addition that's as long as the room in front of it is still an addition" {
+  set_time_limit(120s)
+  var floor = Floor(u64(each(0..500)))
+  floor.move_walls()
+  var notes = floor.notes()
+  host = floor.rng.below(floor.cells.size)
+  length = floor.built_side(host, if floor.rng.chance(0.5) { Axis.x } else { Axis.y })
+  notes.rooms.push(NotedRoom {
+    name: "New",
+    length,
+    width: Length.units(floor.rng.between(900, 3000)),
+  })
+
+  notes.doors.push(("P{host}", "New"))
+  text = floor.report_on(notes)
+  expect text.contains("1. Addition without a permit\n   New (")
+  expect wall_lines(text) == floor.moved_walls()
+}
