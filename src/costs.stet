@@ -53,12 +53,15 @@ fn of_size(site: Site, planned: RoomId, overlay: Overlay) -> Int {
   })
 }
 
-// The parts of a room usually open onto each other, or onto the same room.
 fn of_division(site: Site, built: Built) -> Int {
   :divided(a, b) = built else return 0
+  if are_near(site, a, b) { division } else { division + distant_parts }
+}
+
+// The parts of a room usually open onto each other, or onto the same room.
+pub fn are_near(site: Site, a: RoomId, b: RoomId) -> Bool {
   layout = site.survey.layout
-  is_near = layout.neighbors[a].any(room => room == b or layout.has_door(b, room))
-  if is_near { division } else { division + distant_parts }
+  layout.neighbors[a].any(room => room == b or layout.has_door(b, room))
 }
 
 fn of_door_count(site: Site, planned: RoomId, built: Built) -> Int {

@@ -1,5 +1,6 @@
 // Tries a finished pairing with two planned rooms the other way around.
 import ./costs
+import ./divisions
 import ./layout { RoomId }
 import ./pairing { Pairing }
 import ./scoring
@@ -74,7 +75,8 @@ fn plausible_exchange(site: Site, pairing: Pairing, a: RoomId, b: RoomId) -> Pai
   trial = pairing.exchanged(a, b)
   after = (try cost_with_doors(site, trial, a)) + (try cost_with_doors(site, trial, b))
   before = (try cost_with_doors(site, pairing, a)) + (try cost_with_doors(site, pairing, b))
-  if after - before <= 2 * costs.explained_side_refund { trial } else { none }
+  is_cheap = after - before <= 2 * costs.explained_side_refund
+  if is_cheap and divisions.are_borne_out(site, trial) { trial } else { none }
 }
 
 fn cost_with_doors(site: Site, pairing: Pairing, planned: RoomId) -> Int? {

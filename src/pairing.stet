@@ -43,6 +43,21 @@ pub fn Pairing.pair(edit self, planned: RoomId, built: Built) {
   mark(edit @planned_as, built, planned)
 }
 
+// Takes a planned room for other measured rooms, which have to be its own or additions.
+pub fn Pairing.rebuilt(self, planned: RoomId, instead: Built) -> Pairing {
+  claim result.planned_as.size == @planned_as.size and result.built.size == @built.size
+  claim every room, built in result.built {
+    built == if room == planned { instead } else { @built[room] }
+  }
+
+  var built = @built, planned_as = @planned_as
+  mark(edit planned_as, built[planned], none)
+  built[planned] = :missing
+  var pairing = Pairing { built, planned_as }
+  pairing.pair(planned, instead)
+  pairing
+}
+
 // Has two planned rooms trade what they were built as.
 pub fn Pairing.exchanged(self, a: RoomId, b: RoomId) -> Pairing {
   var built = @built, planned_as = @planned_as

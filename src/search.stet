@@ -2,6 +2,7 @@
 // entrance, and after each room keeps the cheapest few hundred pairings so far. So a choice between
 // rooms of one size can still be settled by what's found behind them.
 import ./costs
+import ./divisions
 import ./exchanges
 import ./layout { RoomId }
 import ./lookahead { Lookahead }
@@ -49,7 +50,7 @@ fn cheapest_found(site: Site) -> Pairing {
   // Moved walls only show once the rooms on both sides are paired, so they're weighed last.
   best = beam.min_by(attempt => scoring.of_house(site, attempt.pairing))
     else panic("any room may be missing or be the room with its name, so the beam is never empty")
-  exchanges.improve(site, best.pairing)
+  divisions.join_parts(site, exchanges.improve(site, best.pairing))
 }
 
 // The visited rooms are paired as the rules allow, except for one that's about to be paired.
@@ -153,7 +154,7 @@ fn lost_doors(
   })
 }
 
-// Lists all that a planned room could have been built as, cheapest first.
+// Lists all that a planned room could have been built as, whatever walls moved, cheapest first.
 fn choices_for(site: Site, ahead: Lookahead, planned: RoomId) -> List<Choice> {
   claim every choice in result { site.allows(planned, choice.built) }
 
@@ -165,6 +166,7 @@ fn choices_for(site: Site, ahead: Lookahead, planned: RoomId) -> List<Choice> {
 
   choices = candidates.filter_map(built => {
     score = try scoring.of_room(site, planned, built)
+    if site.needs_walls(planned, built) { return none }
     Choice { built, score: Score { ..score, cost_ahead: ahead.around(site, planned, built) } }
   })
 

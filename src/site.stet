@@ -140,3 +140,8 @@ pub fn Site.overlays(self, planned: RoomId, built: Built) -> List<Overlay> {
 pub fn Site.simplest_overlay(self, planned: RoomId, built: Built) -> Overlay? {
   sizing.simplest(@overlays(planned, built), @tolerances)
 }
+
+// The room was divided in a way that's only believed beside a moved wall.
+pub fn Site.needs_walls(self, planned: RoomId, built: Built) -> Bool {
+  built is :divided(_, _) and @overlays(planned, built).all(overlay => overlay.needs_walls)
+}

@@ -18,7 +18,11 @@ pub fn Change.distance(self) -> Length {
 pub fn Change.exceeds(self, tolerances: Tolerances) -> Bool { @distance() > tolerances.side }
 
 // One way to lay what was measured over a planned room.
-pub data Overlay { x: Change, y: Change }
+pub data Overlay {
+  x: Change,
+  y: Change,
+  needs_walls: Bool = false,  // It's only believed if moved walls explain each side that changed.
+}
 
 pub fn Overlay.along(self, axis: Axis) -> Change {
   if axis is :x { @x } else { @y }
@@ -32,14 +36,17 @@ pub fn Overlay.changed_sides(self, tolerances: Tolerances) -> Int {
 
 // Returns the overlay that needs the least to have changed.
 pub fn simplest(overlays: [Overlay], tolerances: Tolerances) -> Overlay? {
-  overlays.min_by(overlay => (overlay.changed_sides(tolerances), overlay.distance()))
+  overlays.min_by(overlay => {
+    (overlay.needs_walls, overlay.changed_sides(tolerances), overlay.distance())
+  })
 }
 
 // The plan's sides, changed by the overlay, are the measured ones.
 pub spec fn is_whole_overlay(room: Room, sides: Sides, overlay: Overlay) -> Bool {
   width = room.width + overlay.x.least
   length = room.length + overlay.y.least
-  overlay.x.least == overlay.x.most
+  not overlay.needs_walls
+    and overlay.x.least == overlay.x.most
     and overlay.y.least == overlay.y.most
     and min(width, length) == sides.short
     and max(width, length) == sides.long
@@ -97,8 +104,8 @@ spec fn is_cut(
 }
 
 // Lists the ways in which two rooms could be the parts of a planned one. The parts have to be
-// equally long beside the partition, and come closer to the plan together than either does alone.
-// One side of the room may also have changed, as it does if one of its walls was moved.
+// equally long beside the partition. It takes moved walls to bear them out if they come no closer
+// to the plan together than one does alone, or if both of the room's sides changed.
 pub fn divided_overlays(room: Room, a: Sides, b: Sides, tolerances: Tolerances) -> List<Overlay> {
   claim every overlay in result {
     is_divided_overlay(room, a, b, tolerances.partition, overlay)
@@ -120,12 +127,12 @@ pub fn divided_overlays(room: Room, a: Sides, b: Sides, tolerances: Tolerances) 
       for axis in Axis.all {
         excess = a_cut + b_cut - room.side(axis)
         cut = Change { least: excess, most: excess + tolerances.partition }
-        if cut.distance() >= room.side(axis) - max(a_cut, b_cut) { continue }
-
         planned = room.side(axis.other())
         kept = Change.exactly(farther_from_zero(a_shared - planned, b_shared - planned))
         overlay = if axis is :x { Overlay { x: cut, y: kept } } else { Overlay { x: kept, y: cut } }
-        if overlay.changed_sides(tolerances) <= 1 { overlays.push_unique(overlay) }
+        is_closer = cut.distance() < room.side(axis) - max(a_cut, b_cut)
+        needs_walls = not is_closer or overlay.changed_sides(tolerances) == 2
+        overlays.push_unique(Overlay { ..overlay, needs_walls })
       }
     }
   }

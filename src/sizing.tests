@@ -2,7 +2,10 @@ import ./sketches { city }
 
 fn den() -> Room { Room { name: "Den", x: 0, y: 0, width: 5, length: 4 } }
 
-fn as_parts(a: Sides, b: Sides) -> Overlay? { simplest(divided_overlays(den(), a, b, city), city) }
+// Leaves out the ways that need moved walls.
+fn as_parts(a: Sides, b: Sides) -> Overlay? {
+  simplest(divided_overlays(den(), a, b, city).filter(overlay => not overlay.needs_walls), city)
+}
 
 test "a side may be off by the tolerance, and no more" {
   expect has_planned_size(den(), Sides(3.95, 5.05), city)
@@ -20,7 +23,7 @@ test "two parts fill a room either way, with a partition of any allowed thicknes
   expect as_parts(Sides(5, 2.5), Sides(5, 1.4))?.distance() == 0
 }
 
-test "a divided room may have changed on one side, but not on both" {
+test "without moved walls, a divided room may have changed on one side, but not on both" {
   expect as_parts(Sides(3, 4), Sides(2.4, 4))?.x == Change { least: 0.4, most: 0.55 }
   expect as_parts(Sides(3, 3.5), Sides(1.9, 3.52))?.y == Change.exactly(-0.5)
   expect as_parts(Sides(3, 3.5), Sides(2.4, 3.5)) is none

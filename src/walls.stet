@@ -176,6 +176,11 @@ fn misfit(site: Site, pairing: Pairing, moved: [MovedWall]) -> Misfit {
   Misfit { unexplained_sides, changed_sides, fewer_walls: -moved.size, disagreement }
 }
 
+// Counts the sides that are out of tolerance, and that no moved wall explains.
+pub fn unexplained_sides(site: Site, pairing: Pairing) -> Int {
+  misfit(site, pairing, find_moved(site, pairing)).unexplained_sides
+}
+
 // A room lies as its moved walls need it to, or else in the simplest way. It's none if it's
 // missing.
 pub fn overlay_of(site: Site, pairing: Pairing, moved: [MovedWall], room: RoomId) -> Overlay? {
@@ -236,7 +241,8 @@ fn without_contradictions(walls: [MovedWall]) -> List<MovedWall> {
 }
 
 // Any oblong room seems to have gained on one side and lost on the other if it's given a quarter
-// turn. So a wall may only rely on such a turn if walls explain both of those changes.
+// turn. So a wall may only rely on such a turn if walls explain both of those changes. The same
+// goes for a division that needs walls.
 fn is_far_fetched(site: Site, pairing: Pairing, flank: Flank, moved: [MovedWall]) -> Bool {
   claim if is_obvious(site, pairing, flank) { not result }
 
@@ -244,7 +250,8 @@ fn is_far_fetched(site: Site, pairing: Pairing, flank: Flank, moved: [MovedWall]
 
   simplest = site.simplest_overlay(flank.room, pairing.built[flank.room])
     else panic("a flank has an overlay")
-  extra_changes(site, pairing, flank) > 0
+  flank.overlay.needs_walls
+    or extra_changes(site, pairing, flank) > 0
     or flank.overlay.distance() > simplest.distance() + site.tolerances.side * 2
 }
 
