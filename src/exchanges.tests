@@ -39,3 +39,28 @@ test "there's no doubt if nothing changed, or the inspector used the plan's name
   named = inspect(dormitory(["3", "3.6", "3"], "B"))
   expect named.doubts.is_empty() and named.findings[0].planned == [2]
 }
+
+test "the report says when either of two rooms could be the addition" {
+  flat = plan_of("Hall 0 0 9 2, Bed 0 2 3 4", "Hall-Bed")
+  house = site_of(flat, "h 9 2, a 3 4, b 3 4", "h-a h-b")
+  expect report.write(house, inspect(house))
+    .ends_with("To check on site\n   Sizes and doors can't tell whether the addition is b or a.\n")
+}
+
+test "but not if a label, a size or a door settles that" {
+  flat = plan_of("Hall 0 0 9 2, Bed 0 2 3 4", "Hall-Bed")
+  (rooms, doors) = each(
+    ("Bed 3 4, b 3 4", "h-Bed h-b"),
+    ("a 3 4, b 3 4.2", "h-a h-b"),
+    ("a 3 4, b 3 4", "h-a a-b"),
+  )
+  house = site_of(flat, "h 9 2, {rooms}", doors)
+  expect not report.write(house, inspect(house)).contains("To check on site")
+}
+
+test "the report says when a missing door could be another room's" {
+  twins = plan_of("Hall 0 0 9 2, A 0 2 3 4, B 3 2 3 4", "Hall-A Hall-B")
+  house = site_of(twins, "h 9 2, a 3 4, b 3 4", "h-a a-b")
+  expect report.write(house, inspect(house))
+    .ends_with("To check on site\n   Sizes and doors can't tell B from A.\n")
+}
