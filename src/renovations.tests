@@ -388,3 +388,20 @@ test "a wall that moved in any direction is found, even beside a room that was d
   expect (distances[0] - least).abs() <= slack
   expect (distances[distances.size - 1] - shift.abs()).abs() <= slack
 }
+
+test "a copy of a room is never passed as that room without a doubt that names them both" {
+  set_time_limit(120s)
+  var house = House(u64(each(0..40)), each(Style.all), 3)
+  house.label(1.0)
+  original = house.rng.between(1, house.built.size - 1)
+  twin = house.built.size
+  house.built[original].name = "Old"
+  house.built.push(NotedRoom { ..house.built[original], name: "New" })
+  for (a, b) in copy house.doors {
+    if a == original or b == original { house.doors.push((a + b - original, twin)) }
+  }
+
+  place = house.site(house.measure(0.02))
+  text = report.write(place, inspect(place))
+  expect text.ends_with(" is New or Old.\n") or text.ends_with(" is Old or New.\n")
+}
