@@ -1,10 +1,10 @@
-// Tries a finished pairing with two planned rooms the other way around.
+// Tries a finished pairing with two rooms the other way around.
 import ./costs
 import ./divisions
 import ./layout { RoomId }
 import ./pairing { Pairing }
 import ./scoring
-import ./site { Site }
+import ./site { Built, Site }
 
 // In a row of equal bedrooms, sizes and doors can't say which one grew and which one shrank. This
 // puts the two side by side, where a moved wall explains them.
@@ -63,9 +63,42 @@ pub fn doubts(site: Site, pairing: Pairing, departed: [RoomId]) -> List<Doubt> {
   found
 }
 
-// Scoring a whole house is slow, so this passes over an exchange that costs its two rooms more than
-// a moved wall would win back. A room that's labeled with the plan's name is never exchanged, since
-// it has no cost as any other room.
+// Any of these measured rooms could be the addition, in place of the one that's reported.
+pub data DoubtedAddition { reported: RoomId, lookalikes: List<RoomId> }
+
+pub fn doubted_additions(site: Site, pairing: Pairing) -> List<DoubtedAddition> {
+  chosen = scoring.of_house(site, pairing)
+  var found = List<DoubtedAddition>()
+  for reported, owner in pairing.planned_as {
+    if owner is not none { continue }
+
+    var lookalikes = List<RoomId>()
+    for other in 0..pairing.planned_as.size {
+      trial = plausible_stand_in(site, pairing, reported, other) else continue
+      score = scoring.of_house(site, trial)
+      if score.cost <= chosen.cost + costs.negligible { lookalikes.push(other) }
+    }
+
+    if not lookalikes.is_empty() { found.push(DoubtedAddition { reported, lookalikes }) }
+  }
+
+  found
+}
+
+// Puts an addition in a measured room's place, which makes that one the addition.
+fn plausible_stand_in(site: Site, pairing: Pairing, addition: RoomId, other: RoomId) -> Pairing? {
+  planned = try pairing.planned_as[other]
+  built = match pairing.built[planned] {
+    :divided(a, b) => Built.divided(if a == other { b } else { a }, addition)
+    else => Built.whole(addition)
+  }
+
+  trial = pairing.rebuilt(planned, built)
+  if is_plausible(site, pairing, trial, [planned]) { trial } else { none }
+}
+
+// A room that's labeled with the plan's name is never exchanged, since it has no cost as any other
+// room.
 fn plausible_exchange(site: Site, pairing: Pairing, a: RoomId, b: RoomId) -> Pairing? {
   proved require pairing.is_allowed(site)
   claim if result is some(trial) {
@@ -73,10 +106,24 @@ fn plausible_exchange(site: Site, pairing: Pairing, a: RoomId, b: RoomId) -> Pai
   }
 
   trial = pairing.exchanged(a, b)
-  after = (try cost_with_doors(site, trial, a)) + (try cost_with_doors(site, trial, b))
-  before = (try cost_with_doors(site, pairing, a)) + (try cost_with_doors(site, pairing, b))
-  is_cheap = after - before <= 2 * costs.explained_side_refund
-  if is_cheap and divisions.are_borne_out(site, trial) { trial } else { none }
+  if is_plausible(site, pairing, trial, [a, b]) { trial } else { none }
+}
+
+// Scoring a whole house is slow, so this passes over a trial that costs its changed rooms more than
+// a moved wall would win back.
+fn is_plausible(site: Site, pairing: Pairing, trial: Pairing, changed: [RoomId]) -> Bool {
+  claim if result {
+    every room in changed { site.allows(room, trial.built[room]) }
+  }
+
+  var extra = 0
+  for room in changed {
+    after = cost_with_doors(site, trial, room) else return false
+    before = cost_with_doors(site, pairing, room) else panic("rooms are only paired if they can be")
+    extra += after - before
+  }
+
+  extra <= 2 * costs.explained_side_refund and divisions.are_borne_out(site, trial)
 }
 
 fn cost_with_doors(site: Site, pairing: Pairing, planned: RoomId) -> Int? {

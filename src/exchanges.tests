@@ -60,7 +60,7 @@ test "but not if a label, a size or a door settles that" {
 
 test "the report says when a missing door could be another room's" {
   twins = plan_of("Hall 0 0 9 2, A 0 2 3 4, B 3 2 3 4", "Hall-A Hall-B")
-  house = site_of(twins, "h 9 2, a 3 4, b 3 4", "h-a a-b")
+  house = site_of(twins, "h 9 2, x 3 4, y 3 4", "h-x x-y")
   expect report.write(house, inspect(house))
     .ends_with("To check on site\n   Sizes and doors can't tell B from A.\n")
 }

@@ -3,8 +3,9 @@ part proofs/inspection
 
 import unicode
 import ./doors { DoorChange }
-import ./exchanges { Doubt }
+import ./exchanges { Doubt, DoubtedAddition }
 import ./findings { Finding }
+import ./layout { RoomId }
 import ./pairing { Pairing }
 import ./search
 import ./site { Site }
@@ -15,6 +16,7 @@ pub data Inspection {
   findings: List<Finding>,
   door_changes: List<DoorChange>,
   doubts: List<Doubt>,
+  doubted_additions: List<DoubtedAddition>,
 }
 
 // Room for room, the house has the plan's sizes, entrance and doors, and it has no other rooms.
@@ -94,17 +96,29 @@ pub fn inspect(site: Site) -> Inspection {
 
   pairs = search.pair_rooms(site)
   found = findings.explain(site, pairs).sorted_by(finding => Int(finding.kind))
-  departed = found.filter(finding => finding.is_departure()).flat_map(finding => finding.planned)
   door_changes = doors.changes(site, pairs)
   proof rooms_pass_if_planned(site, pairs, found)
   proof doors_pass_if_planned(site, pairs, door_changes)
   proof labels_settle_a_match(site, pairs)
   Inspection {
     findings: found,
-    doubts: exchanges.doubts(site, pairs, departed),
+    doubts: exchanges.doubts(site, pairs, departed_rooms(found, door_changes)),
+    doubted_additions: exchanges.doubted_additions(site, pairs),
     door_changes,
     pairing: pairs,
   }
+}
+
+// Lists the planned rooms that have a departure or have lost a door, each once.
+fn departed_rooms(found: [Finding], door_changes: [DoorChange]) -> List<RoomId> {
+  var rooms = found.filter(finding => finding.is_departure()).flat_map(finding => finding.planned)
+  for change in door_changes {
+    :removed(a, b) = change else continue
+    rooms.push_unique(a)
+    rooms.push_unique(b)
+  }
+
+  rooms
 }
 
 pub fn Inspection.departure_count(self) -> Int {

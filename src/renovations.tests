@@ -318,7 +318,7 @@ test "any room that's labeled with a planned room's name is reported as that roo
   for id in planned {
     expect text.count(" p{id}  (") == 1
     expect text.lines().any(line => line.starts_with("   P{id} (") and line.contains(" p{id}  ("))
-    expect not doubts.words().any(word => word.trim_suffix(".") == "P{id}")
+    expect not doubts.words().any(word => word.trim_suffix(".").upper_ascii() == "P{id}")
   }
 }
 

@@ -1,6 +1,6 @@
 // Writes an inspection up for the inspector.
 import ./doors { DoorChange }
-import ./exchanges { Doubt }
+import ./exchanges { Doubt, DoubtedAddition }
 import ./findings { Finding }
 import ./inspection { Inspection }
 import ./layout { RoomId }
@@ -30,6 +30,7 @@ pub fn write(site: Site, inspection: Inspection) -> Text {
   if not approved.is_empty() { blocks.push("As approved\n   {approved.join("\n   ")}") }
 
   doubts = inspection.doubts.map(doubt => doubt_line(site, doubt))
+    + inspection.doubted_additions.map(doubt => doubted_addition_line(site, doubt))
   if not doubts.is_empty() { blocks.push("To check on site\n   {doubts.join("\n   ")}") }
   blocks.join("\n\n") + "\n"
 }
@@ -123,6 +124,12 @@ fn doubt_line(site: Site, doubt: Doubt) -> Text {
   names = site.plan.layout.names
   others = doubt.lookalikes.map(room => names[room]).join(" or ")
   "Sizes and doors can't tell {names[doubt.room]} from {others}."
+}
+
+fn doubted_addition_line(site: Site, doubt: DoubtedAddition) -> Text {
+  names = site.survey.layout.names
+  others = doubt.lookalikes.map(room => names[room]).join(" or ")
+  "Sizes and doors can't tell whether the addition is {names[doubt.reported]} or {others}."
 }
 
 fn planned_room(site: Site, id: RoomId) -> Text {
