@@ -117,6 +117,7 @@ pub fn explain(site: Site, pairing: Pairing) -> List<Finding> {
   claim every finding in result { has_its_kind(site, pairing, finding) }
   claim every finding in result { finding.has_its_walls_rooms() }
   claim misses_no_wall(site, pairing, result)
+  claim every finding in result { walls.are_consistent(finding.walls) }
 
   moved = walls.find_moved(site, pairing)
   groups = group_rooms(site, pairing, moved)

@@ -64,6 +64,7 @@ pub fn inspect(site: Site) -> Inspection {
   claim every finding in result.findings { findings.follows_pairing(site, result.pairing, finding) }
   claim every finding in result.findings { findings.has_its_kind(site, result.pairing, finding) }
   claim every finding in result.findings { finding.has_its_walls_rooms() }
+  claim every finding in result.findings { walls.are_consistent(finding.walls) }
   claim findings.misses_no_wall(site, result.pairing, result.findings)
   claim doors.are_the_changes(site, result.pairing, result.door_changes)
 

@@ -104,6 +104,8 @@ pub fn Layout.find(self, name: Name) -> RoomId? {
     if unicode.name_key(own) == unicode.name_key(name) { result == room }
   }
 
+  claim if result is some(room) { room < @names.size and is_same_name(@names[room], name) }
+
   key = unicode.name_key(name)
   @names.find_where(own => unicode.name_key(own) == key)
 }

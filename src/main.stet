@@ -32,6 +32,20 @@ table Exit    | code: u8 {
 data BadInput { message: Text }
 
 fn load(options: Options) -> Site {
+  claim before Plan.new(drawing) {
+    last json.decode_strict<Drawing> returned decoded and identical(decoded, drawing)
+  }
+
+  claim before Survey.new(notes) {
+    last json.decode_strict<Notes> returned decoded and identical(decoded, notes)
+  }
+
+  claim if succeeds {
+    (last Plan.new returned drawn and result.plan == drawn)
+      and (last Survey.new returned found and result.survey == found)
+      and (last json.decode_strict<Tolerances> returned decoded and result.tolerances == decoded)
+  }
+
   approved = Plan(json.decode_strict<Drawing>(read_json(options.plan))) catch e {
     fail BadInput { message: "the plan: {e}" }
   }
@@ -52,7 +66,10 @@ fn read_json(file: cli.File) -> Text { io.read_text(file.path()).trim_prefix("\u
 
 fn main() -> u8 {
   // Apart from a request such as --help, only a house that matches its plan exits with 0.
-  claim if result == 0 and cli.read<Options> never failed { inspection.inspect returned _ }
+  claim if cli.read<Options> never failed {
+    if load failed _ { result == 2 } else { inspection.inspect returned _ }
+  }
+
   claim before inspection.inspect(house) { last load returned loaded and identical(loaded, house) }
   claim every inspection.inspect(house) returned outcome {
     result == 3

@@ -19,8 +19,12 @@ pub type Site {
 }
   claim @plan.unit == @survey.unit and @plan.unit == @tolerances.unit
   claim @bearer_of.size == @plan.rooms.size
-  claim every bearer in @bearer_of {
-    if bearer is some(measured) { measured < @survey.rooms.size }
+  claim every planned, bearer in @bearer_of {
+    if bearer is some(measured) {
+      measured < @survey.rooms.size
+        and unicode.name_key(@survey.layout.names[measured])
+          == unicode.name_key(@plan.layout.names[planned])
+    }
   }
   claim every planned, name in @plan.layout.names {
     every measured, label in @survey.layout.names {
@@ -120,7 +124,7 @@ pub spec fn Site.is_overlay(self, planned: RoomId, built: Built, overlay: Overla
     :whole(id) => measured.get(id) is some(sides) and sizing.is_whole_overlay(room, sides, overlay)
     :divided(first, second) => measured.get(first) is some(a)
       and measured.get(second) is some(b)
-      and sizing.is_divided_overlay(room, a, b, @tolerances.partition, overlay)
+      and sizing.is_divided_overlay(room, a, b, @tolerances, overlay)
   }
 }
 

@@ -72,16 +72,16 @@ pub fn has_planned_size(room: Room, sides: Sides, tolerances: Tolerances) -> Boo
 }
 
 // One of the plan's sides, changed by the overlay, is a side of each part plus a partition, and the
-// other is a remaining side of one of the parts.
+// other is the side that they share.
 pub spec fn is_divided_overlay(
   room: Room,
   a: Sides,
   b: Sides,
-  partition: Allowance,
+  tolerances: Tolerances,
   overlay: Overlay,
 ) -> Bool {
-  is_cut(room.width, overlay.x, room.length, overlay.y, a, b, partition)
-    or is_cut(room.length, overlay.y, room.width, overlay.x, a, b, partition)
+  is_cut(room.width, overlay.x, room.length, overlay.y, a, b, tolerances)
+    or is_cut(room.length, overlay.y, room.width, overlay.x, a, b, tolerances)
 }
 
 spec fn is_cut(
@@ -91,25 +91,27 @@ spec fn is_cut(
   kept: Change,
   a: Sides,
   b: Sides,
-  partition: Allowance,
+  tolerances: Tolerances,
 ) -> Bool {
   total = cut_side + cut.least
   shared = kept_side + kept.least
-  cut.most == cut.least + partition
+  cut.most == cut.least + tolerances.partition
     and kept.most == kept.least
-    and ((total == a.short + b.short and (shared == a.long or shared == b.long))
-      or (total == a.short + b.long and (shared == a.long or shared == b.short))
-      or (total == a.long + b.short and (shared == a.short or shared == b.long))
-      or (total == a.long + b.long and (shared == a.short or shared == b.short)))
+    and ((total == a.short + b.short and is_shared(shared, a.long, b.long, tolerances))
+      or (total == a.short + b.long and is_shared(shared, a.long, b.short, tolerances))
+      or (total == a.long + b.short and is_shared(shared, a.short, b.long, tolerances))
+      or (total == a.long + b.long and is_shared(shared, a.short, b.short, tolerances)))
+}
+
+spec fn is_shared(shared: Length, a: Length, b: Length, tolerances: Tolerances) -> Bool {
+  (shared == a or shared == b) and -tolerances.side * 2 <= a - b <= tolerances.side * 2
 }
 
 // Lists the ways in which two rooms could be the parts of a planned one. The parts have to be
 // equally long beside the partition. It takes moved walls to bear them out if they come no closer
 // to the plan together than one does alone, or if both of the room's sides changed.
 pub fn divided_overlays(room: Room, a: Sides, b: Sides, tolerances: Tolerances) -> List<Overlay> {
-  claim every overlay in result {
-    is_divided_overlay(room, a, b, tolerances.partition, overlay)
-  }
+  claim every overlay in result { is_divided_overlay(room, a, b, tolerances, overlay) }
 
   // An addition can't hide as a part of a room that still has its planned size.
   claim if is_within(room, a, tolerances.side) or is_within(room, b, tolerances.side) {

@@ -87,6 +87,13 @@ pub spec fn MovedWall.accounts_for(self, wall: MovedWall) -> Bool {
     or lies_otherwise(@after, wall.after)
 }
 
+// No room lies two ways, and no change in a room is put down to both of its ends.
+pub spec fn are_consistent(moved: [MovedWall]) -> Bool {
+  every a in moved {
+    every b in moved { a == b or not a.accounts_for(b) }
+  }
+}
+
 spec fn lies_otherwise(a: Flank, b: Flank) -> Bool { a.room == b.room and a.overlay != b.overlay }
 
 // How far two changes certainly are from canceling out.
@@ -130,17 +137,18 @@ pub fn guess_moved(site: Site, pairing: Pairing) -> List<MovedWall> {
 pub fn find_moved(site: Site, pairing: Pairing) -> List<MovedWall> {
   claim every wall in result { is_borne_out(site, pairing, wall) }
   claim misses_none(site, pairing, result)
+  claim are_consistent(result)
 
   possible = possible_walls(site, pairing)
   var best = choose(site, pairing, [], possible), least = misfit(site, pairing, best)
   loop {
     invariant every wall in best { is_borne_out(site, pairing, wall) }
-    invariant misses_none(site, pairing, best)
+    invariant misses_none(site, pairing, best) and are_consistent(best)
 
     at_start = least
     for next in possible {
       invariant every wall in best { is_borne_out(site, pairing, wall) }
-      invariant misses_none(site, pairing, best)
+      invariant misses_none(site, pairing, best) and are_consistent(best)
 
       if best.has(next) { continue }
 
@@ -211,6 +219,7 @@ fn choose(
   proved require has_the_evident(site, pairing, possible)
   claim every wall in result { is_borne_out(site, pairing, wall) }
   claim misses_none(site, pairing, result)
+  claim are_consistent(result)
 
   var walls = favored + possible
   loop {
@@ -227,6 +236,8 @@ fn choose(
 }
 
 fn without_contradictions(walls: [MovedWall]) -> List<MovedWall> {
+  proved require every wall in walls { wall.before.room != wall.after.room }
+  claim are_consistent(result)
   claim every wall in result { walls.has(wall) }
   claim every wall in walls {
     any found in result { found.accounts_for(wall) }
