@@ -345,8 +345,8 @@ test "a wall that moved in any direction is found, even beside a room that was d
   if cut is some(across) {
     room = if house.rng.chance(0.5) { first } else { second }
 
-    // A narrower part of a room that grew counts as an addition, as a test in labels.tests shows.
-    part = Length.units(house.rng.between(850, 1000))
+    // A narrower part could leave a room of the planned size, and would then be an addition.
+    part = Length.units(house.rng.between(500, 1000))
     whole = house.built[room]
 
     // Across the partition, the room is only sure to have changed by this much.
