@@ -1,13 +1,16 @@
 # Notes
 
 ## Open questions
-None.
+1. Should a report warn when rooms lack the plan's names? Two such rooms that traded sizes pass with no warning, as the ticket's example asks, and a wall between them can come out the wrong way. Of two identical suites, or a dozen lookalike rooms, the wrong one can be named. The alternative is a standing line under "To check on site", or requiring the names.
+2. Should a room be allowed to have moved at both ends? If its neighbors gained 0.5 m and 0.3 m and it lost 0.8 m, all three are reported as resized, since neither wall's rooms changed by opposite amounts. The alternative is to apply rule 3 to the whole row. Likewise, if one loss matches the gains at both ends, the wall to the west or south is reported, with no warning.
+3. When the measurements fit both a divided room with a moved wall, and an addition behind resized rooms, which should be reported? It's the first, which leaves less unexplained. The house fails either way, but a real addition can then be called a part. The alternative is to list both under "To check on site".
+4. Should the command give up after some time? It never does, and a contrived house can keep it busy for hours (see README.md). A limit would need an exit code that means "undecided".
 
 ## Rules that must always hold
 1. Every planned room and every measured room appears in exactly one finding.
 2. Swapping a room's recorded length and width never changes the result.
 3. A moved wall is reported only when the rooms on its two sides changed by opposite amounts, within tolerance.
-4. A room that's off by more than the city allows is never passed as approved.
+4. A room that's off by more than the city allows is never passed as approved, so long as it's paired with the right planned room. Labeling it with the plan's name makes sure of that.
 5. A house that was built to its plan, within tolerance, is accused of nothing, so long as any labels that are planned rooms' names are right.
 6. An addition behind a room that still has its planned size is never passed off as half of that room.
 7. A room that's labeled with a planned room's name is always reported as that room, or as a part of it.
@@ -19,8 +22,12 @@ None.
 - A wall is the stretch that two planned rooms share, with or without a door. A long wall that moved is reported once for each pair of changed rooms along it.
 - Moved walls that share a room are one finding. It also gives any change in those rooms that the walls don't explain.
 - A change in one side of a room is put down to only one of its two ends. If both ends moved, the rooms are reported as resized.
-- Two rooms can be the parts of one if their sides along the partition agree within twice `side`, and together they come closer to the plan than either does alone. One side of the whole may also have changed. So a narrow closet that's cut from a room that grew can be reported as an addition, and then the wall that moved is missed.
+- Where moved walls could explain the changes in more than one way, the way that leaves the fewest sides unexplained is preferred.
+- A room whose changes amount to a quarter turn, as from 3.1 x 3.7 m to 3.7 x 3.1 m, has its planned size. Its neighbors are reported as resized.
+- Two rooms can be the parts of one if their sides along the partition agree within twice `side`, together they come closer to the plan than either does alone, and at most one side of the whole changed. The last two aren't needed if moved walls explain every side that changed, and the parts open onto each other or onto one room.
+- A wall that moved by less than a new partition's allowance can go unseen beside that divided room. The neighbor is then reported as resized.
 - If a room became three, at least one is reported as an addition. Two rooms that became one are a resized room and a missing room.
+- If both parts of a divided room have a door to a room that the plan joins it to, neither door is new.
 - A door in a new partition and the doors of a missing room aren't listed. A door into an addition is.
 - A room that no door leads to, such as a garage, is paired by its label or its size.
 - Names ignore case and spaces at either end, and must differ within a file. A door that's noted twice counts once. Planned rooms may not overlap.
