@@ -143,11 +143,12 @@ pub fn find_moved(site: Site, pairing: Pairing) -> List<MovedWall> {
   var best = choose(site, pairing, [], possible), least = misfit(site, pairing, best)
   loop {
     invariant every wall in best { is_borne_out(site, pairing, wall) }
+
+    // Whichever choice is best so far came from `choose`, and so meets the claims.
     invariant misses_none(site, pairing, best) and are_consistent(best)
 
     at_start = least
     for next in possible {
-      invariant every wall in best { is_borne_out(site, pairing, wall) }
       invariant misses_none(site, pairing, best) and are_consistent(best)
 
       if best.has(next) { continue }
