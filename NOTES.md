@@ -1,19 +1,19 @@
 # Notes
 
 ## Open questions
-1. Should a report warn when rooms lack the plan's names? Two such rooms that traded sizes pass with no warning, as the ticket's example asks, and a wall between them can come out the wrong way. Of two identical suites, or a dozen lookalike rooms, the wrong one can be named. The alternative is a standing line under "To check on site", or requiring the names.
-2. Should a room be allowed to have moved at both ends? If its neighbors gained 0.5 m and 0.3 m and it lost 0.8 m, all three are reported as resized, since neither wall's rooms changed by opposite amounts. The alternative is to apply rule 3 to the whole row. Likewise, if one loss matches the gains at both ends, the wall to the west or south is reported, with no warning.
-3. When the measurements fit both a divided room with a moved wall, and an addition behind resized rooms, which should be reported? It's the first, which leaves less unexplained. The house fails either way, but a real addition can then be called a part. The alternative is to list both under "To check on site".
-4. Should the command give up after some time? It never does, and a contrived house can keep it busy for hours (see README.md). A limit would need an exit code that means "undecided".
+None.
 
 ## Rules that must always hold
 1. Every planned room and every measured room appears in exactly one finding.
 2. Swapping a room's recorded length and width never changes the result.
 3. A moved wall is reported only when the rooms on its two sides changed by opposite amounts, within tolerance.
 4. A room that's off by more than the city allows is never passed as approved, so long as it's paired with the right planned room. Labeling it with the plan's name makes sure of that.
-5. A house that was built to its plan, within tolerance, is accused of nothing, so long as any labels that are planned rooms' names are right.
+5. A house that was built to its plan, within tolerance, is accused of nothing, so long as any labels that are planned rooms' names, alone or with plus signs between them, are right.
 6. An addition behind a room that still has its planned size is never passed off as half of that room.
-7. A room that's labeled with a planned room's name is always reported as that room, or as a part of it.
+7. A room that's labeled with a planned room's name is always reported as that room, as a part of it, or as joined rooms that include it.
+8. A wall is reported as removed only if its two rooms share it in the plan, and the label says so or the measured room has the joined size.
+9. A room that was measured on its own, under the plan's name and at its planned size, is never said to be joined.
+10. A house with a reported removed wall never passes, and each joined room is still in exactly one finding.
 
 ## Other rules
 - No permits are supplied, so any room that isn't in the approved plan is an addition without a permit, whatever its size. Work under a later permit has to be drawn into the plan.
@@ -26,7 +26,10 @@
 - A room whose changes amount to a quarter turn, as from 3.1 x 3.7 m to 3.7 x 3.1 m, has its planned size. Its neighbors are reported as resized.
 - Two rooms can be the parts of one if their sides along the partition agree within twice `side`, together they come closer to the plan than either does alone, and at most one side of the whole changed. The last two aren't needed if moved walls explain every side that changed, and the parts open onto each other or onto one room.
 - A wall that moved by less than a new partition's allowance can go unseen beside that divided room. The neighbor is then reported as resized.
-- If a room became three, at least one is reported as an addition. Two rooms that became one are a resized room and a missing room.
+- If a room became three, at least one is reported as an addition.
+- Joined rooms are one "Removed wall" finding, which comes before all other kinds. It lists the walls that they share, then any moved walls, and then the rooms. The removed walls and the rooms are in the plan's order. Its title gains " and moved wall" and then " and divided room", as they apply.
+- A room with a plus label counts as one planned room of the joined size, so it can be resized or divided. A wall beside it can only have moved if it's on the edge of the joined rectangle, and is reported for each two planned rooms that share it.
+- A planned door between joined rooms isn't listed. The joined room may have any door that one of its rooms has in the plan, and one door serves for all their doors to the same neighbor. If there's none, each of those is missing. The entrance hasn't moved if it opens into a joined room that includes the plan's entrance.
 - If both parts of a divided room have a door to a room that the plan joins it to, neither door is new.
 - A door in a new partition and the doors of a missing room aren't listed. A door into an addition is.
 - A room that no door leads to, such as a garage, is paired by its label or its size.
