@@ -44,16 +44,11 @@ pub spec fn is_sound(site: Site, pairing: Pairing, finding: Finding) -> Bool {
         and is_one_room_of_planned_size(site, finding.planned, finding.measured))
 }
 
-// Each of the rooms exists, and is listed once.
-spec fn are_rooms(rooms: [RoomId], count: Int) -> Bool {
-  every index, room in rooms { room < count and not rooms[..index].has(room) }
-}
-
 // A measured room is in the same finding as the planned room that it's paired with. If it's paired
 // with none, it's an addition. So the report, which prints from the pairing, prints just these.
 pub spec fn follows_pairing(site: Site, pairing: Pairing, finding: Finding) -> Bool {
-  are_rooms(finding.planned, site.plan.rooms.size)
-    and are_rooms(finding.measured, site.survey.rooms.size)
+  layout.are_rooms(finding.planned, site.plan.rooms.size)
+    and layout.are_rooms(finding.measured, site.survey.rooms.size)
     and every measured in 0..site.survey.rooms.size {
       match pairing.owner(measured) {
         some(planned) => finding.planned.has(planned) == finding.measured.has(measured)
@@ -137,8 +132,8 @@ pub fn explain(site: Site, pairing: Pairing) -> List<Finding> {
       }
     }
 
-    planned = members(groups.of_planned, group)
-    measured = members(groups.of_measured, group)
+    planned = layout.members(groups.of_planned, group)
+    measured = layout.members(groups.of_measured, group)
     if planned.is_empty() and measured.is_empty() { continue }
 
     own_walls = moved.filter(wall => planned.has(wall.before.room))
@@ -158,7 +153,7 @@ pub fn explain(site: Site, pairing: Pairing) -> List<Finding> {
 }
 
 // Gives each room a number below `count`. Rooms with the same number belong to one finding.
-data Groups { count: Int, of_planned: List<Int>, of_measured: List<Int> }
+data Groups { count: Int, of_planned: List<Size>, of_measured: List<Size> }
 
 fn group_rooms(site: Site, pairing: Pairing, moved: [MovedWall]) -> Groups {
   proved require every wall in moved {
@@ -199,8 +194,8 @@ fn group_rooms(site: Site, pairing: Pairing, moved: [MovedWall]) -> Groups {
     _ = joined.union(wall.before.room, wall.after.room)
   }
 
-  of_planned = joined.labels(site.plan.rooms.size).map(label => Int(label))
-  of_measured = List.filled_by(site.survey.rooms.size, room => {
+  of_planned = joined.labels(site.plan.rooms.size)
+  of_measured: List<Size> = List.filled_by(site.survey.rooms.size, room => {
     if pairing.planned_as[room] is some(planned) {
       of_planned[planned]
     } else {
@@ -209,18 +204,6 @@ fn group_rooms(site: Site, pairing: Pairing, moved: [MovedWall]) -> Groups {
   })
 
   Groups { count: of_planned.size + of_measured.size, of_planned, of_measured }
-}
-
-fn members(groups: [Int], group: Int) -> List<RoomId> {
-  claim every room, own in groups { result.has(room) == (own == group) }
-  claim are_rooms(result, groups.size)
-
-  var rooms = List<RoomId>()
-  for room, own in groups {
-    if own == group { rooms.push(room) }
-  }
-
-  rooms
 }
 
 // What the numbers of rooms say about a finding that has no moved wall.

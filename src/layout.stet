@@ -12,6 +12,24 @@ fn is_name(text: Str) -> Bool {
 // A room's position in the file that lists it.
 pub type RoomId = Size
 
+// Each of the rooms exists, and is listed once.
+pub spec fn are_rooms(rooms: [RoomId], count: Int) -> Bool {
+  every index, room in rooms { room < count and not rooms[..index].has(room) }
+}
+
+// Lists the rooms that have this number.
+pub fn members(groups: [Size], group: Size) -> List<RoomId> {
+  claim every room, own in groups { result.has(room) == (own == group) }
+  claim are_rooms(result, groups.size)
+
+  var rooms = List<RoomId>()
+  for room, own in groups {
+    if own == group { rooms.push(room) }
+  }
+
+  rooms
+}
+
 pub type Layout {
   pub readonly names: List<Name>,
   pub readonly entrance: RoomId,
@@ -97,6 +115,43 @@ pub fn Layout.new(names: [Name], entrance: Name, doors: [(Name, Name)]) -> Layou
 
 fn look_up(ids: Map<Text, RoomId>, name: Name) -> RoomId {
   ids.get(unicode.name_key(name)) else fail Problem.unknown_room(name)
+}
+
+// Merges the rooms that have the same number in `room_of`. Each new room has the name of its room
+// in `firsts`, and the doors that lead out of any of its rooms.
+pub fn Layout.merged(self, room_of: [RoomId], firsts: [RoomId]) -> Layout {
+  proved require room_of.size == @names.size and every room in room_of { room < firsts.size }
+  proved require every room, first in firsts { room_of.get(first) == room }
+  claim result.names.size == firsts.size and result.entrance == room_of[@entrance]
+  claim @has_merged_doors(room_of, result)
+
+  var neighbors = List.filled(firsts.size, List<RoomId>())
+  for (a, b) in @doors() {
+    (from, to) = (room_of[a], room_of[b])
+    if from == to { continue }
+
+    neighbors[from].push_unique(to)
+    neighbors[to].push_unique(from)
+  }
+
+  for edit rooms in neighbors { rooms.sort() }
+  Layout { names: firsts.map(room => @names[room]), entrance: room_of[@entrance], neighbors }
+}
+
+// Two merged rooms have a door just if one led from a room of the first to a room of the second.
+pub spec fn Layout.has_merged_doors(self, room_of: [RoomId], merged: Layout) -> Bool {
+  (every a, from in room_of {
+    every b, to in room_of {
+      if from != to and @is_door(a, b) { merged.is_door(from, to) }
+    }
+  })
+    and every from, rooms in merged.neighbors {
+      every to in rooms {
+        any a, first in room_of {
+          any b, second in room_of { first == from and second == to and @is_door(a, b) }
+        }
+      }
+    }
 }
 
 pub fn Layout.find(self, name: Name) -> RoomId? {

@@ -12,3 +12,7 @@ pub type Length = Decimal(3)
 pub type Side = Length where 0 < it <= 1_000_000
 pub type Allowance = Length where 0 <= it <= 1_000_000
 pub type Coordinate = Length where -1_000_000 <= it <= 1_000_000
+
+// A side of the rectangle around several rooms, which can reach from one end of a plan to the
+// other.
+pub type Span = Length where 0 < it <= 3_000_000

@@ -41,7 +41,7 @@ fn load(options: Options) -> Site {
   }
 
   claim if succeeds {
-    (last Plan.new returned drawn and result.plan == drawn)
+    (last Plan.new returned drawn and result.plan.drawn == drawn)
       and (last Survey.new returned found and result.survey == found)
       and (last json.decode_strict<Tolerances> returned decoded and result.tolerances == decoded)
   }

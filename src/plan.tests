@@ -1,3 +1,5 @@
+import ./sketches
+
 // Draws a den of 4 by 4 at the origin, and a bath of 2 by 2.
 fn with_bath_at(x: Coordinate, y: Coordinate) -> Plan {
   rooms: List<Room> = [
@@ -19,4 +21,10 @@ test "rooms share no wall across a gap or at a corner" {
 
 test "a plan whose rooms overlap is refused" {
   expect with_bath_at(each(1.0, 3.999), 1) fails Overlap { first: "Den", second: "Bath" }
+}
+
+test "rooms are connected if shared walls lead to them all, by way of each other" {
+  row = sketches.plan_of("A 0 0 3 4, C 6 0 3 4, B 3 0 3 4", "A-C")
+  expect row.are_connected([0, 1, 2]) and row.are_connected([1, 2])
+  expect not row.are_connected([0, 1])
 }

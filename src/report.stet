@@ -133,7 +133,7 @@ fn doubted_addition_line(site: Site, doubt: DoubtedAddition) -> Text {
 }
 
 fn planned_room(site: Site, id: RoomId) -> Text {
-  room = site.plan.rooms[id]
+  room = site.plan.drawn.rooms[id]
   room_text(site, room.name, Sides(room.width, room.length))
 }
 
@@ -145,5 +145,8 @@ fn room_text(site: Site, name: Str, sides: Sides) -> Text {
   "{name} ({number_text(sides.short)} x {length_text(site, sides.long)})"
 }
 
-fn length_text(site: Site, length: Length) -> Text { "{number_text(length)} {site.plan.unit.name}" }
+fn length_text(site: Site, length: Length) -> Text {
+  "{number_text(length)} {site.plan.drawn.unit.name}"
+}
+
 fn number_text(length: Length) -> Text { length.text().without_trailing_zeros() }

@@ -3,13 +3,14 @@ import system
 import unicode
 import ./layout { RoomId }
 import ./lengths { Unit }
+import ./joined_plan { JoinedPlan }
 import ./plan { Plan }
 import ./sizing { Overlay }
 import ./survey { Survey }
 import ./tolerances { Tolerances }
 
 pub type Site {
-  pub readonly plan: Plan,
+  pub readonly plan: JoinedPlan,
   pub readonly survey: Survey,
   pub readonly tolerances: Tolerances,
   // By planned room: the measured room that's labeled with its name.
@@ -17,7 +18,7 @@ pub type Site {
   // By measured room: the planned room whose name is its label.
   pub readonly named_after: List<RoomId?>,
 }
-  claim @plan.unit == @survey.unit and @plan.unit == @tolerances.unit
+  claim @plan.drawn.unit == @survey.unit and @plan.drawn.unit == @tolerances.unit
   claim @bearer_of.size == @plan.rooms.size
   claim every planned, bearer in @bearer_of {
     if bearer is some(measured) {
@@ -43,7 +44,7 @@ pub MixedUnits is Shown {
 
 pub fn Site.new(take plan: Plan, take survey: Survey, tolerances: Tolerances) -> Site {
   claim if succeeds {
-    (result.plan, result.survey, result.tolerances) == (old plan, old survey, tolerances)
+    (result.plan.drawn, result.survey, result.tolerances) == (old plan, old survey, tolerances)
   }
 
   if survey.unit != plan.unit or tolerances.unit != plan.unit {
@@ -52,7 +53,7 @@ pub fn Site.new(take plan: Plan, take survey: Survey, tolerances: Tolerances) ->
 
   bearer_of = plan.layout.names.map(name => survey.layout.find(name))
   named_after = survey.layout.names.map(label => plan.layout.find(label))
-  Site { plan, survey, tolerances, bearer_of, named_after }
+  Site { plan: JoinedPlan(plan, bearer_of), survey, tolerances, bearer_of, named_after }
 }
 
 // The measured rooms that stand where one room was planned.

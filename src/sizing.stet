@@ -1,6 +1,6 @@
 // Lays one or two measured rooms over a planned rectangle, and says how each side has changed.
 import ./lengths { Allowance, Length }
-import ./plan { Axis, Room }
+import ./plan { Axis, Outline }
 import ./survey { Sides }
 import ./tolerances { Tolerances }
 
@@ -42,7 +42,7 @@ pub fn simplest(overlays: [Overlay], tolerances: Tolerances) -> Overlay? {
 }
 
 // The plan's sides, changed by the overlay, are the measured ones.
-pub spec fn is_whole_overlay(room: Room, sides: Sides, overlay: Overlay) -> Bool {
+pub spec fn is_whole_overlay(room: Outline, sides: Sides, overlay: Overlay) -> Bool {
   width = room.width + overlay.x.least
   length = room.length + overlay.y.least
   not overlay.needs_walls
@@ -52,20 +52,20 @@ pub spec fn is_whole_overlay(room: Room, sides: Sides, overlay: Overlay) -> Bool
     and max(width, length) == sides.long
 }
 
-pub fn whole_overlays(room: Room, sides: Sides) -> [Overlay; 2] {
+pub fn whole_overlays(room: Outline, sides: Sides) -> [Overlay; 2] {
   [overlay_of(room, sides.short, sides.long), overlay_of(room, sides.long, sides.short)]
 }
 
-fn overlay_of(room: Room, width: Length, length: Length) -> Overlay {
+fn overlay_of(room: Outline, width: Length, length: Length) -> Overlay {
   Overlay { x: Change.exactly(width - room.width), y: Change.exactly(length - room.length) }
 }
 
-pub spec fn is_within(room: Room, sides: Sides, tolerance: Allowance) -> Bool {
+pub spec fn is_within(room: Outline, sides: Sides, tolerance: Allowance) -> Bool {
   -tolerance <= sides.short - min(room.width, room.length) <= tolerance
     and -tolerance <= sides.long - max(room.width, room.length) <= tolerance
 }
 
-pub fn has_planned_size(room: Room, sides: Sides, tolerances: Tolerances) -> Bool {
+pub fn has_planned_size(room: Outline, sides: Sides, tolerances: Tolerances) -> Bool {
   claim result == is_within(room, sides, tolerances.side)
 
   whole_overlays(room, sides).any(overlay => overlay.changed_sides(tolerances) == 0)
@@ -74,7 +74,7 @@ pub fn has_planned_size(room: Room, sides: Sides, tolerances: Tolerances) -> Boo
 // One of the plan's sides, changed by the overlay, is a side of each part plus a partition, and the
 // other is the side that they share.
 pub spec fn is_divided_overlay(
-  room: Room,
+  room: Outline,
   a: Sides,
   b: Sides,
   tolerances: Tolerances,
@@ -110,7 +110,12 @@ spec fn is_shared(shared: Length, a: Length, b: Length, tolerances: Tolerances) 
 // Lists the ways in which two rooms could be the parts of a planned one. The parts have to be
 // equally long beside the partition. It takes moved walls to bear them out if they come no closer
 // to the plan together than one does alone, or if both of the room's sides changed.
-pub fn divided_overlays(room: Room, a: Sides, b: Sides, tolerances: Tolerances) -> List<Overlay> {
+pub fn divided_overlays(
+  room: Outline,
+  a: Sides,
+  b: Sides,
+  tolerances: Tolerances,
+) -> List<Overlay> {
   claim every overlay in result { is_divided_overlay(room, a, b, tolerances, overlay) }
 
   // An addition can't hide as a part of a room that still has its planned size.

@@ -1,6 +1,6 @@
 import ./sketches { city }
 
-fn den() -> Room { Room { name: "Den", x: 0, y: 0, width: 5, length: 4 } }
+fn den() -> Outline { Outline { x: 0, y: 0, width: 5, length: 4 } }
 
 // Leaves out the ways that need moved walls.
 fn as_parts(a: Sides, b: Sides) -> Overlay? {

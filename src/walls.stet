@@ -31,11 +31,9 @@ spec fn gain_matches_loss(gain: Change, loss: Change, tolerances: Tolerances) ->
 
 // The two rooms share a wall in the plan, and changed by opposite amounts across it.
 spec fn has_moved(site: Site, wall: MovedWall) -> Bool {
-  a = site.plan.rooms.get(wall.before.room) else return false
-  b = site.plan.rooms.get(wall.after.room) else return false
   before = wall.before.overlay.along(wall.axis)
   after = wall.after.overlay.along(wall.axis)
-  plan.faces(a, b, wall.axis, site.plan.wall_thickness)
+  site.plan.has_wall(wall.before.room, wall.after.room, wall.axis)
     and (gain_matches_loss(before, after, site.tolerances)
       or gain_matches_loss(after, before, site.tolerances))
 }
