@@ -1,12 +1,13 @@
 // Compares the doors, once the rooms have been paired.
+import ./joined_plan { DrawnId }
 import ./layout { RoomId }
 import ./pairing { Pairing }
 import ./site { Site }
 
 pub type DoorChange =
   | moved_entrance
-  | added(RoomId, RoomId)    // Between two measured rooms.
-  | removed(RoomId, RoomId)  // Between two planned rooms.
+  | added(RoomId, RoomId)  // Between two measured rooms.
+  | removed(DrawnId, DrawnId)
 
 // The inspector found this door. It leads into an addition, or joins two planned rooms that the
 // plan doesn't join.
@@ -17,11 +18,15 @@ spec fn is_added(site: Site, pairing: Pairing, from: RoomId, to: RoomId) -> Bool
   }
 }
 
-// The plan has this door, and both of its rooms were found, but no door joins any of their parts.
-spec fn is_removed(site: Site, pairing: Pairing, from: RoomId, to: RoomId) -> Bool {
-  a = pairing.built.get(from) else return false
-  b = pairing.built.get(to) else return false
-  site.plan.layout.is_door(from, to)
+// The plan has this door, and both of its rooms were found and aren't joined, but no door joins any
+// of their parts.
+spec fn is_removed(site: Site, pairing: Pairing, from: DrawnId, to: DrawnId) -> Bool {
+  near = site.plan.room_of.get(from) else return false
+  far = site.plan.room_of.get(to) else return false
+  a = pairing.built.get(near) else return false
+  b = pairing.built.get(far) else return false
+  site.plan.drawn.layout.is_door(from, to)
+    and near != far
     and a is not :missing
     and b is not :missing
     and not a.any(first => b.any(second => site.survey.layout.is_door(first, second)))
@@ -43,8 +48,8 @@ pub spec fn are_the_changes(site: Site, pairing: Pairing, listed: [DoorChange]) 
     })
 }
 
-// A door in a new partition and the doors of a missing room are left out, since those rooms'
-// findings cover them.
+// A door in a new partition or a removed wall, and the doors of a missing room, are left out, since
+// those rooms' findings cover them.
 pub fn changes(site: Site, pairing: Pairing) -> List<DoorChange> {
   claim are_the_changes(site, pairing, result)
 
@@ -66,7 +71,7 @@ pub fn changes(site: Site, pairing: Pairing) -> List<DoorChange> {
     if not is_expected { found.push(:added(from, to)) }
   }
 
-  drawn = site.plan.layout.doors()
+  drawn = site.plan.drawn.layout.doors()
   for index, (from, to) in drawn {
     invariant if is_real(site, pairing, :moved_entrance) { found.has(:moved_entrance) }
     invariant every door in noted {
@@ -77,8 +82,9 @@ pub fn changes(site: Site, pairing: Pairing) -> List<DoorChange> {
       if is_removed(site, pairing, door.0, door.1) { found.has(:removed(door.0, door.1)) }
     }
 
-    (a, b) = (pairing.built[from], pairing.built[to])
-    if a is not :missing and b is not :missing and not site.connects(a, b) {
+    (near, far) = (site.plan.room_of[from], site.plan.room_of[to])
+    (a, b) = (pairing.built[near], pairing.built[far])
+    if near != far and a is not :missing and b is not :missing and not site.connects(a, b) {
       found.push(:removed(from, to))
     }
   }

@@ -8,6 +8,7 @@ import ./walls { MovedWall }
 
 // In the order that a report gives them.
 pub table Kind | title: Str {
+  removed_wall | "Removed wall"
   addition     | "Addition without a permit"
   divided      | "Divided room"
   moved_wall   | "Moved wall"
@@ -34,13 +35,19 @@ spec fn is_one_room_of_planned_size(site: Site, planned: [RoomId], measured: [Ro
     and sizing.is_within(room, sides, site.tolerances.side)
 }
 
+spec fn has_joined_room(site: Site, planned: [RoomId]) -> Bool {
+  any room in planned { site.plan.is_joined(room) }
+}
+
 pub spec fn is_sound(site: Site, pairing: Pairing, finding: Finding) -> Bool {
   (every wall in finding.walls { walls.is_borne_out(site, pairing, wall) })
-    and (finding.kind is :moved_wall) == (finding.walls.size > 0)
+    and (finding.kind is :removed_wall) == has_joined_room(site, finding.planned)
+    and (finding.kind is :removed_wall or (finding.kind is :moved_wall) == (finding.walls.size > 0))
     and (finding.kind is not :addition or finding.planned.size == 0)
     and (finding.kind is not :missing or finding.measured.size == 0)
     and (finding.kind is :as_approved)
       == (finding.walls.size == 0
+        and not has_joined_room(site, finding.planned)
         and is_one_room_of_planned_size(site, finding.planned, finding.measured))
 }
 
@@ -59,10 +66,11 @@ pub spec fn follows_pairing(site: Site, pairing: Pairing, finding: Finding) -> B
 
 // Without a moved wall, a finding is about one room, and its kind says what became of that room.
 pub spec fn has_its_kind(site: Site, pairing: Pairing, finding: Finding) -> Bool {
-  if finding.kind is :moved_wall { return true }
+  if finding.walls.size > 0 { return true }
 
   match (finding.planned, finding.measured) {
     ([], [measured]) => finding.kind is :addition and pairing.owner(measured) is none
+    ([planned], _) if site.plan.is_joined(planned) => finding.kind is :removed_wall
     ([planned], _) => match pairing.built.get(planned) {
       some(:missing) => finding.kind is :missing
       some(:divided(_, _)) => finding.kind is :divided
@@ -137,7 +145,14 @@ pub fn explain(site: Site, pairing: Pairing) -> List<Finding> {
     if planned.is_empty() and measured.is_empty() { continue }
 
     own_walls = moved.filter(wall => planned.has(wall.before.room))
-    kind = if own_walls.is_empty() { kind_of(site, planned, measured) } else { Kind.moved_wall }
+    kind = if planned.any(room => site.plan.is_joined(room)) {
+      Kind.removed_wall
+    } else if own_walls.is_empty() {
+      kind_of(site, planned, measured)
+    } else {
+      Kind.moved_wall
+    }
+
     prove if planned.size > 0 {
       planned.has(planned[0]) and groups.of_planned[planned[0]] == group
     }

@@ -26,7 +26,9 @@ pub spec fn matches_plan(site: Site, pairing: Pairing) -> Bool {
 
 spec fn has_planned_rooms(site: Site, pairing: Pairing) -> Bool {
   (every planned, built in pairing.built {
-    built is :whole(measured) and site.has_size_of(planned, measured)
+    built is :whole(measured)
+      and site.has_size_of(planned, measured)
+      and not site.plan.is_joined(planned)
   }) and every owner in pairing.planned_as { owner is not none }
 }
 
@@ -43,8 +45,8 @@ spec fn has_planned_doors(site: Site, pairing: Pairing) -> Bool {
 
 // Every planned room is paired with the room that's labeled with its name.
 spec fn is_by_label(site: Site, pairing: Pairing) -> Bool {
-  every planned, name in site.plan.layout.names {
-    pairing.built.get(planned) is some(:whole(measured))
+  every drawn, name in site.plan.drawn.layout.names {
+    pairing.built.get(site.plan.room_of[drawn]) is some(:whole(measured))
       and site.survey.layout.names.get(measured) is some(label)
       and unicode.name_key(label) == unicode.name_key(name)
   }
@@ -81,8 +83,9 @@ pub fn inspect(site: Site) -> Inspection {
 
   // A room that's labeled with a planned room's name is that room or a part of it. They share a
   // finding, and there's no doubt about it.
-  claim every planned, name in site.plan.layout.names {
+  claim every drawn, name in site.plan.drawn.layout.names {
     every measured, label in site.survey.layout.names {
+      planned = site.plan.room_of[drawn]
       if unicode.name_key(label) == unicode.name_key(name) {
         result.pairing.built[planned].has(measured)
           and (every finding in result.findings {
@@ -103,7 +106,7 @@ pub fn inspect(site: Site) -> Inspection {
   proof labels_settle_a_match(site, pairs)
   Inspection {
     findings: found,
-    doubts: exchanges.doubts(site, pairs, departed_rooms(found, door_changes)),
+    doubts: exchanges.doubts(site, pairs, departed_rooms(site, found, door_changes)),
     doubted_additions: exchanges.doubted_additions(site, pairs),
     door_changes,
     pairing: pairs,
@@ -111,12 +114,12 @@ pub fn inspect(site: Site) -> Inspection {
 }
 
 // Lists the planned rooms that have a departure or have lost a door, each once.
-fn departed_rooms(found: [Finding], door_changes: [DoorChange]) -> List<RoomId> {
+fn departed_rooms(site: Site, found: [Finding], door_changes: [DoorChange]) -> List<RoomId> {
   var rooms = found.filter(finding => finding.is_departure()).flat_map(finding => finding.planned)
   for change in door_changes {
     :removed(a, b) = change else continue
-    rooms.push_unique(a)
-    rooms.push_unique(b)
+    rooms.push_unique(site.plan.room_of[a])
+    rooms.push_unique(site.plan.room_of[b])
   }
 
   rooms

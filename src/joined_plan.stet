@@ -62,6 +62,24 @@ pub spec fn JoinedPlan.is_joined_by(self, holder_of: [RoomId?]) -> Bool {
   }
 }
 
+pub fn JoinedPlan.is_joined(self, room: RoomId) -> Bool {
+  @members.get(room) is some(drawn) and drawn.size > 1
+}
+
+// Lists the walls inside these planned rooms, in the plan's order.
+pub fn JoinedPlan.removed_walls(self, rooms: [RoomId]) -> List<(DrawnId, DrawnId)> {
+  var walls = List<(DrawnId, DrawnId)>()
+  for room in rooms {
+    for a in @members[room] {
+      for b in @members[room] {
+        if a < b and @drawn.are_adjacent(a, b) { walls.push((a, b)) }
+      }
+    }
+  }
+
+  walls.sorted()
+}
+
 // Two of their drawn rooms share a wall, and it's on the edges of both outlines.
 pub spec fn JoinedPlan.has_wall(self, before: RoomId, after: RoomId, axis: Axis) -> Bool {
   thickness = @drawn.wall_thickness

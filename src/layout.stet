@@ -60,7 +60,7 @@ pub Problem is Shown {
   }
 }
 
-spec fn is_same_name(a: Name, b: Name) -> Bool { unicode.name_key(a) == unicode.name_key(b) }
+spec fn is_same_name(a: Str, b: Str) -> Bool { unicode.name_key(a) == unicode.name_key(b) }
 
 spec fn joins(door: (Name, Name), a: Name, b: Name) -> Bool {
   (is_same_name(door.0, a) and is_same_name(door.1, b))
@@ -154,7 +154,7 @@ pub spec fn Layout.has_merged_doors(self, room_of: [RoomId], merged: Layout) -> 
     }
 }
 
-pub fn Layout.find(self, name: Name) -> RoomId? {
+pub fn Layout.find(self, name: Str) -> RoomId? {
   claim every room, own in @names {
     if unicode.name_key(own) == unicode.name_key(name) { result == room }
   }

@@ -4,6 +4,7 @@ import io
 import json
 import system
 import ./inspection
+import ./labels
 import ./plan { Drawing, Plan }
 import ./report
 import ./site { Site }
@@ -58,7 +59,14 @@ fn load(options: Options) -> Site {
     fail BadInput { message: "the tolerances: {e}" }
   }
 
-  Site(approved, measured, allowed) catch e { fail BadInput { message: "{e}" } }
+  Site(approved, measured, allowed) catch e {
+    message = match e {
+      labels.BadLabel(label) => "the survey: {label}"
+      site.MixedUnits(units) => "{units}"
+    }
+
+    fail BadInput { message }
+  }
 }
 
 // Some editors begin a file with a byte-order mark, which JSON doesn't allow.

@@ -44,11 +44,13 @@ test "a house with no departures exits with 0" with scenarios {
   })
 }
 
-table Mistake | file: Str    | from: Str       | to: Str | message: Str {
-  overlap     | "plan"       | "5.1"           | "4"     | `the plan: "Hall" and "Living room" overlap`
-  stray_door  | "survey"     | `"R4"]`         | `"R9"]` | `the survey: no room is named "R9"`
-  same_name   | "survey"     | "R8"            | "r7"    | `the survey: two rooms are named "r7"`
-  no_side     | "tolerances" | `"side": 0.05,` | ""      | `the tolerances: "side": is needed`
+table Mistake | file: Str    | from: Str       | to: Str             | message: Str {
+  overlap     | "plan"       | "5.1"           | "4"                 | `the plan: "Hall" and "Living room" overlap`
+  stray_door  | "survey"     | `"R4"]`         | `"R9"]`             | `the survey: no room is named "R9"`
+  same_name   | "survey"     | "R8"            | "r7"                | `the survey: two rooms are named "r7"`
+  far_apart   | "survey"     | "R8"            | "Kitchen + Bedroom" | `the survey: shared walls don't connect the rooms of "Kitchen + Bedroom"`
+  named_twice | "survey"     | "R8"            | "Study + study"     | `the survey: "Study + study" names "Study" twice`
+  no_side     | "tolerances" | `"side": 0.05,` | ""                  | `the tolerances: "side": is needed`
 }
 
 test "a mistake in a file exits with 2, and says what it is" with scenarios {

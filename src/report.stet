@@ -3,6 +3,7 @@ import ./doors { DoorChange }
 import ./exchanges { Doubt, DoubtedAddition }
 import ./findings { Finding }
 import ./inspection { Inspection }
+import ./joined_plan { DrawnId }
 import ./layout { RoomId }
 import ./lengths { Length }
 import ./pairing { Pairing }
@@ -57,7 +58,11 @@ fn finding_lines(site: Site, pairing: Pairing, finding: Finding) -> List<Text> {
     return finding.measured.map(room => "{measured_room(site, room)} isn't in the plan.")
   }
 
-  var lines = finding.walls.map(wall => wall_line(site, wall))
+  names = site.plan.drawn.layout.names
+  var lines = site.plan.removed_walls(finding.planned)
+    .map(((a, b)) => { "The wall between {names[a]} and {names[b]} was removed." })
+
+  lines += finding.walls.map(wall => wall_line(site, wall))
   for room in finding.planned {
     built = pairing.built[room]
     if built is :missing {
@@ -66,7 +71,8 @@ fn finding_lines(site: Site, pairing: Pairing, finding: Finding) -> List<Text> {
     }
 
     parts = built.rooms().map(part => measured_room(site, part)).join(" and ")
-    lines.push("{planned_room(site, room)} was measured as {parts}.")
+    verb = if site.plan.is_joined(room) { "were" } else { "was" }
+    lines.push("{planned_room(site, room)} {verb} measured as {parts}.")
     lines += unexplained_changes(site, pairing, finding, room)
   }
 
@@ -102,7 +108,7 @@ fn unexplained_changes(site: Site, pairing: Pairing, finding: Finding, room: Roo
 }
 
 fn door_lines(site: Site, change: DoorChange) -> List<Text> {
-  drawn = site.plan.layout
+  drawn = site.plan.drawn.layout
   found = site.survey.layout
   match change {
     :moved_entrance => [
@@ -133,6 +139,12 @@ fn doubted_addition_line(site: Site, doubt: DoubtedAddition) -> Text {
 }
 
 fn planned_room(site: Site, id: RoomId) -> Text {
+  var rooms = site.plan.members[id].map(room => drawn_room(site, room))
+  last = rooms.pop() else panic("a planned room has a drawn one")
+  if rooms.is_empty() { last } else { "{rooms.join(", ")} and {last}" }
+}
+
+fn drawn_room(site: Site, id: DrawnId) -> Text {
   room = site.plan.drawn.rooms[id]
   room_text(site, room.name, Sides(room.width, room.length))
 }

@@ -3,7 +3,8 @@ import system
 import unicode
 import ./layout { RoomId }
 import ./lengths { Unit }
-import ./joined_plan { JoinedPlan }
+import ./joined_plan { DrawnId, JoinedPlan }
+import ./labels
 import ./plan { Plan }
 import ./sizing { Overlay }
 import ./survey { Survey }
@@ -13,23 +14,26 @@ pub type Site {
   pub readonly plan: JoinedPlan,
   pub readonly survey: Survey,
   pub readonly tolerances: Tolerances,
-  // By planned room: the measured room that's labeled with its name.
+  // By measured room: the drawn rooms that its label names.
+  pub readonly labeled_as: List<List<DrawnId>>,
+  // By planned room: the measured room that's labeled as it.
   pub readonly bearer_of: List<RoomId?>,
-  // By measured room: the planned room whose name is its label.
+  // By measured room: the planned room that it's labeled as.
   pub readonly named_after: List<RoomId?>,
 }
   claim @plan.drawn.unit == @survey.unit and @plan.drawn.unit == @tolerances.unit
   claim @bearer_of.size == @plan.rooms.size
   claim every planned, bearer in @bearer_of {
     if bearer is some(measured) {
-      measured < @survey.rooms.size
-        and unicode.name_key(@survey.layout.names[measured])
-          == unicode.name_key(@plan.layout.names[planned])
+      measured < @labeled_as.size
+        and every drawn in @plan.members[planned] { @labeled_as[measured].has(drawn) }
     }
   }
-  claim every planned, name in @plan.layout.names {
+  claim every drawn, name in @plan.drawn.layout.names {
     every measured, label in @survey.layout.names {
-      if unicode.name_key(label) == unicode.name_key(name) { @bearer_of[planned] == measured }
+      if unicode.name_key(label) == unicode.name_key(name) {
+        @bearer_of[@plan.room_of[drawn]] == measured
+      }
     }
   }
 
@@ -51,9 +55,13 @@ pub fn Site.new(take plan: Plan, take survey: Survey, tolerances: Tolerances) ->
     fail MixedUnits { plan: plan.unit, survey: survey.unit, tolerances: tolerances.unit }
   }
 
-  bearer_of = plan.layout.names.map(name => survey.layout.find(name))
-  named_after = survey.layout.names.map(label => plan.layout.find(label))
-  Site { plan: JoinedPlan(plan, bearer_of), survey, tolerances, bearer_of, named_after }
+  labeled_as = survey.layout.names.map(label => labels.rooms_named(plan, label))
+  holder_of = labels.holders(plan, survey.layout.names, labeled_as)
+  joined = JoinedPlan(plan, holder_of)
+  bearer_of = joined.members.map(rooms => holder_of[rooms[0]])
+  named_after: List<RoomId?> =
+    List.filled_by(survey.rooms.size, measured => bearer_of.find(measured))
+  Site { plan: joined, survey, tolerances, labeled_as, bearer_of, named_after }
 }
 
 // The measured rooms that stand where one room was planned.
