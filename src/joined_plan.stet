@@ -99,3 +99,15 @@ pub fn JoinedPlan.shares_wall(self, before: RoomId, after: RoomId, axis: Axis) -
   @rooms[before].is_across_wall(@rooms[after], axis, @drawn.wall_thickness)
     and @members[before].any(a => @members[after].any(b => @drawn.shares_wall(a, b, axis)))
 }
+
+// Lists the drawn rooms that face each other across the wall between two planned rooms.
+pub fn JoinedPlan.stretches(
+  self,
+  before: RoomId,
+  after: RoomId,
+  axis: Axis,
+) -> List<(DrawnId, DrawnId)> {
+  @members[before].flat_map(a => {
+    @members[after].filter(b => @drawn.shares_wall(a, b, axis)).map(b => (a, b))
+  })
+}

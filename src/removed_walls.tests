@@ -112,3 +112,94 @@ test "the entrance has only moved if it's outside the joined room that includes 
   expect departures(drawn, "Bed 4 4, Den+Hall 5 4", "Den+Hall-Bed")
     .ends_with("2. Moved entrance\n   It opens into Bed, and not into the plan's Hall.")
 }
+
+test "a wall that moved along joined rooms is named for each of them" {
+  drawn = plan_of("Hall 0 0 7 2, A 0 2 3 5, B 3 2 4 5", "Hall-A")
+  expect departures(drawn, "Hall 7 1.6, A+B 7 5.4", "Hall-A+B") == """
+    1. Removed wall and moved wall
+       The wall between A and B was removed.
+       The wall between Hall and A moved 0.4 m south.
+       The wall between Hall and B moved 0.4 m south.
+       Hall (2 x 7 m) was measured as Hall (1.6 x 7 m).
+       A (3 x 5 m) and B (4 x 5 m) were measured as A+B (5.4 x 7 m).
+    """
+}
+
+test "a wall inside the corner of an L can't explain its size" {
+  drawn = plan_of("A 0 0 6 2, B 0 2 3 3, Nook 3 2 1.5 3", "B-Nook")
+  expect departures(drawn, "A+B 6.5 5, Nook 1 3", "A+B-Nook") == """
+    1. Removed wall
+       The wall between A and B was removed.
+       A (2 x 6 m) and B (3 x 3 m) were measured as A+B (5 x 6.5 m).
+         Its 6 m side is 0.5 m longer, and no moved wall explains that.
+    2. Resized room
+       Nook (1.5 x 3 m) was measured as Nook (1 x 3 m).
+         Its 1.5 m side is 0.5 m shorter, and no moved wall explains that.
+    """
+}
+
+test "a room with a plus label can be divided, but an addition isn't a part of it" {
+  drawn = plan_of("A 0 0 3 4, B 3 0 4 4", "")
+  expect departures(drawn, "A+B 5.9 4, Closet 1 4", "A+B-Closet") == """
+    1. Removed wall and divided room
+       The wall between A and B was removed.
+       A (3 x 4 m) and B (4 x 4 m) were measured as A+B (4 x 5.9 m) and Closet (1 x 4 m).
+    """
+  expect departures(drawn, "A+B 7 4, Closet 0.1 4", "A+B-Closet")
+    .contains("2. Addition without a permit")
+}
+
+test "two joined rooms beside one moved wall share a finding" {
+  drawn = plan_of("A 0 0 3 4, C 5 0 4 4, D 9 0 2 4, B 3 0 2 4", "B-C")
+  expect departures(drawn, "A+B 5.5 4, C+D 4.4 4, Closet 1 4", "A+B-C+D C+D-Closet") == """
+    1. Removed wall and moved wall and divided room
+       The wall between A and B was removed.
+       The wall between C and D was removed.
+       The wall between B and C moved 0.45 to 0.5 m east.
+       A (3 x 4 m) and B (2 x 4 m) were measured as A+B (4 x 5.5 m).
+       C (4 x 4 m) and D (2 x 4 m) were measured as C+D (4 x 4.4 m) and Closet (1 x 4 m).
+    """
+}
+
+test "a wall beside a joined room can have moved" {
+  rooms = "Hall 11.3 1.2, dining+KITCHEN 7.2 4, Living 4 4, Pantry 2 1.5"
+  doors = "Hall-dining+KITCHEN Hall-Living dining+KITCHEN-Pantry"
+  expect report_on(bungalow(), rooms, doors) == """
+    1 departure from the approved plan, allowing 0.05 m on each side.
+
+    1. Removed wall and moved wall
+       The wall between Kitchen and Dining was removed.
+       The wall between Dining and Living moved 0.5 m east.
+       Kitchen (3 x 4 m) and Dining (3.6 x 4 m) were measured as dining+KITCHEN (4 x 7.2 m).
+       Living (4 x 4.5 m) was measured as Living (4 x 4 m).
+
+    As approved
+       Hall (1.2 x 11.3 m) was measured as Hall (1.2 x 11.3 m).
+       Pantry (1.5 x 2 m) was measured as Pantry (1.5 x 2 m).
+
+    """
+}
+
+test "a resized joined room can lose a door to its neighbor" {
+  rooms = "Hall 11.3 1.2, Kitchen_+_Dining 6.7 5, Living 4.5 4, Pantry 2 1.5"
+  expect report_on(bungalow(), rooms, "Hall-Kitchen_+_Dining Hall-Living Living-Pantry") == """
+    3 departures from the approved plan, allowing 0.05 m on each side.
+
+    1. Removed wall
+       The wall between Kitchen and Dining was removed.
+       Kitchen (3 x 4 m) and Dining (3.6 x 4 m) were measured as Kitchen + Dining (5 x 6.7 m).
+         Its 4 m side is 1 m longer, and no moved wall explains that.
+
+    2. New door
+       The door between Living and Pantry isn't in the plan.
+
+    3. Missing door
+       The plan's door between Dining and Pantry wasn't found.
+
+    As approved
+       Hall (1.2 x 11.3 m) was measured as Hall (1.2 x 11.3 m).
+       Living (4 x 4.5 m) was measured as Living (4 x 4.5 m).
+       Pantry (1.5 x 2 m) was measured as Pantry (1.5 x 2 m).
+
+    """
+}

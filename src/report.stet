@@ -46,11 +46,15 @@ fn verdict(site: Site, departures: Int) -> Text {
   "{count} from the approved plan, allowing {length_text(site, site.tolerances.side)} on each side."
 }
 
-// A room is in only one finding, so one that was divided may be in a moved wall's.
+// A room is in only one finding, so that finding may cover several kinds of change.
 fn title(pairing: Pairing, finding: Finding) -> Text {
-  is_also_divided = finding.kind is :moved_wall
+  var text = "{finding.kind.title}"
+  if finding.kind is :removed_wall and not finding.walls.is_empty() { text += " and moved wall" }
+
+  is_also_divided = finding.kind is not :divided
     and finding.planned.any(room => pairing.built[room] is :divided(_, _))
-  "{finding.kind.title}{if is_also_divided { " and divided room" } else { "" }}"
+  if is_also_divided { text += " and divided room" }
+  text
 }
 
 fn finding_lines(site: Site, pairing: Pairing, finding: Finding) -> List<Text> {
@@ -62,7 +66,7 @@ fn finding_lines(site: Site, pairing: Pairing, finding: Finding) -> List<Text> {
   var lines = site.plan.removed_walls(finding.planned)
     .map(((a, b)) => { "The wall between {names[a]} and {names[b]} was removed." })
 
-  lines += finding.walls.map(wall => wall_line(site, wall))
+  lines += finding.walls.flat_map(wall => wall_lines(site, wall))
   for room in finding.planned {
     built = pairing.built[room]
     if built is :missing {
@@ -79,7 +83,8 @@ fn finding_lines(site: Site, pairing: Pairing, finding: Finding) -> List<Text> {
   lines
 }
 
-fn wall_line(site: Site, wall: MovedWall) -> Text {
+// Beside a joined room, one wall can run along several of the plan's rooms.
+fn wall_lines(site: Site, wall: MovedWall) -> List<Text> {
   before = wall.before.overlay.along(wall.axis)
   after = wall.after.overlay.along(wall.axis)
   direction = if before.least > 0 { wall.axis.forward } else { wall.axis.backward }
@@ -89,9 +94,10 @@ fn wall_line(site: Site, wall: MovedWall) -> Text {
   most = max(before.distance(), after.distance())
   from = if least == most { "" } else { "{number_text(least)} to " }
 
-  names = site.plan.layout.names
-  rooms = "{names[wall.before.room]} and {names[wall.after.room]}"
-  "The wall between {rooms} moved {from}{length_text(site, most)} {direction}."
+  names = site.plan.drawn.layout.names
+  site.plan.stretches(wall.before.room, wall.after.room, wall.axis).map(((a, b)) => {
+    "The wall between {names[a]} and {names[b]} moved {from}{length_text(site, most)} {direction}."
+  })
 }
 
 // Describes each side of a planned room that's out of tolerance, unless a moved wall covers it.

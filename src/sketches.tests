@@ -24,11 +24,11 @@ pub fn plan_of(rooms: Str, doors: Str) -> Plan {
   })
 }
 
-// Each measured room is "name length width".
+// Each measured room is "name length width". An underscore in a label stands for a space.
 pub fn site_of(approved: Plan, rooms: Str, doors: Str) -> Site {
   noted = rooms.split(',').map(room => {
     [name, length, width] = room.words().list() else panic("a measured room has three words")
-    NotedRoom { name, length: number(length), width: number(width) }
+    NotedRoom { name: name.replace("_", " "), length: number(length), width: number(width) }
   })
 
   notes = Notes { unit: :m, entrance: noted[0].name, rooms: noted, doors: doors_of(doors) }
@@ -41,7 +41,7 @@ fn doors_of(doors: Str) -> List<(Name, Name)> {
   var pairs = List<(Name, Name)>()
   for door in doors.words() {
     (from, some(to)) = door.cut('-') else panic("a door has two rooms")
-    pairs.push((from, to))
+    pairs.push((from.replace("_", " "), to.replace("_", " ")))
   }
 
   pairs
