@@ -154,6 +154,8 @@ pub spec fn Layout.has_merged_doors(self, room_of: [RoomId], merged: Layout) -> 
     }
 }
 
+pub fn Layout.rooms(self) -> List<RoomId> { List.filled_by(@names.size, room => RoomId(room)) }
+
 pub fn Layout.find(self, name: Str) -> RoomId? {
   claim every room, own in @names {
     if unicode.name_key(own) == unicode.name_key(name) { result == room }

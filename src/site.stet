@@ -120,6 +120,22 @@ pub fn Site.labels_allow(self, planned: RoomId, built: Built) -> Bool {
   not built.any(measured => @named_after[measured] is some(named) and named != planned)
 }
 
+// Planned rooms that one measured room stands for.
+pub data Join { rooms: List<RoomId>, measured: RoomId }
+
+// A room that has a planned room's name and size is that room alone, and a plus label is complete.
+pub fn Site.may_be_joined(self, measured: RoomId) -> Bool {
+  planned = @named_after[measured] else return true
+  not @plan.is_joined(planned)
+    and not sizing.has_planned_size(@plan.rooms[planned], @survey.rooms[measured], @tolerances)
+}
+
+// The measured room may bear the name of one of its rooms. No other room may.
+pub fn Site.labels_allow_join(self, join: Join) -> Bool {
+  if @named_after[join.measured] is some(named) and not join.rooms.has(named) { return false }
+  join.rooms.all(room => @bearer_of[room] is none or @bearer_of[room] == join.measured)
+}
+
 // Whether the inspector found a door from one to the other.
 pub fn Site.connects(self, a: Built, b: Built) -> Bool {
   a.any(from => b.any(to => @survey.layout.has_door(from, to)))
