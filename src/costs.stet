@@ -2,7 +2,7 @@
 // its plan costs nothing. Costs only choose among pairings, and never decide what's in tolerance.
 import ./layout { RoomId }
 import ./plan { Axis }
-import ./site { Built, Site }
+import ./site { Built, Join, Site }
 import ./sizing { Overlay }
 
 // A door outweighs most changes of size, so a room that's in its planned place is recognized even
@@ -14,6 +14,7 @@ const changed_side = 200
 const wholly_changed_side = 1500       // A side adds the share of this by which it changed.
 pub const explained_side_refund = 150  // For a changed side that a moved wall explains.
 const division = 250
+pub const joined_room = 250  // For each room of a join but one.
 const distant_parts = 300
 const other_door_count = 100
 
@@ -41,6 +42,15 @@ pub fn of_room(site: Site, planned: RoomId, built: Built) -> Int? {
     + of_division(site, built)
     + of_door_count(site, planned, built)
     + front_door
+}
+
+// The same for a join, whose measured room is known to have the joined size.
+pub fn of_join(site: Site, join: Join) -> Int {
+  is_entrance = join.rooms.has(site.plan.layout.entrance)
+  has_entrance = join.measured == site.survey.layout.entrance
+  drawn = site.plan.layout.next_to(join.rooms).size + Int(is_entrance)
+  found = site.survey.layout.neighbors[join.measured].size + Int(has_entrance)
+  lost_door * Int(is_entrance and not has_entrance) + other_door_count * Int(drawn != found)
 }
 
 fn of_size(site: Site, planned: RoomId, overlay: Overlay) -> Int {
@@ -71,7 +81,5 @@ fn of_door_count(site: Site, planned: RoomId, built: Built) -> Int {
 }
 
 pub fn rooms_next_to(site: Site, built: Built) -> List<RoomId> {
-  var rooms = built.rooms().flat_map(room => site.survey.layout.neighbors[room]).sorted()
-  rooms.dedup()
-  rooms.filter(room => not built.has(room))
+  site.survey.layout.next_to(built.rooms())
 }

@@ -25,7 +25,7 @@ test "among many equal rooms, the one that gained is put beside the one that los
 
 test "the report says when a departure could be in another room" {
   house = dormitory(["3", "3", "3.6"], "r")
-  expect report.write(house, inspect(house))
+  expect report.write(inspect(house))
     .ends_with("To check on site\n   Sizes and doors can't tell B2 from B0 or B1.\n")
 }
 
@@ -43,7 +43,7 @@ test "there's no doubt if nothing changed, or the inspector used the plan's name
 test "the report says when either of two rooms could be the addition" {
   flat = plan_of("Hall 0 0 9 2, Bed 0 2 3 4", "Hall-Bed")
   house = site_of(flat, "h 9 2, a 3 4, b 3 4", "h-a h-b")
-  expect report.write(house, inspect(house))
+  expect report.write(inspect(house))
     .ends_with("To check on site\n   Sizes and doors can't tell whether the addition is b or a.\n")
 }
 
@@ -55,12 +55,12 @@ test "but not if a label, a size or a door settles that" {
     ("a 3 4, b 3 4", "h-a a-b"),
   )
   house = site_of(flat, "h 9 2, {rooms}", doors)
-  expect not report.write(house, inspect(house)).contains("To check on site")
+  expect not report.write(inspect(house)).contains("To check on site")
 }
 
 test "the report says when a missing door could be another room's" {
   twins = plan_of("Hall 0 0 9 2, A 0 2 3 4, B 3 2 3 4", "Hall-A Hall-B")
   house = site_of(twins, "h 9 2, x 3 4, y 3 4", "h-x x-y")
-  expect report.write(house, inspect(house))
+  expect report.write(inspect(house))
     .ends_with("To check on site\n   Sizes and doors can't tell B from A.\n")
 }

@@ -5,13 +5,14 @@ import unicode
 import ./doors { DoorChange }
 import ./exchanges { Doubt, DoubtedAddition }
 import ./findings { Finding }
+import ./joins
 import ./layout { RoomId }
 import ./pairing { Pairing }
-import ./search
 import ./site { Site }
 import ./walls
 
 pub data Inspection {
+  site: Site,  // With the rooms that were found to be joined. All the rest is about this one.
   pairing: Pairing,
   findings: List<Finding>,
   door_changes: List<DoorChange>,
@@ -52,40 +53,48 @@ spec fn is_by_label(site: Site, pairing: Pairing) -> Bool {
   }
 }
 
-pub fn inspect(site: Site) -> Inspection {
+pub fn inspect(given: Site) -> Inspection {
   // Every planned and measured room appears in exactly one finding.
-  claim every room in 0..site.plan.rooms.size {
+  claim every room in 0..result.site.plan.rooms.size {
     result.findings.count(finding => finding.planned.has(room)) == 1
   }
 
-  claim every room in 0..site.survey.rooms.size {
+  claim every room in 0..given.survey.rooms.size {
     result.findings.count(finding => finding.measured.has(room)) == 1
   }
 
-  claim every finding in result.findings { findings.is_sound(site, result.pairing, finding) }
-  claim every finding in result.findings { findings.follows_pairing(site, result.pairing, finding) }
-  claim every finding in result.findings { findings.has_its_kind(site, result.pairing, finding) }
+  claim every finding in result.findings { findings.is_sound(result.site, result.pairing, finding) }
+  claim every finding in result.findings {
+    findings.follows_pairing(result.site, result.pairing, finding)
+  }
+
+  claim every finding in result.findings {
+    findings.has_its_kind(result.site, result.pairing, finding)
+  }
+
   claim every finding in result.findings { finding.has_its_walls_rooms() }
   claim every finding in result.findings { walls.are_consistent(finding.walls) }
-  claim findings.misses_no_wall(site, result.pairing, result.findings)
-  claim doors.are_the_changes(site, result.pairing, result.door_changes)
+  claim findings.misses_no_wall(result.site, result.pairing, result.findings)
+  claim doors.are_the_changes(result.site, result.pairing, result.door_changes)
 
   // A house passes just when nothing in it differs from the plan.
-  claim (result.departure_count() == 0) == matches_plan(site, result.pairing)
+  claim (result.departure_count() == 0) == matches_plan(result.site, result.pairing)
 
   // One that was built to its plan, and whose rooms all have the plan's names, always passes.
   claim every truth: Pairing {
-    if matches_plan(site, truth) and is_by_label(site, truth) { result.departure_count() == 0 }
+    if matches_plan(given, truth) and is_by_label(given, truth) { result.departure_count() == 0 }
   }
 
   // An addition is never passed off as half of a room that still has its planned size.
-  claim every planned, built in result.pairing.built { site.hides_no_addition(planned, built) }
+  claim every planned, built in result.pairing.built {
+    result.site.hides_no_addition(planned, built)
+  }
 
   // A room that's labeled with a planned room's name is that room or a part of it. They share a
   // finding, and there's no doubt about it.
-  claim every drawn, name in site.plan.drawn.layout.names {
-    every measured, label in site.survey.layout.names {
-      planned = site.plan.room_of[drawn]
+  claim every drawn, name in given.plan.drawn.layout.names {
+    every measured, label in given.survey.layout.names {
+      planned = result.site.plan.room_of[drawn]
       if unicode.name_key(label) == unicode.name_key(name) {
         result.pairing.built[planned].has(measured)
           and (every finding in result.findings {
@@ -98,7 +107,7 @@ pub fn inspect(site: Site) -> Inspection {
     }
   }
 
-  pairs = search.pair_rooms(site)
+  (site, pairs) = joins.join_and_pair(given)
   found = findings.explain(site, pairs).sorted_by(finding => Int(finding.kind))
   door_changes = doors.changes(site, pairs)
   proof rooms_pass_if_planned(site, pairs, found)
@@ -110,6 +119,7 @@ pub fn inspect(site: Site) -> Inspection {
     doubted_additions: exchanges.doubted_additions(site, pairs),
     door_changes,
     pairing: pairs,
+    site,
   }
 }
 

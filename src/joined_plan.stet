@@ -66,6 +66,11 @@ pub fn JoinedPlan.is_joined(self, room: RoomId) -> Bool {
   @members.get(room) is some(drawn) and drawn.size > 1
 }
 
+// The outline that these planned rooms would have if they were joined.
+pub fn JoinedPlan.outline(self, rooms: [RoomId]) -> Outline {
+  @drawn.outline(rooms.flat_map(room => @members[room]))
+}
+
 // Lists the walls inside these planned rooms, in the plan's order.
 pub fn JoinedPlan.removed_walls(self, rooms: [RoomId]) -> List<(DrawnId, DrawnId)> {
   var walls = List<(DrawnId, DrawnId)>()

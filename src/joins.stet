@@ -1,10 +1,66 @@
 // Finds the rooms that were knocked together, where no label says so.
+import ./costs
 import ./joined_plan { JoinedPlan }
 import ./layout { RoomId }
+import ./lengths { Length }
 import ./pairing { Pairing }
+import ./scoring
+import ./search { Attempt }
 import ./site { Join, Site }
 import ./sizing
 import ./walls { Flank }
+
+// Returns the site with those rooms joined, and its pairing.
+pub fn join_and_pair(site: Site) -> (Site, Pairing) {
+  var joined = site
+  loop {
+    pairing = search.pair_rooms(joined)
+    joins = likeliest_joins(joined, pairing)
+    if joins.is_empty() { return (joined, pairing) }
+
+    joined = joined.with_joins(joins)
+  }
+}
+
+fn likeliest_joins(site: Site, pairing: Pairing) -> List<Join> {
+  possible = possible_joins(site, pairing)
+  if possible.is_empty() { return [] }
+
+  best = search.attempts(site, possible).min_by(attempt => rank(site, possible, attempt))
+    else panic("no join has to be made, so the beam is never empty")
+  positions(best).map(position => possible[position])
+}
+
+// Lists the positions of an attempt's joins among the possible ones, in order.
+fn positions(attempt: Attempt) -> List<Size> { Set.of(attempt.join_of.values()).keys().sorted() }
+
+// Lower is better. Of two attempts that fit equally well, the one whose rooms are first in the plan
+// wins.
+fn rank(site: Site, possible: [Join], attempt: Attempt) -> (Int, Length, List<Size>) {
+  joined = site.with_joins(positions(attempt).map(position => possible[position]))
+  var pairing = Pairing(joined)
+  for room, built in attempt.pairing.built {
+    if built is not :missing {
+      pairing.pair(joined.plan.room_of[site.plan.members[room][0]], built)
+    }
+  }
+
+  score = scoring.of_house(joined, pairing)
+  cost = score.cost
+    + costs.joined_room * (site.plan.rooms.size - joined.plan.rooms.size)
+    + costs.lost_door * further_doors_of_additions(joined, pairing)
+  (cost, score.distance, positions(attempt))
+}
+
+// An addition seldom opens into several of the plan's rooms. One that does is more likely to be a
+// room that a mistaken join has left without its place.
+fn further_doors_of_additions(site: Site, pairing: Pairing) -> Int {
+  additions = site.survey.layout.rooms().filter(room => pairing.planned_as[room] is none)
+  additions.sum(room => {
+    doors = site.survey.layout.neighbors[room].count(next => pairing.planned_as[next] is not none)
+    max(doors - 1, 0)
+  })
+}
 
 // Lists each measured room that has a joined size, with the rooms that it could stand for. The
 // first in the plan come first. `pairing` is the best one without them.
@@ -20,7 +76,7 @@ fn of_joined_size(site: Site) -> List<Join> {
   measured = site.survey.layout.rooms().filter(room => site.may_be_joined(room))
   var fits = List<Join>()
   for rooms in connected_sets(site.plan) {
-    outline = site.plan.drawn.outline(rooms.map(room => site.plan.members[room][0]))
+    outline = site.plan.outline(rooms)
     for room in measured {
       if sizing.has_planned_size(outline, site.survey.rooms[room], site.tolerances) {
         join = Join { rooms, measured: room }

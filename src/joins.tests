@@ -1,5 +1,4 @@
 import ./plan { Plan }
-import ./search
 import ./sketches { cottage, plan_of, site_of }
 
 // Each join is its planned rooms, and then its measured one.

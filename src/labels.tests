@@ -6,7 +6,7 @@ import ./sketches { plan_of, site_of }
 
 fn report_on(approved: Plan, rooms: Str, doors: Str) -> Text {
   site = site_of(approved, rooms, doors)
-  report.write(site, inspect(site))
+  report.write(inspect(site))
 }
 
 fn on_flat(rooms: Str, doors: Str = "Hall-Study Hall-Bedroom") -> Text {

@@ -173,6 +173,13 @@ pub spec fn Layout.is_door(self, from: RoomId, to: RoomId) -> Bool {
 
 pub fn Layout.has_door(self, from: RoomId, to: RoomId) -> Bool { @neighbors[from].has(to) }
 
+// Lists the other rooms that these have a door to.
+pub fn Layout.next_to(self, rooms: [RoomId]) -> List<RoomId> {
+  var others = rooms.flat_map(room => @neighbors[room]).sorted()
+  others.dedup()
+  others.filter(other => not rooms.has(other))
+}
+
 // Lists each door once.
 pub fn Layout.doors(self) -> List<(RoomId, RoomId)> {
   claim every door in result { door.0 < door.1 and @is_door(door.0, door.1) }

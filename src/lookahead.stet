@@ -3,7 +3,7 @@
 // tells it which of them are likely to stay cheap.
 import ./costs
 import ./layout { RoomId }
-import ./site { Built, Site }
+import ./site { Built, Join, Site }
 
 const doors_ahead = 5
 const no_match = costs.missing_room + costs.lost_door
@@ -12,16 +12,20 @@ const misplaced = 100
 // By planned room and then by measured room: the cost of that pair, and a share of its neighbors'.
 pub type Lookahead { estimates: List<List<Int>> }
 
-pub fn Lookahead.new(site: Site) -> Lookahead {
+pub fn Lookahead.new(site: Site, joins: [Join]) -> Lookahead {
   // A label settles which room is which even if it's too many doors ahead to be seen. So a pair
   // should also be equally far from each room that has the plan's name.
   labeled = site.named_after.filter_map(planned => planned)
   drawn = site.plan.layout.doors_away(labeled)
   found = site.survey.layout.doors_away(labeled.filter_map(planned => site.bearer_of[planned]))
-  own = for_each_pair(site, (planned, measured) => {
+  var own = for_each_pair(site, (planned, measured) => {
     cost = costs.of_room(site, planned, :whole(measured)) else return no_match
     if drawn[planned] == found[measured] { cost } else { cost + misplaced }
   })
+
+  for join in joins {
+    for planned in join.rooms { own[planned][join.measured] = 0 }
+  }
 
   var ahead = Lookahead { estimates: own }
   for _ in 1..doors_ahead {
@@ -44,7 +48,10 @@ fn for_each_pair(site: Site, estimate: fn(RoomId, RoomId) -> Int) -> List<List<I
 // The average cost of a planned room's neighbors, if each could take its best match next to
 // `built`.
 pub fn Lookahead.around(self, site: Site, planned: RoomId, built: Built) -> Int {
-  neighbors = site.plan.layout.neighbors[planned]
+  @beside(site, site.plan.layout.neighbors[planned], built)
+}
+
+pub fn Lookahead.beside(self, site: Site, neighbors: [RoomId], built: Built) -> Int {
   if neighbors.is_empty() { return 0 }
 
   nearby = costs.rooms_next_to(site, built)

@@ -79,10 +79,10 @@ fn main() -> u8 {
   }
 
   claim before inspection.inspect(house) { last load returned loaded and identical(loaded, house) }
-  claim every inspection.inspect(house) returned outcome {
+  claim every inspection.inspect(_) returned outcome {
     result == 3
-      or (result == if inspection.matches_plan(house, outcome.pairing) { 0 } else { 1 }
-        and io.printed() == report.write(house, outcome).bytes)
+      or (result == if inspection.matches_plan(outcome.site, outcome.pairing) { 0 } else { 1 }
+        and io.printed() == report.write(outcome).bytes)
   }
 
   claim (result == 3) == (io.write_stdout failed _)
@@ -93,7 +93,7 @@ fn main() -> u8 {
   }
 
   outcome = inspection.inspect(house)
-  io.write_stdout(report.write(house, outcome)) catch e {
+  io.write_stdout(report.write(outcome)) catch e {
     return io.report(Exit.output_lost.code, "asbuilt: the report is incomplete: {e}")
   }
 

@@ -142,7 +142,7 @@ fn Floor.notes(self) -> Notes {
 
 fn Floor.report_on(self, notes: Notes) -> Text {
   site = Site(Plan(@drawing()), Survey(notes), city)
-  report.write(site, inspect(site))
+  report.write(inspect(site))
 }
 
 fn wall_lines(text: Str) -> List<Text> {

@@ -21,7 +21,7 @@ fn bungalow() -> Plan {
 
 fn report_on(approved: Plan, rooms: Str, doors: Str) -> Text {
   site = site_of(approved, rooms, doors)
-  report.write(site, inspect(site))
+  report.write(inspect(site))
 }
 
 // The report's numbered blocks.
@@ -202,4 +202,131 @@ test "a resized joined room can lose a door to its neighbor" {
        Pantry (1.5 x 2 m) was measured as Pantry (1.5 x 2 m).
 
     """
+}
+
+fn with_kitchen(size: Str, more_rooms: Str = "", more_doors: Str = "") -> Text {
+  rooms = "Hall 11.3 1.2, Kitchen {size}, Living 4.5 4, Pantry 2 1.5{more_rooms}"
+  report_on(bungalow(), rooms, "Hall-Kitchen Hall-Living Kitchen-Pantry {more_doors}")
+}
+
+const rest_approved = """
+  As approved
+     Hall (1.2 x 11.3 m) was measured as Hall (1.2 x 11.3 m).
+     Living (4 x 4.5 m) was measured as Living (4 x 4.5 m).
+     Pantry (1.5 x 2 m) was measured as Pantry (1.5 x 2 m).
+
+  """
+
+test "a room of the joined size may bear one of its rooms' names" {
+  expect with_kitchen("6.75 3.95") == """
+    1 departure from the approved plan, allowing 0.05 m on each side.
+
+    1. Removed wall
+       The wall between Kitchen and Dining was removed.
+       Kitchen (3 x 4 m) and Dining (3.6 x 4 m) were measured as Kitchen (3.95 x 6.75 m).
+
+    {rest_approved}
+    """
+}
+
+test "just past the tolerance, it's a resized room and a missing one" {
+  expect with_kitchen("6.751 4") == """
+    3 departures from the approved plan, allowing 0.05 m on each side.
+
+    1. Resized room
+       Kitchen (3 x 4 m) was measured as Kitchen (4 x 6.751 m).
+         Its 3 m side is 3.751 m longer, and no moved wall explains that.
+
+    2. Missing room
+       Dining (3.6 x 4 m) wasn't found.
+
+    3. New door
+       The door between Kitchen and Pantry isn't in the plan.
+
+    {rest_approved}
+    """
+}
+
+test "an addition isn't taken for one of the joined rooms" {
+  expect with_kitchen("6.7 4", ", Sunroom 3 2.5", "Kitchen-Sunroom") == """
+    3 departures from the approved plan, allowing 0.05 m on each side.
+
+    1. Removed wall
+       The wall between Kitchen and Dining was removed.
+       Kitchen (3 x 4 m) and Dining (3.6 x 4 m) were measured as Kitchen (4 x 6.7 m).
+
+    2. Addition without a permit
+       Sunroom (2.5 x 3 m) isn't in the plan.
+
+    3. New door
+       The door between Kitchen and Sunroom isn't in the plan.
+
+    {rest_approved}
+    """
+}
+
+test "nor is one of its size that lacks most of its doors" {
+  expect with_kitchen("6.7 4", ", Sunroom 3.6 4", each("Kitchen-Sunroom", "Living-Sunroom"))
+    .contains("2. Addition without a permit\n   Sunroom (")
+}
+
+test "but an unlabeled room that has all of its doors is that room, even if it's resized" {
+  rooms =
+    "Hall 11.3 1.2, Kitchen 6.7 4, x {each("3.6 4", "3 4", "2 3")}, Living 4.5 4, Pantry 2 1.5"
+  expect report_on(bungalow(), rooms, "Hall-Kitchen Hall-x Hall-Living Kitchen-x x-Pantry")
+    .contains("Dining (3.6 x 4 m) was measured as x (")
+}
+
+test "three unlabeled rooms can be joined" {
+  expect report_on(bungalow(), "R1 11.3 1.2, R2 4 11.3, R3 2 1.5", "R1-R2 R2-R3") == """
+    1 departure from the approved plan, allowing 0.05 m on each side.
+
+    1. Removed wall
+       The wall between Kitchen and Dining was removed.
+       The wall between Dining and Living was removed.
+       Kitchen (3 x 4 m), Dining (3.6 x 4 m) and Living (4 x 4.5 m) were measured as R2 (4 x 11.3 m).
+
+    As approved
+       Hall (1.2 x 11.3 m) was measured as R1 (1.2 x 11.3 m).
+       Pantry (1.5 x 2 m) was measured as R3 (1.5 x 2 m).
+
+    """
+}
+
+test "an L-shaped room is measured at its greatest length and width, and can be the entrance" {
+  rooms = "Kitchen 11.3 5.3, Dining 3.6 4, Living 4.5 4, Pantry 2 1.5"
+  expect report_on(bungalow(), rooms, "Kitchen-Dining Kitchen-Living Dining-Pantry") == """
+    1 departure from the approved plan, allowing 0.05 m on each side.
+
+    1. Removed wall
+       The wall between Hall and Kitchen was removed.
+       Hall (1.2 x 11.3 m) and Kitchen (3 x 4 m) were measured as Kitchen (5.3 x 11.3 m).
+
+    As approved
+       Dining (3.6 x 4 m) was measured as Dining (3.6 x 4 m).
+       Living (4 x 4.5 m) was measured as Living (4 x 4.5 m).
+       Pantry (1.5 x 2 m) was measured as Pantry (1.5 x 2 m).
+
+    """
+}
+
+test "of two sets that fit equally well, the first in the plan is taken" {
+  (first, last) = each(("A 0", "C 6"), ("A 6", "C 0"))
+  doors = each("Hall-A Hall-B Hall-C", "Hall-C C-B B-A Hall-A Hall-B")
+  drawn = plan_of("Hall 0 0 20 2, {first} 2 3 5, B 3 2 3 5, {last} 2 3 5", doors)
+  expect report_on(drawn, "h 20 2, x 3 5, j 6 5", "h-x h-j x-j")
+    .contains("The wall between A and B was removed.")
+}
+
+test "but a door or a moved wall can settle which set it is" {
+  rooms = "Hall 0 0 20 2, Den 0 2 7 5, A 7 2 3 5, B 10 2 3 5, C 13 2 3 5"
+  doors = "Hall-Den Hall-A Hall-B Hall-C"
+  removed = "The wall between B and C was removed."
+  expect report_on(
+    plan_of(rooms, "{doors} Den-A"),
+    "h 20 2, d 7 5, x 3 5, j 6 5",
+    "h-d h-x h-j d-x",
+  ).contains(removed)
+  expect report_on(plan_of(rooms, doors), "h 20 2, d 6.6 5, x 3.4 5, j 6 5", "h-d h-x h-j")
+    .contains(removed)
 }

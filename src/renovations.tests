@@ -211,7 +211,7 @@ test "swapping lengths and widths never changes the report" (seed: u64, style: S
   }
 
   (a, b) = (house.site(notes), house.site(swapped))
-  expect report.write(a, inspect(a)) == report.write(b, inspect(b))
+  expect report.write(inspect(a)) == report.write(inspect(b))
 }
 
 test "the report describes each room once, however odd the measurements and tolerances" (
@@ -231,7 +231,7 @@ test "the report describes each room once, however odd the measurements and tole
   allowed = Tolerances { ..(odd_tolerances else city), unit: :m }
   place = Site(Plan(house.drawing), Survey(notes), allowed)
   result = inspect(place)
-  text = report.write(place, result)
+  text = report.write(result)
   for name in place.plan.layout.names + place.survey.layout.names {
     expect text.count("{name} (") == 1
   }
@@ -276,7 +276,7 @@ test "with every room labeled, a moved wall is reported where it is, and as it m
   house.built[north].length -= shift
   notes = house.measure(0)
   place = house.site(notes)
-  text = report.write(place, inspect(place))
+  text = report.write(inspect(place))
   expect text.starts_with("1 departure from") and not text.contains("To check on site")
 
   distance = shift.abs().text().without_trailing_zeros()
@@ -313,7 +313,7 @@ test "any room that's labeled with a planned room's name is reported as that roo
   for (position, side) in odd_sides { notes.rooms[Int(position) % notes.rooms.size].width = side }
 
   place = house.site(notes)
-  text = report.write(place, inspect(place))
+  text = report.write(inspect(place))
   doubts = text.cut_text("To check on site").1 else ""
   for id in planned {
     expect text.count(" p{id}  (") == 1
@@ -366,7 +366,7 @@ test "a wall that moved in any direction is found, even beside a room that was d
   }
 
   place = house.site(house.measure(0))
-  lines = report.write(place, inspect(place)).lines().map(line => copy line)
+  lines = report.write(inspect(place)).lines().map(line => copy line)
   way = match (axis, shift > 0) {
     (:x, true) => "east"
     (:x, false) => "west"
@@ -402,6 +402,6 @@ test "a copy of a room is never passed as that room without a doubt that names t
   }
 
   place = house.site(house.measure(0.02))
-  text = report.write(place, inspect(place))
+  text = report.write(inspect(place))
   expect text.ends_with(" is New or Old.\n") or text.ends_with(" is Old or New.\n")
 }

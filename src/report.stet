@@ -11,9 +11,10 @@ import ./site { Site }
 import ./survey { Sides }
 import ./walls { Flank, MovedWall }
 
-pub fn write(site: Site, inspection: Inspection) -> Text {
+pub fn write(inspection: Inspection) -> Text {
   claim result.starts_with("No departures") == (inspection.departure_count() == 0)
 
+  site = inspection.site
   var departures = List<List<Text>>(), approved = List<Text>()
   for finding in inspection.findings {
     lines = finding_lines(site, inspection.pairing, finding)

@@ -2,7 +2,7 @@ import ./sketches { cottage, site_of }
 
 fn on_cottage(rooms: Str, doors: Str) -> Text {
   site = site_of(cottage(), rooms, doors)
-  write(site, inspection.inspect(site))
+  write(inspection.inspect(site))
 }
 
 test "a house that was built to its plan" {

@@ -4,11 +4,12 @@ import ./layout { RoomId }
 import ./lengths { Length }
 import ./pairing { Pairing }
 import ./plan { Axis }
-import ./site { Built, Site }
+import ./site { Built, Join, Site }
+import ./sizing
 import ./walls
 
 // Lower is better, and each field only breaks ties in the one before it.
-pub data Score { cost: Int = 0, cost_ahead: Int = 0, distance: Length = 0 }
+pub data Score { cost: Int = 0, cost_ahead: Int = 0, fewer_joins: Int = 0, distance: Length = 0 }
 
 pub Score is Ordered
 
@@ -16,6 +17,7 @@ pub fn Score.plus(self, other: Score) -> Score {
   Score {
     cost: @cost + other.cost,
     cost_ahead: @cost_ahead + other.cost_ahead,
+    fewer_joins: @fewer_joins + other.fewer_joins,
     distance: @distance + other.distance,
   }
 }
@@ -24,6 +26,14 @@ pub fn Score.plus(self, other: Score) -> Score {
 pub fn of_room(site: Site, planned: RoomId, built: Built) -> Score? {
   cost = try costs.of_room(site, planned, built)
   Score { cost, distance: site.simplest_overlay(planned, built)?.distance() else 0 }
+}
+
+// A join that fits as well as a single room goes first. Otherwise lookalike rooms would crowd it
+// out of the search until they were used up.
+pub fn of_join(site: Site, join: Join) -> Score {
+  overlays = sizing.whole_overlays(site.plan.outline(join.rooms), site.survey.rooms[join.measured])
+  overlay = sizing.simplest(overlays, site.tolerances) else panic("a room has two overlays")
+  Score { cost: costs.of_join(site, join), fewer_joins: -1, distance: overlay.distance() }
 }
 
 pub fn of_house(site: Site, pairing: Pairing) -> Score {

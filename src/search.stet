@@ -9,17 +9,24 @@ import ./lookahead { Lookahead }
 import ./pairing { Pairing }
 import ./perfect_fit
 import ./scoring { Score }
-import ./site { Built, Site }
+import ./site { Built, Join, Site }
 import ./sizing
 
 const beam_width = 256
 const shortlist_size = 4 * beam_width  // This leaves room for dropping equivalent attempts.
 
-data Choice { built: Built, score: Score }
-data Attempt { pairing: Pairing, score: Score }
+// `join` is a position among the joins that the search may make.
+data Choice { built: Built, score: Score, join: Size? = none }
+
+// Of the rooms of a join, only the first to be visited is in `pairing`. All are in `join_of`.
+pub type Attempt {
+  pub readonly pairing: Pairing,
+  pub readonly join_of: Map<RoomId, Size> = Map(),
+  score: Score,
+}
 
 // An attempt with one more room paired, which is only copied out if it stays in the beam.
-data Extension { attempt: Size, built: Built, score: Score }
+data Extension { attempt: Size, built: Built, join: Size?, score: Score }
 
 pub fn pair_rooms(site: Site) -> Pairing {
   claim result.is_allowed(site)
@@ -33,7 +40,19 @@ pub fn pair_rooms(site: Site) -> Pairing {
 fn cheapest_found(site: Site) -> Pairing {
   claim result.is_allowed(site)
 
-  ahead = Lookahead(site)
+  // Moved walls only show once the rooms on both sides are paired, so they're weighed last.
+  best = attempts(site, []).min_by(attempt => scoring.of_house(site, attempt.pairing))
+    else panic("any room may be missing or be the room with its name, so the beam is never empty")
+  divisions.join_parts(site, exchanges.improve(site, best.pairing))
+}
+
+// Returns the cheapest ways to pair the whole plan, which may use any of these joins.
+pub fn attempts(site: Site, joins: [Join]) -> List<Attempt> {
+  claim if joins.is_empty() {
+    every attempt in result { attempt.pairing.is_allowed(site) }
+  }
+
+  ahead = Lookahead(site, joins)
   var beam: List<Attempt> = [Attempt { pairing: Pairing(site), score: Score {} }]
   var is_visited = List.filled(site.plan.rooms.size, false)
   route = site.plan.layout.walk()
@@ -42,15 +61,15 @@ fn cheapest_found(site: Site) -> Pairing {
     invariant every room in route[..step] { is_visited.get(room) == true }
     invariant every attempt in beam { is_allowed_so_far(site, attempt.pairing, is_visited, none) }
 
-    extensions = shortlist(site, beam, is_visited, planned, choices_for(site, ahead, planned))
+    choices = (
+      choices_for(site, ahead, planned) + join_choices(site, ahead, joins, is_visited, planned)
+    ).sorted_by(choice => choice.score)
+    extensions = shortlist(site, joins, beam, is_visited, planned, choices)
     is_visited[planned] = true
-    beam = next_beam(site, beam, is_visited, planned, extensions)
+    beam = next_beam(site, joins, beam, is_visited, planned, extensions)
   }
 
-  // Moved walls only show once the rooms on both sides are paired, so they're weighed last.
-  best = beam.min_by(attempt => scoring.of_house(site, attempt.pairing))
-    else panic("any room may be missing or be the room with its name, so the beam is never empty")
-  divisions.join_parts(site, exchanges.improve(site, best.pairing))
+  beam
 }
 
 // The visited rooms are paired as the rules allow, except for one that's about to be paired.
@@ -63,6 +82,7 @@ spec fn is_allowed_so_far(site: Site, pairing: Pairing, is_visited: [Bool], next
 // Returns the cheapest ways to pair one more room, in order.
 fn shortlist(
   site: Site,
+  joins: [Join],
   beam: [Attempt],
   is_visited: [Bool],
   planned: RoomId,
@@ -74,14 +94,21 @@ fn shortlist(
   var best = List<Extension>()
   for index, attempt in beam {
     cost_to_beat = best.get(shortlist_size - 1)?.score.cost
+    promised = attempt.join_of.get(planned)
     for choice in choices {
       var score = attempt.score.plus(choice.score)
       if cost_to_beat is some(cost) and score.cost > cost { break }
-      if not attempt.pairing.is_free(choice.built) { continue }
 
-      score.cost += costs.lost_door
-        * lost_doors(site, attempt.pairing, is_visited, planned, choice.built)
-      best.push(Extension { attempt: index, built: choice.built, score })
+      is_open = if promised is none {
+        attempt.can_take(joins, is_visited, choice)
+      } else {
+        choice.join == promised
+      }
+
+      if not is_open { continue }
+
+      score.cost += costs.lost_door * lost_doors(site, joins, attempt, is_visited, planned, choice)
+      best.push(Extension { attempt: index, built: choice.built, join: choice.join, score })
     }
 
     best.sort_by(extension => extension.score)
@@ -91,10 +118,18 @@ fn shortlist(
   best
 }
 
+// The measured rooms are free, and so are any planned rooms that they'd join.
+fn Attempt.can_take(self, joins: [Join], is_visited: [Bool], choice: Choice) -> Bool {
+  if not @pairing.is_free(choice.built) { return false }
+  join = choice.join else return true
+  joins[join].rooms.all(room => not is_visited[room] and not @join_of.has(room))
+}
+
 // Attempts that only differ in the order of unchanged rooms, all of whose doors have been tried,
 // will fare the same from here on. Only the best of those is kept, or they'd fill the beam.
 fn next_beam(
   site: Site,
+  joins: [Join],
   beam: [Attempt],
   is_visited: [Bool],
   planned: RoomId,
@@ -110,12 +145,14 @@ fn next_beam(
   is_finished = site.plan.layout.neighbors.map(rooms => rooms.all(room => is_visited[room]))
   var kept = List<Attempt>(), seen = Set<List<Role>>()
   for extension in extensions {
-    var pairing = beam[extension.attempt].pairing
-    pairing.pair(planned, extension.built)
-    if seen.add(roles(site, pairing, is_finished)) {
-      kept.push(Attempt { pairing, score: extension.score })
+    var pairing = beam[extension.attempt].pairing, join_of = beam[extension.attempt].join_of
+    if not join_of.has(planned) { pairing.pair(planned, extension.built) }
+    if extension.join is some(join) {
+      for room in joins[join].rooms { join_of[room] = join }
     }
 
+    attempt = Attempt { pairing, join_of, score: extension.score }
+    if seen.add(roles(site, attempt, is_finished)) { kept.push(attempt) }
     if kept.size == beam_width { break }
   }
 
@@ -123,11 +160,13 @@ fn next_beam(
 }
 
 // What a measured room still means for the rest of the search.
-type Role = free | settled | stands_for(RoomId)
+type Role = free | settled | stands_for(RoomId) | joins(Size)
 
-fn roles(site: Site, pairing: Pairing, is_finished: [Bool]) -> List<Role> {
+fn roles(site: Site, attempt: Attempt, is_finished: [Bool]) -> List<Role> {
   List.filled_by(site.survey.rooms.size, measured => {
-    planned = pairing.planned_as[measured] else return Role.free
+    planned = attempt.pairing.planned_as[measured] else return Role.free
+    if attempt.join_of.get(planned) is some(join) { return Role.joins(join) }
+
     is_settled = is_finished[planned]
       and sizing.has_planned_size(
         site.plan.rooms[planned],
@@ -142,19 +181,25 @@ fn roles(site: Site, pairing: Pairing, is_finished: [Bool]) -> List<Role> {
 // at once, so that it doesn't look cheap until its neighbors have been visited.
 fn lost_doors(
   site: Site,
-  pairing: Pairing,
+  joins: [Join],
+  attempt: Attempt,
   is_visited: [Bool],
   planned: RoomId,
-  built: Built,
+  choice: Choice,
 ) -> Int {
+  built = choice.built
   site.plan.layout.neighbors[planned].count(neighbor => {
     if not is_visited[neighbor] { return built is :missing }
-    other = pairing.built[neighbor]
+    if attempt.join_of.get(neighbor) is some(join) {
+      return join != choice.join and not site.connects(built, :whole(joins[join].measured))
+    }
+
+    other = attempt.pairing.built[neighbor]
     other is not :missing and not site.connects(built, other)
   })
 }
 
-// Lists all that a planned room could have been built as, whatever walls moved, cheapest first.
+// Lists all that a planned room could have been built as, whatever walls moved.
 fn choices_for(site: Site, ahead: Lookahead, planned: RoomId) -> List<Choice> {
   claim every choice in result { site.allows(planned, choice.built) }
 
@@ -164,11 +209,37 @@ fn choices_for(site: Site, ahead: Lookahead, planned: RoomId) -> List<Choice> {
     for earlier in 0..measured { candidates.push(:divided(earlier, measured)) }
   }
 
-  choices = candidates.filter_map(built => {
+  candidates.filter_map(built => {
     score = try scoring.of_room(site, planned, built)
     if site.needs_walls(planned, built) { return none }
     Choice { built, score: Score { ..score, cost_ahead: ahead.around(site, planned, built) } }
   })
+}
 
-  choices.sorted_by(choice => choice.score)
+// Lists the joins that include a planned room. A join is paid for at the first of its rooms.
+fn join_choices(
+  site: Site,
+  ahead: Lookahead,
+  joins: [Join],
+  is_visited: [Bool],
+  planned: RoomId,
+) -> List<Choice> {
+  claim result.size <= joins.size
+
+  var choices = List<Choice>()
+  for index, join in joins {
+    if not join.rooms.has(planned) { continue }
+
+    built = Built.whole(join.measured)
+    var score = if join.rooms.any(room => is_visited[room]) {
+      Score {}
+    } else {
+      scoring.of_join(site, join)
+    }
+
+    score.cost_ahead = ahead.beside(site, site.plan.layout.next_to(join.rooms), built)
+    choices.push(Choice { built, score, join: index })
+  }
+
+  choices
 }

@@ -16,9 +16,9 @@ pub type Site {
   pub readonly tolerances: Tolerances,
   // By measured room: the drawn rooms that its label names.
   pub readonly labeled_as: List<List<DrawnId>>,
-  // By planned room: the measured room that's labeled as it.
+  // By planned room: the measured room that's labeled as it, or was found to be its rooms joined.
   pub readonly bearer_of: List<RoomId?>,
-  // By measured room: the planned room that it's labeled as.
+  // By measured room: the planned room that it's the bearer of.
   pub readonly named_after: List<RoomId?>,
 }
   claim @plan.drawn.unit == @survey.unit and @plan.drawn.unit == @tolerances.unit
@@ -57,6 +57,28 @@ pub fn Site.new(take plan: Plan, take survey: Survey, tolerances: Tolerances) ->
 
   labeled_as = survey.layout.names.map(label => labels.rooms_named(plan, label))
   holder_of = labels.holders(plan, survey.layout.names, labeled_as)
+  assemble(plan, survey, tolerances, labeled_as, holder_of)
+}
+
+// Counts each join's rooms as one from now on, which its measured room is known to be.
+pub fn Site.with_joins(take self, joins: [Join]) -> Site {
+  var holder_of = @plan.room_of.map(planned => @bearer_of[planned])
+  for join in joins {
+    for planned in join.rooms {
+      for drawn in @plan.members[planned] { holder_of[drawn] = join.measured }
+    }
+  }
+
+  assemble(@plan.drawn, @survey, @tolerances, @labeled_as, holder_of)
+}
+
+fn assemble(
+  take plan: Plan,
+  take survey: Survey,
+  tolerances: Tolerances,
+  take labeled_as: List<List<DrawnId>>,
+  holder_of: [RoomId?],
+) -> Site {
   joined = JoinedPlan(plan, holder_of)
   bearer_of = joined.members.map(rooms => holder_of[rooms[0]])
   named_after: List<RoomId?> =
