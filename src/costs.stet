@@ -14,9 +14,12 @@ const changed_side = 200
 const wholly_changed_side = 1500       // A side adds the share of this by which it changed.
 pub const explained_side_refund = 150  // For a changed side that a moved wall explains.
 const division = 250
-pub const joined_room = 250  // For each room of a join but one.
 const distant_parts = 300
 const other_door_count = 100
+
+// Each room that's joined away is one fewer to be missing, or else leaves one more addition. So
+// additions only have a cost when different joins are compared.
+pub const addition = 300
 
 // Pairings whose costs are this close are about equally likely.
 pub const negligible = 25

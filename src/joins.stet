@@ -22,13 +22,26 @@ pub fn join_and_pair(site: Site) -> (Site, Pairing) {
   }
 }
 
+// `pairing` is the best one that makes no more joins.
 fn likeliest_joins(site: Site, pairing: Pairing) -> List<Join> {
-  possible = possible_joins(site, pairing)
+  fits = of_joined_size(site)
+  if fits.is_empty() { return [] }
+
+  vacant = vacant_rooms(site, pairing, fits)
+  possible = fits.filter(join => are_vacant(site, vacant, join.rooms))
   if possible.is_empty() { return [] }
 
   best = search.attempts(site, possible).min_by(attempt => rank(site, possible, attempt))
     else panic("no join has to be made, so the beam is never empty")
-  positions(best).map(position => possible[position])
+
+  // Two joins can't both count on the same vacant lookalikes.
+  var joins = List<Join>()
+  for position in positions(best) {
+    joins.push(possible[position])
+    if not are_vacant(site, vacant, joins.flat_map(join => join.rooms)) { _ = joins.pop() }
+  }
+
+  joins
 }
 
 // Lists the positions of an attempt's joins among the possible ones, in order.
@@ -46,32 +59,21 @@ fn rank(site: Site, possible: [Join], attempt: Attempt) -> (Int, Length, List<Si
   }
 
   score = scoring.of_house(joined, pairing)
-  cost = score.cost
-    + costs.joined_room * (site.plan.rooms.size - joined.plan.rooms.size)
-    + costs.lost_door * further_doors_of_additions(joined, pairing)
-  (cost, score.distance, positions(attempt))
+  (score.cost + cost_of_additions(joined, pairing), score.distance, positions(attempt))
 }
 
 // An addition seldom opens into several of the plan's rooms. One that does is more likely to be a
 // room that a mistaken join has left without its place.
-fn further_doors_of_additions(site: Site, pairing: Pairing) -> Int {
+fn cost_of_additions(site: Site, pairing: Pairing) -> Int {
   additions = site.survey.layout.rooms().filter(room => pairing.planned_as[room] is none)
   additions.sum(room => {
     doors = site.survey.layout.neighbors[room].count(next => pairing.planned_as[next] is not none)
-    max(doors - 1, 0)
+    costs.addition + costs.lost_door * max(doors - 1, 0)
   })
 }
 
 // Lists each measured room that has a joined size, with the rooms that it could stand for. The
-// first in the plan come first. `pairing` is the best one without them.
-fn possible_joins(site: Site, pairing: Pairing) -> List<Join> {
-  fits = of_joined_size(site)
-  if fits.is_empty() { return [] }
-
-  vacant = vacant_rooms(site, pairing, fits)
-  fits.filter(join => are_vacant(site, vacant, join.rooms))
-}
-
+// first in the plan come first.
 fn of_joined_size(site: Site) -> List<Join> {
   measured = site.survey.layout.rooms().filter(room => site.may_be_joined(room))
   var fits = List<Join>()
@@ -112,14 +114,19 @@ fn connected_sets(plan: JoinedPlan) -> List<List<RoomId>> {
 // paired with a room that doesn't seem to be it.
 fn vacant_rooms(site: Site, pairing: Pairing, fits: [Join]) -> List<RoomId> {
   moved = walls.find_moved(site, pairing)
-  site.plan.layout.rooms().filter(room => {
+  is_suspect = site.plan.layout.rooms().map(room => {
     overlay = walls.overlay_of(site, pairing, moved, room) else return true
-    if is_elsewhere(site, pairing, room) { return true }
+    is_changed = overlay.changed_sides(site.tolerances) > 0
+    is_elsewhere(site, pairing, room)
+      or not walls.unexplained_axes(site, moved, Flank { room, overlay }).is_empty()
+      or (is_changed and fits.any(join => pairing.built[room].has(join.measured)))
+  })
 
-    // A moved wall can explain a joined size by chance.
-    overlay.changed_sides(site.tolerances) > 0
-      and (not walls.unexplained_axes(site, moved, Flank { room, overlay }).is_empty()
-        or fits.any(join => pairing.built[room].has(join.measured)))
+  // A moved wall can fit by chance, so it only vouches for a room if the other one isn't suspect.
+  site.plan.layout.rooms().filter(room => {
+    is_suspect[room] or moved.any(wall => {
+      wall.flank(room) is not none and (is_suspect[wall.before.room] or is_suspect[wall.after.room])
+    })
   })
 }
 

@@ -330,3 +330,26 @@ test "but a door or a moved wall can settle which set it is" {
   expect report_on(plan_of(rooms, doors), "h 20 2, d 6.6 5, x 3.4 5, j 6 5", "h-d h-x h-j")
     .contains(removed)
 }
+
+test "two lookalikes that weren't measured are only enough for one join" {
+  var drawn = "Hall 0 0 60 2", found = "Hall 60 2, j 6 5, k 6 5", doors = ""
+  var found_doors = "Hall-j Hall-k"
+  for room in 0..14 {
+    drawn += ", P{room} {room * 3} 2 3 5"
+    doors += " Hall-P{room}"
+    if room < 12 {
+      found += ", M{room} 3 5"
+      found_doors += " Hall-M{room}"
+    }
+  }
+
+  text = report_on(plan_of(drawn, doors), found, found_doors)
+  expect text.starts_with("3 departures") and text.count("was removed") == 1
+  expect text.contains("The wall between P0 and P1 was removed.")
+}
+
+test "a divided room isn't swallowed by a joined room whose outline holds it" {
+  drawn = plan_of("A 0 0 2.7 2.7, B 0 2.8 9.4 2.8, C 2.8 0 6.6 2.7", "A-B A-C")
+  expect departures(drawn, "j 9.4 5.6, x 3.29 2.71, y 3.21 2.7, n 2.26 2.31", "j-x x-y x-n")
+    .contains("C (2.7 x 6.6 m) was measured as x (2.71 x 3.29 m) and y (2.7 x 3.21 m).")
+}
