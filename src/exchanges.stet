@@ -5,6 +5,7 @@ import ./layout { RoomId }
 import ./pairing { Pairing }
 import ./scoring
 import ./site { Built, Site }
+import ./sizing
 
 // In a row of equal bedrooms, sizes and doors can't say which one grew and which one shrank. This
 // puts the two side by side, where a moved wall explains them.
@@ -74,6 +75,8 @@ pub fn doubted_additions(site: Site, pairing: Pairing) -> List<DoubtedAddition> 
 
     var lookalikes = List<RoomId>()
     for other in 0..pairing.planned_as.size {
+      if could_be_joined_instead(site, pairing, reported, other) { lookalikes.push(other) }
+
       trial = plausible_stand_in(site, pairing, reported, other) else continue
       score = scoring.of_house(site, trial)
       if score.cost <= chosen.cost + costs.negligible { lookalikes.push(other) }
@@ -83,6 +86,23 @@ pub fn doubted_additions(site: Site, pairing: Pairing) -> List<DoubtedAddition> 
   }
 
   found
+}
+
+// Once rooms are found to be joined, no other measured room has a cost as them. So this compares
+// the addition's size and doors with those of the unlabeled room that was taken.
+fn could_be_joined_instead(site: Site, pairing: Pairing, addition: RoomId, other: RoomId) -> Bool {
+  planned = site.named_after[other] else return false
+  found = site.survey.layout
+  site.labeled_as[other].is_empty()
+    and sizing.has_planned_size(
+      site.plan.rooms[planned],
+      site.survey.rooms[addition],
+      site.tolerances,
+    )
+    and other != found.entrance
+    and found.neighbors[addition].size == found.neighbors[other].size
+    and lost_doors(site, pairing.rebuilt(planned, :whole(addition)), planned)
+      <= lost_doors(site, pairing, planned)
 }
 
 // Puts an addition in a measured room's place, which makes that one the addition.
@@ -127,8 +147,11 @@ fn is_plausible(site: Site, pairing: Pairing, trial: Pairing, changed: [RoomId])
 }
 
 fn cost_with_doors(site: Site, pairing: Pairing, planned: RoomId) -> Int? {
-  built = pairing.built[planned]
+  (try costs.of_room(site, planned, pairing.built[planned]))
+    + costs.lost_door * lost_doors(site, pairing, planned)
+}
+
+fn lost_doors(site: Site, pairing: Pairing, planned: RoomId) -> Int {
   neighbors = site.plan.layout.neighbors[planned]
-  lost_doors = neighbors.count(neighbor => not site.connects(built, pairing.built[neighbor]))
-  (try costs.of_room(site, planned, built)) + costs.lost_door * lost_doors
+  neighbors.count(neighbor => not site.connects(pairing.built[planned], pairing.built[neighbor]))
 }

@@ -64,3 +64,14 @@ test "the report says when a missing door could be another room's" {
   expect report.write(inspect(house))
     .ends_with("To check on site\n   Sizes and doors can't tell B from A.\n")
 }
+
+test "the report says when the addition could be the joined room, unless something settles that" {
+  flat = plan_of("Hall 0 0 9 2, A 0 2 3 4, B 3 2 2 4", "Hall-A Hall-B")
+  expect report.write(inspect(site_of(flat, "h 9 2, x 5 4, y 5 4", "h-x h-y")))
+    .ends_with("To check on site\n   Sizes and doors can't tell whether the addition is y or x.\n")
+
+  (rooms, doors) =
+    each(("A 5 4, y 5 4", "h-A h-y"), ("x 5 4, y 5 4.2", "h-x h-y"), ("x 5 4, y 5 4", "h-x x-y"))
+  text = report.write(inspect(site_of(flat, "h 9 2, {rooms}", doors)))
+  expect text.contains("Removed wall") and not text.contains("To check on site")
+}
