@@ -210,3 +210,98 @@ test "an addition that's as long as the room in front of it is still an addition
   expect text.contains("1. Addition without a permit\n   New (")
   expect wall_lines(text) == floor.moved_walls()
 }
+
+// Picks a room and one or more others that shared walls lead to, in the plan's order.
+fn Floor.pick_joined(edit self, count: Int) -> List<Int> {
+  var rooms: List<Int> = [@rng.below(@cells.size)]
+  for _ in 1..count {
+    ways_out = @stretches().filter(wall => rooms.has(wall.before) != rooms.has(wall.after))
+    wall = @rng.choice(ways_out) else break
+    rooms.push(if rooms.has(wall.before) { wall.after } else { wall.before })
+  }
+
+  rooms.sorted()
+}
+
+// The outermost lines of these rooms.
+fn Floor.ends_of(self, rooms: [Int], axis: Axis) -> (Line, Line) {
+  starts = rooms.map(room => @lines[@cells[room].starts[Int(axis)]])
+  ends = rooms.map(room => @lines[@cells[room].ends[Int(axis)]])
+  first = starts.min_by(line => line.drawn_at) else panic("there's a room")
+  last = ends.max_by(line => line.drawn_at) else panic("there's a room")
+  (first, last)
+}
+
+fn Floor.joined_side(self, rooms: [Int], axis: Axis) -> Length {
+  (first, last) = @ends_of(rooms, axis)
+  Length.units(last.drawn_at + last.shift - first.drawn_at - first.shift - 100)
+}
+
+// Notes the rooms as one, which has all of their doors to other rooms.
+fn Floor.joined_notes(self, rooms: [Int], label: Str) -> Notes {
+  names = List.filled_by(@cells.size, room => if rooms.has(room) { "{label}" } else { "P{room}" })
+  var notes = @notes()
+  notes.rooms.retain(room => names.has(room.name) and room.name != label)
+  notes.rooms.push(NotedRoom {
+    name: label,
+    width: @joined_side(rooms, :x),
+    length: @joined_side(rooms, :y),
+  })
+
+  notes.entrance = names[0]
+  notes.doors = []
+  for wall in @stretches() {
+    if names[wall.before] != names[wall.after] {
+      notes.doors.push((names[wall.before], names[wall.after]))
+    }
+  }
+
+  notes
+}
+
+fn Floor.removed_walls(self, rooms: [Int]) -> List<Text> {
+  @stretches()
+    .filter(wall => rooms.has(wall.before) and rooms.has(wall.after))
+    .map(wall => (min(wall.before, wall.after), max(wall.before, wall.after)))
+    .sorted()
+    .map(((a, b)) => "   The wall between P{a} and P{b} was removed.")
+}
+
+fn plus_label(rooms: [Int]) -> Text { rooms.reversed().map(room => "p{room}").join(" + ") }
+
+test "rooms that were knocked together are one departure with just their walls, however labeled" {
+  set_time_limit(120s)
+  var floor = Floor(u64(each(0..300)))
+  rooms = floor.pick_joined(each(2, 3))
+  label = each(plus_label(rooms), "P{rooms[1]}", "Open")
+  lines = floor.report_on(floor.joined_notes(rooms, label)).lines().map(line => copy line)
+  removed = floor.removed_walls(rooms)
+  expect lines[0].starts_with("1 departure from") and lines[2] == "1. Removed wall"
+  expect lines[3..3 + removed.size] == removed
+  expect lines[3 + removed.size].contains(" were measured as {label} (")
+}
+
+test "the walls that moved around a room with a plus label are each reported as they moved" {
+  set_time_limit(120s)
+  var floor = Floor(u64(each(0..500)))
+  rooms = floor.pick_joined(each(2, 4))
+  floor.move_walls()
+
+  // Of the lines that the joined rooms touch, only one edge on each axis stays moved.
+  for axis in Axis.all {
+    (first, last) = floor.ends_of(rooms, axis)
+    touched = rooms.flat_map(room => [
+      floor.cells[room].starts[Int(axis)],
+      floor.cells[room].ends[Int(axis)],
+    ])
+    edge = if first.shift != 0 { first } else { last }
+    is_one_line = Set.of(touched).count(line => floor.lines[line].drawn_at == edge.drawn_at) == 1
+    for line in touched {
+      if floor.lines[line] != edge or not is_one_line { floor.lines[line].shift = 0 }
+    }
+  }
+
+  text = floor.report_on(floor.joined_notes(rooms, plus_label(rooms)))
+  expect wall_lines(text) == (floor.removed_walls(rooms) + floor.moved_walls()).sorted()
+  expect not text.contains("no moved wall explains") and not text.contains(" door")
+}

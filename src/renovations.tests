@@ -113,6 +113,13 @@ fn House.renovate(edit self) -> Renovation {
   }
 }
 
+// Knocks the first two rooms together, after which positions in `built` are no longer the plan's.
+fn House.join_first_rooms(edit self) {
+  second = @built.remove(1)
+  @built[0].width += second.width + 0.1
+  @doors = @doors.map(((a, b)) => (max(a - 1, 0), max(b - 1, 0))).filter(((a, b)) => a != b)
+}
+
 // Measures each side with an error, and notes the rooms in any order.
 fn House.measure(edit self, error: Length) -> Notes {
   var rooms = copy @built
@@ -199,10 +206,16 @@ test "with every room labeled, they're found in just the right rooms, in any sty
   expect_renovations_found(u64(each(0..40)), each(Style.all), share_labeled: 1.0)
 }
 
-test "swapping lengths and widths never changes the report" (seed: u64, style: Style, swaps: [u8]) {
+test "swapping lengths and widths never changes the report" (
+  seed: u64,
+  style: Style,
+  is_joined: Bool,
+  swaps: [u8],
+) {
   set_time_limit(120s)
   var house = House(seed, style, 3)
   _ = house.renovate()
+  if is_joined { house.join_first_rooms() }
   notes = house.measure(0.08)
   var swapped = copy notes
   for position in swaps {
@@ -220,10 +233,12 @@ test "the report describes each room once, however odd the measurements and tole
   odd_sides: [(u8, Side)],
   odd_tolerances: Tolerances?,
   doors_kept: u8,
+  is_joined: Bool,
 ) {
   set_time_limit(120s)
   var house = House(seed, style, 3)
   _ = house.renovate()
+  if is_joined { house.join_first_rooms() }
   var notes = house.measure(0.08)
   notes.doors.truncate(doors_kept)
   for (position, side) in odd_sides { notes.rooms[Int(position) % notes.rooms.size].width = side }
@@ -250,8 +265,15 @@ test "the report describes each room once, however odd the measurements and tole
     expect block.starts_with(
       if finding.is_departure() { "{number}. {finding.kind.title}" } else { "As approved\n" }
     )
-    expect block.count("The wall between") == finding.walls.size
-    for room in finding.planned { expect block.contains(" {place.plan.layout.names[room]} (") }
+    joined = result.site.plan
+    stretches =
+      finding.walls.flat_map(wall => joined.stretches(wall.before.room, wall.after.room, wall.axis))
+    expect block.count("The wall between")
+      == stretches.size + joined.removed_walls(finding.planned).size
+    for room in finding.planned.flat_map(room => joined.members[room]) {
+      expect block.contains(" {place.plan.layout.names[room]} (")
+    }
+
     for room in finding.measured {
       expect block.contains(" {place.survey.layout.names[room]} (")
     }
@@ -317,7 +339,12 @@ test "any room that's labeled with a planned room's name is reported as that roo
   doubts = text.cut_text("To check on site").1 else ""
   for id in planned {
     expect text.count(" p{id}  (") == 1
-    expect text.lines().any(line => line.starts_with("   P{id} (") and line.contains(" p{id}  ("))
+    expect text.lines().any(line => {
+      is_joined_in =
+        line.cut_text(" were measured as ") is (rooms, some(_)) and rooms.contains(" P{id} (")
+      (line.starts_with("   P{id} (") or is_joined_in) and line.contains(" p{id}  (")
+    })
+
     expect not doubts.words().any(word => word.trim_suffix(".").upper_ascii() == "P{id}")
   }
 }

@@ -39,6 +39,15 @@ grep -q '^2 departures from' out
 test "$(grep -c 'Resized room' out)" = 2
 test "$(grep -c '^   \(P[0-9]*\) (.*) was measured as \1 (' out)" = 200
 
+# Two of the 200 are knocked together. Any two would fit, so they're taken to be the first.
+sed -e 's/3\.4}/6}/' -e 's/, {"name": "M150"[^}]*}//' -e 's/,\["Hall", "M150"\]//' survey > joined
+code=0
+"$PROGRAM" plan joined tolerances > out || code=$?
+test "$code" = 1
+grep -q '^1 departure from' out
+grep -q 'The wall between P1 and P2 was removed' out
+test "$(grep -c 'was measured as' out)" = 199
+
 # 200 unlabeled rooms of nearly one size, all within tolerance. The beam search alone accuses them.
 drawn='{"name": "Hall", "x": 0, "y": 0, "width": 804, "length": 2}'
 found='{"name": "Hall", "length": 804, "width": 2}'
