@@ -98,11 +98,12 @@ pub spec fn JoinedPlan.has_wall(self, before: RoomId, after: RoomId, axis: Axis)
     }
 }
 
-pub fn JoinedPlan.shares_wall(self, before: RoomId, after: RoomId, axis: Axis) -> Bool {
+// The search asks this of every two changed rooms, and nearly all fail its first test.
+pub inline fn JoinedPlan.shares_wall(self, before: RoomId, after: RoomId, axis: Axis) -> Bool {
   claim result == @has_wall(before, after, axis)
 
   @rooms[before].is_across_wall(@rooms[after], axis, @drawn.wall_thickness)
-    and @members[before].any(a => @members[after].any(b => @drawn.shares_wall(a, b, axis)))
+    and not @stretches(before, after, axis).is_empty()
 }
 
 // Lists the drawn rooms that face each other across the wall between two planned rooms.

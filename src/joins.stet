@@ -45,7 +45,9 @@ fn likeliest_joins(site: Site, pairing: Pairing) -> List<Join> {
 }
 
 // Lists the positions of an attempt's joins among the possible ones, in order.
-fn positions(attempt: Attempt) -> List<Size> { Set.of(attempt.join_of.values()).keys().sorted() }
+fn positions(attempt: Attempt) -> List<Size> {
+  Set.of(attempt.join_of.filter_map(join => join)).keys().sorted()
+}
 
 // Lower is better. Of two attempts that fit equally well, the one whose rooms are first in the plan
 // wins.
@@ -75,15 +77,22 @@ fn cost_of_additions(site: Site, pairing: Pairing) -> Int {
 // Lists each measured room that has a joined size, with the rooms that it could stand for. The
 // first in the plan come first.
 fn of_joined_size(site: Site) -> List<Join> {
-  measured = site.survey.layout.rooms().filter(room => site.may_be_joined(room))
+  (sizes, allowed) = (site.survey.rooms, site.tolerances.side)
+  by_width = site.survey.layout.rooms()
+    .filter(room => site.may_be_joined(room))
+    .sorted_by(room => sizes[room].short)
   var fits = List<Join>()
   for rooms in connected_sets(site.plan) {
     outline = site.plan.outline(rooms)
-    for room in measured {
-      if sizing.has_planned_size(outline, site.survey.rooms[room], site.tolerances) {
-        join = Join { rooms, measured: room }
-        if site.labels_allow_join(join) { fits.push(join) }
-      }
+    short = min(outline.width, outline.length)
+    for measured in by_width[
+      by_width.partition_point(room => sizes[room].short < short - allowed)..
+    ] {
+      if sizes[measured].short > short + allowed { break }
+      if not sizing.has_planned_size(outline, sizes[measured], site.tolerances) { continue }
+
+      join = Join { rooms, measured }
+      if site.labels_allow_join(join) { fits.push(join) }
     }
   }
 

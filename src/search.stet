@@ -21,7 +21,7 @@ data Choice { built: Built, score: Score, join: Size? = none }
 // Of the rooms of a join, only the first to be visited is in `pairing`. All are in `join_of`.
 pub type Attempt {
   pub readonly pairing: Pairing,
-  pub readonly join_of: Map<RoomId, Size> = Map(),
+  pub readonly join_of: List<Size?>,  // By planned room.
   score: Score,
 }
 
@@ -53,7 +53,8 @@ pub fn attempts(site: Site, joins: [Join]) -> List<Attempt> {
   }
 
   ahead = Lookahead(site, joins)
-  var beam: List<Attempt> = [Attempt { pairing: Pairing(site), score: Score {} }]
+  join_of: List<Size?> = List.filled(site.plan.rooms.size, none)
+  var beam: List<Attempt> = [Attempt { pairing: Pairing(site), join_of, score: Score {} }]
   var is_visited = List.filled(site.plan.rooms.size, false)
   route = site.plan.layout.walk()
   for step, planned in route {
@@ -93,23 +94,26 @@ fn shortlist(
 
   var best = List<Extension>()
   for index, attempt in beam {
-    cost_to_beat = best.get(shortlist_size - 1)?.score.cost
-    promised = attempt.join_of.get(planned)
+    (to_beat, size_before) = (best.get(shortlist_size - 1)?.score, best.size)
+    promised = attempt.join_of[planned]
     for choice in choices {
-      var score = attempt.score.plus(choice.score)
-      if cost_to_beat is some(cost) and score.cost > cost { break }
+      if to_beat is some(last) and attempt.score.cost + choice.score.cost > last.cost { break }
 
-      is_open = if promised is none {
-        attempt.can_take(joins, is_visited, choice)
-      } else {
-        choice.join == promised
+      if promised is none {
+        if not attempt.pairing.is_free(choice.built) { continue }
+        if choice.join is some(join) and not attempt.can_make(joins[join], is_visited) { continue }
+      } else if choice.join != promised {
+        continue
       }
 
-      if not is_open { continue }
-
+      var score = attempt.score.plus(choice.score)
       score.cost += costs.lost_door * lost_doors(site, joins, attempt, is_visited, planned, choice)
+      if to_beat is some(last) and score >= last { continue }
+
       best.push(Extension { attempt: index, built: choice.built, join: choice.join, score })
     }
+
+    if best.size == size_before { continue }
 
     best.sort_by(extension => extension.score)
     best.truncate(shortlist_size)
@@ -118,11 +122,9 @@ fn shortlist(
   best
 }
 
-// The measured rooms are free, and so are any planned rooms that they'd join.
-fn Attempt.can_take(self, joins: [Join], is_visited: [Bool], choice: Choice) -> Bool {
-  if not @pairing.is_free(choice.built) { return false }
-  join = choice.join else return true
-  joins[join].rooms.all(room => not is_visited[room] and not @join_of.has(room))
+// The join's planned rooms are all still to be paired.
+fn Attempt.can_make(self, join: Join, is_visited: [Bool]) -> Bool {
+  join.rooms.all(room => not is_visited[room] and @join_of[room] is none)
 }
 
 // Attempts that only differ in the order of unchanged rooms, all of whose doors have been tried,
@@ -146,7 +148,7 @@ fn next_beam(
   var kept = List<Attempt>(), seen = Set<List<Role>>()
   for extension in extensions {
     var pairing = beam[extension.attempt].pairing, join_of = beam[extension.attempt].join_of
-    if not join_of.has(planned) { pairing.pair(planned, extension.built) }
+    if join_of[planned] is none { pairing.pair(planned, extension.built) }
     if extension.join is some(join) {
       for room in joins[join].rooms { join_of[room] = join }
     }
@@ -165,7 +167,7 @@ type Role = free | settled | stands_for(RoomId) | joins(Size)
 fn roles(site: Site, attempt: Attempt, is_finished: [Bool]) -> List<Role> {
   List.filled_by(site.survey.rooms.size, measured => {
     planned = attempt.pairing.planned_as[measured] else return Role.free
-    if attempt.join_of.get(planned) is some(join) { return Role.joins(join) }
+    if attempt.join_of[planned] is some(join) { return Role.joins(join) }
 
     is_settled = is_finished[planned]
       and sizing.has_planned_size(
@@ -190,7 +192,7 @@ fn lost_doors(
   built = choice.built
   site.plan.layout.neighbors[planned].count(neighbor => {
     if not is_visited[neighbor] { return built is :missing }
-    if attempt.join_of.get(neighbor) is some(join) {
+    if attempt.join_of[neighbor] is some(join) {
       return join != choice.join and not site.connects(built, :whole(joins[join].measured))
     }
 
