@@ -145,22 +145,17 @@ pub fn explain(site: Site, pairing: Pairing) -> List<Finding> {
     if planned.is_empty() and measured.is_empty() { continue }
 
     own_walls = moved.filter(wall => planned.has(wall.before.room))
-    kind = if planned.any(room => site.plan.is_joined(room)) {
-      Kind.removed_wall
-    } else if own_walls.is_empty() {
-      kind_of(site, planned, measured)
-    } else {
-      Kind.moved_wall
-    }
-
     prove if planned.size > 0 {
       planned.has(planned[0]) and groups.of_planned[planned[0]] == group
     }
 
     prove if planned.size == 0 { own_walls.is_empty() }
+    prove if planned.size >= 2 { planned.has(planned[1]) and not own_walls.is_empty() }
+    kind = kind_of(site, planned, measured, own_walls)
     finding = Finding { kind, planned, measured, walls: own_walls }
     proof counts_give_the_kind(site, pairing, finding)
-    prove finding.has_its_walls_rooms()
+    proof walls_bring_their_rooms(finding, moved)
+    prove is_sound(site, pairing, finding) and walls.are_consistent(finding.walls)
     findings.push(finding)
   }
 
@@ -221,11 +216,30 @@ fn group_rooms(site: Site, pairing: Pairing, moved: [MovedWall]) -> Groups {
   Groups { count: of_planned.size + of_measured.size, of_planned, of_measured }
 }
 
+proof fn walls_bring_their_rooms(finding: Finding, moved: [MovedWall]) {
+  require every wall in finding.walls { moved.has(wall) and finding.planned.has(wall.before.room) }
+  require every wall in moved {
+    finding.planned.has(wall.before.room) == finding.planned.has(wall.after.room)
+      and if finding.planned.has(wall.before.room) { finding.walls.has(wall) }
+  }
+
+  require every room in finding.planned {
+    every other in finding.planned {
+      room == other or any wall in moved { wall.borders(room) }
+    }
+  }
+
+  claim finding.has_its_walls_rooms()
+
+  prove if finding.walls.size > 0 { finding.planned.has(finding.walls[0].before.room) }
+}
+
 // What the numbers of rooms say about a finding that has no moved wall.
 spec fn suits_counts(site: Site, kind: Kind, planned: [RoomId], measured: [RoomId]) -> Bool {
   planned.size <= 1
     and measured.size <= planned.size + 1
     and kind is not :moved_wall
+    and kind is not :removed_wall
     and (kind is :addition) == (planned.size == 0)
     and (kind is :missing) == (measured.size == 0)
     and (kind is :divided) == (measured.size == 2)
@@ -234,14 +248,19 @@ spec fn suits_counts(site: Site, kind: Kind, planned: [RoomId], measured: [RoomI
 
 proof fn counts_give_the_kind(site: Site, pairing: Pairing, finding: Finding) {
   require pairing.is_allowed(site) and follows_pairing(site, pairing, finding)
-  require finding.kind is :moved_wall
-    or suits_counts(site, finding.kind, finding.planned, finding.measured)
+  require finding.walls.size > 0
+    or if has_joined_room(site, finding.planned) {
+      finding.kind is :removed_wall and finding.planned.size == 1
+    } else {
+      suits_counts(site, finding.kind, finding.planned, finding.measured)
+    }
+
   claim has_its_kind(site, pairing, finding)
 
   parts = finding.measured
   prove if parts.size >= 1 { parts.has(parts[0]) }
   prove if parts.size >= 2 { parts.has(parts[1]) and parts[0] != parts[1] }
-  if finding.kind is not :moved_wall and finding.planned is [planned] {
+  if finding.walls.size == 0 and finding.planned is [planned] and not site.plan.is_joined(planned) {
     prove every room in 0..site.survey.rooms.size {
       pairing.built[planned].has(room) == parts.has(room)
     }
@@ -259,8 +278,17 @@ proof fn counts_give_the_kind(site: Site, pairing: Pairing, finding: Finding) {
 }
 
 // Without a moved wall, a finding has at most one planned room.
-fn kind_of(site: Site, planned: [RoomId], measured: [RoomId]) -> Kind {
-  claim suits_counts(site, result, planned, measured)
+fn kind_of(site: Site, planned: [RoomId], measured: [RoomId], moved: [MovedWall]) -> Kind {
+  claim if has_joined_room(site, planned) {
+    result is :removed_wall
+  } else if moved.is_empty() {
+    suits_counts(site, result, planned, measured)
+  } else {
+    result is :moved_wall
+  }
+
+  if planned.any(room => site.plan.is_joined(room)) { return :removed_wall }
+  if not moved.is_empty() { return :moved_wall }
 
   match (planned, measured) {
     ([], [_]) => :addition
@@ -271,6 +299,6 @@ fn kind_of(site: Site, planned: [RoomId], measured: [RoomId]) -> Kind {
         sizing.has_planned_size(site.plan.rooms[drawn], site.survey.rooms[found], site.tolerances)
       if fits { :as_approved } else { :resized }
     }
-    else => panic("only a moved wall joins planned rooms")
+    else => panic("only a moved wall puts two planned rooms in one finding")
   }
 }

@@ -54,6 +54,8 @@ spec fn is_by_label(site: Site, pairing: Pairing) -> Bool {
 }
 
 pub fn inspect(given: Site) -> Inspection {
+  claim result.site.is_same_house(given)
+
   // Every planned and measured room appears in exactly one finding.
   claim every room in 0..result.site.plan.rooms.size {
     result.findings.count(finding => finding.planned.has(room)) == 1
@@ -113,6 +115,7 @@ pub fn inspect(given: Site) -> Inspection {
   proof rooms_pass_if_planned(site, pairs, found)
   proof doors_pass_if_planned(site, pairs, door_changes)
   proof labels_settle_a_match(site, pairs)
+  proof labels_leave_nothing_to_join(given)
   Inspection {
     findings: found,
     doubts: exchanges.doubts(site, pairs, departed_rooms(site, found, door_changes)),

@@ -12,8 +12,13 @@ import ./walls { Flank }
 
 // Returns the site with those rooms joined, and its pairing.
 pub fn join_and_pair(site: Site) -> (Site, Pairing) {
+  claim result.0.is_same_house(site) and result.1.is_allowed(result.0)
+  claim identical(result.0, site) or has_room_to_join(site)
+
   var joined = site
   loop {
+    invariant joined.is_same_house(site) and (identical(joined, site) or has_room_to_join(site))
+
     pairing = search.pair_rooms(joined)
     joins = likeliest_joins(joined, pairing)
     if joins.is_empty() { return (joined, pairing) }
@@ -22,8 +27,14 @@ pub fn join_and_pair(site: Site) -> (Site, Pairing) {
   }
 }
 
+pub spec fn has_room_to_join(site: Site) -> Bool {
+  any measured in 0..site.survey.rooms.size { not site.is_settled(measured) }
+}
+
 // `pairing` is the best one that makes no more joins.
 fn likeliest_joins(site: Site, pairing: Pairing) -> List<Join> {
+  claim result.is_empty() or has_room_to_join(site)
+
   fits = of_joined_size(site)
   if fits.is_empty() { return [] }
 
@@ -77,6 +88,8 @@ fn cost_of_additions(site: Site, pairing: Pairing) -> Int {
 // Lists each measured room that has a joined size, with the rooms that it could stand for. The
 // first in the plan come first.
 fn of_joined_size(site: Site) -> List<Join> {
+  claim result.is_empty() or has_room_to_join(site)
+
   (sizes, allowed) = (site.survey.rooms, site.tolerances.side)
   by_width = site.survey.layout.rooms()
     .filter(room => site.may_be_joined(room))

@@ -1,20 +1,19 @@
 // Reads which of the plan's rooms a measured room's label names.
 import system
-import unicode
 import ./joined_plan { DrawnId }
 import ./layout { Name, RoomId }
 import ./plan { Plan }
 
+// A label names one room just if it's that room's name.
+pub spec fn is_reading(drawn: Plan, label: Name, rooms: [DrawnId]) -> Bool {
+  (every room in rooms { room < drawn.rooms.size }) and every room, name in drawn.layout.names {
+    layout.is_same_name(name, label) == (rooms == [room])
+  }
+}
+
 // A label is one room's name, or several with plus signs between them. Any other names no room.
 pub fn rooms_named(drawn: Plan, label: Name) -> List<DrawnId> {
-  claim every room in result { room < drawn.rooms.size }
-  claim every room, name in drawn.layout.names {
-    if unicode.name_key(name) == unicode.name_key(label) { result == [room] }
-  }
-
-  claim if result is [room] {
-    unicode.name_key(drawn.layout.names[room]) == unicode.name_key(label)
-  }
+  claim is_reading(drawn, label, result)
 
   if drawn.layout.find(label) is some(room) { return [room] }
 

@@ -60,7 +60,7 @@ pub Problem is Shown {
   }
 }
 
-spec fn is_same_name(a: Str, b: Str) -> Bool { unicode.name_key(a) == unicode.name_key(b) }
+pub spec fn is_same_name(a: Str, b: Str) -> Bool { unicode.name_key(a) == unicode.name_key(b) }
 
 spec fn joins(door: (Name, Name), a: Name, b: Name) -> Bool {
   (is_same_name(door.0, a) and is_same_name(door.1, b))
@@ -126,7 +126,21 @@ pub fn Layout.merged(self, room_of: [RoomId], firsts: [RoomId]) -> Layout {
   claim @has_merged_doors(room_of, result)
 
   var neighbors = List.filled(firsts.size, List<RoomId>())
-  for (a, b) in @doors() {
+  doors = @doors()
+  for index, (a, b) in doors {
+    invariant every from, rooms in neighbors {
+      every to in rooms {
+        to != from
+          and to < neighbors.size
+          and neighbors[to].has(from)
+          and @has_door_between(room_of, from, to)
+      }
+    }
+
+    invariant every door in doors[..index] {
+      room_of[door.0] == room_of[door.1] or neighbors[room_of[door.0]].has(room_of[door.1])
+    }
+
     (from, to) = (room_of[a], room_of[b])
     if from == to { continue }
 
@@ -146,12 +160,14 @@ pub spec fn Layout.has_merged_doors(self, room_of: [RoomId], merged: Layout) -> 
     }
   })
     and every from, rooms in merged.neighbors {
-      every to in rooms {
-        any a, first in room_of {
-          any b, second in room_of { first == from and second == to and @is_door(a, b) }
-        }
-      }
+      every to in rooms { @has_door_between(room_of, from, to) }
     }
+}
+
+spec fn Layout.has_door_between(self, room_of: [RoomId], from: RoomId, to: RoomId) -> Bool {
+  any a, first in room_of {
+    any b, second in room_of { first == from and second == to and @is_door(a, b) }
+  }
 }
 
 pub fn Layout.rooms(self) -> List<RoomId> { List.filled_by(@names.size, room => RoomId(room)) }

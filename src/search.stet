@@ -60,7 +60,9 @@ pub fn attempts(site: Site, joins: [Join]) -> List<Attempt> {
   for step, planned in route {
     // The walk visits every room, and every attempt pairs the visited rooms as the rules allow.
     invariant every room in route[..step] { is_visited.get(room) == true }
-    invariant every attempt in beam { is_allowed_so_far(site, attempt.pairing, is_visited, none) }
+    invariant if joins.is_empty() {
+      every attempt in beam { is_allowed_so_far(site, attempt, is_visited, none) }
+    }
 
     choices = (
       choices_for(site, ahead, planned) + join_choices(site, ahead, joins, is_visited, planned)
@@ -73,11 +75,14 @@ pub fn attempts(site: Site, joins: [Join]) -> List<Attempt> {
   beam
 }
 
-// The visited rooms are paired as the rules allow, except for one that's about to be paired.
-spec fn is_allowed_so_far(site: Site, pairing: Pairing, is_visited: [Bool], next: RoomId?) -> Bool {
-  pairing.covers(site) and every planned, built in pairing.built {
-    if is_visited.get(planned) == true and planned != next { site.allows(planned, built) }
-  }
+// Nothing is joined, and the visited rooms are paired as the rules allow, except for one that's
+// about to be paired.
+spec fn is_allowed_so_far(site: Site, attempt: Attempt, is_visited: [Bool], next: RoomId?) -> Bool {
+  attempt.pairing.covers(site)
+    and (every join in attempt.join_of { join is none })
+    and every planned, built in attempt.pairing.built {
+      if is_visited.get(planned) == true and planned != next { site.allows(planned, built) }
+    }
 }
 
 // Returns the cheapest ways to pair one more room, in order.
@@ -89,8 +94,15 @@ fn shortlist(
   planned: RoomId,
   choices: [Choice],
 ) -> List<Extension> {
-  proved require every choice in choices { site.allows(planned, choice.built) }
-  claim every extension in result { site.allows(planned, extension.built) }
+  proved require if joins.is_empty() {
+    every choice in choices { choice.join is none and site.allows(planned, choice.built) }
+  }
+
+  claim if joins.is_empty() {
+    every extension in result {
+      extension.join is none and site.allows(planned, extension.built)
+    }
+  }
 
   var best = List<Extension>()
   for index, attempt in beam {
@@ -137,12 +149,19 @@ fn next_beam(
   planned: RoomId,
   extensions: [Extension],
 ) -> List<Attempt> {
-  proved require every extension in extensions { site.allows(planned, extension.built) }
-  proved require every attempt in beam {
-    is_allowed_so_far(site, attempt.pairing, is_visited, planned)
+  proved require if joins.is_empty() {
+    every extension in extensions {
+      extension.join is none and site.allows(planned, extension.built)
+    }
   }
 
-  claim every attempt in result { is_allowed_so_far(site, attempt.pairing, is_visited, none) }
+  proved require if joins.is_empty() {
+    every attempt in beam { is_allowed_so_far(site, attempt, is_visited, planned) }
+  }
+
+  claim if joins.is_empty() {
+    every attempt in result { is_allowed_so_far(site, attempt, is_visited, none) }
+  }
 
   is_finished = site.plan.layout.neighbors.map(rooms => rooms.all(room => is_visited[room]))
   var kept = List<Attempt>(), seen = Set<List<Role>>()
@@ -203,7 +222,7 @@ fn lost_doors(
 
 // Lists all that a planned room could have been built as, whatever walls moved.
 fn choices_for(site: Site, ahead: Lookahead, planned: RoomId) -> List<Choice> {
-  claim every choice in result { site.allows(planned, choice.built) }
+  claim every choice in result { choice.join is none and site.allows(planned, choice.built) }
 
   var candidates: List<Built> = [:missing]
   for measured in 0..site.survey.rooms.size {

@@ -1,13 +1,12 @@
 // One inspection's plan, survey and tolerances, and what a planned room may have been built as.
 import system
-import unicode
 import ./layout { RoomId }
 import ./lengths { Unit }
 import ./joined_plan { DrawnId, JoinedPlan }
 import ./labels
 import ./plan { Plan }
 import ./sizing { Overlay }
-import ./survey { Survey }
+import ./survey { Sides, Survey }
 import ./tolerances { Tolerances }
 
 pub type Site {
@@ -22,20 +21,26 @@ pub type Site {
   pub readonly named_after: List<RoomId?>,
 }
   claim @plan.drawn.unit == @survey.unit and @plan.drawn.unit == @tolerances.unit
-  claim @bearer_of.size == @plan.rooms.size
+  claim are_labels_read(@plan.drawn, @survey, @labeled_as)
+  claim @bearer_of.size == @plan.rooms.size and @named_after.size == @survey.rooms.size
+  // Every label is taken at its word.
+  claim every measured, rooms in @labeled_as {
+    every drawn in rooms { @bearer_of[@plan.room_of[drawn]] == measured }
+  }
   claim every planned, bearer in @bearer_of {
-    if bearer is some(measured) {
-      measured < @labeled_as.size
-        and every drawn in @plan.members[planned] { @labeled_as[measured].has(drawn) }
+    match bearer {
+      some(measured) => measured < @survey.rooms.size
+        and @named_after[measured] == planned
+        and bears_out(@plan, planned, @labeled_as[measured], @survey.rooms[measured], @tolerances)
+      none => not @plan.is_joined(planned)
     }
   }
-  claim every drawn, name in @plan.drawn.layout.names {
-    every measured, label in @survey.layout.names {
-      if unicode.name_key(label) == unicode.name_key(name) {
-        @bearer_of[@plan.room_of[drawn]] == measured
-      }
-    }
+
+spec fn are_labels_read(drawn: Plan, survey: Survey, labeled_as: [List<DrawnId>]) -> Bool {
+  labeled_as.size == survey.rooms.size and every measured, rooms in labeled_as {
+    labels.is_reading(drawn, survey.layout.names[measured], rooms)
   }
+}
 
 pub data MixedUnits { plan: Unit, survey: Unit, tolerances: Unit }
 
@@ -62,6 +67,8 @@ pub fn Site.new(take plan: Plan, take survey: Survey, tolerances: Tolerances) ->
 
 // Counts each join's rooms as one from now on, which its measured room is known to be.
 pub fn Site.with_joins(take self, joins: [Join]) -> Site {
+  claim result.is_same_house(old self)
+
   var holder_of = @plan.room_of.map(planned => @bearer_of[planned])
   for join in joins {
     for planned in join.rooms {
@@ -72,6 +79,10 @@ pub fn Site.with_joins(take self, joins: [Join]) -> Site {
   assemble(@plan.drawn, @survey, @tolerances, @labeled_as, holder_of)
 }
 
+pub spec fn Site.is_same_house(self, other: Site) -> Bool {
+  (@plan.drawn, @survey, @tolerances) == (other.plan.drawn, other.survey, other.tolerances)
+}
+
 fn assemble(
   take plan: Plan,
   take survey: Survey,
@@ -79,11 +90,57 @@ fn assemble(
   take labeled_as: List<List<DrawnId>>,
   holder_of: [RoomId?],
 ) -> Site {
+  proved require plan.unit == survey.unit and plan.unit == tolerances.unit
+  proved require are_labels_read(plan, survey, labeled_as)
+  claim (result.plan.drawn, result.survey, result.tolerances) == (old plan, old survey, tolerances)
+
   joined = JoinedPlan(plan, holder_of)
   bearer_of = joined.members.map(rooms => holder_of[rooms[0]])
+  prove every planned, bearer in bearer_of {
+    bearer is not none or not joined.is_joined(planned)
+  } by {
+    members = joined.members[planned]
+    prove if members.size > 1 {
+      members.has(members[0]) and members.has(members[1]) and members[0] != members[1]
+    }
+  }
+
   named_after: List<RoomId?> =
     List.filled_by(survey.rooms.size, measured => bearer_of.find(measured))
+
+  keeps_labels = survey.layout.rooms().all(measured => {
+    labeled_as[measured].all(drawn => bearer_of[joined.room_of[drawn]] == measured)
+  })
+
+  is_borne_out = joined.layout.rooms().all(planned => {
+    measured = bearer_of[planned] else return true
+    bears_out(joined, planned, labeled_as[measured], survey.rooms[measured], tolerances)
+  })
+
+  if not (keeps_labels and is_borne_out) {
+    panic("rooms are only joined by a label, or by a size that no label contradicts")
+  }
+
   Site { plan: joined, survey, tolerances, labeled_as, bearer_of, named_after }
+}
+
+// A measured room only stands for more than its label names if that's two or three rooms whose
+// joined size it has, and it doesn't have the name and size of one of them.
+fn bears_out(
+  plan: JoinedPlan,
+  planned: RoomId,
+  named: [DrawnId],
+  sides: Sides,
+  tolerances: Tolerances,
+) -> Bool {
+  members = plan.members[planned]
+  members.all(drawn => named.has(drawn))
+    or (2 <= members.size <= 3
+      and named.size <= 1
+      and sizing.has_planned_size(plan.rooms[planned], sides, tolerances)
+      and not named.any(
+        drawn => sizing.has_planned_size(plan.drawn.rooms[drawn].outline(), sides, tolerances)
+      ))
 }
 
 // The measured rooms that stand where one room was planned.
@@ -146,7 +203,14 @@ pub fn Site.labels_allow(self, planned: RoomId, built: Built) -> Bool {
 pub data Join { rooms: List<RoomId>, measured: RoomId }
 
 // A room that has a planned room's name and size is that room alone, and a plus label is complete.
+pub spec fn Site.is_settled(self, measured: RoomId) -> Bool {
+  @named_after.get(measured) is some(some(planned))
+    and (@plan.is_joined(planned) or @has_size_of(planned, measured))
+}
+
 pub fn Site.may_be_joined(self, measured: RoomId) -> Bool {
+  claim result == not @is_settled(measured)
+
   planned = @named_after[measured] else return true
   not @plan.is_joined(planned)
     and not sizing.has_planned_size(@plan.rooms[planned], @survey.rooms[measured], @tolerances)

@@ -38,10 +38,12 @@ proof fn doors_pass_if_planned(site: Site, pairing: Pairing, changes: [DoorChang
         if first is :whole(from) and second is :whole(to) {
           not doors.is_real(site, pairing, :added(from, to))
             and not doors.is_real(site, pairing, :added(to, from))
-            and not doors.is_real(site, pairing, :removed(a, b))
-            and not doors.is_real(site, pairing, :removed(b, a))
         }
       }
+    }
+
+    prove every a in 0..site.plan.room_of.size {
+      every b in 0..site.plan.room_of.size { not doors.is_real(site, pairing, :removed(a, b)) }
     }
 
     prove has_planned_doors(site, pairing)
@@ -51,16 +53,39 @@ proof fn doors_pass_if_planned(site: Site, pairing: Pairing, changes: [DoorChang
   }
 }
 
+proof fn labels_give_the_bearers(site: Site, truth: Pairing) {
+  require truth.covers(site) and is_by_label(site, truth)
+  claim every planned, built in truth.built {
+    built is :whole(measured) and site.bearer_of[planned] == measured
+  } by {
+    first = site.plan.members[planned][0]
+    prove site.plan.members[planned].has(first) and site.plan.room_of[first] == planned
+  }
+}
+
 // A labeled room that has its planned size can't be a part, so it has to be the whole.
 proof fn labels_settle_a_match(site: Site, chosen: Pairing) {
   require chosen.is_allowed(site)
   claim every truth: Pairing {
     if matches_plan(site, truth) and is_by_label(site, truth) { matches_plan(site, chosen) }
   } by {
+    labels_give_the_bearers(site, truth)
     prove every measured, owner in truth.planned_as { chosen.planned_as[measured] == owner } by {
       prove owner is some(planned)
         and truth.built[planned].has(measured)
         and chosen.built[planned].has(measured)
+    }
+  }
+}
+
+// If every room has the plan's name and size, each is that room alone.
+proof fn labels_leave_nothing_to_join(site: Site) {
+  claim every truth: Pairing {
+    if matches_plan(site, truth) and is_by_label(site, truth) { not joins.has_room_to_join(site) }
+  } by {
+    labels_give_the_bearers(site, truth)
+    prove every measured, owner in truth.planned_as { site.is_settled(measured) } by {
+      prove owner is some(planned) and truth.built[planned].has(measured)
     }
   }
 }
