@@ -5,10 +5,12 @@ import unicode
 import ./doors { DoorChange }
 import ./exchanges { Doubt, DoubtedAddition }
 import ./findings { Finding }
+import ./joined_plan { DrawnId }
 import ./joins
 import ./layout { RoomId }
 import ./pairing { Pairing }
 import ./site { Site }
+import ./sizing
 import ./walls
 
 pub data Inspection {
@@ -53,10 +55,23 @@ spec fn is_by_label(site: Site, pairing: Pairing) -> Bool {
   }
 }
 
+// The two rooms share a wall in the plan. One of the finding's measured rooms has a label that
+// names them both, or has their joined size.
+spec fn shows_removal(site: Site, finding: Finding, a: DrawnId, b: DrawnId) -> Bool {
+  site.plan.is_inner_wall(a, b) and any measured in finding.measured {
+    (site.labeled_as.get(measured) is some(named) and named.has(a) and named.has(b))
+      or site.has_size_of(site.plan.room_of[a], measured)
+  }
+}
+
 pub fn inspect(given: Site) -> Inspection {
   claim result.site.is_same_house(given)
 
-  // Every planned and measured room appears in exactly one finding.
+  // Every planned and measured room appears in exactly one finding, and so does each joined room.
+  claim every room in result.site.plan.room_of {
+    result.findings.count(finding => finding.planned.has(room)) == 1
+  }
+
   claim every room in 0..result.site.plan.rooms.size {
     result.findings.count(finding => finding.planned.has(room)) == 1
   }
@@ -85,6 +100,35 @@ pub fn inspect(given: Site) -> Inspection {
   // One that was built to its plan, and whose rooms all have the plan's names, always passes.
   claim every truth: Pairing {
     if matches_plan(given, truth) and is_by_label(given, truth) { result.departure_count() == 0 }
+  }
+
+  // A wall is only reported as removed on evidence, and then the house doesn't pass.
+  claim every finding in result.findings {
+    every wall in result.site.plan.removed_walls(finding.planned) {
+      shows_removal(result.site, finding, wall.0, wall.1)
+        and finding.kind is :removed_wall
+        and result.departure_count() > 0
+    }
+  }
+
+  // A room that was measured under the plan's name and at its planned size is never joined.
+  claim every drawn, name in given.plan.drawn.layout.names {
+    every measured, label in given.survey.layout.names {
+      outline = given.plan.drawn.rooms[drawn].outline()
+      if unicode.name_key(label) == unicode.name_key(name)
+          and sizing.is_within(outline, given.survey.rooms[measured], given.tolerances.side) {
+        not result.site.plan.is_joined(result.site.plan.room_of[drawn])
+      }
+    }
+  }
+
+  // A room with a plus label shares a finding with each room that the label names.
+  claim every measured, named in result.site.labeled_as {
+    every drawn in named {
+      every finding in result.findings {
+        finding.planned.has(result.site.plan.room_of[drawn]) == finding.measured.has(measured)
+      }
+    }
   }
 
   // An addition is never passed off as half of a room that still has its planned size.
@@ -116,6 +160,9 @@ pub fn inspect(given: Site) -> Inspection {
   proof doors_pass_if_planned(site, pairs, door_changes)
   proof labels_settle_a_match(site, pairs)
   proof labels_leave_nothing_to_join(given)
+  proof labels_share_findings(site, pairs, found)
+  proof joins_have_evidence(site, pairs, found)
+  proof named_rooms_stay_apart(site)
   Inspection {
     findings: found,
     doubts: exchanges.doubts(site, pairs, departed_rooms(site, found, door_changes)),

@@ -71,18 +71,34 @@ pub fn JoinedPlan.outline(self, rooms: [RoomId]) -> Outline {
   @drawn.outline(rooms.flat_map(room => @members[room]))
 }
 
+// The two drawn rooms share a wall, and are joined.
+pub spec fn JoinedPlan.is_inner_wall(self, a: DrawnId, b: DrawnId) -> Bool {
+  a < b < @room_of.size and @room_of[a] == @room_of[b] and @drawn.has_wall_between(a, b)
+}
+
 // Lists the walls inside these planned rooms, in the plan's order.
 pub fn JoinedPlan.removed_walls(self, rooms: [RoomId]) -> List<(DrawnId, DrawnId)> {
-  var walls = List<(DrawnId, DrawnId)>()
-  for room in rooms {
-    for a in @members[room] {
-      for b in @members[room] {
-        if a < b and @drawn.are_adjacent(a, b) { walls.push((a, b)) }
-      }
-    }
+  claim every wall in result {
+    @is_inner_wall(wall.0, wall.1) and rooms.has(@room_of[wall.0])
   }
 
-  walls.sorted()
+  claim every a: DrawnId, b: DrawnId {
+    if @is_inner_wall(a, b) and rooms.has(@room_of[a]) { result.has((a, b)) }
+  }
+
+  var walls = List<(DrawnId, DrawnId)>()
+  for first, room in @room_of {
+    invariant every a: DrawnId, b: DrawnId {
+      if a < first and @is_inner_wall(a, b) and rooms.has(@room_of[a]) { walls.has((a, b)) }
+    }
+
+    if not rooms.has(room) { continue }
+
+    later = @members[room].filter(other => first < other and @drawn.are_adjacent(first, other))
+    walls += later.map(other => (first, other))
+  }
+
+  walls
 }
 
 // Two of their drawn rooms share a wall, and it's on the edges of both outlines.

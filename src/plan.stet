@@ -111,8 +111,18 @@ pub fn Plan.shares_wall(self, before: RoomId, after: RoomId, axis: Axis) -> Bool
   @rooms[before].outline().is_across_wall(@rooms[after].outline(), axis, @wall_thickness)
 }
 
-// Whether the two rooms share a wall on any side.
+pub spec fn Plan.has_wall_between(self, a: RoomId, b: RoomId) -> Bool {
+  if a >= @rooms.size or b >= @rooms.size { return false }
+
+  (first, second) = (@rooms[a].outline(), @rooms[b].outline())
+  any axis in Axis.all {
+    faces(first, second, axis, @wall_thickness) or faces(second, first, axis, @wall_thickness)
+  }
+}
+
 pub fn Plan.are_adjacent(self, a: RoomId, b: RoomId) -> Bool {
+  claim result == @has_wall_between(a, b)
+
   Axis.all.any(axis => @shares_wall(a, b, axis) or @shares_wall(b, a, axis))
 }
 

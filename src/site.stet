@@ -81,6 +81,7 @@ pub fn Site.with_joins(take self, joins: [Join]) -> Site {
 
 pub spec fn Site.is_same_house(self, other: Site) -> Bool {
   (@plan.drawn, @survey, @tolerances) == (other.plan.drawn, other.survey, other.tolerances)
+    and @labeled_as == other.labeled_as
 }
 
 fn assemble(

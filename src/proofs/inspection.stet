@@ -1,4 +1,5 @@
-// Why a house has no departures just when it matches its plan.
+// Why a house has no departures just when it matches its plan, and rooms are only joined on
+// evidence.
 part of inspection
 
 proof fn rooms_pass_if_planned(site: Site, pairing: Pairing, found: [Finding]) {
@@ -86,6 +87,58 @@ proof fn labels_leave_nothing_to_join(site: Site) {
     labels_give_the_bearers(site, truth)
     prove every measured, owner in truth.planned_as { site.is_settled(measured) } by {
       prove owner is some(planned) and truth.built[planned].has(measured)
+    }
+  }
+}
+
+proof fn labels_share_findings(site: Site, pairing: Pairing, found: [Finding]) {
+  require pairing.is_allowed(site)
+  require every finding in found { findings.follows_pairing(site, pairing, finding) }
+  claim every measured, named in site.labeled_as {
+    every drawn in named {
+      every finding in found {
+        finding.planned.has(site.plan.room_of[drawn]) == finding.measured.has(measured)
+      }
+    }
+  } by {
+    prove pairing.built[site.plan.room_of[drawn]].has(measured)
+  }
+}
+
+// A joined room has a bearer, which is in its finding.
+proof fn joins_have_evidence(site: Site, pairing: Pairing, found: [Finding]) {
+  require pairing.is_allowed(site)
+  require every finding in found { findings.is_sound(site, pairing, finding) }
+  require every finding in found { findings.follows_pairing(site, pairing, finding) }
+  claim every finding in found {
+    every a: DrawnId, b: DrawnId {
+      if site.plan.is_inner_wall(a, b) and finding.planned.has(site.plan.room_of[a]) {
+        shows_removal(site, finding, a, b) and finding.kind is :removed_wall
+      }
+    }
+  } by {
+    planned = site.plan.room_of[a]
+    prove site.plan.members[planned].has(a) and site.plan.members[planned].has(b)
+    prove site.plan.is_joined(planned)
+    prove site.bearer_of[planned] is some(measured)
+      and pairing.built[planned].has(measured)
+      and finding.measured.has(measured)
+  }
+}
+
+proof fn named_rooms_stay_apart(site: Site) {
+  claim every drawn, name in site.plan.drawn.layout.names {
+    every measured, label in site.survey.layout.names {
+      outline = site.plan.drawn.rooms[drawn].outline()
+      if layout.is_same_name(name, label)
+          and sizing.is_within(outline, site.survey.rooms[measured], site.tolerances.side) {
+        not site.plan.is_joined(site.plan.room_of[drawn])
+      }
+    }
+  } by {
+    members = site.plan.members[site.plan.room_of[drawn]]
+    prove if members.size > 1 {
+      members.has(members[0]) and members.has(members[1]) and members[0] != members[1]
     }
   }
 }
