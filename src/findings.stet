@@ -230,8 +230,6 @@ proof fn walls_bring_their_rooms(finding: Finding, moved: [MovedWall]) {
   }
 
   claim finding.has_its_walls_rooms()
-
-  prove if finding.walls.size > 0 { finding.planned.has(finding.walls[0].before.room) }
 }
 
 // What the numbers of rooms say about a finding that has no moved wall.

@@ -17,8 +17,6 @@ pub fn join_and_pair(site: Site) -> (Site, Pairing) {
 
   var joined = site
   loop {
-    invariant joined.is_same_house(site) and (identical(joined, site) or has_room_to_join(site))
-
     pairing = search.pair_rooms(joined)
     joins = likeliest_joins(joined, pairing)
     if joins.is_empty() { return (joined, pairing) }

@@ -128,15 +128,6 @@ pub fn Layout.merged(self, room_of: [RoomId], firsts: [RoomId]) -> Layout {
   var neighbors = List.filled(firsts.size, List<RoomId>())
   doors = @doors()
   for index, (a, b) in doors {
-    invariant every from, rooms in neighbors {
-      every to in rooms {
-        to != from
-          and to < neighbors.size
-          and neighbors[to].has(from)
-          and @has_door_between(room_of, from, to)
-      }
-    }
-
     invariant every door in doors[..index] {
       room_of[door.0] == room_of[door.1] or neighbors[room_of[door.0]].has(room_of[door.1])
     }

@@ -100,8 +100,6 @@ proof fn labels_share_findings(site: Site, pairing: Pairing, found: [Finding]) {
         finding.planned.has(site.plan.room_of[drawn]) == finding.measured.has(measured)
       }
     }
-  } by {
-    prove pairing.built[site.plan.room_of[drawn]].has(measured)
   }
 }
 
@@ -119,7 +117,6 @@ proof fn joins_have_evidence(site: Site, pairing: Pairing, found: [Finding]) {
   } by {
     planned = site.plan.room_of[a]
     prove site.plan.members[planned].has(a) and site.plan.members[planned].has(b)
-    prove site.plan.is_joined(planned)
     prove site.bearer_of[planned] is some(measured)
       and pairing.built[planned].has(measured)
       and finding.measured.has(measured)
