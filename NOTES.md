@@ -28,6 +28,9 @@ None.
 - A wall that moved by less than a new partition's allowance can go unseen beside that divided room. The neighbor is then reported as resized.
 - If a room became three, at least one is reported as an addition.
 - Joined rooms are one "Removed wall" finding, which comes before all other kinds. It lists the walls that they share, then any moved walls, and then the rooms. The removed walls and the rooms are in the plan's order. Its title gains " and moved wall" and then " and divided room", as they apply.
+- A plus label is cut at every plus sign, so a planned room with one in its name can't be one of its pieces.
+- An unlabeled room counts as measured on its own if it has its planned size, or a moved wall or a division explains it in full, unless it has a door but has lost most of the plan's. Otherwise sizes and doors decide whether it's that room or an addition beside a joined one.
+- Of two sets that could be joined, the one that better fits the doors and the other rooms is taken, then the closer in size, and then the first in the plan.
 - A room with a plus label counts as one planned room of the joined size, so it can be resized or divided. A wall beside it can only have moved if it's on the edge of the joined rectangle, and is reported for each two planned rooms that share it.
 - A planned door between joined rooms isn't listed. The joined room may have any door that one of its rooms has in the plan, and one door serves for all their doors to the same neighbor. If there's none, each of those is missing. The entrance hasn't moved if it opens into a joined room that includes the plan's entrance.
 - If both parts of a divided room have a door to a room that the plan joins it to, neither door is new.

@@ -96,9 +96,8 @@ fn of_joined_size(site: Site) -> List<Join> {
   for rooms in connected_sets(site.plan) {
     outline = site.plan.outline(rooms)
     short = min(outline.width, outline.length)
-    for measured in by_width[
-      by_width.partition_point(room => sizes[room].short < short - allowed)..
-    ] {
+    too_narrow = by_width.partition_point(room => sizes[room].short < short - allowed)
+    for measured in by_width[too_narrow..] {
       if sizes[measured].short > short + allowed { break }
       if not sizing.has_planned_size(outline, sizes[measured], site.tolerances) { continue }
 

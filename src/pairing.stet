@@ -1,4 +1,5 @@
-// Which measured rooms stand for which planned ones. No measured room can stand for two.
+// Which measured rooms stand for which planned ones. No measured room can stand for two, so rooms
+// that were knocked together count as one planned room.
 import ./layout { RoomId }
 import ./site { Built, Site }
 

@@ -1,9 +1,9 @@
 // One inspection's plan, survey and tolerances, and what a planned room may have been built as.
 import system
-import ./layout { RoomId }
-import ./lengths { Unit }
 import ./joined_plan { DrawnId, JoinedPlan }
 import ./labels
+import ./layout { RoomId }
+import ./lengths { Unit }
 import ./plan { Plan }
 import ./sizing { Overlay }
 import ./survey { Sides, Survey }
@@ -84,6 +84,7 @@ pub spec fn Site.is_same_house(self, other: Site) -> Bool {
     and @labeled_as == other.labeled_as
 }
 
+// `holder_of` has, for each drawn room, the measured room that it's known to be in.
 fn assemble(
   take plan: Plan,
   take survey: Survey,
