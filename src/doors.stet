@@ -89,5 +89,13 @@ pub fn changes(site: Site, pairing: Pairing) -> List<DoorChange> {
     }
   }
 
+  // The prover finds these by itself, but only with its longer search.
+  prove every change in found { is_real(site, pairing, change) }
+  prove every from: DrawnId, to: DrawnId {
+    if from < to and is_removed(site, pairing, from, to) { found.has(:removed(from, to)) }
+  } by {
+    prove drawn.has((from, to))
+  }
+
   found
 }
