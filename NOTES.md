@@ -1,7 +1,10 @@
 # Notes
 
 ## Open questions
-None.
+1. If a square room has one side out of tolerance, nothing says which side it is. Does that affect a bearing wall beside it? For now it does, whichever way the wall runs, unless a moved wall settles how the room lies. The same goes for a room so nearly square that it fits either way with just one side changed.
+2. A bearing wall in the inner corner of an L-shaped joined room isn't at the end of either measured side. Does a change in the side that's at right angles to it count? For now it does, as if the wall were on the edge that faces the same way.
+
+Both answers would sooner send an engineer for nothing than miss a bearing wall.
 
 ## Rules that must always hold
 1. Every planned room and every measured room appears in exactly one finding.
@@ -14,6 +17,8 @@ None.
 8. A wall is reported as removed only if its two rooms share it in the plan, and the label says so or the measured room has the joined size.
 9. A room that was measured on its own, under the plan's name and at its planned size, is never said to be joined.
 10. A house with a reported removed wall never passes, and each joined room is still in exactly one finding.
+11. Every finding that affects a bearing wall is marked and names that wall, and no other finding about rooms is marked.
+12. Listing bearing walls never changes which rooms are paired, the number of departures or whether the house passes. A plan that lists none has no marks in its report.
 
 ## Other rules
 - No permits are supplied, so any room that isn't in the approved plan is an addition without a permit, whatever its size. Work under a later permit has to be drawn into the plan.
@@ -27,7 +32,7 @@ None.
 - Two rooms can be the parts of one if their sides along the partition agree within twice `side`, together they come closer to the plan than either does alone, and at most one side of the whole changed. The last two aren't needed if moved walls explain every side that changed, and the parts open onto each other or onto one room.
 - A wall that moved by less than a new partition's allowance can go unseen beside that divided room. The neighbor is then reported as resized.
 - If a room became three, at least one is reported as an addition.
-- Joined rooms are one "Removed wall" finding, which comes before all other kinds. It lists the walls that they share, then any moved walls, and then the rooms. The removed walls and the rooms are in the plan's order. Its title gains " and moved wall" and then " and divided room", as they apply.
+- Joined rooms are one "Removed wall" finding, which comes before all other kinds. It lists the walls that they share, then any moved walls, then any other bearing walls that it affects, and then the rooms. The removed walls and the rooms are in the plan's order. Its title gains " and moved wall" and then " and divided room", as they apply.
 - A plus label is cut at every plus sign, so a planned room with one in its name can't be one of its pieces.
 - An unlabeled room counts as measured on its own if it has its planned size, or a moved wall or a division explains it in full, unless it has a door but has lost most of the plan's. Otherwise sizes and doors decide whether it's that room or an addition beside a joined one.
 - Of two sets that could be joined, the one that better fits the doors and the other rooms is taken, then the closer in size, and then the first in the plan.
@@ -35,6 +40,10 @@ None.
 - A planned door between joined rooms isn't listed. The joined room may have any door that one of its rooms has in the plan, and one door serves for all their doors to the same neighbor. If there's none, each of those is missing. The entrance hasn't moved if it opens into a joined room that includes the plan's entrance.
 - If both parts of a divided room have a door to a room that the plan joins it to, neither door is new.
 - A door in a new partition and the doors of a missing room aren't listed. A door into an addition is.
+- A finding affects a bearing wall if it has that wall as removed or moved. It also does if one of its rooms lies beside the wall and is out of tolerance in the side that runs up to it, unless a moved wall at the room's other end explains that. A change along the wall, a missing room, an addition and a new partition don't count.
+- A moved wall at the same end of a room excuses nothing. If a hall grew into one neighbor, its bearing wall with the next neighbor along is affected too.
+- A bearing wall that's affected, but isn't reported as removed or moved, has one line in each finding that affects it. Those lines follow the moved walls, in the order of `bearing_walls`, and name the west or south room first.
+- A new door is marked if a bearing wall separates its two rooms in the plan. For a joined or divided room, any of its rooms or parts counts. A door into an addition, a missing door and a moved entrance are never marked.
 - A room that no door leads to, such as a garage, is paired by its label or its size.
-- Names ignore case and spaces at either end, and must differ within a file. A door that's noted twice counts once. Planned rooms may not overlap.
+- Names ignore case and spaces at either end, and must differ within a file. A door or a bearing wall that's noted twice counts once. Planned rooms may not overlap.
 - The report gives each room's shorter side first.
