@@ -3,6 +3,7 @@ import cli
 import io
 import json
 import system
+import ./bearing { BearingWall }
 import ./inspection
 import ./labels
 import ./plan { Drawing, Plan }
@@ -32,7 +33,9 @@ table Exit    | code: u8 {
 
 data BadInput { message: Text }
 
-fn load(options: Options) -> Site {
+data House { site: Site, bearing_walls: List<BearingWall> }
+
+fn load(options: Options) -> House {
   claim before Plan.new(drawing) {
     last json.decode_strict<Drawing> returned decoded and identical(decoded, drawing)
   }
@@ -42,12 +45,17 @@ fn load(options: Options) -> Site {
   }
 
   claim if succeeds {
-    (last Plan.new returned drawn and result.plan.drawn == drawn)
-      and (last Survey.new returned found and result.survey == found)
-      and (last json.decode_strict<Tolerances> returned decoded and result.tolerances == decoded)
+    (last Plan.new returned drawn and result.site.plan.drawn == drawn)
+      and (last Survey.new returned found and result.site.survey == found)
+      and (last json.decode_strict<Tolerances> returned decoded
+        and result.site.tolerances == decoded)
   }
 
-  approved = Plan(json.decode_strict<Drawing>(read_json(options.plan))) catch e {
+  (approved, bearing_walls) = {
+    drawing = json.decode_strict<Drawing>(read_json(options.plan))
+    drawn = Plan(drawing)
+    (drawn, bearing.read_walls(drawn, drawing.bearing_walls))
+  } catch e {
     fail BadInput { message: "the plan: {e}" }
   }
 
@@ -59,7 +67,7 @@ fn load(options: Options) -> Site {
     fail BadInput { message: "the tolerances: {e}" }
   }
 
-  Site(approved, measured, allowed) catch e {
+  House { site: Site(approved, measured, allowed), bearing_walls } catch e {
     message = match e {
       labels.BadLabel(label) => "the survey: {label}"
       site.MixedUnits(units) => "{units}"
@@ -78,7 +86,10 @@ fn main() -> u8 {
     if load failed _ { result == 2 } else { inspection.inspect returned _ }
   }
 
-  claim before inspection.inspect(house) { last load returned loaded and identical(loaded, house) }
+  claim before inspection.inspect(house) {
+    last load returned loaded and identical(loaded.site, house)
+  }
+
   claim every inspection.inspect(_) returned outcome {
     result == 3
       or (result == if inspection.matches_plan(outcome.site, outcome.pairing) { 0 } else { 1 }
@@ -92,7 +103,7 @@ fn main() -> u8 {
     return io.report(Exit.bad_input.code, "asbuilt: {system.unquoted_line(e.message)}")
   }
 
-  outcome = inspection.inspect(house)
+  outcome = inspection.inspect(house.site)
   io.write_stdout(report.write(outcome)) catch e {
     return io.report(Exit.output_lost.code, "asbuilt: the report is incomplete: {e}")
   }

@@ -61,6 +61,30 @@ test "a mistake in a file exits with 2, and says what it is" with scenarios {
   })
 }
 
+fn list_bearing_walls(pairs: Str) {
+  edit_file("plan", `"doors"`, "\"bearing_walls\": [{pairs}], \"doors\"")
+}
+
+test "a plan that lists no bearing walls, or just untouched ones, gets the same report"
+    with scenarios {
+  pairs = each("", `["Study", "Bathroom"], ["Hall", "Kitchen"]`)
+  with_example(() => {
+    list_bearing_walls(pairs)
+    expect run() == CommandResult { exit_code: 1, stdout: example_report }
+  })
+}
+
+test "a bearing wall that can't be in the plan exits with 2, and is quoted" with scenarios {
+  (pair, message) = each(
+    (`["Hall", "Attic"]`, `no room is named "Attic"`),
+    (`["Study", "Kitchen"]`, `"Study" and "Kitchen" are in bearing_walls, but don't share a wall`),
+  )
+  with_example(() => {
+    list_bearing_walls(pair)
+    expect run() == CommandResult { exit_code: 2, stderr: "asbuilt: the plan: {message}\n" }
+  })
+}
+
 test "mixed units and missing files are refused" with scenarios {
   with_example(() => {
     edit_file("survey", `"m"`, `"ft"`)

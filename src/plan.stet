@@ -44,6 +44,7 @@ pub data Drawing {
   entrance: Name,
   rooms: List<Room>,
   doors: List<(Name, Name)>,
+  bearing_walls: List<(Name, Name)> = [],
 }
 
 pub Drawing is Json
