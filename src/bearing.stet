@@ -8,6 +8,10 @@ import ./plan { Axis, Plan }
 // `before` is to the west or the south of `after`.
 pub data BearingWall { axis: Axis, before: DrawnId, after: DrawnId }
 
+pub fn BearingWall.is_between(self, a: DrawnId, b: DrawnId) -> Bool {
+  (@before == a and @after == b) or (@before == b and @after == a)
+}
+
 pub data NoSharedWall { first: Name, second: Name }
 
 pub NoSharedWall is Shown {

@@ -92,9 +92,17 @@ fn main() -> u8 {
 
   claim every inspection.inspect(_) returned outcome {
     result == 3
-      or (result == if inspection.matches_plan(outcome.site, outcome.pairing) { 0 } else { 1 }
-        and io.printed() == report.write(outcome).bytes)
+      or result == if inspection.matches_plan(outcome.site, outcome.pairing) { 0 } else { 1 }
   }
+
+  // All that's printed is the report on that inspection, with the plan's bearing walls.
+  claim before report.write(outcome, walls) {
+    (last inspection.inspect returned inspected and identical(inspected, outcome))
+      and (last load returned loaded and loaded.bearing_walls == walls)
+  }
+
+  claim after inspection.inspect(_) returned _ { report.write returned _ }
+  claim every report.write(_, _) returned text { result == 3 or io.printed() == text.bytes }
 
   claim (result == 3) == (io.write_stdout failed _)
 
@@ -104,7 +112,7 @@ fn main() -> u8 {
   }
 
   outcome = inspection.inspect(house.site)
-  io.write_stdout(report.write(outcome)) catch e {
+  io.write_stdout(report.write(outcome, house.bearing_walls)) catch e {
     return io.report(Exit.output_lost.code, "asbuilt: the report is incomplete: {e}")
   }
 

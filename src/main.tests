@@ -74,6 +74,16 @@ test "a plan that lists no bearing walls, or just untouched ones, gets the same 
   })
 }
 
+test "the example's moved wall is marked if it's a bearing wall" with scenarios {
+  marked = example_report
+    .replace("Moved wall", "Moved wall (structural)")
+    .replace("The wall", "The bearing wall")
+  with_example(() => {
+    list_bearing_walls(`["Kitchen", "Living room"]`)
+    expect run() == CommandResult { exit_code: 1, stdout: marked }
+  })
+}
+
 test "a bearing wall that can't be in the plan exits with 2, and is quoted" with scenarios {
   (pair, message) = each(
     (`["Hall", "Attic"]`, `no room is named "Attic"`),

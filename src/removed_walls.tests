@@ -2,22 +2,7 @@
 import ./inspection { inspect }
 import ./plan { Plan }
 import ./report
-import ./sketches { plan_of, site_of }
-
-//             +--------+
-//             | Pantry |
-//   +---------+--------+--------+
-//   | Kitchen | Dining | Living |
-//   +---------+--------+--------+
-//   | Hall                      |
-//   +---------------------------+
-fn bungalow() -> Plan {
-  plan_of(
-    "Hall 0 0 11.3 1.2, Kitchen 0 1.3 3 4, Dining 3.1 1.3 3.6 4, Living 6.8 1.3 4.5 4, "
-      + "Pantry 3.1 5.4 2 1.5",
-    "Hall-Kitchen Hall-Dining Hall-Living Kitchen-Dining Dining-Pantry",
-  )
-}
+import ./sketches { bungalow, plan_of, site_of }
 
 fn report_on(approved: Plan, rooms: Str, doors: Str) -> Text {
   site = site_of(approved, rooms, doors)

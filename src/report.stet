@@ -1,4 +1,5 @@
 // Writes an inspection up for the inspector.
+import ./bearing { BearingWall }
 import ./doors { DoorChange }
 import ./exchanges { Doubt, DoubtedAddition }
 import ./findings { Finding }
@@ -8,18 +9,21 @@ import ./layout { RoomId }
 import ./lengths { Length }
 import ./pairing { Pairing }
 import ./site { Site }
+import ./structure
 import ./survey { Sides }
 import ./walls { Flank, MovedWall }
 
-pub fn write(inspection: Inspection) -> Text {
+const structural = " (structural)"
+
+pub fn write(inspection: Inspection, bearing_walls: [BearingWall] = []) -> Text {
   claim result.starts_with("No departures") == (inspection.departure_count() == 0)
 
   site = inspection.site
   var departures = List<List<Text>>(), approved = List<Text>()
   for finding in inspection.findings {
-    lines = finding_lines(site, inspection.pairing, finding)
+    lines = finding_lines(site, inspection.pairing, bearing_walls, finding)
     if finding.is_departure() {
-      departures.push([title(inspection.pairing, finding)] + lines)
+      departures.push([title(site, inspection.pairing, bearing_walls, finding)] + lines)
     } else {
       approved += lines
     }
@@ -48,26 +52,33 @@ fn verdict(site: Site, departures: Int) -> Text {
 }
 
 // A room is in only one finding, so that finding may cover several kinds of change.
-fn title(pairing: Pairing, finding: Finding) -> Text {
+fn title(site: Site, pairing: Pairing, bearing_walls: [BearingWall], finding: Finding) -> Text {
   var text = "{finding.kind.title}"
   if finding.kind is :removed_wall and not finding.walls.is_empty() { text += " and moved wall" }
 
   is_also_divided = finding.kind is not :divided
     and finding.planned.any(room => pairing.built[room] is :divided(_, _))
   if is_also_divided { text += " and divided room" }
+
+  is_structural = bearing_walls.any(wall => structure.effect_on(site, finding, wall) is not none)
+  if is_structural { text += structural }
   text
 }
 
-fn finding_lines(site: Site, pairing: Pairing, finding: Finding) -> List<Text> {
+fn finding_lines(
+  site: Site,
+  pairing: Pairing,
+  bearing_walls: [BearingWall],
+  finding: Finding,
+) -> List<Text> {
   if finding.kind is :addition {
     return finding.measured.map(room => "{measured_room(site, room)} isn't in the plan.")
   }
 
-  names = site.plan.drawn.layout.names
   var lines = site.plan.removed_walls(finding.planned)
-    .map(((a, b)) => { "The wall between {names[a]} and {names[b]} was removed." })
+    .map(((a, b)) => { "{wall_name(site, bearing_walls, a, b)} was removed." })
 
-  lines += finding.walls.flat_map(wall => wall_lines(site, wall))
+  lines += finding.walls.flat_map(wall => wall_lines(site, bearing_walls, wall))
   for room in finding.planned {
     built = pairing.built[room]
     if built is :missing {
@@ -84,8 +95,14 @@ fn finding_lines(site: Site, pairing: Pairing, finding: Finding) -> List<Text> {
   lines
 }
 
+fn wall_name(site: Site, bearing_walls: [BearingWall], a: DrawnId, b: DrawnId) -> Text {
+  names = site.plan.drawn.layout.names
+  noun = if bearing_walls.any(wall => wall.is_between(a, b)) { "bearing wall" } else { "wall" }
+  "The {noun} between {names[a]} and {names[b]}"
+}
+
 // Beside a joined room, one wall can run along several of the plan's rooms.
-fn wall_lines(site: Site, wall: MovedWall) -> List<Text> {
+fn wall_lines(site: Site, bearing_walls: [BearingWall], wall: MovedWall) -> List<Text> {
   before = wall.before.overlay.along(wall.axis)
   after = wall.after.overlay.along(wall.axis)
   direction = if before.least > 0 { wall.axis.forward } else { wall.axis.backward }
@@ -95,9 +112,8 @@ fn wall_lines(site: Site, wall: MovedWall) -> List<Text> {
   most = max(before.distance(), after.distance())
   from = if least == most { "" } else { "{number_text(least)} to " }
 
-  names = site.plan.drawn.layout.names
   site.plan.stretches(wall.before.room, wall.after.room, wall.axis).map(((a, b)) => {
-    "The wall between {names[a]} and {names[b]} moved {from}{length_text(site, most)} {direction}."
+    "{wall_name(site, bearing_walls, a, b)} moved {from}{length_text(site, most)} {direction}."
   })
 }
 

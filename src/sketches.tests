@@ -20,7 +20,7 @@ pub fn plan_of(rooms: Str, doors: Str) -> Plan {
     wall_thickness: 0.1,
     entrance: drawn[0].name,
     rooms: drawn,
-    doors: doors_of(doors),
+    doors: pairs_of(doors),
   })
 }
 
@@ -31,16 +31,16 @@ pub fn site_of(approved: Plan, rooms: Str, doors: Str) -> Site {
     NotedRoom { name: name.replace("_", " "), length: number(length), width: number(width) }
   })
 
-  notes = Notes { unit: :m, entrance: noted[0].name, rooms: noted, doors: doors_of(doors) }
+  notes = Notes { unit: :m, entrance: noted[0].name, rooms: noted, doors: pairs_of(doors) }
   Site(approved, Survey(notes), city)
 }
 
 fn number(word: Str) -> Length { Length.read(word) else panic("a sketch has a bad number") }
 
-fn doors_of(doors: Str) -> List<(Name, Name)> {
+pub fn pairs_of(text: Str) -> List<(Name, Name)> {
   var pairs = List<(Name, Name)>()
-  for door in doors.words() {
-    (from, some(to)) = door.cut('-') else panic("a door has two rooms")
+  for pair in text.words() {
+    (from, some(to)) = pair.cut('-') else panic("a pair has two rooms")
     pairs.push((from.replace("_", " "), to.replace("_", " ")))
   }
 
@@ -56,5 +56,20 @@ pub fn cottage() -> Plan {
   plan_of(
     "Hall 0 0 1.5 7.5, Den 1.5 0 6 4, Bed 1.5 4 4 3.5, Bath 5.5 4 2 3.5",
     "Hall-Den Hall-Bed Bed-Bath",
+  )
+}
+
+//             +--------+
+//             | Pantry |
+//   +---------+--------+--------+
+//   | Kitchen | Dining | Living |
+//   +---------+--------+--------+
+//   | Hall                      |
+//   +---------------------------+
+pub fn bungalow() -> Plan {
+  plan_of(
+    "Hall 0 0 11.3 1.2, Kitchen 0 1.3 3 4, Dining 3.1 1.3 3.6 4, Living 6.8 1.3 4.5 4, "
+      + "Pantry 3.1 5.4 2 1.5",
+    "Hall-Kitchen Hall-Dining Hall-Living Kitchen-Dining Dining-Pantry",
   )
 }
