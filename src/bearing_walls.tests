@@ -112,3 +112,133 @@ test "the bungalow's kitchen and living room can't have a bearing wall" {
     "Kitchen 3 4, Dining 3.6 4, Living 4.5 4",
   ) fails bearing.NoSharedWall { first: "Kitchen", second: "Living" }
 }
+
+// The titles of the marked departures, and all the lines about bearing walls.
+fn marks(text: Str) -> Text {
+  lines = text.lines().filter(line => line.contains("structural") or line.contains("bearing"))
+  lines.map(line => line.trim()).join("\n")
+}
+
+test "a room that's resized up to a bearing wall is marked, and keeps its own lines" {
+  expect with_row("Dining-Living Hall-Living", "Kitchen 3 4, Dining 3.6 4, Living 5 4").contains("""
+    1. Resized room (structural)
+       The bearing wall between Dining and Living may be affected: Living is 0.5 m longer in the side that runs up to it.
+       Living (4 x 4.5 m) was measured as Living (4 x 5 m).
+         Its 4.5 m side is 0.5 m longer, and no moved wall explains that.
+
+    As approved
+    """)
+}
+
+test "a resized room affects the bearing walls at both ends, and each finding has its own line" {
+  walls = "Dining-Living Kitchen-Dining Dining-Pantry"
+  expect marks(with_row(walls, "Kitchen 3 4, Dining 3.549 4, Living 5 4")) == """
+    1. Resized room (structural)
+    The bearing wall between Dining and Living may be affected: Dining is 0.051 m shorter in the side that runs up to it.
+    The bearing wall between Kitchen and Dining may be affected: Dining is 0.051 m shorter in the side that runs up to it.
+    2. Resized room (structural)
+    The bearing wall between Dining and Living may be affected: Living is 0.5 m longer in the side that runs up to it.
+    """
+}
+
+test "a moved wall at a room's other end explains its change" {
+  expect with_row("Dining-Living", "Kitchen 2.7 4, Dining 3.9 4, Living 4.5 4") == """
+    1 departure from the approved plan, allowing 0.05 m on each side.
+
+    1. Moved wall
+       The wall between Kitchen and Dining moved 0.3 m west.
+       Kitchen (3 x 4 m) was measured as Kitchen (2.7 x 4 m).
+       Dining (3.6 x 4 m) was measured as Dining (3.9 x 4 m).
+
+    As approved
+       Hall (1.2 x 11.3 m) was measured as Hall (1.2 x 11.3 m).
+       Living (4 x 4.5 m) was measured as Living (4 x 4.5 m).
+       Pantry (1.5 x 2 m) was measured as Pantry (1.5 x 2 m).
+
+    """
+  expect marks(with_row("Kitchen-Dining", "Kitchen 3 4, Dining 3.9 4, Living 4.2 4")) == ""
+}
+
+test "but one at the same end doesn't" {
+  rooms = "Hall 11.3 1.5, Kitchen 3 3.7, Dining 3.6 4, Living 4.5 4, Pantry 2 1.5"
+  expect report_on(bungalow(), "Hall-Living", rooms, planned_doors).contains("""
+    1. Moved wall (structural)
+       The wall between Hall and Kitchen moved 0.3 m north.
+       The bearing wall between Hall and Living may be affected: Hall is 0.3 m longer in the side that runs up to it.
+       Hall (
+    """)
+}
+
+test "a bearing wall has one line in a finding that resizes both of its rooms" {
+  rooms = "Hall 11.3 1.5, Kitchen 3 3.7, Dining 3.3 3.7, Living 5 3.7, Pantry 2 1.5"
+  expect marks(report_on(bungalow(), "Dining-Living", rooms, planned_doors)) == """
+    1. Moved wall (structural)
+    The bearing wall between Dining and Living may be affected: Dining is 0.3 m shorter and Living is 0.5 m longer in the side that runs up to it.
+    """
+}
+
+test "a joined room is resized as one, at the bearing walls of any of its rooms" {
+  walls = "Hall-Kitchen Dining-Pantry Dining-Living"
+  expect marks(with_row(walls, "Kitchen_+_Dining 6.7 5, Living 4.5 4", joined_doors)) == """
+    1. Removed wall (structural)
+    The bearing wall between Hall and Kitchen may be affected: the room that includes Kitchen is 1 m longer in the side that runs up to it.
+    The bearing wall between Dining and Pantry may be affected: the room that includes Dining is 1 m longer in the side that runs up to it.
+    """
+}
+
+test "that includes a bearing wall in the corner of an L" {
+  drawn = plan_of("A 0 0 6 2, B 0 2 3 3, Nook 3 2 1.5 3", "B-Nook")
+  expect marks(report_on(drawn, "A-Nook B-Nook", "A+B 6.5 5, Nook 1.5 3", "A+B-Nook")) == """
+    1. Removed wall (structural)
+    The bearing wall between B and Nook may be affected: the room that includes B is 0.5 m longer in the side that runs up to it.
+    """
+}
+
+test "a new partition isn't structural" {
+  row = "Kitchen 3 4, Dining 3.6 4, Living 2.9 4, Office 1.5 4"
+  expect with_row("Dining-Living Hall-Living", row, "{planned_doors} Living-Office") == """
+    1 departure from the approved plan, allowing 0.05 m on each side.
+
+    1. Divided room
+       Living (4 x 4.5 m) was measured as Living (2.9 x 4 m) and Office (1.5 x 4 m).
+
+    As approved
+       Hall (1.2 x 11.3 m) was measured as Hall (1.2 x 11.3 m).
+       Kitchen (3 x 4 m) was measured as Kitchen (3 x 4 m).
+       Dining (3.6 x 4 m) was measured as Dining (3.6 x 4 m).
+       Pantry (1.5 x 2 m) was measured as Pantry (1.5 x 2 m).
+
+    """
+}
+
+test "but a divided room whose parts overrun it is" {
+  row = "Kitchen 3 4, Dining 3.6 4, Living 2.9 4, Office 2 4"
+  expect marks(with_row("Dining-Living Hall-Living", row, "{planned_doors} Living-Office")) == """
+    1. Divided room (structural)
+    The bearing wall between Dining and Living may be affected: Living is 0.4 m longer in the side that runs up to it.
+    """
+}
+
+test "a missing room and an addition aren't structural" {
+  rooms = "Hall 11.3 1.2, Kitchen 3 4, Dining 3.6 4, Living 4.5 4, Shed 9 9"
+  doors = "Hall-Kitchen Hall-Dining Hall-Living Kitchen-Dining Living-Shed"
+  text = report_on(bungalow(), "Dining-Pantry Dining-Living", rooms, doors)
+  expect text.contains("1. Addition") and text.contains("2. Missing room") and marks(text) == ""
+}
+
+test "a square room with one changed side may affect a bearing wall on any side" {
+  drawn = plan_of("Den 0 0 4 {each("4", "4.02")}, East 4.1 0 2 3, North 0 4.1 3 2.5", "")
+  neighbor = each("East", "North")
+  text =
+    report_on(drawn, "Den-{neighbor}", "Den 5 {each("3.98", "4.03")}, East 2 3, North 3 2.5", "")
+  expect marks(text).starts_with("""
+    1. Resized room (structural)
+    The bearing wall between Den and {neighbor} may be affected: Den may be
+    """)
+}
+
+test "unless a moved wall shows which side it was" {
+  drawn = plan_of("Den 0 0 4 4, East 4.1 0 2 3, North 0 4.1 3 2.5", "")
+  expect marks(report_on(drawn, "Den-North", "Den 4.4 4, East 1.6 3, North 3 2.5", "")) == ""
+  expect marks(report_on(drawn, "Den-East", "Den 4.4 4, East 2 3, North 3 2.1", "")) == ""
+}

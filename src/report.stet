@@ -9,7 +9,8 @@ import ./layout { RoomId }
 import ./lengths { Length }
 import ./pairing { Pairing }
 import ./site { Site }
-import ./structure
+import ./sizing { Change }
+import ./structure { Resize }
 import ./survey { Sides }
 import ./walls { Flank, MovedWall }
 
@@ -60,7 +61,8 @@ fn title(site: Site, pairing: Pairing, bearing_walls: [BearingWall], finding: Fi
     and finding.planned.any(room => pairing.built[room] is :divided(_, _))
   if is_also_divided { text += " and divided room" }
 
-  is_structural = bearing_walls.any(wall => structure.effect_on(site, finding, wall) is not none)
+  is_structural =
+    bearing_walls.any(wall => structure.effect_on(site, pairing, finding, wall) is not none)
   if is_structural { text += structural }
   text
 }
@@ -79,6 +81,14 @@ fn finding_lines(
     .map(((a, b)) => { "{wall_name(site, bearing_walls, a, b)} was removed." })
 
   lines += finding.walls.flat_map(wall => wall_lines(site, bearing_walls, wall))
+  for wall in bearing_walls {
+    if structure.effect_on(site, pairing, finding, wall) is some(:resized(rooms)) {
+      lines.push(
+        "{wall_name(site, bearing_walls, wall.before, wall.after)} may be affected: {resizes_text(site, rooms)}."
+      )
+    }
+  }
+
   for room in finding.planned {
     built = pairing.built[room]
     if built is :missing {
@@ -117,17 +127,32 @@ fn wall_lines(site: Site, bearing_walls: [BearingWall], wall: MovedWall) -> List
   })
 }
 
+fn resizes_text(site: Site, resizes: [Resize]) -> Text {
+  clauses = resizes.map(resize => {
+    name = site.plan.drawn.layout.names[resize.room]
+    is_joined = site.plan.is_joined(site.plan.room_of[resize.room])
+    subject = if is_joined { "the room that includes {name}" } else { "{name}" }
+    verb = if resize.is_certain { "is" } else { "may be" }
+    "{subject} {verb} {change_text(site, resize.change)}"
+  })
+
+  "{clauses.join(" and ")} in the side that runs up to it"
+}
+
 // Describes each side of a planned room that's out of tolerance, unless a moved wall covers it.
 fn unexplained_changes(site: Site, pairing: Pairing, finding: Finding, room: RoomId) -> List<Text> {
   overlay = walls.overlay_of(site, pairing, finding.walls, room)
     else panic("rooms are only paired if they have an overlay")
 
   walls.unexplained_axes(site, finding.walls, Flank { room, overlay }).map(axis => {
-    change = overlay.along(axis)
     side = length_text(site, site.plan.rooms[room].side(axis))
-    way = if change.least > 0 { "longer" } else { "shorter" }
-    "  Its {side} side is {length_text(site, change.distance())} {way}, and no moved wall explains that."
+    "  Its {side} side is {change_text(site, overlay.along(axis))}, and no moved wall explains that."
   })
+}
+
+fn change_text(site: Site, change: Change) -> Text {
+  way = if change.least > 0 { "longer" } else { "shorter" }
+  "{length_text(site, change.distance())} {way}"
 }
 
 fn door_lines(site: Site, change: DoorChange) -> List<Text> {
