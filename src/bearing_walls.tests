@@ -242,3 +242,45 @@ test "unless a moved wall shows which side it was" {
   expect marks(report_on(drawn, "Den-North", "Den 4.4 4, East 1.6 3, North 3 2.5", "")) == ""
   expect marks(report_on(drawn, "Den-East", "Den 4.4 4, East 2 3, North 3 2.1", "")) == ""
 }
+
+test "a new door in a bearing wall is marked, but not a missing one or a change along the wall" {
+  doors = "Hall-Kitchen Hall-Dining Hall-Living Dining-Living Dining-Pantry"
+  expect with_row("Dining-Living Kitchen-Dining", "Kitchen 3 4, Dining 3.6 4, Living 4.5 6", doors)
+    == """
+      3 departures from the approved plan, allowing 0.05 m on each side.
+
+      1. Resized room
+         Living (4 x 4.5 m) was measured as Living (4.5 x 6 m).
+           Its 4 m side is 2 m longer, and no moved wall explains that.
+
+      2. New door (structural)
+         The door between Dining and Living isn't in the plan.
+
+      3. Missing door
+         The plan's door between Kitchen and Dining wasn't found.
+
+      As approved
+         Hall (1.2 x 11.3 m) was measured as Hall (1.2 x 11.3 m).
+         Kitchen (3 x 4 m) was measured as Kitchen (3 x 4 m).
+         Dining (3.6 x 4 m) was measured as Dining (3.6 x 4 m).
+         Pantry (1.5 x 2 m) was measured as Pantry (1.5 x 2 m).
+
+      """
+}
+
+test "any of a joined room's rooms, or a divided room's parts, counts for a new door" {
+  joined = "Living 4.5 4, Kitchen_+_Dining 6.7 4"
+  expect marks(with_row("Dining-Living", joined, "{joined_doors} Kitchen_+_Dining-Living"))
+    == "2. New door (structural)"
+
+  divided = "Kitchen 3 4, Dining 3.6 4, Living 2.9 4, Office 1.5 4"
+  doors = "{planned_doors} Living-Office Dining-{each("Living", "Office")}"
+  expect marks(with_row("Dining-Living", divided, doors)) == "2. New door (structural)"
+}
+
+test "a new door in another wall or into an addition isn't marked, nor is a moved entrance" {
+  rooms = "Living 4.5 4, Hall 11.3 1.2, Kitchen 3 4, Dining 3.6 4, Pantry 2 1.5, Shed 9 9"
+  doors = "{planned_doors} Dining-Living Living-Shed"
+  text = report_on(bungalow(), "Hall-Living Kitchen-Dining", rooms, doors)
+  expect text.count("New door") == 2 and text.contains("Moved entrance") and marks(text) == ""
+}

@@ -30,7 +30,9 @@ pub fn write(inspection: Inspection, bearing_walls: [BearingWall] = []) -> Text 
     }
   }
 
-  departures += inspection.door_changes.map(change => door_lines(site, change))
+  departures += inspection.door_changes.map(
+    change => door_lines(site, inspection.pairing, bearing_walls, change)
+  )
 
   var blocks: List<Text> = [verdict(site, inspection.departure_count())]
   for index, lines in departures { blocks.push("{index + 1}. {lines.join("\n   ")}") }
@@ -155,7 +157,12 @@ fn change_text(site: Site, change: Change) -> Text {
   "{length_text(site, change.distance())} {way}"
 }
 
-fn door_lines(site: Site, change: DoorChange) -> List<Text> {
+fn door_lines(
+  site: Site,
+  pairing: Pairing,
+  bearing_walls: [BearingWall],
+  change: DoorChange,
+) -> List<Text> {
   drawn = site.plan.drawn.layout
   found = site.survey.layout
   match change {
@@ -163,10 +170,13 @@ fn door_lines(site: Site, change: DoorChange) -> List<Text> {
       "Moved entrance",
       "It opens into {found.names[found.entrance]}, and not into the plan's {drawn.names[drawn.entrance]}.",
     ]
-    :added(a, b) => [
-      "New door",
-      "The door between {found.names[a]} and {found.names[b]} isn't in the plan.",
-    ]
+    :added(a, b) => {
+      is_structural = bearing_walls.any(wall => structure.separates(site, pairing, wall, a, b))
+      [
+        "New door{if is_structural { structural } else { "" }}",
+        "The door between {found.names[a]} and {found.names[b]} isn't in the plan.",
+      ]
+    }
     :removed(a, b) => [
       "Missing door",
       "The plan's door between {drawn.names[a]} and {drawn.names[b]} wasn't found.",

@@ -55,3 +55,10 @@ fn ways_to_lie(site: Site, pairing: Pairing, moved: [MovedWall], room: RoomId) -
       and other.changed_sides(site.tolerances) == reported.changed_sides(site.tolerances)
   })
 }
+
+// Whether a bearing wall separates the planned rooms that these two measured rooms stand for.
+pub fn separates(site: Site, pairing: Pairing, wall: BearingWall, a: RoomId, b: RoomId) -> Bool {
+  (before, after) = (site.plan.room_of[wall.before], site.plan.room_of[wall.after])
+  (from, to) = (pairing.planned_as[a], pairing.planned_as[b])
+  (from == before and to == after) or (from == after and to == before)
+}
