@@ -1,7 +1,9 @@
 // Makes up houses whose rooms don't line up, and moves several of their walls at once. Every room
 // has the plan's name and is measured exactly, so the report has to give just what was done.
 import random { Rng }
+import ./bearing
 import ./inspection { inspect }
+import ./layout { Name }
 import ./lengths { Length }
 import ./plan { Axis, Drawing, Plan, Room }
 import ./report
@@ -140,9 +142,10 @@ fn Floor.notes(self) -> Notes {
   Notes { unit: :m, entrance: "P0", rooms, doors: @drawing().doors }
 }
 
-fn Floor.report_on(self, notes: Notes) -> Text {
+fn Floor.report_on(self, notes: Notes, bearing_walls: [Stretch] = []) -> Text {
+  pairs: List<(Name, Name)> = bearing_walls.map(wall => ("P{wall.after}", "P{wall.before}"))
   site = Site(Plan(@drawing()), Survey(notes), city)
-  report.write(inspect(site))
+  report.write(inspect(site), bearing.read_walls(site.plan.drawn, pairs))
 }
 
 fn wall_lines(text: Str) -> List<Text> {
@@ -304,4 +307,91 @@ test "the walls that moved around a room with a plus label are each reported as 
   text = floor.report_on(floor.joined_notes(rooms, plus_label(rooms)))
   expect wall_lines(text) == (floor.removed_walls(rooms) + floor.moved_walls()).sorted()
   expect not text.contains("no moved wall explains") and not text.contains(" door")
+}
+
+fn Floor.pick_bearing_walls(edit self) -> List<Stretch> {
+  var walls = @stretches()
+  @rng.shuffle(edit walls)
+  walls.truncate(@rng.between(1, walls.size))
+  walls
+}
+
+fn Stretch.name(self) -> Text { "bearing wall between P{@before} and P{@after} " }
+
+test "of the walls that moved, just the bearing ones are named so, and mark their findings" {
+  set_time_limit(120s)
+  var floor = Floor(u64(each(0..300)))
+  floor.move_walls()
+  walls = floor.pick_bearing_walls()
+  text = floor.report_on(floor.notes(), walls)
+  for wall in walls { expect text.count(wall.name()) == Int(wall.line.shift != 0) }
+  expect text.count("bearing") == walls.count(wall => wall.line.shift != 0)
+  for block in text.split_text("\n\n") {
+    expect block.lines()[0].ends_with(" (structural)") == block.contains("bearing")
+  }
+}
+
+test "a room that grew alone affects just the bearing walls that it grew toward" {
+  set_time_limit(120s)
+  var floor = Floor(u64(each(0..300)))
+  walls = floor.pick_bearing_walls()
+  room = floor.rng.below(floor.cells.size)
+  axis = each(Axis.all)
+
+  // It grows too far for its other side to be mistaken for the one that changed, unless they are
+  // equal.
+  var notes = floor.notes()
+  if axis is :x { notes.rooms[room].width += 20 } else { notes.rooms[room].length += 20 }
+
+  is_square = floor.drawn_side(room, :x) == floor.drawn_side(room, :y)
+  affected = walls.filter(wall => {
+    (wall.before == room or wall.after == room) and (wall.line.axis == axis or is_square)
+  })
+
+  text = floor.report_on(notes, walls)
+  expect text.count("(structural)") == Int(not affected.is_empty())
+  expect text.count("bearing") == affected.size
+  for wall in affected {
+    expect text.contains("{wall.name()}may be affected: P{room} ")
+  }
+}
+
+test "however odd the survey, bearing walls only add marks to the report, and name each wall once" (
+  seed: u64,
+  joined_count: u8,
+  odd_changes: [(u8, i8, i8)],
+  new_doors: [(u8, u8)],
+) {
+  set_time_limit(120s)
+  var floor = Floor(seed)
+  walls = floor.pick_bearing_walls()
+  floor.move_walls()
+  rooms = floor.pick_joined(1 + Int(joined_count) % 3)
+  var notes = floor.joined_notes(rooms, plus_label(rooms))
+  for (position, wider, longer) in odd_changes.first_items(4) {
+    edit room = notes.rooms[Int(position) % notes.rooms.size]
+    room.width += Length.units(Int(wider) * 3)
+    room.length += Length.units(Int(longer) * 3)
+  }
+
+  // Rooms that share a wall have a door already, so no new door is in a bearing wall.
+  for (a, b) in new_doors.first_items(4) {
+    (from, to) = (Int(a) % notes.rooms.size, Int(b) % notes.rooms.size)
+    if from != to {
+      notes.doors.push((notes.rooms[from].name, notes.rooms[to].name))
+    }
+  }
+
+  text = floor.report_on(notes, walls)
+  kept = text.lines().filter(line => not line.contains(" may be affected: ")).join("\n") + "\n"
+  expect kept.replace(" (structural)", "").replace("bearing ", "") == floor.report_on(notes)
+  for block in text.split_text("\n\n") {
+    named = walls.map(wall => {
+      block.count(wall.name())
+        + block.count("bearing wall between P{wall.after} and P{wall.before} ")
+    })
+
+    expect named.all(count => count <= 1) and named.sum() == block.count("bearing")
+    expect block.lines()[0].ends_with(" (structural)") == named.has(1)
+  }
 }

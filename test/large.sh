@@ -39,6 +39,18 @@ grep -q '^2 departures from' out
 test "$(grep -c 'Resized room' out)" = 2
 test "$(grep -c '^   \(P[0-9]*\) (.*) was measured as \1 (' out)" = 200
 
+# Every wall is a bearing wall. Each of the two rooms changed up to its neighbors, and along the hall.
+bearing=$drawn_doors
+for room in $(seq 199); do bearing="$bearing,[\"P$room\", \"P$((room + 1))\"]"; done
+sed "s/}\$/, \"bearing_walls\": [${bearing#,}]}/" plan > bearing
+code=0
+"$PROGRAM" bearing labeled tolerances > out || code=$?
+test "$code" = 1
+grep -q '^2 departures from' out
+test "$(grep -c 'Resized room (structural)$' out)" = 2
+test "$(grep -o 'bearing wall between [^ ]* and [^ ]*' out | cut -d ' ' -f 4,6 | tr '\n' ,)" \
+  = 'P16 P17,P17 P18,P149 P150,P150 P151,'
+
 # Two of the 200 are knocked together. Any two would fit, so they're taken to be the first.
 sed -e 's/3\.4}/6}/' -e 's/, {"name": "M150"[^}]*}//' -e 's/,\["Hall", "M150"\]//' survey > joined
 code=0
