@@ -62,7 +62,7 @@ pub Problem is Shown {
 
 pub spec fn is_same_name(a: Str, b: Str) -> Bool { unicode.name_key(a) == unicode.name_key(b) }
 
-spec fn joins(door: (Name, Name), a: Name, b: Name) -> Bool {
+pub spec fn joins(door: (Name, Name), a: Name, b: Name) -> Bool {
   (is_same_name(door.0, a) and is_same_name(door.1, b))
     or (is_same_name(door.0, b) and is_same_name(door.1, a))
 }

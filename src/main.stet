@@ -40,12 +40,18 @@ fn load(options: Options) -> House {
     last json.decode_strict<Drawing> returned decoded and identical(decoded, drawing)
   }
 
+  claim before bearing.read_walls(drawn, pairs) {
+    (last Plan.new returned approved and approved == drawn)
+      and (last json.decode_strict<Drawing> returned decoded and decoded.bearing_walls == pairs)
+  }
+
   claim before Survey.new(notes) {
     last json.decode_strict<Notes> returned decoded and identical(decoded, notes)
   }
 
   claim if succeeds {
     (last Plan.new returned drawn and result.site.plan.drawn == drawn)
+      and (last bearing.read_walls returned walls and result.bearing_walls == walls)
       and (last Survey.new returned found and result.site.survey == found)
       and (last json.decode_strict<Tolerances> returned decoded
         and result.site.tolerances == decoded)

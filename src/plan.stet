@@ -89,6 +89,15 @@ pub fn Plan.new(drawing: Drawing) -> Plan {
   Plan { unit: drawing.unit, wall_thickness: drawing.wall_thickness, rooms, layout }
 }
 
+// Listing bearing walls gives the same Plan, which is all that an inspection sees of the drawing.
+pub proof fn bearing_walls_change_nothing(drawing: Drawing, bearing_walls: List<(Name, Name)>) {
+  claim identical(plan_or_none(Drawing { ..drawing, bearing_walls }), plan_or_none(drawing))
+}
+
+fn plan_or_none(drawing: Drawing) -> Plan? {
+  Plan(drawing) catch _ { return none }
+}
+
 // Whether `b` lies just across a wall from `a`, to its east or its north.
 pub spec fn faces(a: Outline, b: Outline, axis: Axis, wall_thickness: Allowance) -> Bool {
   match axis {
