@@ -56,6 +56,9 @@ fn verdict(site: Site, departures: Int) -> Text {
 
 // A room is in only one finding, so that finding may cover several kinds of change.
 fn title(site: Site, pairing: Pairing, bearing_walls: [BearingWall], finding: Finding) -> Text {
+  claim result.ends_with(" (structural)")
+    == any wall in bearing_walls { structure.affects(site, pairing, finding, wall) }
+
   var text = "{finding.kind.title}"
   if finding.kind is :removed_wall and not finding.walls.is_empty() { text += " and moved wall" }
 
@@ -163,6 +166,10 @@ fn door_lines(
   bearing_walls: [BearingWall],
   change: DoorChange,
 ) -> List<Text> {
+  claim result[0].ends_with(" (structural)")
+    == (change is :added(a, b)
+      and any wall in bearing_walls { structure.lies_between(site, pairing, wall, a, b) })
+
   drawn = site.plan.drawn.layout
   found = site.survey.layout
   match change {

@@ -7,7 +7,7 @@ import ./pairing { Pairing }
 import ./plan { Axis }
 import ./site { Site }
 import ./sizing { Change, Overlay }
-import ./walls { MovedWall }
+import ./walls { Flank, MovedWall }
 
 // What a finding has to say about a bearing wall.
 pub type Effect = removed | moved | resized(List<Resize>)
@@ -16,7 +16,68 @@ pub type Effect = removed | moved | resized(List<Resize>)
 // isn't certain if the room's other side could just as well be the one that changed.
 pub data Resize { room: DrawnId, change: Change, is_certain: Bool }
 
+pub spec fn affects(site: Site, pairing: Pairing, finding: Finding, wall: BearingWall) -> Bool {
+  before = site.plan.room_of.get(wall.before) else return false
+  after = site.plan.room_of.get(wall.after) else return false
+  if not finding.planned.has(before) and not finding.planned.has(after) { return false }
+
+  before == after
+    or has_moved_between(finding, before, after, wall.axis)
+    or (is_resized(site, pairing, finding, before, wall.axis)
+      and not has_moved_start(finding, before, wall.axis))
+    or (is_resized(site, pairing, finding, after, wall.axis)
+      and not has_moved_end(finding, after, wall.axis))
+}
+
+spec fn has_moved_between(finding: Finding, before: RoomId, after: RoomId, axis: Axis) -> Bool {
+  any moved in finding.walls {
+    moved.axis == axis and moved.before.room == before and moved.after.room == after
+  }
+}
+
+// The finding has a moved wall at this room's west or south end.
+pub spec fn has_moved_start(finding: Finding, room: RoomId, axis: Axis) -> Bool {
+  any moved in finding.walls { moved.axis == axis and moved.after.room == room }
+}
+
+// The same at its east or north end.
+pub spec fn has_moved_end(finding: Finding, room: RoomId, axis: Axis) -> Bool {
+  any moved in finding.walls { moved.axis == axis and moved.before.room == room }
+}
+
+spec fn is_resized(
+  site: Site,
+  pairing: Pairing,
+  finding: Finding,
+  room: RoomId,
+  axis: Axis,
+) -> Bool {
+  finding.planned.has(room) and any overlay: Overlay {
+    may_lie(site, pairing, finding.walls, Flank { room, overlay })
+      and overlay.along(axis).exceeds(site.tolerances)
+  }
+}
+
+// A room lies as its moved walls need it to. With none, it may lie in any way that changes the
+// fewest sides.
+spec fn may_lie(site: Site, pairing: Pairing, moved: [MovedWall], flank: Flank) -> Bool {
+  if any wall in moved { wall.borders(flank.room) } {
+    return any wall in moved { wall.flank(flank.room) == flank }
+  }
+
+  if flank.room >= site.plan.rooms.size { return false }
+
+  built = pairing.built.get(flank.room) else return false
+  overlays = site.overlays(flank.room, built)
+  overlays.has(flank.overlay) and every other in overlays {
+    (flank.overlay.needs_walls, flank.overlay.changed_sides(site.tolerances))
+      <= (other.needs_walls, other.changed_sides(site.tolerances))
+  }
+}
+
 pub fn effect_on(site: Site, pairing: Pairing, finding: Finding, wall: BearingWall) -> Effect? {
+  claim (result is not none) == affects(site, pairing, finding, wall)
+
   (before, after) = (site.plan.room_of[wall.before], site.plan.room_of[wall.after])
   if not finding.planned.has(before) and not finding.planned.has(after) { return none }
   if before == after { return :removed }
@@ -36,6 +97,8 @@ pub fn effect_on(site: Site, pairing: Pairing, finding: Finding, wall: BearingWa
 }
 
 fn resize_of(site: Site, pairing: Pairing, finding: Finding, room: DrawnId, axis: Axis) -> Resize? {
+  claim (result is not none) == is_resized(site, pairing, finding, site.plan.room_of[room], axis)
+
   planned = site.plan.room_of[room]
   if not finding.planned.has(planned) { return none }
 
@@ -47,17 +110,42 @@ fn resize_of(site: Site, pairing: Pairing, finding: Finding, room: DrawnId, axis
 // The first way is the one that the report describes. Unless a moved wall settles it, any way that
 // changes no more sides is as likely, since nothing says which side of a square room grew.
 fn ways_to_lie(site: Site, pairing: Pairing, moved: [MovedWall], room: RoomId) -> List<Overlay> {
-  reported = walls.overlay_of(site, pairing, moved, room) else return []
-  if moved.any(wall => wall.flank(room) is not none) { return [reported] }
+  claim every overlay: Overlay {
+    result.has(overlay) == may_lie(site, pairing, moved, Flank { room, overlay })
+  }
 
+  flanks = moved.filter_map(wall => wall.flank(room))
+  if not flanks.is_empty() { return flanks.map(flank => flank.overlay) }
+
+  reported = site.simplest_overlay(room, pairing.built[room]) else return []
   [reported] + site.overlays(room, pairing.built[room]).filter(other => {
     other.needs_walls == reported.needs_walls
       and other.changed_sides(site.tolerances) == reported.changed_sides(site.tolerances)
   })
 }
 
+// Each of the wall's rooms is, includes or is a part of one of these two measured rooms.
+pub spec fn lies_between(
+  site: Site,
+  pairing: Pairing,
+  wall: BearingWall,
+  a: RoomId,
+  b: RoomId,
+) -> Bool {
+  (stands_for(site, pairing, a, wall.before) and stands_for(site, pairing, b, wall.after))
+    or (stands_for(site, pairing, b, wall.before) and stands_for(site, pairing, a, wall.after))
+}
+
+spec fn stands_for(site: Site, pairing: Pairing, measured: RoomId, drawn: DrawnId) -> Bool {
+  site.plan.room_of.get(drawn) is some(planned)
+    and pairing.built.get(planned) is some(built)
+    and built.has(measured)
+}
+
 // Whether a bearing wall separates the planned rooms that these two measured rooms stand for.
 pub fn separates(site: Site, pairing: Pairing, wall: BearingWall, a: RoomId, b: RoomId) -> Bool {
+  claim result == lies_between(site, pairing, wall, a, b)
+
   (before, after) = (site.plan.room_of[wall.before], site.plan.room_of[wall.after])
   (from, to) = (pairing.planned_as[a], pairing.planned_as[b])
   (from == before and to == after) or (from == after and to == before)
