@@ -129,6 +129,12 @@ pub fn JoinedPlan.stretches(
   after: RoomId,
   axis: Axis,
 ) -> List<(DrawnId, DrawnId)> {
+  claim every a in @members[before] {
+    every b in @members[after] {
+      if @drawn.shares_wall(a, b, axis) { result.has((a, b)) }
+    }
+  }
+
   @members[before].flat_map(a => {
     @members[after].filter(b => @drawn.shares_wall(a, b, axis)).map(b => (a, b))
   })

@@ -82,18 +82,7 @@ fn finding_lines(
     return finding.measured.map(room => "{measured_room(site, room)} isn't in the plan.")
   }
 
-  var lines = site.plan.removed_walls(finding.planned)
-    .map(((a, b)) => { "{wall_name(site, bearing_walls, a, b)} was removed." })
-
-  lines += finding.walls.flat_map(wall => wall_lines(site, bearing_walls, wall))
-  for wall in bearing_walls {
-    if structure.effect_on(site, pairing, finding, wall) is some(:resized(rooms)) {
-      lines.push(
-        "{wall_name(site, bearing_walls, wall.before, wall.after)} may be affected: {resizes_text(site, rooms)}."
-      )
-    }
-  }
-
+  var lines = wall_lines(site, pairing, bearing_walls, finding)
   for room in finding.planned {
     built = pairing.built[room]
     if built is :missing {
@@ -110,14 +99,105 @@ fn finding_lines(
   lines
 }
 
+fn wall_lines(
+  site: Site,
+  pairing: Pairing,
+  bearing_walls: [BearingWall],
+  finding: Finding,
+) -> List<Text> {
+  // Each bearing wall that the finding affects has a line.
+  claim every wall in bearing_walls {
+    if wall.is_in(site.plan.drawn) and structure.affects(site, pairing, finding, wall) {
+      any line in result {
+        line.starts_with(wall_name(site, bearing_walls, wall.before, wall.after))
+          or line.starts_with(wall_name(site, bearing_walls, wall.after, wall.before))
+      }
+    }
+  }
+
+  removed = site.plan.removed_walls(finding.planned)
+    .map(((a, b)) => { "{wall_name(site, bearing_walls, a, b)} was removed." })
+
+  moved = finding.walls.flat_map(wall => moved_wall_lines(site, bearing_walls, wall))
+  beside_resized = bearing_walls.filter_map(wall => {
+    some(:resized(rooms)) = structure.effect_on(site, pairing, finding, wall) else return none
+    name = wall_name(site, bearing_walls, wall.before, wall.after)
+    "{name} may be affected: {resizes_text(site, rooms)}."
+  })
+
+  prove every found in finding.walls {
+    every line in moved_wall_lines(site, bearing_walls, found) { moved.has(line) }
+  }
+
+  prove every wall in bearing_walls {
+    if wall.is_in(site.plan.drawn)
+        and structure.effect_on(site, pairing, finding, wall) is some(:removed) {
+      any line in removed {
+        line.starts_with(
+          wall_name(site, bearing_walls, min(wall.before, wall.after), max(wall.before, wall.after))
+        )
+      }
+    }
+  } by {
+    prove site.plan.removed_walls(finding.planned)
+      .has((min(wall.before, wall.after), max(wall.before, wall.after)))
+  }
+
+  prove every wall in bearing_walls {
+    if wall.is_in(site.plan.drawn)
+        and structure.effect_on(site, pairing, finding, wall) is some(:moved) {
+      any line in moved {
+        line.starts_with(wall_name(site, bearing_walls, wall.before, wall.after))
+      }
+    }
+  } by {
+    (before, after) = (site.plan.room_of[wall.before], site.plan.room_of[wall.after])
+    prove site.plan.members[before].has(wall.before) and site.plan.members[after].has(wall.after)
+    prove site.plan.stretches(before, after, wall.axis).has((wall.before, wall.after))
+    prove any found in finding.walls {
+      found.axis == wall.axis and found.before.room == before and found.after.room == after
+    }
+
+    prove every found in finding.walls {
+      if found.axis == wall.axis and found.before.room == before and found.after.room == after {
+        any line in moved_wall_lines(site, bearing_walls, found) {
+          line.starts_with(wall_name(site, bearing_walls, wall.before, wall.after))
+        }
+      }
+    }
+  }
+
+  prove every wall in bearing_walls {
+    if structure.effect_on(site, pairing, finding, wall) is some(:resized(_)) {
+      any line in beside_resized {
+        line.starts_with(wall_name(site, bearing_walls, wall.before, wall.after))
+      }
+    }
+  }
+
+  removed + moved + beside_resized
+}
+
 fn wall_name(site: Site, bearing_walls: [BearingWall], a: DrawnId, b: DrawnId) -> Text {
+  claim (result
+      == "The bearing wall between {site.plan.drawn.layout.names[a]} and {site.plan.drawn.layout.names[b]}")
+    == any wall in bearing_walls {
+      (wall.before, wall.after) == (a, b) or (wall.before, wall.after) == (b, a)
+    }
+
   names = site.plan.drawn.layout.names
   noun = if bearing_walls.any(wall => wall.is_between(a, b)) { "bearing wall" } else { "wall" }
   "The {noun} between {names[a]} and {names[b]}"
 }
 
 // Beside a joined room, one wall can run along several of the plan's rooms.
-fn wall_lines(site: Site, bearing_walls: [BearingWall], wall: MovedWall) -> List<Text> {
+fn moved_wall_lines(site: Site, bearing_walls: [BearingWall], wall: MovedWall) -> List<Text> {
+  claim every stretch in site.plan.stretches(wall.before.room, wall.after.room, wall.axis) {
+    any line in result {
+      line.starts_with(wall_name(site, bearing_walls, stretch.0, stretch.1))
+    }
+  }
+
   before = wall.before.overlay.along(wall.axis)
   after = wall.after.overlay.along(wall.axis)
   direction = if before.least > 0 { wall.axis.forward } else { wall.axis.backward }

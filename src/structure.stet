@@ -3,10 +3,12 @@ import ./bearing { BearingWall }
 import ./findings { Finding }
 import ./joined_plan { DrawnId }
 import ./layout { RoomId }
+import ./lengths { Allowance, Length }
 import ./pairing { Pairing }
 import ./plan { Axis }
 import ./site { Site }
 import ./sizing { Change, Overlay }
+import ./survey { Sides }
 import ./walls { Flank, MovedWall }
 
 // What a finding has to say about a bearing wall.
@@ -149,4 +151,81 @@ pub fn separates(site: Site, pairing: Pairing, wall: BearingWall, a: RoomId, b: 
   (before, after) = (site.plan.room_of[wall.before], site.plan.room_of[wall.after])
   (from, to) = (pairing.planned_as[a], pairing.planned_as[b])
   (from == before and to == after) or (from == after and to == before)
+}
+
+// What `inspect` claims of each of its findings, and `read_walls` of each wall.
+spec fn are_well_formed(site: Site, pairing: Pairing, finding: Finding, wall: BearingWall) -> Bool {
+  findings.is_sound(site, pairing, finding)
+    and findings.has_its_kind(site, pairing, finding)
+    and wall.is_in(site.plan.drawn)
+}
+
+// No engineer is sent for a room that's as approved, missing or an addition.
+pub proof fn only_changed_rooms_are_marked(
+  site: Site,
+  pairing: Pairing,
+  finding: Finding,
+  wall: BearingWall,
+) {
+  require are_well_formed(site, pairing, finding, wall)
+  require finding.kind is :as_approved | :missing | :addition
+  claim not affects(site, pairing, finding, wall)
+}
+
+spec fn has_side_of(sides: Sides, planned: Length, tolerance: Allowance) -> Bool {
+  -tolerance <= sides.short - planned <= tolerance
+    or -tolerance <= sides.long - planned <= tolerance
+}
+
+// The measurements alone point to a change along this axis of an undivided room. No measured side
+// has that planned length. Or else the room is out of tolerance and has no moved wall, and a
+// measured side has the other planned length.
+spec fn has_plainly_changed(
+  site: Site,
+  pairing: Pairing,
+  finding: Finding,
+  room: RoomId,
+  axis: Axis,
+) -> Bool {
+  outline = site.plan.rooms.get(room) else return false
+  some(:whole(measured)) = pairing.built.get(room) else return false
+  sides = site.survey.rooms.get(measured) else return false
+  not has_side_of(sides, outline.side(axis), site.tolerances.side)
+    or (not site.has_size_of(room, measured)
+      and finding.walls.is_empty()
+      and has_side_of(sides, outline.side(axis.other()), site.tolerances.side))
+}
+
+// However the room is taken to lie, such a change is never missed at a bearing wall, unless a wall
+// moved at the room's other end.
+pub proof fn no_plain_change_is_missed(
+  site: Site,
+  pairing: Pairing,
+  finding: Finding,
+  wall: BearingWall,
+  room: RoomId,
+) {
+  require are_well_formed(site, pairing, finding, wall) and finding.planned.has(room)
+  require has_plainly_changed(site, pairing, finding, room, wall.axis)
+  require (site.plan.room_of[wall.before] == room and not has_moved_start(finding, room, wall.axis))
+    or (site.plan.room_of[wall.after] == room and not has_moved_end(finding, room, wall.axis))
+  claim affects(site, pairing, finding, wall)
+
+  :whole(measured) = pairing.built[room] else return
+  if finding.walls.find_where(moved => moved.borders(room)) is some(at) {
+    flank = finding.walls[at].flank(room) else return
+    prove site.is_overlay(room, pairing.built[room], flank.overlay)
+    prove flank.overlay.along(wall.axis).exceeds(site.tolerances)
+    prove may_lie(site, pairing, finding.walls, Flank { room, overlay: flank.overlay })
+  } else {
+    [a, b] = sizing.whole_overlays(site.plan.rooms[room], site.survey.rooms[measured])
+    (sides_a, sides_b) = (a.changed_sides(site.tolerances), b.changed_sides(site.tolerances))
+    prove site.overlays(room, pairing.built[room]) == [a, b]
+    prove may_lie(site, pairing, finding.walls, Flank { room, overlay: a }) == (sides_a <= sides_b)
+    prove may_lie(site, pairing, finding.walls, Flank { room, overlay: b }) == (sides_b <= sides_a)
+    prove (sides_a <= sides_b and a.along(wall.axis).exceeds(site.tolerances))
+      or (sides_b <= sides_a and b.along(wall.axis).exceeds(site.tolerances))
+  }
+
+  prove is_resized(site, pairing, finding, room, wall.axis)
 }
