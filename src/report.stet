@@ -125,6 +125,7 @@ fn wall_lines(
     "{name} may be affected: {resizes_text(site, rooms)}."
   })
 
+  // Each of the three effects has its line in one of those lists.
   prove every found in finding.walls {
     every line in moved_wall_lines(site, bearing_walls, found) { moved.has(line) }
   }

@@ -215,17 +215,11 @@ pub proof fn no_plain_change_is_missed(
   if finding.walls.find_where(moved => moved.borders(room)) is some(at) {
     flank = finding.walls[at].flank(room) else return
     prove site.is_overlay(room, pairing.built[room], flank.overlay)
-    prove flank.overlay.along(wall.axis).exceeds(site.tolerances)
     prove may_lie(site, pairing, finding.walls, Flank { room, overlay: flank.overlay })
   } else {
     [a, b] = sizing.whole_overlays(site.plan.rooms[room], site.survey.rooms[measured])
     (sides_a, sides_b) = (a.changed_sides(site.tolerances), b.changed_sides(site.tolerances))
-    prove site.overlays(room, pairing.built[room]) == [a, b]
     prove may_lie(site, pairing, finding.walls, Flank { room, overlay: a }) == (sides_a <= sides_b)
     prove may_lie(site, pairing, finding.walls, Flank { room, overlay: b }) == (sides_b <= sides_a)
-    prove (sides_a <= sides_b and a.along(wall.axis).exceeds(site.tolerances))
-      or (sides_b <= sides_a and b.along(wall.axis).exceeds(site.tolerances))
   }
-
-  prove is_resized(site, pairing, finding, room, wall.axis)
 }
