@@ -54,3 +54,42 @@ An addition is missed, or reported wrongly:
 - With Dining 8.2 x 4 and no Living, a 4.5 x 4 Sunroom off Hall is taken for Living, "As approved". Neither the addition nor the removed wall is reported.
 - With Dining 2.6 x 4 and Living 4.4 x 4, a 1 x 4 Porch behind Living is called a part, beside a moved wall.
 - Living cut in three (1.5, 1.4 and 1.4 x 4) gets an addition, and a "(structural)" for being 1.45 m shorter, though only partitions were added.
+
+## 2027-01-09, at 40c0551
+The code hasn't changed since the review above, so its bugs and gaps still stand, and I don't repeat them. I looked at alterations that meet each other: two divided rooms, L-shaped joins, plus labels, and doors that changed beside any of those. I ran the built program on about 50 houses drawn by hand, and on over 300,000 generated surveys with known alterations, with all, half or none of the plan's names, with measuring errors, and under three sets of tolerances. There are three new bugs.
+
+These turned up nothing:
+- 30,000 surveys of random sizes and doors, with many ties and extreme tolerances. None panicked, and swapping sides or listing bearing walls changed nothing but the marks.
+- Corridors, grids and hotels of about 200 rooms, with up to 66 joins. The slowest took 11 s.
+- Names with invisible joiners, a linked file, and piping the report back in.
+
+The cases use the plan, tolerances and notation of the review above.
+
+### Bugs, worst first
+None of these reports has a line under "To check on site".
+
+**6. Two divided rooms trade parts, which hides a moved bearing wall.**
+- Input: Kitchen is 1.8 x 4, with a Larder, 1.5 x 4, that opens only into it. Dining is 2 x 4, with a Nook, 1.1 x 4, that opens only into it.
+- Right: one "Moved wall and divided room (structural)". Kitchen's parts come to 3.4 and Dining's to 3.2, so their bearing wall moved 0.4 m east. That explains every side and every door, and the wall is reported if the Kitchen and the Larder trade sizes.
+- Got: two plain "Divided room" findings, Kitchen as Kitchen and Nook, and Dining as Dining and Larder. There's no moved wall, no door change and no "(structural)". That house can't be built: the parts are strips 4 m long, so only one of each room's touches the wall between them, yet the doors Kitchen–Dining, Kitchen–Larder and Dining–Nook would all be in that wall.
+- Larders from 1.4 to 1.6 x 4, with the rest of the 3.3 in the Kitchen, hide the wall too.
+
+**7. A part of a divided room is called an addition without a permit, if the neighbor was divided too and has a moved wall.**
+- Input: Kitchen is 1.8 x 4, with a Larder, 1.1 x 4, that opens only into it. Dining is 3.3 x 4 and Living 3.6 x 4. A Den, 1.1 x 4, has doors to Kitchen and Dining, in place of the door Kitchen–Dining.
+- Right: two departures. Kitchen was divided into Kitchen and Larder (1.8 + 0.1 + 1.1 = 3). Dining was divided into Den and Dining, and its wall with Living moved 0.9 m east. SPEC.md allows one room to have become two, and the Larder meets NOTES.md's rule for a part. Nothing was added, and no door changed.
+- Got: four departures. Dining and Living are right, but the Larder is an "Addition without a permit" with a "New door". Kitchen is a "Resized room (structural)" that's "1.2 m shorter", at a bearing wall that didn't change.
+- It needs no coincidence of sizes. Of 45 variants, with Kitchens from 1.2 to 1.9, Dens from 1 to 1.4 and moves from 0.6 to 1.2, 33 got an addition.
+
+**8. An unlabeled room of its planned size is said to be both joined and an addition, if one of its two doors was walled up.**
+- Input: Hall–Kitchen is a bearing wall too. Hall and Living were knocked together, and the door Kitchen–Dining was walled up. The survey is Living 11.3 x 5.3, which is the entrance, R2 3 x 4, and Dining and Pantry as planned, with doors Living–R2, Living–Dining and Dining–Pantry.
+- Right: the wall between Hall and Living was removed, the door Kitchen–Dining is missing, and R2 is the Kitchen, as approved. NOTES.md says that an unlabeled room of its planned size was measured on its own unless it has lost most of the plan's doors, and R2 has lost one of two. That's the report if the joined room is labeled "Hall".
+- Got: "The bearing wall between Hall and Kitchen was removed", marked "(structural)", with Kitchen among the joined rooms. R2 is an "Addition without a permit" with a "New door", and the missing door isn't listed.
+- With no labels at all, 60 of 1,556 generated houses with one join and one walled-up door got a wrong join and a false addition.
+
+### Gaps for the owner to decide
+I saw each happen, with no warning in the report. All but the last follow from rules in NOTES.md.
+- **A second door through a bearing wall isn't reported.** Divide Living into Living 2.4 x 4 and Den 2 x 4, each with a door to Hall, and list Hall–Living as bearing. One of those doors has to be a new opening, but the report is a plain "Divided room". Between undivided rooms, a second door can only be noted by giving the pair twice, and that house exits with 0.
+- **A wall that moved inside the corner of an L can bring a false addition.** Take "Hall + Kitchen" at 11.3 x 5.3, move Kitchen–Dining 0.9 m west, and divide Dining into Dining 3.3 x 4 and a Den, 1.1 x 4, that opens into it. The Den is an addition without a permit, and Dining, which grew, is "0.3 m shorter".
+- **A part that happens to have a joined room's size hides the removed wall.** README.md says that only of additions. The plan is A (0, 0, 6.1, 3), which is the entrance, C (6.2, 0, 5, 3), B (0, 3.1, 11.2, 2) and D (0, 5.2, 11.2, 3.9), with doors A–B, A–C and B–D. Join A and B as "A", 11.2 x 5.1, and divide D into D 11.2 x 1.8 and X 11.2 x 2, with doors A–C, A–X and X–D. X is taken for B, "As approved", and A and D are resized.
+- **README.md and NOTES.md disagree about a loss that matches the gains at both ends.** README.md says that the wall to the west or south is reported, and NOTES.md the one that leaves the fewest sides unexplained. The program follows NOTES.md. The plan is W (0, 0, 3, 6.1), F (3.1, 0, 4, 2), G (3.1, 2.1, 4, 4) and E (7.2, 2.1, 3, 4), with doors W–F, W–G and G–E. Move W's whole east wall 0.5 m east and extend E 0.5 m outward, so that all four are 3.5 wide. The report says that G–E moved west, and gives neither the move of W–G nor E's extension.
+- **The amounts for a room that grew both ways depend on which way the plan is drawn.** A room that's 4 wide and 5 long and measures 5.2 x 6.5 grew by 1.2 and 1.5 m. Drawn 5 wide and 4 long, it "is" 0.2 m longer in its 5 m side and 2.5 m in its 4 m side.
