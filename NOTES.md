@@ -1,10 +1,7 @@
 # Notes
 
 ## Open questions
-1. If a square room has one side out of tolerance, nothing says which side it is. Does that affect a bearing wall beside it? For now it does, whichever way the wall runs, unless a moved wall settles how the room lies. The same goes for a room so nearly square that it fits either way with just one side changed.
-2. A bearing wall in the inner corner of an L-shaped joined room isn't at the end of either measured side. Does a change in the side that's at right angles to it count? For now it does, as if the wall were on the edge that faces the same way.
-
-Both answers would sooner send an engineer for nothing than miss a bearing wall.
+None.
 
 ## Rules that must always hold
 1. Every planned room and every measured room appears in exactly one finding.
@@ -41,6 +38,8 @@ Both answers would sooner send an engineer for nothing than miss a bearing wall.
 - If both parts of a divided room have a door to a room that the plan joins it to, neither door is new.
 - A door in a new partition and the doors of a missing room aren't listed. A door into an addition is.
 - A finding affects a bearing wall if it has that wall as removed or moved. It also does if one of its rooms lies beside the wall and is out of tolerance in the side that runs up to it, unless a moved wall at the room's other end explains that. A change along the wall, a missing room, an addition and a new partition don't count.
+- Nothing says which side of a square room changed, so one side that's out of tolerance affects a bearing wall on any side, unless a moved wall settles how the room lies. The same goes for a room so nearly square that it fits either way with just one side changed.
+- A bearing wall in the inner corner of an L-shaped joined room counts as if it were on the edge that faces the same way.
 - A moved wall at the same end of a room excuses nothing. If a hall grew into one neighbor, its bearing wall with the next neighbor along is affected too.
 - A bearing wall that's affected, but isn't reported as removed or moved, has one line in each finding that affects it. Those lines follow the moved walls, in the order of `bearing_walls`, and name the west or south room first.
 - A new door is marked if a bearing wall separates its two rooms in the plan. For a joined or divided room, any of its rooms or parts counts. A door into an addition, a missing door and a moved entrance are never marked.
