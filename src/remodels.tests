@@ -395,3 +395,48 @@ test "however odd the survey, bearing walls only add marks to the report, and na
     expect block.lines()[0].ends_with(" (structural)") == named.has(1)
   }
 }
+
+// Moves a wall just far enough for the rooms on its two sides to trade depths. A long room then
+// often has the joined size of those that it faces.
+fn Floor.trade_depths(edit self) {
+  wall = @rng.choice(@stretches()) else panic("a floor has two rooms")
+  axis = wall.line.axis
+  shift = @drawn_side(wall.after, axis) - @drawn_side(wall.before, axis)
+  line = @cells[wall.before].ends[Int(axis)]
+  @lines[line].shift = shift.units
+  is_too_far = List.filled_by(@cells.size, room => @built_side(room, axis)).any(side => side < 1)
+  if is_too_far { @lines[line].shift = 0 }
+}
+
+// Keeps just enough doors to reach every room, since fewer doors allow more pairings.
+fn Floor.pick_doors(edit self) -> List<(Name, Name)> {
+  var reached: List<Int> = [0], doors = List<(Name, Name)>()
+  loop {
+    ways_out = @stretches().filter(wall => reached.has(wall.before) != reached.has(wall.after))
+    wall = @rng.choice(ways_out) else return doors
+    reached.push(if reached.has(wall.before) { wall.after } else { wall.before })
+    doors.push(("P{wall.before}", "P{wall.after}"))
+  }
+}
+
+test "without labels, a house that moved walls alone explain keeps all its walls, rooms and doors" {
+  set_time_limit(120s)
+  var floor = Floor(u64(each(0..600)))
+  floor.trade_depths()
+  if floor.rng.chance(0.5) { floor.move_walls() }
+
+  doors = floor.pick_doors()
+  drawn = Plan(Drawing { ..floor.drawing(), doors })
+  var notes = Notes { ..floor.notes(), doors }
+
+  // Changes that amount to a quarter turn leave a side unexplained, even with the plan's names.
+  if report.write(inspect(Site(drawn, Survey(notes), city))).contains("no moved wall") { return }
+
+  notes.entrance = "R0"
+  for edit room in notes.rooms { room.name = room.name.replace("P", "R") }
+  notes.doors = doors.map(((a, b)) => (a.replace("P", "R"), b.replace("P", "R")))
+  floor.rng.shuffle(edit notes.rooms)
+  result = inspect(Site(drawn, Survey(notes), city))
+  expect result.findings.all(finding => finding.kind is :moved_wall | :resized | :as_approved)
+  expect result.door_changes.is_empty()
+}
