@@ -1,7 +1,7 @@
 # Notes
 
 ## Open questions
-None.
+1. Should moved walls that explain every side also replace a report that only has resized rooms? For now they don't. Without the plan's names, any room that's 6 cm off could be said to have traded widths with its neighbor, which would invent a moved wall.
 
 ## Rules that must always hold
 1. Every planned room and every measured room appears in exactly one finding.
@@ -16,6 +16,7 @@ None.
 10. A house with a reported removed wall never passes, and each joined room is still in exactly one finding.
 11. Every finding that affects a bearing wall is marked and names that wall, and no other finding about rooms is marked.
 12. Listing bearing walls never changes which rooms are paired, the number of departures or whether the house passes. A plan that lists none has no marks in its report.
+13. Without a plus label, a house that moved walls alone explain is never reported with a removed wall, within README.md's limit for many lookalike rooms.
 
 ## Other rules
 - No permits are supplied, so any room that isn't in the approved plan is an addition without a permit, whatever its size. Work under a later permit has to be drawn into the plan.

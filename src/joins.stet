@@ -8,6 +8,7 @@ import ./scoring
 import ./search { Attempt }
 import ./site { Join, Site }
 import ./sizing
+import ./wall_fit
 import ./walls { Flank }
 
 // Returns the site with those rooms joined, and its pairing.
@@ -19,6 +20,11 @@ pub fn join_and_pair(site: Site) -> (Site, Pairing) {
   loop {
     pairing = search.pair_rooms(joined)
     joins = likeliest_joins(joined, pairing)
+
+    // Moved walls alone are a likelier story than a join, a missing room or a changed door. They
+    // don't replace resized rooms, or one that's a little off would trade widths with its neighbor.
+    is_rearranged = not joins.is_empty() or not wall_fit.keeps_layout(joined, pairing)
+    if is_rearranged and wall_fit.find(joined, pairing) is some(moved) { return (joined, moved) }
     if joins.is_empty() { return (joined, pairing) }
 
     joined = joined.with_joins(joins)

@@ -13,7 +13,12 @@ import ./sizing
 data Pair { planned: RoomId, measured: RoomId }
 
 // By room and then by room: the fewest doors between the two.
-data Distances { drawn: List<List<Int?>>, found: List<List<Int?>> }
+pub data Distances { drawn: List<List<Int?>>, found: List<List<Int?>> }
+
+pub fn Distances.new(site: Site) -> Distances {
+  (drawn, found) = (site.plan.layout, site.survey.layout)
+  Distances { drawn: drawn.doors_away(drawn.rooms()), found: found.doors_away(found.rooms()) }
+}
 
 pub fn is_perfect(site: Site, pairing: Pairing) -> Bool {
   claim if result and pairing.covers(site) { pairing.is_allowed(site) }
@@ -32,13 +37,8 @@ pub fn find(site: Site) -> Pairing? {
   if site.plan.rooms.size != site.survey.rooms.size { return none }
 
   rooms = List.filled_by(site.plan.rooms.size, room => RoomId(room))
-  distances = Distances {
-    drawn: site.plan.layout.doors_away(rooms),
-    found: site.survey.layout.doors_away(rooms),
-  }
-
   var pairing = Pairing(site)
-  for pair in try fit_rooms(site, distances, [], rooms, rooms) {
+  for pair in try fit_rooms(site, Distances(site), [], rooms, rooms) {
     pairing.pair(pair.planned, :whole(pair.measured))
   }
 

@@ -108,7 +108,7 @@ fn are_opposite(a: Change, b: Change, tolerances: Tolerances) -> Bool {
 }
 
 // A room lies only one way, and a change in one of its sides can't be put down to both of its ends.
-fn MovedWall.contradicts(self, other: MovedWall) -> Bool {
+pub fn MovedWall.contradicts(self, other: MovedWall) -> Bool {
   is_other_end = @before.room == other.after.room or @after.room == other.before.room
   (@axis == other.axis and is_other_end) or other.turns(@before) or other.turns(@after)
 }
@@ -321,6 +321,11 @@ fn wall_between(site: Site, before: Flank, after: Flank) -> MovedWall? {
   }
 
   none
+}
+
+// The two rooms may be given in either order.
+pub fn wall_beside(site: Site, a: Flank, b: Flank) -> MovedWall? {
+  wall_between(site, a, b) else wall_between(site, b, a)
 }
 
 // Lists each way that each room of a changed size could lie.
