@@ -1,0 +1,96 @@
+// Makes up rows of rooms off a hall, and alters neighbors together. All the rooms are equally long,
+// so a part of one usually fits the others too.
+import random { Rng }
+import ./inspection { inspect }
+import ./lengths { Length }
+import ./report
+import ./site { Site }
+import ./sketches { plan_of, site_of }
+
+// Widths are in millimeters. The planned rooms are P0, P1 and so on, and keep those names.
+type Row {
+  rng: Rng,
+  drawn: List<Int>,
+  built: Map<Text, Int>,
+  doors: Text = "",
+  found_doors: Text = "",
+}
+
+fn Row.new(seed: u64) -> Row {
+  var rng = random.new(seed)
+  count = rng.between(3, 6)
+  var row = Row { drawn: List.filled_by(count, _ => 100 * rng.between(30, 48)), built: Map(), rng }
+  for room, width in copy row.drawn {
+    row.built["P{room}"] = width
+    row.doors += " Hall-P{room}"
+  }
+
+  row.found_doors = row.doors
+  row
+}
+
+// Picks some rooms that are side by side, going east or west.
+fn Row.pick_run(edit self, count: Int) -> List<Int> {
+  first = @rng.between(0, @drawn.size - count)
+  rooms = List.filled_by(count, index => first + index)
+  if @rng.chance(0.5) { rooms } else { rooms.reversed() }
+}
+
+fn Row.widen(edit self, room: Int, amount: Int) { @built.get_or_insert("P{room}", 0) += amount }
+
+// A shorter move could hide in a partition's allowance.
+fn Row.move_wall(edit self, gainer: Int, loser: Int) {
+  distance = 100 * @rng.between(3, 12)
+  @widen(gainer, distance)
+  @widen(loser, -distance)
+}
+
+fn Row.add_room(edit self, name: Str, width: Int, opens_into: [Text]) {
+  @built[name] = width
+  for other in opens_into { @found_doors += " {name}-{other}" }
+}
+
+// Cuts the part X0 from P0, say. What's left never has the planned size, since the part would then
+// be an addition.
+fn Row.divide(edit self, room: Int, opens_into: [Text]) {
+  gain = (@built.get("P{room}") else panic("every planned room is built")) - @drawn[room]
+  var width = 100 * @rng.between(8, 14)
+  if width + 100 == gain { width += 200 }
+  @widen(room, -width - 100)
+  @add_room("X{room}", width, opens_into)
+}
+
+fn meters(millimeters: Int) -> Text { Length.units(millimeters).text() }
+
+// The inspector notes the rooms in any order.
+fn Row.site(edit self) -> Site {
+  var drawn = "Hall 0 0 40 1.2"
+  for room, width in @drawn {
+    drawn += ", P{room} {meters(@drawn[..room].sum(before => before + 100))} 1.3 {meters(width)} 9"
+  }
+
+  var found = @built.map((name, width) => "{name} {meters(width)} 9")
+  @rng.shuffle(edit found)
+  site_of(plan_of(drawn, @doors), "Hall 40 1.2, {found.join(", ")}", @found_doors)
+}
+
+fn Row.report(edit self) -> Text { report.write(inspect(@site())) }
+
+// The first room's own part opens only into it. The second room's lies between them, and has their
+// door. That room's other wall moved.
+fn divided_neighbors(seed: u64) -> (Row, List<Int>) {
+  var row = Row(seed)
+  rooms = row.pick_run(3)
+  (first, second, third) = (rooms[0], rooms[1], rooms[2])
+  if row.rng.chance(0.7) { row.move_wall(second, third) } else { row.move_wall(third, second) }
+  row.doors += " P{first}-P{second}"
+  row.divide(first, ["P{first}"])
+  row.divide(second, ["P{first}", "P{second}"])
+  (row, rooms)
+}
+
+test "a part is no addition, whatever became of the room beside its own" {
+  set_time_limit(120s)
+  var row = divided_neighbors(u64(each(0..500))).0
+  expect not row.report().contains("Addition")
+}
