@@ -122,6 +122,13 @@ pub inline fn JoinedPlan.shares_wall(self, before: RoomId, after: RoomId, axis: 
     and not @stretches(before, after, axis).is_empty()
 }
 
+// Lists the planned rooms that share a wall with this one.
+pub fn JoinedPlan.adjacent(self, room: RoomId) -> List<RoomId> {
+  @layout.rooms().filter(other => {
+    Axis.all.any(axis => @shares_wall(room, other, axis) or @shares_wall(other, room, axis))
+  })
+}
+
 // Lists the drawn rooms that face each other across the wall between two planned rooms.
 pub fn JoinedPlan.stretches(
   self,

@@ -170,6 +170,9 @@ pub spec fn Site.has_label(self, planned: RoomId) -> Bool {
   @bearer_of.get(planned) is some(some(_))
 }
 
+// No planned room has to include this measured one.
+pub fn Site.is_unlabeled(self, measured: RoomId) -> Bool { @named_after[measured] is none }
+
 // If a room is labeled with this planned room's name, it's in `built`.
 spec fn Site.keeps_label(self, planned: RoomId, built: Built) -> Bool {
   if @bearer_of.get(planned) is some(some(measured)) { built.has(measured) }

@@ -48,7 +48,10 @@ pub fn find(site: Site, likely: Pairing) -> Pairing? {
     return none
   }
 
-  if keeps_layout(site, likely) and walls.unexplained_sides(site, likely) == 0 { return likely }
+  if keeps_layout(site, likely)
+      and walls.unexplained_sides(site, likely, walls.find_moved(site, likely)) == 0 {
+    return likely
+  }
 
   var search = Search { distances: Distances(site) }
   search.extend(site, Guess { taken: [], moved: [], open: places(site, search.distances) })

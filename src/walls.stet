@@ -184,8 +184,8 @@ fn misfit(site: Site, pairing: Pairing, moved: [MovedWall]) -> Misfit {
 }
 
 // Counts the sides that are out of tolerance, and that no moved wall explains.
-pub fn unexplained_sides(site: Site, pairing: Pairing) -> Int {
-  misfit(site, pairing, find_moved(site, pairing)).unexplained_sides
+pub fn unexplained_sides(site: Site, pairing: Pairing, moved: [MovedWall]) -> Int {
+  misfit(site, pairing, moved).unexplained_sides
 }
 
 // A room lies as its moved walls need it to, or else in the simplest way. It's none if it's
@@ -326,6 +326,15 @@ fn wall_between(site: Site, before: Flank, after: Flank) -> MovedWall? {
 // The two rooms may be given in either order.
 pub fn wall_beside(site: Site, a: Flank, b: Flank) -> MovedWall? {
   wall_between(site, a, b) else wall_between(site, b, a)
+}
+
+// Whether two rooms' changes could be opposite across a wall. If not, `find_moved` has no wall
+// between them, and it's far slower to ask.
+pub fn could_have_moved(site: Site, pairing: Pairing, a: RoomId, b: RoomId) -> Bool {
+  flanks = site.overlays(a, pairing.built[a]).map(overlay => Flank { room: a, overlay })
+  site.overlays(b, pairing.built[b]).any(overlay => {
+    flanks.any(flank => wall_beside(site, flank, Flank { room: b, overlay }) is not none)
+  })
 }
 
 // Lists each way that each room of a changed size could lie.
