@@ -13,6 +13,10 @@ pub data Home { planned: RoomId, mate: RoomId }
 
 pub fn Home.with_part(self, part: RoomId) -> Built { :divided(min(@mate, part), max(@mate, part)) }
 
+pub fn Home.has_door(self, site: Site, part: RoomId) -> Bool {
+  site.survey.layout.has_door(part, @mate)
+}
+
 // Sizes and labels allow it, though it may still need moved walls.
 pub fn Home.could_take(self, site: Site, part: RoomId) -> Bool {
   claim if result { site.allows(@planned, @with_part(part)) }
@@ -86,12 +90,11 @@ fn joinings(site: Site, pairing: Pairing, part: RoomId) -> List<Reading> {
     home = Home { planned, mate }
     if not costs.are_near(site, mate, part) or not home.could_take(site, part) { return none }
 
-    joined = without_part(site, pairing, part).rebuilt(planned, home.with_part(part))
-    if not could_have_wall(site, joined, planned) { return none }
-
-    trial = Reading(site, joined)
-    is_borne_out = trial.has_moved_wall(planned) and trial.baseless_divisions(site) == 0
-    if is_borne_out { trial } else { none }
+    trials = with_part(site, pairing, part, home)
+      .filter(trial => could_have_wall(site, trial, planned))
+      .map(trial => Reading(site, trial))
+      .filter(trial => trial.has_moved_wall(planned) and trial.baseless_divisions(site) == 0)
+    likeliest(site, trials)
   })
 }
 
@@ -105,11 +108,66 @@ pub fn could_leave(site: Site, pairing: Pairing, part: RoomId) -> Bool {
     and (pairing.planned_as[part] is none or home_of(pairing, part) is not none)
 }
 
+// Lists the ways to put a part in this home, in place of any that it has.
+fn with_part(site: Site, pairing: Pairing, part: RoomId, home: Home) -> List<Pairing> {
+  claim if pairing.is_allowed(site) and site.is_unlabeled(part) and home.could_take(site, part) {
+    every trial in result { trial.is_allowed(site) }
+  }
+
+  withdrawals(site, pairing.rebuilt(home.planned, :whole(home.mate)), part)
+    .map(trial => trial.rebuilt(home.planned, home.with_part(part)))
+}
+
+// Lists the ways to make a part an addition. Its room may have been divided all the same, with a
+// part that the search passed over for this one.
+pub fn withdrawals(site: Site, pairing: Pairing, part: RoomId) -> List<Pairing> {
+  claim not result.is_empty()
+  claim if pairing.is_allowed(site) and site.is_unlabeled(part) {
+    every trial in result { trial.is_allowed(site) }
+  }
+
+  var trials: List<Pairing> = [without_part(site, pairing, part)]
+  if home_of(pairing, part) is some(home) and spare_for(site, pairing, home) is some(spare) {
+    trials.push(pairing.rebuilt(home.planned, home.with_part(spare)))
+  }
+
+  trials
+}
+
 pub fn without_part(site: Site, pairing: Pairing, part: RoomId) -> Pairing {
   claim if pairing.is_allowed(site) and site.is_unlabeled(part) { result.is_allowed(site) }
 
   home = home_of(pairing, part) else return copy pairing
   pairing.rebuilt(home.planned, :whole(home.mate))
+}
+
+// Returns the addition that would best serve as a part at this home.
+pub fn spare_for(site: Site, pairing: Pairing, home: Home) -> RoomId? {
+  claim if result is some(spare) { home.could_take(site, spare) }
+
+  site.survey.layout.rooms()
+    .filter(room => pairing.planned_as[room] is none and home.could_take(site, room))
+    .min_by(room => {
+      cost = costs.of_room(site, home.planned, home.with_part(room))
+        else panic("a room that could be a part has a cost")
+      (cost, not home.has_door(site, room))
+    })
+}
+
+// Prefers the trial with the fewest divisions that lack their walls, then the fewest unexplained
+// sides, and then the lowest cost.
+pub fn likeliest(site: Site, trials: [Reading]) -> Reading? {
+  claim match result {
+    some(trial) => trials.has(trial)
+    none => trials.is_empty()
+  }
+
+  if trials is [only] { return only }
+
+  trials.min_by(trial => {
+    sides = walls.unexplained_sides(site, trial.pairing, trial.moved)
+    (trial.baseless_divisions(site), sides, scoring.of_house(site, trial.pairing))
+  })
 }
 
 // What a pairing leaves unexplained. Each field only breaks ties in the one before it. An addition
