@@ -94,3 +94,19 @@ test "a part is no addition, whatever became of the room beside its own" {
   var row = divided_neighbors(u64(each(0..500))).0
   expect not row.report().contains("Addition")
 }
+
+fn has_wall(text: Str, a: Int, b: Int) -> Bool {
+  text.contains("The wall between P{min(a, b)} and P{max(a, b)} moved ")
+}
+
+test "an addition of any width hides neither itself nor a moved wall, wherever it opens" {
+  set_time_limit(120s)
+  var row = Row(u64(each(0..500)))
+  rooms = row.pick_run(2)
+  row.move_wall(rooms[0], rooms[1])
+  host = each("P{rooms[0]}", "P{rooms[1]}", "Hall")
+  row.add_room("New", 100 * row.rng.between(5, 25), [host])
+  text = row.report()
+  expect text.starts_with("3 departures") and text.contains("permit\n   New (")
+  expect has_wall(text, rooms[0], rooms[1]) and not text.contains("no moved wall explains")
+}
