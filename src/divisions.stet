@@ -53,6 +53,13 @@ fn Reading.baseless_divisions(self, site: Site) -> Int {
   site.plan.layout.rooms().count(room => not @bears_out(site, room))
 }
 
+pub fn Reading.unexplained_rooms(self, site: Site) -> List<RoomId> {
+  site.plan.layout.rooms().filter(room => {
+    overlay = walls.overlay_of(site, @pairing, @moved, room) else return false
+    not walls.unexplained_axes(site, @moved, Flank { room, overlay }).is_empty()
+  })
+}
+
 // Every room whose division needs moved walls has them.
 pub fn are_borne_out(site: Site, pairing: Pairing) -> Bool {
   not site.plan.layout.rooms().any(room => site.needs_walls(room, pairing.built[room]))

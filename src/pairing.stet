@@ -51,7 +51,7 @@ pub fn Pairing.rebuilt(self, planned: RoomId, instead: Built) -> Pairing {
     built == if room == planned { instead } else { @built[room] }
   }
 
-  var built = @built, planned_as = @planned_as
+  var built = copy @built, planned_as = copy @planned_as
   mark(edit planned_as, built[planned], none)
   built[planned] = :missing
   var pairing = Pairing { built, planned_as }

@@ -7,6 +7,7 @@ import ./exchanges
 import ./layout { RoomId }
 import ./lookahead { Lookahead }
 import ./pairing { Pairing }
+import ./parts
 import ./perfect_fit
 import ./scoring { Score }
 import ./site { Built, Join, Site }
@@ -43,7 +44,7 @@ fn cheapest_found(site: Site) -> Pairing {
   // Moved walls only show once the rooms on both sides are paired, so they're weighed last.
   best = attempts(site, []).min_by(attempt => scoring.of_house(site, attempt.pairing))
     else panic("any room may be missing or be the room with its name, so the beam is never empty")
-  divisions.join_parts(site, exchanges.improve(site, best.pairing))
+  parts.settle(site, divisions.join_parts(site, exchanges.improve(site, best.pairing)))
 }
 
 // Returns the cheapest ways to pair the whole plan, which may use any of these joins.
