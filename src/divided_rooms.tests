@@ -78,3 +78,96 @@ test "it's still a part if that explains every side too, or if the addition does
   expect with_row("{row}, Living 3 4, Porch 1.4 4", "{planned_doors} Living-Porch")
     .contains("Living (4 x 4.5 m) was measured as Living (3 x 4 m) and Porch (1.4 x 4 m).")
 }
+
+test "a part belongs to the room that it opens into, though its neighbor is 6 cm off" {
+  row = "Kitchen 3 4, Dining 3.54 4, Living 2.4 4, Den 2 4"
+  expect with_row(row, "{planned_doors} Den-Living Den-Hall") == """
+    2 departures from the approved plan, allowing 0.05 m on each side.
+
+    1. Divided room
+       Living (4 x 4.5 m) was measured as Living (2.4 x 4 m) and Den (2 x 4 m).
+
+    2. Resized room (structural)
+       The bearing wall between Kitchen and Dining may be affected: Dining is 0.06 m shorter in the side that runs up to it.
+       The bearing wall between Dining and Living may be affected: Dining is 0.06 m shorter in the side that runs up to it.
+       Dining (3.6 x 4 m) was measured as Dining (3.54 x 4 m).
+         Its 3.6 m side is 0.06 m shorter, and no moved wall explains that.
+
+    As approved
+       Hall (1.2 x 11.3 m) was measured as Hall (1.2 x 11.3 m).
+       Kitchen (3 x 4 m) was measured as Kitchen (3 x 4 m).
+       Pantry (1.5 x 2 m) was measured as Pantry (1.5 x 2 m).
+
+    """
+}
+
+test "one that opens into neither belongs to the room that it gives its planned size" {
+  row = "Kitchen 3 4, Dining 3.7 4, Living 2.4 4, Den 2 4"
+  expect with_row(row, "{planned_doors} Den-Hall") == """
+    2 departures from the approved plan, allowing 0.05 m on each side.
+
+    1. Divided room
+       Living (4 x 4.5 m) was measured as Living (2.4 x 4 m) and Den (2 x 4 m).
+
+    2. Resized room (structural)
+       The bearing wall between Kitchen and Dining may be affected: Dining is 0.1 m longer in the side that runs up to it.
+       The bearing wall between Dining and Living may be affected: Dining is 0.1 m longer in the side that runs up to it.
+       Dining (3.6 x 4 m) was measured as Dining (3.7 x 4 m).
+         Its 3.6 m side is 0.1 m longer, and no moved wall explains that.
+
+    As approved
+       Hall (1.2 x 11.3 m) was measured as Hall (1.2 x 11.3 m).
+       Kitchen (3 x 4 m) was measured as Kitchen (3 x 4 m).
+       Pantry (1.5 x 2 m) was measured as Pantry (1.5 x 2 m).
+
+    """
+}
+
+test "two divided rooms keep their own parts, though each other's would fit better" {
+  row = "Kitchen 1.8 4, Dining 2 4, Living 4.5 4, Larder 1.5 4, Nook 1.1 4"
+  expect with_row(row, "{planned_doors} Kitchen-Larder Dining-Nook") == """
+    1 departure from the approved plan, allowing 0.05 m on each side.
+
+    1. Moved wall and divided room (structural)
+       The bearing wall between Kitchen and Dining moved 0.3 to 0.35 m east.
+       Kitchen (3 x 4 m) was measured as Kitchen (1.8 x 4 m) and Larder (1.5 x 4 m).
+       Dining (3.6 x 4 m) was measured as Dining (2 x 4 m) and Nook (1.1 x 4 m).
+
+    As approved
+       Hall (1.2 x 11.3 m) was measured as Hall (1.2 x 11.3 m).
+       Living (4 x 4.5 m) was measured as Living (4 x 4.5 m).
+       Pantry (1.5 x 2 m) was measured as Pantry (1.5 x 2 m).
+
+    """
+}
+
+test "the size decides for a room that opens into both, and a door to just one outranks it" {
+  row = "Kitchen 3 4, Dining 3.54 4, Living 2.4 4, Den 2 4"
+  expect with_row(row, "{planned_doors} Den-Living Den-Dining").contains("(2.4 x 4 m) and Den (")
+  expect with_row(row, "{planned_doors} Den-Hall Den-Dining").contains("(3.54 x 4 m) and Den (")
+}
+
+test "a room that opens into one that has a part already is an addition, and not its neighbor's" {
+  row = "Kitchen 1.8 4, Dining 2 4, Living 4.5 4, Larder 1.1 4, Nook 1.5 4"
+  text = with_row(row, "{planned_doors} Kitchen-Larder Kitchen-Nook")
+  expect text.contains("permit\n   Nook (") and text.contains("(1.8 x 4 m) and Larder (")
+}
+
+test "a porch that would hide a moved wall isn't given to another room instead" {
+  row = "Kitchen 1.3 4, Dining 5.1 4, Living 3 4, Porch 1.6 4"
+  text = with_row(row, "{planned_doors} Living-Porch")
+  expect text.contains("permit\n   Porch (") and text.contains("Living moved 1.5 m east.")
+}
+
+test "a part that's pushed out by a room's own goes to the other room that it opens into" {
+  row = "Kitchen 1.6 4, Dining 3.5 4, Living 3.3 4, Larder 1.3 4, Den 1.2 4"
+  doors = planned_doors.replace("Kitchen-Dining", "")
+  text = with_row(row, "{doors} Kitchen-Larder Den-Kitchen Den-Dining")
+  expect text.contains("(1.6 x 4 m) and Larder (") and text.contains("(3.5 x 4 m) and Den (")
+}
+
+test "without labels, it's the parts that trade back, and not the rooms that they were cut from" {
+  row = "k 1.2 4, d 3 4, l 4.5 4, larder 0.8 4, nook 1.4 4"
+  text = with_row(row, "Hall-k Hall-d Hall-l k-d d-Pantry k-larder d-nook")
+  expect text.starts_with("1 departure") and text.contains("k (1.2 x 4 m) and larder (")
+}
