@@ -9,6 +9,7 @@ import ./joined_plan { DrawnId }
 import ./joins
 import ./layout { RoomId }
 import ./pairing { Pairing }
+import ./parts
 import ./site { Site }
 import ./sizing
 import ./walls
@@ -135,6 +136,9 @@ pub fn inspect(given: Site) -> Inspection {
   claim every planned, built in result.pairing.built {
     result.site.hides_no_addition(planned, built)
   }
+
+  // A room that could be a part of two rooms, and opens into just one, is never given to the other.
+  claim parts.follow_doors(result.site, result.pairing)
 
   // A room that's labeled with a planned room's name is that room or a part of it. They share a
   // finding, and there's no doubt about it.

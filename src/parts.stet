@@ -6,6 +6,26 @@ import ./pairing { Pairing }
 import ./site { Site }
 import ./walls
 
+// No part is without a door to the rest of its room, and yet has one to another room that it could
+// be a part of by size alone.
+pub spec fn follow_doors(site: Site, pairing: Pairing) -> Bool {
+  every part in 0..site.survey.rooms.size { follows_its_door(site, pairing, part) }
+}
+
+spec fn follows_its_door(site: Site, pairing: Pairing, part: RoomId) -> Bool {
+  own = divisions.home_of(pairing, part) else return true
+  if not site.is_unlabeled(part) or site.survey.layout.is_door(part, own.mate) { return true }
+
+  every mate, owner in pairing.planned_as {
+    if owner is some(planned)
+        and planned != own.planned
+        and site.survey.layout.is_door(part, mate) {
+      home = Home { planned, mate }
+      not home.could_take(site, part) or site.needs_walls(planned, home.with_part(part))
+    }
+  }
+}
+
 pub fn settle(site: Site, take pairing: Pairing) -> Pairing {
   proved require pairing.is_allowed(site)
   claim result.is_allowed(site)

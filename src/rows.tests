@@ -110,3 +110,72 @@ test "an addition of any width hides neither itself nor a moved wall, wherever i
   expect text.starts_with("3 departures") and text.contains("permit\n   New (")
   expect has_wall(text, rooms[0], rooms[1]) and not text.contains("no moved wall explains")
 }
+
+fn has_own_part(text: Str, room: Int) -> Bool {
+  text.lines().any(line => line.starts_with("   P{room} (") and line.contains(" X{room} ("))
+}
+
+fn Row.rooms(self) -> List<Int> { List.filled_by(@drawn.size, room => room) }
+
+// Leaves each of these rooms a few centimeters out of tolerance, all the same way, so that no wall
+// moved between two of them.
+fn Row.mismeasure(edit self, rooms: [Int]) {
+  way = if @rng.chance(0.5) { 1 } else { -1 }
+  for room in rooms { @widen(room, way * @rng.between(60, 90)) }
+}
+
+test "a part that opens only into its own room stays with it, and just the moved wall is reported" {
+  set_time_limit(120s)
+  var row = Row(u64(each(0..500)))
+  has_moved_wall = each(false, true)
+  moved = row.pick_run(2)
+  if has_moved_wall { row.move_wall(moved[0], moved[1]) }
+
+  rooms = row.rooms()
+  divided = row.rng.sample(rooms, row.rng.between(1, 3))
+  for room in divided {
+    row.divide(room, if row.rng.chance(0.5) { ["P{room}"] } else { ["P{room}", "Hall"] })
+  }
+
+  row.mismeasure(rooms.filter(room => not divided.has(room) and not moved.has(room)))
+  text = row.report()
+  for room in divided { expect has_own_part(text, room) }
+  expect has_wall(text, moved[0], moved[1]) == has_moved_wall
+  expect text.count("The wall between") == Int(has_moved_wall)
+}
+
+test "a part that opens into both neighbors, or neither, stays with the room that it fills" {
+  set_time_limit(120s)
+  var row = Row(u64(each(0..300)))
+  rooms = row.pick_run(2)
+  row.divide(rooms[0], each<List<Text>>(["Hall"], ["P{rooms[0]}", "P{rooms[1]}"]))
+  row.mismeasure(row.rooms().filter(room => room != rooms[0]))
+  text = row.report()
+  expect has_own_part(text, rooms[0]) and not text.contains("The wall between")
+}
+
+test "a part that opens into two rooms doesn't take the place of one that opens into just one" {
+  set_time_limit(120s)
+  (made, rooms) = divided_neighbors(u64(each(0..500)))
+  var row = made
+  text = row.report()
+  expect has_own_part(text, rooms[0]) and has_own_part(text, rooms[1])
+  expect has_wall(text, rooms[1], rooms[2]) and text.starts_with("2 departures")
+}
+
+test "however odd the parts and doors, no room is left divided without the walls that it needs" {
+  set_time_limit(120s)
+  var row = Row(u64(each(0..500)))
+  for room in 0..row.drawn.size { row.widen(room, 300 * row.rng.between(-5, 3)) }
+  for extra in 0..row.rng.between(1, 5) {
+    hosts = row.rng.sample(row.built.keys() + ["Hall"], row.rng.between(1, 2))
+    row.add_room("X{extra}", 300 * row.rng.between(2, 6), hosts)
+  }
+
+  result = inspect(row.site())
+  for finding in result.findings {
+    is_needy =
+      finding.planned.any(room => result.site.needs_walls(room, result.pairing.built[room]))
+    expect not is_needy or not finding.walls.is_empty()
+  }
+}
