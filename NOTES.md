@@ -1,7 +1,8 @@
 # Notes
 
 ## Open questions
-1. Should moved walls that explain every side also replace a report that only has resized rooms? For now they don't. Without the plan's names, any room that's 6 cm off could be said to have traded widths with its neighbor, which would invent a moved wall.
+1. Should a planned door count when a part opens into just one of two rooms? For now it does. If a part is entered from the hall, and has only its room's planned door to a changed neighbor, it's given to that neighbor. If the neighbor has a part of its own already, it's called an addition. Rule 14 requires both, though they can invent a moved wall or an addition that sizes alone wouldn't.
+2. Should moved walls that explain every side also replace a report that only has resized rooms? For now they don't. Without the plan's names, any room that's 6 cm off could be said to have traded widths with its neighbor, which would invent a moved wall.
 
 ## Rules that must always hold
 1. Every planned room and every measured room appears in exactly one finding.
@@ -17,6 +18,7 @@
 11. Every finding that affects a bearing wall is marked and names that wall, and no other finding about rooms is marked.
 12. Listing bearing walls never changes which rooms are paired, the number of departures or whether the house passes. A plan that lists none has no marks in its report.
 13. Without a plus label, a house that moved walls alone explain is never reported with a removed wall, within README.md's limit for many lookalike rooms.
+14. A room that could be a part of two rooms, and opens into just one, is never given to the other.
 
 ## Other rules
 - No permits are supplied, so any room that isn't in the approved plan is an addition without a permit, whatever its size. Work under a later permit has to be drawn into the plan.
@@ -29,6 +31,9 @@
 - A room whose changes amount to a quarter turn, as from 3.1 x 3.7 m to 3.7 x 3.1 m, has its planned size. Its neighbors are reported as resized.
 - Two rooms can be the parts of one if their sides along the partition agree within twice `side`, together they come closer to the plan than either does alone, and at most one side of the whole changed. The last two aren't needed if moved walls explain every side that changed, and the parts open onto each other or onto one room.
 - A room that gives up a part to a neighbor takes the likeliest addition as its part instead, if that leaves fewer sides unexplained or fits better.
+- A part opens into a planned room if it has a door to the measured room that it would share it with. A door to the part that it would replace doesn't count.
+- If two rooms could be the part of one, a room that opens into it and into no other that could take it goes first, and then one that gives it its planned size. On a tie, the part that sizes and doors favor stays.
+- A part that has a door to its room, or gives it its planned size, is only replaced if it can be a part elsewhere, or if the room that replaces it opens into this room and not the one that it was given to.
 - When a moved wall and an addition are weighed against a division, the rooms concerned are the divided room, those across its moved walls, and any that would lose the wall that explains them.
 - A wall that moved by less than a new partition's allowance can go unseen beside that divided room. The neighbor is then reported as resized.
 - If a room became three, at least one is reported as an addition.

@@ -105,6 +105,23 @@ fn joinings(site: Site, pairing: Pairing, part: RoomId) -> List<Reading> {
   })
 }
 
+// Makes this measured room a part at that home. It's none if that needs moved walls and has none.
+pub fn given_to(site: Site, pairing: Pairing, part: RoomId, home: Home) -> Reading? {
+  claim if result is some(trial)
+      and pairing.is_allowed(site)
+      and site.is_unlabeled(part)
+      and home.could_take(site, part) {
+    trial.pairing.is_allowed(site)
+  }
+
+  needs_walls = site.needs_walls(home.planned, home.with_part(part))
+  trials = with_part(site, pairing, part, home)
+    .filter(trial => not needs_walls or could_have_wall(site, trial, home.planned))
+    .map(trial => Reading(site, trial))
+    .filter(trial => trial.bears_out(site, home.planned))
+  likeliest(site, trials)
+}
+
 fn could_have_wall(site: Site, pairing: Pairing, room: RoomId) -> Bool {
   site.plan.adjacent(room).any(other => walls.could_have_moved(site, pairing, room, other))
 }

@@ -4,6 +4,7 @@ import ./joined_plan { JoinedPlan }
 import ./layout { RoomId }
 import ./lengths { Length }
 import ./pairing { Pairing }
+import ./parts
 import ./scoring
 import ./search { Attempt }
 import ./site { Join, Site }
@@ -14,6 +15,7 @@ import ./walls { Flank }
 // Returns the site with those rooms joined, and its pairing.
 pub fn join_and_pair(site: Site) -> (Site, Pairing) {
   claim result.0.is_same_house(site) and result.1.is_allowed(result.0)
+  claim parts.follow_doors(result.0, result.1)
   claim identical(result.0, site) or has_room_to_join(site)
 
   var joined = site

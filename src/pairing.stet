@@ -33,6 +33,10 @@ pub spec fn Pairing.is_allowed(self, site: Site) -> Bool {
   @covers(site) and every planned, built in @built { site.allows(planned, built) }
 }
 
+pub spec fn Pairing.is_undivided(self) -> Bool {
+  every built in @built { built is not :divided(_, _) }
+}
+
 pub fn Pairing.is_free(self, built: Built) -> Bool {
   not built.any(measured => @planned_as[measured] is not none)
 }

@@ -21,7 +21,7 @@ pub fn Distances.new(site: Site) -> Distances {
 }
 
 pub fn is_perfect(site: Site, pairing: Pairing) -> Bool {
-  claim if result and pairing.covers(site) { pairing.is_allowed(site) }
+  claim if result and pairing.covers(site) { pairing.is_allowed(site) and pairing.is_undivided() }
 
   for planned, built in pairing.built {
     :whole(measured) = built else return false
@@ -32,7 +32,7 @@ pub fn is_perfect(site: Site, pairing: Pairing) -> Bool {
 }
 
 pub fn find(site: Site) -> Pairing? {
-  claim if result is some(pairing) { pairing.is_allowed(site) }
+  claim if result is some(pairing) { pairing.is_allowed(site) and pairing.is_undivided() }
 
   if site.plan.rooms.size != site.survey.rooms.size { return none }
 

@@ -30,7 +30,7 @@ pub type Attempt {
 data Extension { attempt: Size, built: Built, join: Size?, score: Score }
 
 pub fn pair_rooms(site: Site) -> Pairing {
-  claim result.is_allowed(site)
+  claim result.is_allowed(site) and parts.follow_doors(site, result)
 
   // The beam can miss things, so no house is accused until it's sure that no perfect fit exists.
   cheapest = cheapest_found(site)
@@ -39,7 +39,7 @@ pub fn pair_rooms(site: Site) -> Pairing {
 }
 
 fn cheapest_found(site: Site) -> Pairing {
-  claim result.is_allowed(site)
+  claim result.is_allowed(site) and parts.follow_doors(site, result)
 
   // Moved walls only show once the rooms on both sides are paired, so they're weighed last.
   best = attempts(site, []).min_by(attempt => scoring.of_house(site, attempt.pairing))

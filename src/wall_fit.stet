@@ -39,9 +39,7 @@ pub fn keeps_layout(site: Site, pairing: Pairing) -> Bool {
 // That's `likely` if it will do, and otherwise the cheapest.
 pub fn find(site: Site, likely: Pairing) -> Pairing? {
   proved require likely.is_allowed(site)
-  claim if result is some(pairing) {
-    pairing.is_allowed(site) and every built in pairing.built { built is :whole(_) }
-  }
+  claim if result is some(pairing) { pairing.is_allowed(site) and pairing.is_undivided() }
 
   (drawn, found) = (site.plan.layout, site.survey.layout)
   if drawn.names.size != found.names.size or drawn.doors().size != found.doors().size {
