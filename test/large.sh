@@ -77,3 +77,35 @@ echo "{$common, \"wall_thickness\": 0, \"rooms\": [$drawn], \"doors\": [${drawn_
 echo "{$common, \"rooms\": [$found], \"doors\": [${found_doors#,}]}" > survey
 "$PROGRAM" plan survey tolerances > out
 grep -q '^No departures' out
+
+# 200 labeled rooms, in fours. The first is 6 cm off beside the second, which was divided. The third
+# lost 1.2 m to the fourth, and has a porch of about that width.
+drawn='{"name": "Hall", "x": 0, "y": 0, "width": 603, "length": 2}'
+found='{"name": "Hall", "length": 603, "width": 2}'
+found_doors=$drawn_doors
+for room in $(seq 200); do
+  extra=
+  case $((room % 4)) in
+    1) width=2.94 ;;
+    2) width=1.5 extra=1.4 ;;
+    3) width=1.8 extra=1.1 ;;
+    0) width=4.2 ;;
+  esac
+  drawn="$drawn, {\"name\": \"P$room\", \"x\": $((room * 3)), \"y\": 2, \"width\": 3, \"length\": 5}"
+  found="$found, {\"name\": \"P$room\", \"length\": 5, \"width\": $width}"
+  if [ -n "$extra" ]; then
+    found="$found, {\"name\": \"X$room\", \"length\": 5, \"width\": $extra}"
+    found_doors="$found_doors,[\"P$room\", \"X$room\"]"
+  fi
+  if [ "$extra" = 1.4 ]; then found_doors="$found_doors,[\"Hall\", \"X$room\"]"; fi
+done
+
+echo "{$common, \"wall_thickness\": 0, \"rooms\": [$drawn], \"doors\": [${drawn_doors#,}]}" > plan
+echo "{$common, \"rooms\": [$found], \"doors\": [${found_doors#,}]}" > survey
+code=0
+"$PROGRAM" plan survey tolerances > out || code=$?
+test "$code" = 1
+test "$(grep -c '^   P\([0-9]*\) (.*) was measured as P\1 (.*) and X\1 (1.4 ' out)" = 50
+test "$(grep -c "^   X[0-9]* (1.1 x 5 m) isn't in the plan" out)" = 50
+test "$(grep -c 'The wall between' out)" = 50
+test "$(grep -c 'moved 1.2 m west' out)" = 50
