@@ -87,15 +87,15 @@ fn reassigned(site: Site, pairing: Pairing, part: RoomId, may_hand_on: Bool) -> 
   if not divisions.could_leave(site, pairing, part) { return none }
 
   homes = other_homes(site, pairing, part)
-  must_leave = divisions.home_of(pairing, part) is some(own)
-    and not own.has_door(site, part)
+  own = divisions.home_of(pairing, part)
+  opens_elsewhere = own?.has_door(site, part) != true
     and homes.any(home => home.has_door(site, part) and could_join(site, pairing, part, home))
-  if may_hand_on and handed_on(site, pairing, part, homes, must_leave) is some(trial) {
+  if may_hand_on and handed_on(site, pairing, part, homes, opens_elsewhere) is some(trial) {
     return trial
   }
 
   // A part that can't go to the room that it opens into still can't stay in one that it doesn't.
-  if not must_leave { return none }
+  if own is none or not opens_elsewhere { return none }
   if not may_hand_on {
     return Reading(site, divisions.without_part(site, pairing, part))
   }
@@ -142,7 +142,7 @@ fn handed_on(
   pairing: Pairing,
   part: RoomId,
   homes: [Home],
-  must_leave: Bool,
+  needs_door: Bool,
 ) -> Reading? {
   proved require pairing.is_allowed(site) and site.is_unlabeled(part)
   proved require every home in homes { home.could_take(site, part) }
@@ -150,8 +150,12 @@ fn handed_on(
 
   rival = try (divisions.home_of(pairing, part) else weakest(site, pairing, part, homes))
   better = homes.filter(home => {
-    home.planned != rival.planned and bond(site, part, home) > bond(site, part, rival)
+    home.planned != rival.planned
+      and bond(site, part, home) > bond(site, part, rival)
+      and (home.has_door(site, part) or not needs_door)
   })
+
+  must_leave = needs_door and pairing.planned_as[part] is not none
 
   // A large building can have many homes with equal bonds, so the rival's neighbors go first.
   adjacent = site.plan.adjacent(rival.planned)
