@@ -2,7 +2,6 @@
 
 ## Open questions
 1. Should a planned door count when a part opens into just one of two rooms? For now it does. If a part is entered from the hall, and has only its room's planned door to a changed neighbor, it's given to that neighbor. If the neighbor has a part of its own already, it's called an addition. Rule 14 requires both, though they can invent a moved wall or an addition that sizes alone wouldn't.
-2. Should moved walls that explain every side also replace a report that only has resized rooms? For now they don't. Without the plan's names, any room that's 6 cm off could be said to have traded widths with its neighbor, which would invent a moved wall.
 
 ## Rules that must always hold
 1. Every planned room and every measured room appears in exactly one finding.
@@ -28,6 +27,7 @@
 - Moved walls that share a room are one finding. It also gives any change in those rooms that the walls don't explain.
 - A change in one side of a room is put down to only one of its two ends. If both ends moved, the rooms are reported as resized.
 - Where moved walls could explain the changes in more than one way, the way that leaves the fewest sides unexplained is preferred.
+- Moved walls that explain every side don't replace a report that only has resized rooms. Without the plan's names, any room that's 6 cm off could be said to have traded widths with its neighbor, which would invent a moved wall.
 - A room whose changes amount to a quarter turn, as from 3.1 x 3.7 m to 3.7 x 3.1 m, has its planned size. Its neighbors are reported as resized.
 - Two rooms can be the parts of one if their sides along the partition agree within twice `side`, together they come closer to the plan than either does alone, and at most one side of the whole changed. The last two aren't needed if moved walls explain every side that changed, and the parts open onto each other or onto one room.
 - A room that gives up a part to a neighbor takes the likeliest addition as its part instead, if that leaves fewer sides unexplained or fits better.
