@@ -6,13 +6,14 @@ import ./sketches { bungalow, pairs_of, site_of }
 
 const planned_doors = "Hall-Kitchen Hall-Dining Hall-Living Kitchen-Dining Dining-Pantry"
 
-// Takes the bungalow's rooms in a row, which have bearing walls between them, and any others. The
-// hall and the pantry are as planned.
-fn with_row(row: Str, doors: Str) -> Text {
-  site = site_of(bungalow(), "Hall 11.3 1.2, {row}, Pantry 2 1.5", doors)
+// The bungalow's rooms in a row have bearing walls between them.
+fn report_on(rooms: Str, doors: Str) -> Text {
   walls = bearing.read_walls(bungalow(), pairs_of("Kitchen-Dining Dining-Living"))
-  report.write(inspect(site), walls)
+  report.write(inspect(site_of(bungalow(), rooms, doors)), walls)
 }
+
+// Takes the rooms in that row, and any others. The hall and the pantry are as planned.
+fn with_row(row: Str, doors: Str) -> Text { report_on("Hall 11.3 1.2, {row}, Pantry 2 1.5", doors) }
 
 test "a room keeps its part when its neighbor's part would have fitted it too" {
   row = "Kitchen 1.8 4, Dining 3.3 4, Living 3.6 4, Larder 1.1 4, Den 1.1 4"
@@ -170,4 +171,124 @@ test "without labels, it's the parts that trade back, and not the rooms that the
   row = "k 1.2 4, d 3 4, l 4.5 4, larder 0.8 4, nook 1.4 4"
   text = with_row(row, "Hall-k Hall-d Hall-l k-d d-Pantry k-larder d-nook")
   expect text.starts_with("1 departure") and text.contains("k (1.2 x 4 m) and larder (")
+}
+
+// The plan's door between Kitchen and Dining isn't among these.
+const other_doors = "Hall-Kitchen Hall-Dining Hall-Living Dining-Pantry"
+
+test "the plan's door doesn't make an addition of the part that it now leads into" {
+  row = "Kitchen 1.8 4, Dining 2 4, Living 4.5 4, Larder 1.1 4, Den 1.5 4"
+  doors = "{other_doors} Kitchen-Larder Kitchen-Den {each("Hall-Den", "")}"
+  expect with_row(row, doors) == """
+    2 departures from the approved plan, allowing 0.05 m on each side.
+
+    1. Divided room
+       Kitchen (3 x 4 m) was measured as Kitchen (1.8 x 4 m) and Larder (1.1 x 4 m).
+
+    2. Divided room
+       Dining (3.6 x 4 m) was measured as Dining (2 x 4 m) and Den (1.5 x 4 m).
+
+    As approved
+       Hall (1.2 x 11.3 m) was measured as Hall (1.2 x 11.3 m).
+       Living (4 x 4.5 m) was measured as Living (4 x 4.5 m).
+       Pantry (1.5 x 2 m) was measured as Pantry (1.5 x 2 m).
+
+    """
+}
+
+test "nor does it without labels" {
+  rooms = "R1 11.3 1.2, R2 1.8 4, R3 1.1 4, R4 2 4, R5 1.5 4, R6 4.5 4, R7 2 1.5"
+  expect report_on(rooms, "R1-R2 R1-R4 R1-R6 R4-R7 R2-R3 R1-R5 R2-R5") == """
+    2 departures from the approved plan, allowing 0.05 m on each side.
+
+    1. Divided room
+       Kitchen (3 x 4 m) was measured as R2 (1.8 x 4 m) and R3 (1.1 x 4 m).
+
+    2. Divided room
+       Dining (3.6 x 4 m) was measured as R4 (2 x 4 m) and R5 (1.5 x 4 m).
+
+    As approved
+       Hall (1.2 x 11.3 m) was measured as R1 (1.2 x 11.3 m).
+       Living (4 x 4.5 m) was measured as R6 (4 x 4.5 m).
+       Pantry (1.5 x 2 m) was measured as R7 (1.5 x 2 m).
+
+    """
+}
+
+test "a part that has the plan's door and one to the hall doesn't reverse a moved wall" {
+  row = "Kitchen 2.6 4, Dining 2.4 4, Living 4.5 4, Den 1.5 4"
+  expect with_row(row, "{other_doors} Hall-Den Kitchen-Den") == """
+    1 departure from the approved plan, allowing 0.05 m on each side.
+
+    1. Moved wall and divided room (structural)
+       The bearing wall between Kitchen and Dining moved 0.3 to 0.4 m west.
+       Kitchen (3 x 4 m) was measured as Kitchen (2.6 x 4 m).
+       Dining (3.6 x 4 m) was measured as Dining (2.4 x 4 m) and Den (1.5 x 4 m).
+
+    As approved
+       Hall (1.2 x 11.3 m) was measured as Hall (1.2 x 11.3 m).
+       Living (4 x 4.5 m) was measured as Living (4 x 4.5 m).
+       Pantry (1.5 x 2 m) was measured as Pantry (1.5 x 2 m).
+
+    """
+}
+
+test "the plan's door doesn't give a part to a neighbor that's 6 cm off" {
+  row = "Kitchen 2.94 4, Dining 2 4, Living 4.5 4, Den 1.5 4"
+  expect with_row(row, "{other_doors} Hall-Den Kitchen-Den") == """
+    2 departures from the approved plan, allowing 0.05 m on each side.
+
+    1. Divided room
+       Dining (3.6 x 4 m) was measured as Dining (2 x 4 m) and Den (1.5 x 4 m).
+
+    2. Resized room (structural)
+       The bearing wall between Kitchen and Dining may be affected: Kitchen is 0.06 m shorter in the side that runs up to it.
+       Kitchen (3 x 4 m) was measured as Kitchen (2.94 x 4 m).
+         Its 3 m side is 0.06 m shorter, and no moved wall explains that.
+
+    As approved
+       Hall (1.2 x 11.3 m) was measured as Hall (1.2 x 11.3 m).
+       Living (4 x 4.5 m) was measured as Living (4 x 4.5 m).
+       Pantry (1.5 x 2 m) was measured as Pantry (1.5 x 2 m).
+
+    """
+}
+
+test "a part's only door still decides if size doesn't, though the plan's door is then missing" {
+  row = "Kitchen 2.6 4, Dining 2.4 4, Living 4.5 4, Den 1.5 4"
+  expect with_row(row, "{other_doors} Dining-Den") == """
+    2 departures from the approved plan, allowing 0.05 m on each side.
+
+    1. Moved wall and divided room (structural)
+       The bearing wall between Kitchen and Dining moved 0.3 to 0.4 m west.
+       Kitchen (3 x 4 m) was measured as Kitchen (2.6 x 4 m).
+       Dining (3.6 x 4 m) was measured as Dining (2.4 x 4 m) and Den (1.5 x 4 m).
+
+    2. Missing door
+       The plan's door between Kitchen and Dining wasn't found.
+
+    As approved
+       Hall (1.2 x 11.3 m) was measured as Hall (1.2 x 11.3 m).
+       Living (4 x 4.5 m) was measured as Living (4 x 4.5 m).
+       Pantry (1.5 x 2 m) was measured as Pantry (1.5 x 2 m).
+
+    """
+}
+
+test "a part's door outranks its size if the plan's door was found elsewhere" {
+  row = "Kitchen 2.94 4, Dining 2 4, Living 4.5 4, Den 1.5 4"
+  expect with_row(row, "{planned_doors} Hall-Den Kitchen-Den") == """
+    1 departure from the approved plan, allowing 0.05 m on each side.
+
+    1. Moved wall and divided room (structural)
+       The bearing wall between Kitchen and Dining moved 1.44 to 1.6 m east.
+       Kitchen (3 x 4 m) was measured as Kitchen (2.94 x 4 m) and Den (1.5 x 4 m).
+       Dining (3.6 x 4 m) was measured as Dining (2 x 4 m).
+
+    As approved
+       Hall (1.2 x 11.3 m) was measured as Hall (1.2 x 11.3 m).
+       Living (4 x 4.5 m) was measured as Living (4 x 4.5 m).
+       Pantry (1.5 x 2 m) was measured as Pantry (1.5 x 2 m).
+
+    """
 }
