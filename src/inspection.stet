@@ -137,7 +137,8 @@ pub fn inspect(given: Site) -> Inspection {
     result.site.hides_no_addition(planned, built)
   }
 
-  // A room that could be a part of two rooms, and opens into just one, is never given to the other.
+  // A room that could be a part of two rooms, and opens into just one, is never given to the other,
+  // unless that door may be the plan's own. Such a door never takes it from a room that it fills.
   claim parts.follow_doors(result.site, result.pairing)
 
   // A room that's labeled with a planned room's name is that room or a part of it. They share a

@@ -6,24 +6,81 @@ import ./pairing { Pairing }
 import ./site { Site }
 import ./walls
 
-// No part is without a door to the rest of its room, and yet has one to another room that it could
-// be a part of by size alone.
+// Each part is where its doors put it, unless they may be the plan's own.
 pub spec fn follow_doors(site: Site, pairing: Pairing) -> Bool {
-  every part in 0..site.survey.rooms.size { follows_its_door(site, pairing, part) }
+  every part in 0..site.survey.rooms.size { follows_doors(site, pairing, part) }
 }
 
-spec fn follows_its_door(site: Site, pairing: Pairing, part: RoomId) -> Bool {
+spec fn follows_doors(site: Site, pairing: Pairing, part: RoomId) -> Bool {
   own = divisions.home_of(pairing, part) else return true
-  if not site.is_unlabeled(part) or site.survey.layout.is_door(part, own.mate) { return true }
+  if not site.is_unlabeled(part) { return true }
 
   every mate, owner in pairing.planned_as {
-    if owner is some(planned)
-        and planned != own.planned
-        and site.survey.layout.is_door(part, mate) {
-      home = Home { planned, mate }
-      not home.could_take(site, part) or site.needs_walls(planned, home.with_part(part))
+    if owner is some(planned) and planned != own.planned {
+      other = Home { planned, mate }
+      if other.could_take(site, part) and not site.needs_walls(planned, other.with_part(part)) {
+        not is_past_its_door(site, pairing, part, own, other)
+          and not is_taken_by_planned_door(site, pairing, part, own, other)
+      }
     }
   }
+}
+
+// The part opens into the other room and not its own. That's only allowed if the door may be the
+// plan's, and size favors its own room, or favors neither and the part opens into a third.
+spec fn is_past_its_door(
+  site: Site,
+  pairing: Pairing,
+  part: RoomId,
+  own: Home,
+  other: Home,
+) -> Bool {
+  found = site.survey.layout
+  if found.is_door(part, own.mate) or not found.is_door(part, other.mate) { return false }
+
+  // The other room's own part can have such a door too, and then either may be the plan's.
+  may_be_planned = site.plan.layout.is_door(own.planned, other.planned)
+    and every room, owner in pairing.planned_as {
+      if owner == other.planned and found.is_door(room, own.mate) {
+        room != other.mate and not found.is_door(room, other.mate) and own.could_take(site, room)
+      }
+    }
+
+  has_third_room = any room, owner in pairing.planned_as {
+    found.is_door(part, room)
+      and owner is some(third)
+      and third != own.planned
+      and third != other.planned
+  }
+
+  (fills_own, fills_other) =
+    (has_planned_size(site, part, own), has_planned_size(site, part, other))
+  not (may_be_planned and if fills_own == fills_other { has_third_room } else { fills_own })
+}
+
+// The part would bring just the other room to its planned size, and no part of that room does. All
+// that ties it to its own is a door that may be the plan's.
+spec fn is_taken_by_planned_door(
+  site: Site,
+  pairing: Pairing,
+  part: RoomId,
+  own: Home,
+  other: Home,
+) -> Bool {
+  found = site.survey.layout
+  found.is_door(part, own.mate)
+    and site.plan.layout.is_door(own.planned, other.planned)
+    and has_planned_size(site, part, other)
+    and not has_planned_size(site, part, own)
+    and every room, owner in pairing.planned_as {
+      (if owner == other.planned {
+        not found.is_door(own.mate, room)
+          and (room == other.mate or not has_planned_size(site, room, other))
+      })
+        and if owner is some(planned) and room != own.mate and found.is_door(part, room) {
+          not Home { planned, mate: room }.could_take(site, part)
+        }
+    }
 }
 
 // Corrects one room at a time, until none needs it. A room is only handed on once from each owner,
@@ -40,7 +97,7 @@ pub fn settle(site: Site, take pairing: Pairing) -> Pairing {
   loop {
     var has_changed = false
     for part in 0..site.survey.rooms.size {
-      invariant has_changed or every done in 0..part { follows_its_door(site, best.pairing, done) }
+      invariant has_changed or every done in 0..part { follows_doors(site, best.pairing, done) }
 
       from = (RoomId(part), best.pairing.planned_as[part])
       best = corrected(site, best.pairing, part, not handed_on.has(from)) else continue
@@ -67,7 +124,7 @@ fn corrected(site: Site, pairing: Pairing, part: RoomId, may_hand_on: Bool) -> R
   proved require pairing.is_allowed(site)
   claim match result {
     some(trial) => trial.pairing.is_allowed(site)
-    none => follows_its_door(site, pairing, part)
+    none => follows_doors(site, pairing, part)
   }
 
   trial = try reassigned(site, pairing, part, may_hand_on)
@@ -81,7 +138,7 @@ fn reassigned(site: Site, pairing: Pairing, part: RoomId, may_hand_on: Bool) -> 
   proved require pairing.is_allowed(site)
   claim match result {
     some(trial) => trial.pairing.is_allowed(site)
-    none => follows_its_door(site, pairing, part)
+    none => follows_doors(site, pairing, part)
   }
 
   if not divisions.could_leave(site, pairing, part) { return none }

@@ -179,3 +179,80 @@ test "however odd the parts and doors, no room is left divided without the walls
     expect not is_needy or not finding.walls.is_empty()
   }
 }
+
+// The part X0, say, would bring this room to its planned size, with a partition of up to 0.15 m.
+fn Row.would_fill(self, part: Int, room: Int) -> Bool {
+  widths = ["X{part}", "P{room}"].map(name => @built.get(name) else panic("both were built"))
+  -200 <= widths.sum() - @drawn[room] <= 50
+}
+
+type Neighbor = mismeasured | divided | moved_away | divided_and_moved_away | shares_moved_wall
+
+// The plan has a door between the first two rooms. The first is divided, and its part now has the
+// only door between them, and perhaps one to the hall. The second room has changed too.
+fn behind_planned_door(seed: u64, neighbor: Neighbor, has_hall_door: Bool) -> (Row, List<Int>) {
+  var row = Row(seed)
+  rooms = row.pick_run(3)
+  (first, second) = (rooms[0], rooms[1])
+  across = if neighbor is :shares_moved_wall { first } else { rooms[2] }
+  match neighbor {
+    :mismeasured => row.mismeasure([second])
+    :divided => {}
+    else => if row.rng.chance(0.5) {
+      row.move_wall(second, across)
+    } else {
+      row.move_wall(across, second)
+    }
+  }
+
+  if neighbor is :divided | :divided_and_moved_away {
+    row.divide(second, if row.rng.chance(0.5) { ["P{second}"] } else { ["P{second}", "Hall"] })
+  }
+
+  row.doors += " P{first}-P{second}"
+  row.divide(first, if has_hall_door { ["P{second}", "Hall"] } else { ["P{second}"] })
+  (row, rooms)
+}
+
+test "a planned door never takes a part from the one room that it fills" {
+  set_time_limit(120s)
+  neighbor = each<Neighbor>(:mismeasured, :divided, :moved_away, :divided_and_moved_away)
+  (made, rooms) = behind_planned_door(u64(each(0..200)), neighbor, each(false, true))
+  var row = made
+  if row.would_fill(rooms[0], rooms[1]) { return }
+
+  text = row.report()
+  expect has_own_part(text, rooms[0]) and not has_wall(text, rooms[0], rooms[1])
+  expect not text.contains("Addition") and not text.contains(" door")
+}
+
+test "a part that fills neither room goes past the plan's door only if it opens into a third" {
+  set_time_limit(120s)
+  has_hall_door = each(false, true)
+  (made, rooms) = behind_planned_door(u64(each(0..300)), :shares_moved_wall, has_hall_door)
+  var row = made
+  if rooms[..2].any(room => row.would_fill(rooms[0], room)) { return }
+
+  text = row.report()
+  expect has_own_part(text, rooms[0]) == has_hall_door
+  expect text.starts_with("1 departure") == has_hall_door and has_wall(text, rooms[0], rooms[1])
+}
+
+test "a part that fills both rooms, and opens into a third, keeps the plan's door" {
+  set_time_limit(120s)
+  (made, rooms) = behind_planned_door(u64(each(0..500)), :divided, true)
+  var row = made
+  if not row.would_fill(rooms[0], rooms[1]) { return }
+
+  text = row.report()
+  expect text.starts_with("2 departures") and text.count("Divided room") == 2
+}
+
+test "a door that can't be the plan's own still keeps a part from the room that it fills" {
+  set_time_limit(120s)
+  (made, rooms) = behind_planned_door(u64(each(0..200)), :mismeasured, each(false, true))
+  var row = made
+  door = " P{rooms[0]}-P{rooms[1]}"
+  if each(false, true) { row.found_doors += door } else { row.doors = row.doors.trim_suffix(door) }
+  expect not has_own_part(row.report(), rooms[0])
+}
