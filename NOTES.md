@@ -1,7 +1,7 @@
 # Notes
 
 ## Open questions
-1. Should a planned door count when a part opens into just one of two rooms? For now it does. If a part is entered from the hall, and has only its room's planned door to a changed neighbor, it's given to that neighbor. If the neighbor has a part of its own already, it's called an addition. Rule 14 requires both, though they can invent a moved wall or an addition that sizes alone wouldn't.
+1. If a part fills a room from behind a door that may be the plan's own, should it go before a part that opens straight into that room and doesn't fill it? For now it does, since rule 15 says "never" and the other part's door may be the plan's own too. That's right if the other is a porch. But if the plan's door was walled up and both rooms were divided, a real part can be called an addition.
 
 ## Rules that must always hold
 1. Every planned room and every measured room appears in exactly one finding.
@@ -17,7 +17,8 @@
 11. Every finding that affects a bearing wall is marked and names that wall, and no other finding about rooms is marked.
 12. Listing bearing walls never changes which rooms are paired, the number of departures or whether the house passes. A plan that lists none has no marks in its report.
 13. Without a plus label, a house that moved walls alone explain is never reported with a removed wall, within README.md's limit for many lookalike rooms.
-14. A room that could be a part of two rooms, and opens into just one, is never given to the other.
+14. Outside README.md's exception for a door that may be the plan's own, a room that could be a part of two rooms, and opens into just one, is never given to the other.
+15. If a part brings just one of two rooms to its planned size, a door that may be the plan's own never takes it from that room.
 
 ## Other rules
 - No permits are supplied, so any room that isn't in the approved plan is an addition without a permit, whatever its size. Work under a later permit has to be drawn into the plan.
@@ -32,9 +33,12 @@
 - Two rooms can be the parts of one if their sides along the partition agree within twice `side`, together they come closer to the plan than either does alone, and at most one side of the whole changed. The last two aren't needed if moved walls explain every side that changed, and the parts open onto each other or onto one room.
 - A room that gives up a part to a neighbor takes the likeliest addition as its part instead, if that leaves fewer sides unexplained or fits better.
 - A part opens into a planned room if it has a door to the measured room that it would share it with. A door to the part that it would replace doesn't count.
-- If two rooms could be the part of one, a room that opens into it and into no other that could take it goes first, and then one that gives it its planned size. On a tie, the part that sizes and doors favor stays.
+- The survey has a door between two rooms if it joins any of their parts, apart from the door in question. Doors from one part into both parts of its neighbor count as one, if those open onto each other. If two parts each open only into the other's room, either door may be the plan's own, so long as size favors one of them.
+- A door that may be the plan's own counts as a door to the room that size favors, or to both rooms if size favors neither and the part opens into a third. Any part of a planned room can be that third room, but an addition can't. Size doesn't favor a room that another part fills already.
+- If two rooms could be the part of one, a room that opens into it and into no other that could take it goes first, then one that gives it its planned size, and then one whose door leads straight into it and into no other. On a tie, the part that sizes and doors favor stays.
 - A part that has a door to its room, or gives it its planned size, is only replaced if it can be a part elsewhere, or if the room that replaces it opens into this room and not the one that it was given to.
 - When a moved wall and an addition are weighed against a division, the rooms concerned are the divided room, those across its moved walls, and any that would lose the wall that explains them.
+- A part that fills its room from behind the plan's door isn't called an addition for a moved wall that needs another addition to be a neighbor's part.
 - A wall that moved by less than a new partition's allowance can go unseen beside that divided room. The neighbor is then reported as resized.
 - If a room became three, at least one is reported as an addition.
 - Joined rooms are one "Removed wall" finding, which comes before all other kinds. It lists the walls that they share, then any moved walls, then any other bearing walls that it affects, and then the rooms. The removed walls and the rooms are in the plan's order. Its title gains " and moved wall" and then " and divided room", as they apply.

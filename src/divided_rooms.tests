@@ -292,3 +292,63 @@ test "a part's door outranks its size if the plan's door was found elsewhere" {
 
     """
 }
+
+test "so it does if the plan's door leads into the neighbor's part" {
+  row = "Kitchen 1.8 4, Dining 2 4, Living 4.5 4, Larder 1.1 4, Den 1.5 4"
+  text = with_row(row, "{other_doors} Kitchen-Larder Larder-Dining Hall-Den Kitchen-Den")
+  expect text.contains("Kitchen (1.8 x 4 m) and Den (")
+}
+
+test "or if it joins two parts, though each would fill the other's room" {
+  row = "Kitchen 1.8 4, Dining 2 4, Living 4.5 4, Larder 1.5 4, Nook 1.1 4"
+  doors = each("Kitchen-Larder Dining-Nook", "Kitchen-Larder Hall-Nook", "Hall-Larder Dining-Nook")
+  text = with_row(row, "{other_doors} Larder-Nook {doors}")
+  expect text.starts_with("1 departure") and text.contains("(1.8 x 4 m) and Larder (")
+}
+
+test "the plan's door may lead into a part that opens into both of the neighbor's" {
+  row = "Kitchen 1.8 4, Dining 2 4, Living 4.5 4, Larder 1.1 4, Den 1.5 4"
+  text = with_row(row, "{other_doors} Kitchen-Larder Kitchen-Den Larder-Den")
+  expect text.starts_with("2 departures") and text.contains("(2 x 4 m) and Den (")
+}
+
+test "size comes first for two parts that each open into the other's room" {
+  row = "Kitchen 1.8 4, Dining 2 4, Living 4.5 4, Larder 1.1 4, Den 1.5 4"
+  text = with_row(row, "{other_doors} Dining-Larder Kitchen-Den")
+  expect text.starts_with("2 departures") and text.contains("(2 x 4 m) and Den (")
+}
+
+test "a part that has the plan's door keeps its room from a porch, wherever that opens" {
+  row = "Kitchen {each("2.94", "2")} 4, Dining 2 4, Living 4.5 4, Den 1.5 4, Porch 1.2 4"
+  text = with_row(row, "{other_doors} Hall-Den Kitchen-Den Porch-{each("Dining", "Hall")}")
+  expect text.contains("(2 x 4 m) and Den (")
+}
+
+test "a porch behind that part doesn't make an addition of it" {
+  row = "Kitchen 2.94 4, Dining 2 4, Living 4.5 4, Den 1.5 4, Porch 1.6 4"
+  text = with_row(row, "{other_doors} Hall-Den Kitchen-Den Den-Porch")
+  expect text.contains("permit\n   Porch (") and text.contains("(2 x 4 m) and Den (")
+}
+
+test "a room that another part fills doesn't take one that opens into its neighbor" {
+  row = "Kitchen 2 4, Dining 2 4, Living 4.5 4, Larder 1.5 4, Den 1.5 4"
+  text = with_row(row, "{other_doors} Kitchen-Larder Dining-Den")
+  expect text.contains("Kitchen (2 x 4 m) and Larder (") and text.contains("m) and Den (")
+}
+
+test "a part that fills both rooms stays with its own if it would be an addition in the other" {
+  row = "Kitchen 2.1 4, Dining 2.7 4, Living 5.4 4, Larder 0.8 4"
+  text = with_row(row, "{other_doors} Kitchen-Larder Hall-Larder")
+  expect text.contains("(2.1 x 4 m) and Larder (") and text.contains("Living moved 0.9 m west")
+}
+
+test "a door to a third room that could take the part still counts" {
+  row = "Kitchen 2.94 4, Dining 2 4, Living 2.2 4, Den 1.5 4"
+  expect not with_row(row, "{other_doors} Kitchen-Den Living-Den").contains("(2 x 4 m) and Den (")
+}
+
+test "a part that's moved out of a third room's way still ends up with the plan's door" {
+  row = "Kitchen 2.4 4, Dining 3.3 4, Living 3.6 4, Den 0.8 4, Nook 0.8 4"
+  text = with_row(row, "{other_doors} Hall-Den Kitchen-Den Hall-Nook")
+  expect text.starts_with("2 departures") and text.contains("(3.3 x 4 m) and Den (")
+}

@@ -53,11 +53,14 @@ fn Reading.baseless_divisions(self, site: Site) -> Int {
   site.plan.layout.rooms().count(room => not @bears_out(site, room))
 }
 
+// Moved walls explain any sides of this room that changed.
+pub fn Reading.explains(self, site: Site, room: RoomId) -> Bool {
+  overlay = walls.overlay_of(site, @pairing, @moved, room) else return true
+  walls.unexplained_axes(site, @moved, Flank { room, overlay }).is_empty()
+}
+
 pub fn Reading.unexplained_rooms(self, site: Site) -> List<RoomId> {
-  site.plan.layout.rooms().filter(room => {
-    overlay = walls.overlay_of(site, @pairing, @moved, room) else return false
-    not walls.unexplained_axes(site, @moved, Flank { room, overlay }).is_empty()
-  })
+  site.plan.layout.rooms().filter(room => not @explains(site, room))
 }
 
 // Every room whose division needs moved walls has them.

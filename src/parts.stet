@@ -1,6 +1,7 @@
 // Settles whose part a room is, or that it's an addition. The search only weighs doors and moved
 // walls against everything else, and these rules outrank its costs.
 import ./divisions { Home, Reading }
+import ./doorways { could_join, entered_homes, follows_doors, has_planned_size }
 import ./layout { RoomId }
 import ./pairing { Pairing }
 import ./site { Site }
@@ -9,78 +10,6 @@ import ./walls
 // Each part is where its doors put it, unless they may be the plan's own.
 pub spec fn follow_doors(site: Site, pairing: Pairing) -> Bool {
   every part in 0..site.survey.rooms.size { follows_doors(site, pairing, part) }
-}
-
-spec fn follows_doors(site: Site, pairing: Pairing, part: RoomId) -> Bool {
-  own = divisions.home_of(pairing, part) else return true
-  if not site.is_unlabeled(part) { return true }
-
-  every mate, owner in pairing.planned_as {
-    if owner is some(planned) and planned != own.planned {
-      other = Home { planned, mate }
-      if other.could_take(site, part) and not site.needs_walls(planned, other.with_part(part)) {
-        not is_past_its_door(site, pairing, part, own, other)
-          and not is_taken_by_planned_door(site, pairing, part, own, other)
-      }
-    }
-  }
-}
-
-// The part opens into the other room and not its own. That's only allowed if the door may be the
-// plan's, and size favors its own room, or favors neither and the part opens into a third.
-spec fn is_past_its_door(
-  site: Site,
-  pairing: Pairing,
-  part: RoomId,
-  own: Home,
-  other: Home,
-) -> Bool {
-  found = site.survey.layout
-  if found.is_door(part, own.mate) or not found.is_door(part, other.mate) { return false }
-
-  // The other room's own part can have such a door too, and then either may be the plan's.
-  may_be_planned = site.plan.layout.is_door(own.planned, other.planned)
-    and every room, owner in pairing.planned_as {
-      if owner == other.planned and found.is_door(room, own.mate) {
-        room != other.mate and not found.is_door(room, other.mate) and own.could_take(site, room)
-      }
-    }
-
-  has_third_room = any room, owner in pairing.planned_as {
-    found.is_door(part, room)
-      and owner is some(third)
-      and third != own.planned
-      and third != other.planned
-  }
-
-  (fills_own, fills_other) =
-    (has_planned_size(site, part, own), has_planned_size(site, part, other))
-  not (may_be_planned and if fills_own == fills_other { has_third_room } else { fills_own })
-}
-
-// The part would bring just the other room to its planned size, and no part of that room does. All
-// that ties it to its own is a door that may be the plan's.
-spec fn is_taken_by_planned_door(
-  site: Site,
-  pairing: Pairing,
-  part: RoomId,
-  own: Home,
-  other: Home,
-) -> Bool {
-  found = site.survey.layout
-  found.is_door(part, own.mate)
-    and site.plan.layout.is_door(own.planned, other.planned)
-    and has_planned_size(site, part, other)
-    and not has_planned_size(site, part, own)
-    and every room, owner in pairing.planned_as {
-      (if owner == other.planned {
-        not found.is_door(own.mate, room)
-          and (room == other.mate or not has_planned_size(site, room, other))
-      })
-        and if owner is some(planned) and room != own.mate and found.is_door(part, room) {
-          not Home { planned, mate: room }.could_take(site, part)
-        }
-    }
 }
 
 // Corrects one room at a time, until none needs it. A room is only handed on once from each owner,
@@ -106,6 +35,19 @@ pub fn settle(site: Site, take pairing: Pairing) -> Pairing {
     }
 
     // Moved walls can't be judged until every part is in its own room.
+    if has_changed { continue }
+
+    for part in 0..site.survey.rooms.size {
+      invariant has_changed or follow_doors(site, best.pairing)
+
+      from = (RoomId(part), best.pairing.planned_as[part])
+      if handed_on.has(from) { continue }
+
+      best = across_door(site, best, part) else continue
+      handed_on.add(from)
+      has_changed = true
+    }
+
     if has_changed { continue }
 
     for planned in 0..site.plan.rooms.size {
@@ -145,9 +87,19 @@ fn reassigned(site: Site, pairing: Pairing, part: RoomId, may_hand_on: Bool) -> 
 
   homes = other_homes(site, pairing, part)
   own = divisions.home_of(pairing, part)
-  opens_elsewhere = own?.has_door(site, part) != true
-    and homes.any(home => home.has_door(site, part) and could_join(site, pairing, part, home))
-  if may_hand_on and handed_on(site, pairing, part, homes, opens_elsewhere) is some(trial) {
+
+  // Moved walls are slow to find, and whatever they showed, this part would have no better home.
+  if own is some(home)
+      and doorways.all_give_way(site, pairing, part, home)
+      and not homes.any(other => doorways.size_favors(site, part, other, home)) {
+    return none
+  }
+
+  entered = entered_homes(site, pairing, part)
+  opens_elsewhere = not (own is some(home) and entered.has(home))
+    and entered.any(home => could_join(site, pairing, part, home))
+  if may_hand_on
+      and handed_on(site, pairing, part, homes, entered, opens_elsewhere) is some(trial) {
     return trial
   }
 
@@ -178,19 +130,9 @@ fn other_homes(site: Site, pairing: Pairing, part: RoomId) -> List<Home> {
   })
 }
 
-// Any moved walls that it would take to be a part here are there.
-fn could_join(site: Site, pairing: Pairing, part: RoomId, home: Home) -> Bool {
-  not site.needs_walls(home.planned, home.with_part(part))
-    or divisions.given_to(site, pairing, part, home) is not none
-}
-
 // How strongly a room is tied to a home. A door counts for more than giving it its planned size.
-fn bond(site: Site, part: RoomId, home: Home) -> Int {
-  2 * Int(home.has_door(site, part)) + Int(has_planned_size(site, part, home))
-}
-
-fn has_planned_size(site: Site, part: RoomId, home: Home) -> Bool {
-  site.simplest_overlay(home.planned, home.with_part(part))?.changed_sides(site.tolerances) == 0
+fn bond(site: Site, part: RoomId, entered: [Home], home: Home) -> Int {
+  2 * Int(entered.has(home)) + Int(has_planned_size(site, part, home))
 }
 
 // Gives a room to the home that it has the strongest bond with, of those that will have it.
@@ -199,24 +141,33 @@ fn handed_on(
   pairing: Pairing,
   part: RoomId,
   homes: [Home],
+  entered: [Home],
   needs_door: Bool,
 ) -> Reading? {
   proved require pairing.is_allowed(site) and site.is_unlabeled(part)
   proved require every home in homes { home.could_take(site, part) }
   claim if result is some(trial) { trial.pairing.is_allowed(site) }
 
-  rival = try (divisions.home_of(pairing, part) else weakest(site, pairing, part, homes))
+  rival = try (divisions.home_of(pairing, part) else weakest(site, pairing, part, homes, entered))
+
+  // Of the rooms on both sides of a door that may be the plan's, the likelier one gets it.
+  has_choice = entered.any(home => not home.has_door(site, part))
   better = homes.filter(home => {
+    if has_choice and pairing.planned_as[part] is none { return entered.has(home) }
+
     home.planned != rival.planned
-      and bond(site, part, home) > bond(site, part, rival)
-      and (home.has_door(site, part) or not needs_door)
+      and bond(site, part, entered, home) > bond(site, part, entered, rival)
+      and (entered.has(home) or not needs_door)
   })
 
   must_leave = needs_door and pairing.planned_as[part] is not none
 
   // A large building can have many homes with equal bonds, so the rival's neighbors go first.
   adjacent = site.plan.adjacent(rival.planned)
-  ranks = better.map(home => (-bond(site, part, home), not adjacent.has(home.planned)))
+  ranks = better.map(home => {
+    (-bond(site, part, entered, home), not has_choice and not adjacent.has(home.planned))
+  })
+
   for rank in Set.of(ranks).keys().sorted() {
     var trials = List<Reading>()
     for index, home in better {
@@ -232,11 +183,11 @@ fn handed_on(
 }
 
 // Bonds only choose between two homes, so an addition needs one to turn down.
-fn weakest(site: Site, pairing: Pairing, part: RoomId, homes: [Home]) -> Home? {
-  if homes.all(home => bond(site, part, home) == 0) { return none }
+fn weakest(site: Site, pairing: Pairing, part: RoomId, homes: [Home], entered: [Home]) -> Home? {
+  if homes.all(home => bond(site, part, entered, home) == 0) { return none }
 
   homes
-    .sorted_by(home => bond(site, part, home))
+    .sorted_by(home => bond(site, part, entered, home))
     .first_where(home => could_join(site, pairing, part, home))
 }
 
@@ -259,18 +210,21 @@ fn moved_in(site: Site, pairing: Pairing, part: RoomId, home: Home, must_leave: 
   pushed_out = holder else return trial
   if trial.pairing.planned_as[pushed_out] is not none { return trial }
   if rehoused(site, trial.pairing, pushed_out) is some(after) { return after }
-  if must_leave or bond(site, pushed_out, home) == 0 { trial } else { none }
+
+  entered = entered_homes(site, pairing, pushed_out)
+  if must_leave or bond(site, pushed_out, entered, home) == 0 { trial } else { none }
 }
 
-// Of two rooms that could be a home's part, one that opens into it and into no other home goes
-// first, and then one that gives it its planned size.
-fn hold(site: Site, pairing: Pairing, part: RoomId, home: Home) -> (Bool, Bool) {
-  opens_elsewhere = site.survey.layout.neighbors[part].any(mate => {
-    planned = pairing.planned_as[mate] else return false
-    planned != home.planned and Home { planned, mate }.could_take(site, part)
-  })
-
-  (home.has_door(site, part) and not opens_elsewhere, has_planned_size(site, part, home))
+// Of two rooms that could be a home's part, one that counts as opening into it and into no other
+// home goes first, then one that gives it its planned size, and then one whose own door is to it.
+fn hold(site: Site, pairing: Pairing, part: RoomId, home: Home) -> (Bool, Bool, Bool) {
+  entered = entered_homes(site, pairing, part)
+  others = entered.filter(other => other.planned != home.planned)
+  (
+    entered.has(home) and others.is_empty(),
+    has_planned_size(site, part, home),
+    home.has_door(site, part) and not others.any(other => other.has_door(site, part)),
+  )
 }
 
 // Gives a room that was pushed out to an undivided room that it has a bond with.
@@ -280,14 +234,46 @@ fn rehoused(site: Site, pairing: Pairing, part: RoomId) -> Reading? {
 
   if not site.is_unlabeled(part) { return none }
 
-  homes = other_homes(site, pairing, part)
-    .filter(home => pairing.built[home.planned] is :whole(_) and bond(site, part, home) > 0)
-  for home in homes.sorted_by(home => -bond(site, part, home)) {
+  entered = entered_homes(site, pairing, part)
+  homes = other_homes(site, pairing, part).filter(
+    home => pairing.built[home.planned] is :whole(_) and bond(site, part, entered, home) > 0
+  )
+  for home in homes.sorted_by(home => -bond(site, part, entered, home)) {
     trial = divisions.given_to(site, pairing, part, home) else continue
     if as_addition(site, trial, part) is none { return trial }
   }
 
   none
+}
+
+// Where neither size nor its door settles whose part a room is, gives it to the room on the other
+// side of that door if less has then changed.
+fn across_door(site: Site, reading: Reading, part: RoomId) -> Reading? {
+  proved require reading.pairing.is_allowed(site)
+  claim if result is some(trial) { trial.pairing.is_allowed(site) }
+
+  pairing = reading.pairing
+  own = try divisions.home_of(pairing, part)
+  if not site.is_unlabeled(part) { return none }
+
+  // A part that keeps the plan's door, in a room that's explained, can't do better.
+  if not own.has_door(site, part) and reading.explains(site, own.planned) { return none }
+
+  entered = entered_homes(site, pairing, part)
+  if entered.all(home => home.has_door(site, part)) { return none }
+
+  var trials: List<Reading> = [copy reading]
+  for home in other_homes(site, pairing, part) {
+    invariant every trial in trials { trial.pairing.is_allowed(site) }
+
+    if bond(site, part, entered, home) == bond(site, part, entered, own)
+        and moved_in(site, pairing, part, home, false) is some(trial) {
+      trials.push(trial)
+    }
+  }
+
+  trial = try divisions.likeliest(site, trials)
+  if trial.pairing == pairing { none } else { trial }
 }
 
 // Makes one of a divided room's parts an addition, if moved walls call for that, or if the division
@@ -326,7 +312,8 @@ fn as_addition(site: Site, divided: Reading, part: RoomId) -> Reading? {
     // The neighbor's own part may have been called an addition for want of this very wall.
     if alone.built[neighbor] is :whole(mate) {
       home = Home { planned: neighbor, mate }
-      if divisions.spare_for(site, divided.pairing, home) is some(spare) {
+      if divisions.spare_for(site, divided.pairing, home) is some(spare)
+          and not fills_past_its_door(site, divided.pairing, part) {
         trials.push(alone.rebuilt(neighbor, home.with_part(spare)))
       }
     }
@@ -340,6 +327,15 @@ fn as_addition(site: Site, divided: Reading, part: RoomId) -> Reading? {
   }
 
   none
+}
+
+// The part gives its room its planned size, and has the plan's door from another. That door mustn't
+// cost it its place by bringing some addition behind it within the other room's reach.
+fn fills_past_its_door(site: Site, pairing: Pairing, part: RoomId) -> Bool {
+  own = divisions.home_of(pairing, part) else return false
+  not own.has_door(site, part)
+    and has_planned_size(site, part, own)
+    and entered_homes(site, pairing, part).has(own)
 }
 
 // This room has a moved wall, and nothing is left unexplained in it or across those walls. Some

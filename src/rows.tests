@@ -219,7 +219,10 @@ test "a planned door never takes a part from the one room that it fills" {
   neighbor = each<Neighbor>(:mismeasured, :divided, :moved_away, :divided_and_moved_away)
   (made, rooms) = behind_planned_door(u64(each(0..200)), neighbor, each(false, true))
   var row = made
-  if row.would_fill(rooms[0], rooms[1]) { return }
+  if rooms[1..].any(room => row.would_fill(rooms[0], room)) { return }
+
+  // If the neighbor's own part would fill the room too, either could have the plan's door.
+  if row.built.has("X{rooms[1]}") and row.would_fill(rooms[1], rooms[0]) { return }
 
   text = row.report()
   expect has_own_part(text, rooms[0]) and not has_wall(text, rooms[0], rooms[1])
