@@ -169,10 +169,16 @@ data Misfit { unexplained_sides: Int, changed_sides: Int, fewer_walls: Int, disa
 Misfit is Ordered
 
 fn misfit(site: Site, pairing: Pairing, moved: [MovedWall]) -> Misfit {
+  var walls_of = List.filled(pairing.built.size, List<MovedWall>())
+  for wall in moved {
+    walls_of[wall.before.room].push(wall)
+    walls_of[wall.after.room].push(wall)
+  }
+
   var unexplained_sides = 0, changed_sides = 0
-  for room in 0..pairing.built.size {
-    overlay = overlay_of(site, pairing, moved, room) else continue
-    unexplained_sides += unexplained_axes(site, moved, Flank { room, overlay }).size
+  for room, own_walls in walls_of {
+    overlay = overlay_of(site, pairing, own_walls, room) else continue
+    unexplained_sides += unexplained_axes(site, own_walls, Flank { room, overlay }).size
     changed_sides += overlay.changed_sides(site.tolerances)
   }
 
