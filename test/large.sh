@@ -109,3 +109,29 @@ test "$(grep -c '^   P\([0-9]*\) (.*) was measured as P\1 (.*) and X\1 (1.4 ' ou
 test "$(grep -c "^   X[0-9]* (1.1 x 5 m) isn't in the plan" out)" = 50
 test "$(grep -c 'The wall between' out)" = 50
 test "$(grep -c 'moved 1.2 m west' out)" = 50
+
+# 200 labeled rooms, in pairs with a door between them. The second of each pair was divided, and its
+# part has that door. The first is 6 cm off, or else the wall between them moved.
+found='{"name": "Hall", "length": 603, "width": 2}'
+found_doors=$drawn_doors
+for room in $(seq 2 2 200); do
+  first=$((room - 1))
+  case $((room % 4)) in
+    0) beside=2.94 width=1.8 ;;
+    2) beside=2.6 width=2.2 ;;
+  esac
+  found="$found, {\"name\": \"P$first\", \"length\": 5, \"width\": $beside}"
+  found="$found, {\"name\": \"P$room\", \"length\": 5, \"width\": $width}"
+  found="$found, {\"name\": \"X$room\", \"length\": 5, \"width\": 1.1}"
+  drawn_doors="$drawn_doors,[\"P$first\", \"P$room\"]"
+  found_doors="$found_doors,[\"P$first\", \"X$room\"],[\"Hall\", \"X$room\"]"
+done
+
+echo "{$common, \"wall_thickness\": 0, \"rooms\": [$drawn], \"doors\": [${drawn_doors#,}]}" > plan
+echo "{$common, \"rooms\": [$found], \"doors\": [${found_doors#,}]}" > survey
+code=0
+"$PROGRAM" plan survey tolerances > out || code=$?
+test "$code" = 1
+grep -q '^150 departures from' out
+test "$(grep -c '^   P\([0-9]*\) (.*) was measured as P\1 (.*) and X\1 (1.1 ' out)" = 100
+test "$(grep -c 'moved 0.3 to 0.4 m west' out)" = 50
