@@ -35,8 +35,6 @@ proof fn excused_doors_are_followed(site: Site, pairing: Pairing, part: RoomId, 
     follows_doors(site, pairing, part)
   }
 
-  own = divisions.home_of(pairing, part) else return
-  prove is_home(pairing, own) and direct.has(own) == site.survey.layout.is_door(part, own.mate)
   prove every mate, owner in pairing.planned_as {
     if owner is some(planned)
         and site.survey.layout.is_door(part, mate)
