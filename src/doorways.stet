@@ -7,8 +7,9 @@ import ./layout { RoomId }
 import ./pairing { Pairing }
 import ./site { Site }
 
-// Of the rooms that it could be a part of by size alone, a part is only past one that it opens into
-// if it may be, and is only short of one where it must be if it opens into a third of them.
+// This covers each other room that could take a part by size alone. If the part opens into that
+// room and not its own, it may pass that door. If it opens into just its own, nothing says
+// that it must pass to the other.
 pub spec fn follows_doors(site: Site, pairing: Pairing, part: RoomId) -> Bool {
   opaque
   own = divisions.home_of(pairing, part) else return true
@@ -105,7 +106,7 @@ fn homes_with_door(site: Site, pairing: Pairing, part: RoomId) -> List<Home> {
   })
 }
 
-// None of a part's doors keeps it from its own home, which it has no door to.
+// A part has no door to its own home, and none of the doors that it has keeps it from there.
 pub fn all_give_way(site: Site, pairing: Pairing, part: RoomId, own: Home) -> Bool {
   proved require pairing.covers(site) and divisions.home_of(pairing, part) == own
   claim if result { follows_doors(site, pairing, part) }
