@@ -1,29 +1,12 @@
 // What the report says of changes at bearing walls.
 import ./bearing
-import ./inspection { inspect }
-import ./plan { Plan }
-import ./report
-import ./sketches { bungalow, pairs_of, plan_of, site_of }
+import ./sketches { bungalow, bungalow_doors, plan_of, report_on, with_row }
 
-fn report_on(approved: Plan, walls: Str, rooms: Str, doors: Str) -> Text {
-  site = site_of(approved, rooms, doors)
-  report.write(inspect(site), bearing.read_walls(approved, pairs_of(walls)))
-}
-
-const planned_doors = "Hall-Kitchen Hall-Dining Hall-Living Kitchen-Dining Dining-Pantry"
 const joined_doors = "Hall-Kitchen_+_Dining Hall-Living Kitchen_+_Dining-Pantry"
 
-// Takes the sizes of the bungalow's three rooms in a row. The hall and the pantry are as planned.
-fn with_row(walls: Str, row: Str, doors: Str = planned_doors) -> Text {
-  report_on(bungalow(), walls, "Hall 11.3 1.2, {row}, Pantry 2 1.5", doors)
-}
-
 test "a removed and a moved bearing wall are both named, under one mark" {
-  expect with_row(
-    "Kitchen-Dining Living-Dining",
-    "Kitchen_+_Dining 7.1 4, Living 4.1 4",
-    joined_doors,
-  ) == """
+  row = "Kitchen_+_Dining 7.1 4, Living 4.1 4"
+  expect with_row(row, joined_doors, bearing_walls: "Kitchen-Dining Living-Dining") == """
     1 departure from the approved plan, allowing 0.05 m on each side.
 
     1. Removed wall and moved wall (structural)
@@ -41,7 +24,7 @@ test "a removed and a moved bearing wall are both named, under one mark" {
 
 test "a bearing wall that's listed twice has one line, and one along the change has none" {
   walls = "_living-DINING Dining-Living Hall-Dining"
-  expect with_row(walls, "Kitchen 3 4, Dining 4 3.3, Living 4.8 4") == """
+  expect with_row("Kitchen 3 4, Dining 4 3.3, Living 4.8 4", bearing_walls: walls) == """
     1 departure from the approved plan, allowing 0.05 m on each side.
 
     1. Moved wall (structural)
@@ -59,7 +42,7 @@ test "a bearing wall that's listed twice has one line, and one along the change 
 
 test "of the stretches of a long wall that moved, only the listed one is a bearing wall" {
   rooms = "Hall 11.3 1.5, Kitchen_+_Dining 6.7 3.7, Living 4.5 3.7, Pantry 2 1.5"
-  expect report_on(bungalow(), "Hall-Dining", rooms, joined_doors) == """
+  expect report_on(bungalow(), rooms, joined_doors, bearing_walls: "Hall-Dining") == """
     1 departure from the approved plan, allowing 0.05 m on each side.
 
     1. Removed wall and moved wall (structural)
@@ -79,7 +62,8 @@ test "of the stretches of a long wall that moved, only the listed one is a beari
 
 test "a removed bearing wall is named in the plan's order, even if it's found by size" {
   drawn = plan_of("East 3 0 4 5, West 0 0 3 5", "")
-  expect report_on(drawn, "West-East", "{each("West+East", "Open")} 7 5", "").contains("""
+  walls = "West-East"
+  expect report_on(drawn, "{each("West+East", "Open")} 7 5", "", bearing_walls: walls).contains("""
     1. Removed wall (structural)
        The bearing wall between East and West was removed.
        East (
@@ -88,12 +72,13 @@ test "a removed bearing wall is named in the plan's order, even if it's found by
 
 test "removing another wall of a room beside a bearing wall isn't structural" {
   row = "Kitchen_+_Dining 6.7 4, Living 4.5 4"
-  expect with_row("Dining-Living Hall-Kitchen", row, joined_doors)
-    == with_row("", row, joined_doors)
+  expect with_row(row, joined_doors, bearing_walls: "Dining-Living Hall-Kitchen")
+    == with_row(row, joined_doors, bearing_walls: "")
 }
 
 test "a house that's within tolerance at a bearing wall passes" {
-  expect with_row("Dining-Living", "Kitchen 3 4, Dining 3.65 4, Living 4.45 4") == """
+  row = "Kitchen 3 4, Dining 3.65 4, Living 4.45 4"
+  expect with_row(row, bearing_walls: "Dining-Living") == """
     No departures from the approved plan, allowing 0.05 m on each side.
 
     As approved
@@ -107,10 +92,12 @@ test "a house that's within tolerance at a bearing wall passes" {
 }
 
 test "the bungalow's kitchen and living room can't have a bearing wall" {
-  expect with_row(
-    "Kitchen-Living",
-    "Kitchen 3 4, Dining 3.6 4, Living 4.5 4",
-  ) fails bearing.NoSharedWall { first: "Kitchen", second: "Living" }
+  row = "Kitchen 3 4, Dining 3.6 4, Living 4.5 4"
+  walls = "Kitchen-Living"
+  expect with_row(row, bearing_walls: walls) fails bearing.NoSharedWall {
+    first: "Kitchen",
+    second: "Living",
+  }
 }
 
 // The titles of the marked departures, and all the lines about bearing walls.
@@ -120,7 +107,8 @@ fn marks(text: Str) -> Text {
 }
 
 test "a room that's resized up to a bearing wall is marked, and keeps its own lines" {
-  expect with_row("Dining-Living Hall-Living", "Kitchen 3 4, Dining 3.6 4, Living 5 4").contains("""
+  row = "Kitchen 3 4, Dining 3.6 4, Living 5 4"
+  expect with_row(row, bearing_walls: "Dining-Living Hall-Living").contains("""
     1. Resized room (structural)
        The bearing wall between Dining and Living may be affected: Living is 0.5 m longer in the side that runs up to it.
        Living (4 x 4.5 m) was measured as Living (4 x 5 m).
@@ -132,7 +120,7 @@ test "a room that's resized up to a bearing wall is marked, and keeps its own li
 
 test "a resized room affects the bearing walls at both ends, and each finding has its own line" {
   walls = "Dining-Living Kitchen-Dining Dining-Pantry"
-  expect marks(with_row(walls, "Kitchen 3 4, Dining 3.549 4, Living 5 4")) == """
+  expect marks(with_row("Kitchen 3 4, Dining 3.549 4, Living 5 4", bearing_walls: walls)) == """
     1. Resized room (structural)
     The bearing wall between Dining and Living may be affected: Dining is 0.051 m shorter in the side that runs up to it.
     The bearing wall between Kitchen and Dining may be affected: Dining is 0.051 m shorter in the side that runs up to it.
@@ -142,7 +130,8 @@ test "a resized room affects the bearing walls at both ends, and each finding ha
 }
 
 test "a moved wall at a room's other end explains its change" {
-  expect with_row("Dining-Living", "Kitchen 2.7 4, Dining 3.9 4, Living 4.5 4") == """
+  row = "Kitchen 2.7 4, Dining 3.9 4, Living 4.5 4"
+  expect with_row(row, bearing_walls: "Dining-Living") == """
     1 departure from the approved plan, allowing 0.05 m on each side.
 
     1. Moved wall
@@ -156,12 +145,13 @@ test "a moved wall at a room's other end explains its change" {
        Pantry (1.5 x 2 m) was measured as Pantry (1.5 x 2 m).
 
     """
-  expect marks(with_row("Kitchen-Dining", "Kitchen 3 4, Dining 3.9 4, Living 4.2 4")) == ""
+  expect marks(with_row("Kitchen 3 4, Dining 3.9 4, Living 4.2 4", bearing_walls: "Kitchen-Dining"))
+    == ""
 }
 
 test "but one at the same end doesn't" {
   rooms = "Hall 11.3 1.5, Kitchen 3 3.7, Dining 3.6 4, Living 4.5 4, Pantry 2 1.5"
-  expect report_on(bungalow(), "Hall-Living", rooms, planned_doors).contains("""
+  expect report_on(bungalow(), rooms, bungalow_doors, bearing_walls: "Hall-Living").contains("""
     1. Moved wall (structural)
        The wall between Hall and Kitchen moved 0.3 m north.
        The bearing wall between Hall and Living may be affected: Hall is 0.3 m longer in the side that runs up to it.
@@ -171,7 +161,7 @@ test "but one at the same end doesn't" {
 
 test "a bearing wall has one line in a finding that resizes both of its rooms" {
   rooms = "Hall 11.3 1.5, Kitchen 3 3.7, Dining 3.3 3.7, Living 5 3.7, Pantry 2 1.5"
-  expect marks(report_on(bungalow(), "Dining-Living", rooms, planned_doors)) == """
+  expect marks(report_on(bungalow(), rooms, bungalow_doors, bearing_walls: "Dining-Living")) == """
     1. Moved wall (structural)
     The bearing wall between Dining and Living may be affected: Dining is 0.3 m shorter and Living is 0.5 m longer in the side that runs up to it.
     """
@@ -179,7 +169,8 @@ test "a bearing wall has one line in a finding that resizes both of its rooms" {
 
 test "a joined room is resized as one, at the bearing walls of any of its rooms" {
   walls = "Hall-Kitchen Dining-Pantry Dining-Living"
-  expect marks(with_row(walls, "Kitchen_+_Dining 6.7 5, Living 4.5 4", joined_doors)) == """
+  row = "Kitchen_+_Dining 6.7 5, Living 4.5 4"
+  expect marks(with_row(row, joined_doors, bearing_walls: walls)) == """
     1. Removed wall (structural)
     The bearing wall between Hall and Kitchen may be affected: the room that includes Kitchen is 1 m longer in the side that runs up to it.
     The bearing wall between Dining and Pantry may be affected: the room that includes Dining is 1 m longer in the side that runs up to it.
@@ -188,7 +179,8 @@ test "a joined room is resized as one, at the bearing walls of any of its rooms"
 
 test "that includes a bearing wall in the corner of an L" {
   drawn = plan_of("A 0 0 6 2, B 0 2 3 3, Nook 3 2 1.5 3", "B-Nook")
-  expect marks(report_on(drawn, "A-Nook B-Nook", "A+B 6.5 5, Nook 1.5 3", "A+B-Nook")) == """
+  walls = "A-Nook B-Nook"
+  expect marks(report_on(drawn, "A+B 6.5 5, Nook 1.5 3", "A+B-Nook", bearing_walls: walls)) == """
     1. Removed wall (structural)
     The bearing wall between B and Nook may be affected: the room that includes B is 0.5 m longer in the side that runs up to it.
     """
@@ -196,7 +188,8 @@ test "that includes a bearing wall in the corner of an L" {
 
 test "a new partition isn't structural" {
   row = "Kitchen 3 4, Dining 3.6 4, Living 2.9 4, Office 1.5 4"
-  expect with_row("Dining-Living Hall-Living", row, "{planned_doors} Living-Office") == """
+  walls = "Dining-Living Hall-Living"
+  expect with_row(row, "{bungalow_doors} Living-Office", bearing_walls: walls) == """
     1 departure from the approved plan, allowing 0.05 m on each side.
 
     1. Divided room
@@ -213,7 +206,8 @@ test "a new partition isn't structural" {
 
 test "but a divided room whose parts overrun it is" {
   row = "Kitchen 3 4, Dining 3.6 4, Living 2.9 4, Office 2 4"
-  expect marks(with_row("Dining-Living Hall-Living", row, "{planned_doors} Living-Office")) == """
+  walls = "Dining-Living Hall-Living"
+  expect marks(with_row(row, "{bungalow_doors} Living-Office", bearing_walls: walls)) == """
     1. Divided room (structural)
     The bearing wall between Dining and Living may be affected: Living is 0.4 m longer in the side that runs up to it.
     """
@@ -222,15 +216,15 @@ test "but a divided room whose parts overrun it is" {
 test "a missing room and an addition aren't structural" {
   rooms = "Hall 11.3 1.2, Kitchen 3 4, Dining 3.6 4, Living 4.5 4, Shed 9 9"
   doors = "Hall-Kitchen Hall-Dining Hall-Living Kitchen-Dining Living-Shed"
-  text = report_on(bungalow(), "Dining-Pantry Dining-Living", rooms, doors)
+  text = report_on(bungalow(), rooms, doors, bearing_walls: "Dining-Pantry Dining-Living")
   expect text.contains("1. Addition") and text.contains("2. Missing room") and marks(text) == ""
 }
 
 test "a square room with one changed side may affect a bearing wall on any side" {
   drawn = plan_of("Den 0 0 4 {each("4", "4.02")}, East 4.1 0 2 3, North 0 4.1 3 2.5", "")
   neighbor = each("East", "North")
-  text =
-    report_on(drawn, "Den-{neighbor}", "Den 5 {each("3.98", "4.03")}, East 2 3, North 3 2.5", "")
+  rooms = "Den 5 {each("3.98", "4.03")}, East 2 3, North 3 2.5"
+  text = report_on(drawn, rooms, "", bearing_walls: "Den-{neighbor}")
   expect marks(text).starts_with("""
     1. Resized room (structural)
     The bearing wall between Den and {neighbor} may be affected: Den may be
@@ -239,49 +233,53 @@ test "a square room with one changed side may affect a bearing wall on any side"
 
 test "unless a moved wall shows which side it was" {
   drawn = plan_of("Den 0 0 4 4, East 4.1 0 2 3, North 0 4.1 3 2.5", "")
-  expect marks(report_on(drawn, "Den-North", "Den 4.4 4, East 1.6 3, North 3 2.5", "")) == ""
-  expect marks(report_on(drawn, "Den-East", "Den 4.4 4, East 2 3, North 3 2.1", "")) == ""
+  grew_east = "Den 4.4 4, East 1.6 3, North 3 2.5"
+  grew_north = "Den 4.4 4, East 2 3, North 3 2.1"
+  expect marks(report_on(drawn, grew_east, "", bearing_walls: "Den-North")) == ""
+  expect marks(report_on(drawn, grew_north, "", bearing_walls: "Den-East")) == ""
 }
 
 test "a new door in a bearing wall is marked, but not a missing one or a change along the wall" {
   doors = "Hall-Kitchen Hall-Dining Hall-Living Dining-Living Dining-Pantry"
-  expect with_row("Dining-Living Kitchen-Dining", "Kitchen 3 4, Dining 3.6 4, Living 4.5 6", doors)
-    == """
-      3 departures from the approved plan, allowing 0.05 m on each side.
+  row = "Kitchen 3 4, Dining 3.6 4, Living 4.5 6"
+  expect with_row(row, doors, bearing_walls: "Dining-Living Kitchen-Dining") == """
+    3 departures from the approved plan, allowing 0.05 m on each side.
 
-      1. Resized room
-         Living (4 x 4.5 m) was measured as Living (4.5 x 6 m).
-           Its 4 m side is 2 m longer, and no moved wall explains that.
+    1. Resized room
+       Living (4 x 4.5 m) was measured as Living (4.5 x 6 m).
+         Its 4 m side is 2 m longer, and no moved wall explains that.
 
-      2. New door (structural)
-         The door between Dining and Living isn't in the plan.
+    2. New door (structural)
+       The door between Dining and Living isn't in the plan.
 
-      3. Missing door
-         The plan's door between Kitchen and Dining wasn't found.
+    3. Missing door
+       The plan's door between Kitchen and Dining wasn't found.
 
-      As approved
-         Hall (1.2 x 11.3 m) was measured as Hall (1.2 x 11.3 m).
-         Kitchen (3 x 4 m) was measured as Kitchen (3 x 4 m).
-         Dining (3.6 x 4 m) was measured as Dining (3.6 x 4 m).
-         Pantry (1.5 x 2 m) was measured as Pantry (1.5 x 2 m).
+    As approved
+       Hall (1.2 x 11.3 m) was measured as Hall (1.2 x 11.3 m).
+       Kitchen (3 x 4 m) was measured as Kitchen (3 x 4 m).
+       Dining (3.6 x 4 m) was measured as Dining (3.6 x 4 m).
+       Pantry (1.5 x 2 m) was measured as Pantry (1.5 x 2 m).
 
-      """
+    """
 }
 
 test "any of a joined room's rooms, or a divided room's parts, counts for a new door" {
   joined = "Living 4.5 4, Kitchen_+_Dining 6.7 4"
-  expect marks(with_row("Dining-Living", joined, "{joined_doors} Kitchen_+_Dining-Living"))
+  walls = "Dining-Living"
+  expect marks(with_row(joined, "{joined_doors} Kitchen_+_Dining-Living", bearing_walls: walls))
     == "2. New door (structural)"
 
   divided = "Kitchen 3 4, Dining 3.6 4, Living 2.9 4, Office 1.5 4"
-  doors = "{planned_doors} Living-Office Dining-{each("Living", "Office")}"
-  expect marks(with_row("Dining-Living", divided, doors)) == "2. New door (structural)"
+  doors = "{bungalow_doors} Living-Office Dining-{each("Living", "Office")}"
+  expect marks(with_row(divided, doors, bearing_walls: "Dining-Living"))
+    == "2. New door (structural)"
 }
 
 test "a new door in another wall or into an addition isn't marked, nor is a moved entrance" {
   rooms = "Living 4.5 4, Hall 11.3 1.2, Kitchen 3 4, Dining 3.6 4, Pantry 2 1.5, Shed 9 9"
-  doors = "{planned_doors} Dining-Living Living-Shed"
-  text = report_on(bungalow(), "Hall-Living Kitchen-Dining", rooms, doors)
+  doors = "{bungalow_doors} Dining-Living Living-Shed"
+  text = report_on(bungalow(), rooms, doors, bearing_walls: "Hall-Living Kitchen-Dining")
   expect text.count("New door") == 2 and text.contains("Moved entrance") and marks(text) == ""
 }
 
@@ -291,7 +289,7 @@ fn with_long_room(rooms: Str, doors: Str) -> Text {
     "Hall 7.2 0 1.5 7.6, Living 0 0 7.1 3.5, Kitchen 0 3.6 3 4, Dining 3.1 3.6 4 4",
     "Hall-Living Hall-Dining Dining-Kitchen",
   )
-  report_on(drawn, "Living-Kitchen Living-Dining", rooms, doors)
+  report_on(drawn, rooms, doors, bearing_walls: "Living-Kitchen Living-Dining")
 }
 
 test "moved walls aren't taken for a join, though a room now has the joined size" {
@@ -314,7 +312,7 @@ test "moved walls aren't taken for a join, though a room now has the joined size
 test "nor are walls that moved both ways" {
   drawn = plan_of("Living 5.1 0 4.1 7.7, Bath 0 5.9 5 1.8, Bed 0 0 5 5.8", "Bed-Living Bed-Bath")
   rooms = "R1 5 7.7, R2 4.1 6.2, R3 4.1 1.4"
-  expect report_on(drawn, "Living-Bed Living-Bath", rooms, "R1-R2 R2-R3") == """
+  expect report_on(drawn, rooms, "R1-R2 R2-R3", bearing_walls: "Living-Bed Living-Bath") == """
     1 departure from the approved plan, allowing 0.05 m on each side.
 
     1. Moved wall (structural)
@@ -348,6 +346,6 @@ test "a plus label is believed, though moved walls would explain the house" {
 
 test "an unlabeled room that's a little off isn't said to have traded widths with its neighbor" {
   drawn = plan_of("Hall 0 0 7.1 1.2, Study 0 1.3 3 4, Bed 3.1 1.3 4 4", "Hall-Study Hall-Bed")
-  expect report_on(drawn, "Study-Bed", "h 7.1 1.2, s 2.94 4, b 4 4", "h-s h-b")
+  expect report_on(drawn, "h 7.1 1.2, s 2.94 4, b 4 4", "h-s h-b", bearing_walls: "Study-Bed")
     .contains("1. Resized room (structural)")
 }

@@ -1,23 +1,9 @@
 // Whose part a room is, and when it's an addition.
-import ./bearing
-import ./inspection { inspect }
-import ./report
-import ./sketches { bungalow, pairs_of, site_of }
-
-const planned_doors = "Hall-Kitchen Hall-Dining Hall-Living Kitchen-Dining Dining-Pantry"
-
-// The bungalow's rooms in a row have bearing walls between them.
-fn report_on(rooms: Str, doors: Str) -> Text {
-  walls = bearing.read_walls(bungalow(), pairs_of("Kitchen-Dining Dining-Living"))
-  report.write(inspect(site_of(bungalow(), rooms, doors)), walls)
-}
-
-// Takes the rooms in that row, and any others. The hall and the pantry are as planned.
-fn with_row(row: Str, doors: Str) -> Text { report_on("Hall 11.3 1.2, {row}, Pantry 2 1.5", doors) }
+import ./sketches { bungalow, bungalow_doors, report_on, with_row }
 
 test "a room keeps its part when its neighbor's part would have fitted it too" {
   row = "Kitchen 1.8 4, Dining 3.3 4, Living 3.6 4, Larder 1.1 4, Den 1.1 4"
-  doors = planned_doors.replace("Kitchen-Dining", "")
+  doors = bungalow_doors.replace("Kitchen-Dining", "")
   expect with_row(row, "{doors} Kitchen-Larder Den-Kitchen Den-Dining") == """
     2 departures from the approved plan, allowing 0.05 m on each side.
 
@@ -38,7 +24,7 @@ test "a room keeps its part when its neighbor's part would have fitted it too" {
 
 test "a porch behind a room that lost to its neighbor is an addition" {
   row = "Kitchen 3 4, Dining 5.1 4, Living 3 4, Porch 1.6 4"
-  expect with_row(row, "{planned_doors} Living-Porch") == """
+  expect with_row(row, "{bungalow_doors} Living-Porch") == """
     3 departures from the approved plan, allowing 0.05 m on each side.
 
     1. Addition without a permit
@@ -62,27 +48,27 @@ test "a porch behind a room that lost to its neighbor is an addition" {
 
 test "so is one that would give that room its planned size, or nearly" {
   row = "Kitchen 3 4, Dining 5.1 4, Living 3 4, Porch {each("1.2", "1.3", "1.4", "1.5")} 4"
-  text = with_row(row, "{planned_doors} Living-Porch")
+  text = with_row(row, "{bungalow_doors} Living-Porch")
   expect text.contains("1. Addition without a permit\n   Porch (")
   expect text.contains("The bearing wall between Dining and Living moved 1.5 m east.")
 }
 
 test "even if the neighbor that gained was divided" {
   row = "Kitchen 3 4, Dining 3.3 4, Den 1.7 4, Living 3 4, Porch 1.4 4"
-  text = with_row(row, "{planned_doors} Living-Porch Dining-Den")
+  text = with_row(row, "{bungalow_doors} Living-Porch Dining-Den")
   expect text.starts_with("3 departures") and text.contains("permit\n   Porch (")
   expect text.contains("The bearing wall between Dining and Living moved 1.4 to 1.5 m east.")
 }
 
 test "it's still a part if that explains every side too, or if the addition doesn't" {
   row = each("Kitchen 1.5 4, Dining 5.1 4", "Kitchen 3 4, Dining 5.1 4.2")
-  expect with_row("{row}, Living 3 4, Porch 1.4 4", "{planned_doors} Living-Porch")
+  expect with_row("{row}, Living 3 4, Porch 1.4 4", "{bungalow_doors} Living-Porch")
     .contains("Living (4 x 4.5 m) was measured as Living (3 x 4 m) and Porch (1.4 x 4 m).")
 }
 
 test "a part belongs to the room that it opens into, though its neighbor is 6 cm off" {
   row = "Kitchen 3 4, Dining 3.54 4, Living 2.4 4, Den 2 4"
-  expect with_row(row, "{planned_doors} Den-Living Den-Hall") == """
+  expect with_row(row, "{bungalow_doors} Den-Living Den-Hall") == """
     2 departures from the approved plan, allowing 0.05 m on each side.
 
     1. Divided room
@@ -104,7 +90,7 @@ test "a part belongs to the room that it opens into, though its neighbor is 6 cm
 
 test "one that opens into neither belongs to the room that it gives its planned size" {
   row = "Kitchen 3 4, Dining 3.7 4, Living 2.4 4, Den 2 4"
-  expect with_row(row, "{planned_doors} Den-Hall") == """
+  expect with_row(row, "{bungalow_doors} Den-Hall") == """
     2 departures from the approved plan, allowing 0.05 m on each side.
 
     1. Divided room
@@ -126,7 +112,7 @@ test "one that opens into neither belongs to the room that it gives its planned 
 
 test "two divided rooms keep their own parts, though each other's would fit better" {
   row = "Kitchen 1.8 4, Dining 2 4, Living 4.5 4, Larder 1.5 4, Nook 1.1 4"
-  expect with_row(row, "{planned_doors} Kitchen-Larder Dining-Nook") == """
+  expect with_row(row, "{bungalow_doors} Kitchen-Larder Dining-Nook") == """
     1 departure from the approved plan, allowing 0.05 m on each side.
 
     1. Moved wall and divided room (structural)
@@ -144,25 +130,25 @@ test "two divided rooms keep their own parts, though each other's would fit bett
 
 test "the size decides for a room that opens into both, and a door to just one outranks it" {
   row = "Kitchen 3 4, Dining 3.54 4, Living 2.4 4, Den 2 4"
-  expect with_row(row, "{planned_doors} Den-Living Den-Dining").contains("(2.4 x 4 m) and Den (")
-  expect with_row(row, "{planned_doors} Den-Hall Den-Dining").contains("(3.54 x 4 m) and Den (")
+  expect with_row(row, "{bungalow_doors} Den-Living Den-Dining").contains("(2.4 x 4 m) and Den (")
+  expect with_row(row, "{bungalow_doors} Den-Hall Den-Dining").contains("(3.54 x 4 m) and Den (")
 }
 
 test "a room that opens into one that has a part already is an addition, and not its neighbor's" {
   row = "Kitchen 1.8 4, Dining 2 4, Living 4.5 4, Larder 1.1 4, Nook 1.5 4"
-  text = with_row(row, "{planned_doors} Kitchen-Larder Kitchen-Nook")
+  text = with_row(row, "{bungalow_doors} Kitchen-Larder Kitchen-Nook")
   expect text.contains("permit\n   Nook (") and text.contains("(1.8 x 4 m) and Larder (")
 }
 
 test "a porch that would hide a moved wall isn't given to another room instead" {
   row = "Kitchen 1.3 4, Dining 5.1 4, Living 3 4, Porch 1.6 4"
-  text = with_row(row, "{planned_doors} Living-Porch")
+  text = with_row(row, "{bungalow_doors} Living-Porch")
   expect text.contains("permit\n   Porch (") and text.contains("Living moved 1.5 m east.")
 }
 
 test "a part that's pushed out by a room's own goes to the other room that it opens into" {
   row = "Kitchen 1.6 4, Dining 3.5 4, Living 3.3 4, Larder 1.3 4, Den 1.2 4"
-  doors = planned_doors.replace("Kitchen-Dining", "")
+  doors = bungalow_doors.replace("Kitchen-Dining", "")
   text = with_row(row, "{doors} Kitchen-Larder Den-Kitchen Den-Dining")
   expect text.contains("(1.6 x 4 m) and Larder (") and text.contains("(3.5 x 4 m) and Den (")
 }
@@ -198,7 +184,8 @@ test "the plan's door doesn't make an addition of the part that it now leads int
 
 test "nor does it without labels" {
   rooms = "R1 11.3 1.2, R2 1.8 4, R3 1.1 4, R4 2 4, R5 1.5 4, R6 4.5 4, R7 2 1.5"
-  expect report_on(rooms, "R1-R2 R1-R4 R1-R6 R4-R7 R2-R3 R1-R5 R2-R5") == """
+  doors = "R1-R2 R1-R4 R1-R6 R4-R7 R2-R3 R1-R5 R2-R5"
+  expect report_on(bungalow(), rooms, doors, bearing_walls: "Kitchen-Dining Dining-Living") == """
     2 departures from the approved plan, allowing 0.05 m on each side.
 
     1. Divided room
@@ -277,7 +264,7 @@ test "a part's only door still decides if size doesn't, though the plan's door i
 
 test "a part's door outranks its size if the plan's door was found elsewhere" {
   row = "Kitchen 2.94 4, Dining 2 4, Living 4.5 4, Den 1.5 4"
-  expect with_row(row, "{planned_doors} Hall-Den Kitchen-Den") == """
+  expect with_row(row, "{bungalow_doors} Hall-Den Kitchen-Den") == """
     1 departure from the approved plan, allowing 0.05 m on each side.
 
     1. Moved wall and divided room (structural)

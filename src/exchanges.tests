@@ -1,6 +1,6 @@
 import ./inspection { inspect }
 import ./report
-import ./sketches { plan_of, site_of }
+import ./sketches { plan_of, report_on, site_of }
 
 // A corridor with a row of bedrooms that were all planned as 3 by 5.
 fn dormitory(widths: [Str], prefix: Str) -> Site {
@@ -42,8 +42,7 @@ test "there's no doubt if nothing changed, or the inspector used the plan's name
 
 test "the report says when either of two rooms could be the addition" {
   flat = plan_of("Hall 0 0 9 2, Bed 0 2 3 4", "Hall-Bed")
-  house = site_of(flat, "h 9 2, a 3 4, b 3 4", "h-a h-b")
-  expect report.write(inspect(house))
+  expect report_on(flat, "h 9 2, a 3 4, b 3 4", "h-a h-b")
     .ends_with("To check on site\n   Sizes and doors can't tell whether the addition is b or a.\n")
 }
 
@@ -54,24 +53,22 @@ test "but not if a label, a size or a door settles that" {
     ("a 3 4, b 3 4.2", "h-a h-b"),
     ("a 3 4, b 3 4", "h-a a-b"),
   )
-  house = site_of(flat, "h 9 2, {rooms}", doors)
-  expect not report.write(inspect(house)).contains("To check on site")
+  expect not report_on(flat, "h 9 2, {rooms}", doors).contains("To check on site")
 }
 
 test "the report says when a missing door could be another room's" {
   twins = plan_of("Hall 0 0 9 2, A 0 2 3 4, B 3 2 3 4", "Hall-A Hall-B")
-  house = site_of(twins, "h 9 2, x 3 4, y 3 4", "h-x x-y")
-  expect report.write(inspect(house))
+  expect report_on(twins, "h 9 2, x 3 4, y 3 4", "h-x x-y")
     .ends_with("To check on site\n   Sizes and doors can't tell B from A.\n")
 }
 
 test "the report says when the addition could be the joined room, unless something settles that" {
   flat = plan_of("Hall 0 0 9 2, A 0 2 3 4, B 3 2 2 4", "Hall-A Hall-B")
-  expect report.write(inspect(site_of(flat, "h 9 2, x 5 4, y 5 4", "h-x h-y")))
+  expect report_on(flat, "h 9 2, x 5 4, y 5 4", "h-x h-y")
     .ends_with("To check on site\n   Sizes and doors can't tell whether the addition is y or x.\n")
 
   (rooms, doors) =
     each(("A 5 4, y 5 4", "h-A h-y"), ("x 5 4, y 5 4.2", "h-x h-y"), ("x 5 4, y 5 4", "h-x x-y"))
-  text = report.write(inspect(site_of(flat, "h 9 2, {rooms}", doors)))
+  text = report_on(flat, "h 9 2, {rooms}", doors)
   expect text.contains("Removed wall") and not text.contains("To check on site")
 }

@@ -1,13 +1,5 @@
 // A label that's a planned room's name is taken at its word.
-import ./inspection { inspect }
-import ./plan { Plan }
-import ./report
-import ./sketches { plan_of, site_of }
-
-fn report_on(approved: Plan, rooms: Str, doors: Str) -> Text {
-  site = site_of(approved, rooms, doors)
-  report.write(inspect(site))
-}
+import ./sketches { plan_of, report_on }
 
 fn on_flat(rooms: Str, doors: Str = "Hall-Study Hall-Bedroom") -> Text {
   flat =

@@ -1,11 +1,9 @@
 import random { Rng }
 import ./inspection { inspect }
-import ./sketches { plan_of, site_of }
+import ./sketches { meters, plan_of, site_of }
 
 // A house's shape. Each room is 4 m long and has its width in millimeters. Room 0 is the entrance.
 data Shape { widths: List<Int>, doors: List<(Int, Int)> }
-
-fn meters(millimeters: Int) -> Text { "{millimeters / 1000}.{(millimeters % 1000).zero_pad(3)}" }
 
 // The survey lists the rooms in any order. Only those in `labeled` have the plan's names.
 fn site_for(edit rng: Rng, drawn: Shape, built: Shape, labeled: [Int] = []) -> Site {

@@ -142,7 +142,7 @@ fn Floor.notes(self) -> Notes {
   Notes { unit: :m, entrance: "P0", rooms, doors: @drawing().doors }
 }
 
-fn Floor.report_on(self, notes: Notes, bearing_walls: [Stretch] = []) -> Text {
+fn Floor.report(self, notes: Notes, bearing_walls: [Stretch] = []) -> Text {
   pairs: List<(Name, Name)> = bearing_walls.map(wall => ("P{wall.after}", "P{wall.before}"))
   site = Site(Plan(@drawing()), Survey(notes), city)
   report.write(inspect(site), bearing.read_walls(site.plan.drawn, pairs))
@@ -156,7 +156,7 @@ test "each wall that moved is reported as it moved, with no other wall and nothi
   set_time_limit(120s)
   var floor = Floor(u64(each(0..1000)))
   floor.move_walls()
-  text = floor.report_on(floor.notes())
+  text = floor.report(floor.notes())
   expect wall_lines(text) == floor.moved_walls()
   expect not text.contains("no moved wall explains")
 }
@@ -190,7 +190,7 @@ test "a room that was also divided is no addition, and hides none of those walls
   var notes = floor.notes()
   room = floor.rng.below(floor.cells.size)
   floor.divide(edit notes, room)
-  text = floor.report_on(notes)
+  text = floor.report(notes)
   expect text.lines().any(line => line.starts_with("   P{room} (") and line.contains(" and Part ("))
   expect without_distances(wall_lines(text)) == without_distances(floor.moved_walls())
 }
@@ -209,7 +209,7 @@ test "an addition that's as long as the room in front of it is still an addition
   })
 
   notes.doors.push(("P{host}", "New"))
-  text = floor.report_on(notes)
+  text = floor.report(notes)
   expect text.contains("1. Addition without a permit\n   New (")
   expect wall_lines(text) == floor.moved_walls()
 }
@@ -277,7 +277,7 @@ test "rooms that were knocked together are one departure with just their walls, 
   var floor = Floor(u64(each(0..300)))
   rooms = floor.pick_joined(each(2, 3))
   label = each(plus_label(rooms), "P{rooms[1]}", "Open")
-  lines = floor.report_on(floor.joined_notes(rooms, label)).lines().map(line => copy line)
+  lines = floor.report(floor.joined_notes(rooms, label)).lines().map(line => copy line)
   removed = floor.removed_walls(rooms)
   expect lines[0].starts_with("1 departure from") and lines[2] == "1. Removed wall"
   expect lines[3..3 + removed.size] == removed
@@ -304,7 +304,7 @@ test "the walls that moved around a room with a plus label are each reported as 
     }
   }
 
-  text = floor.report_on(floor.joined_notes(rooms, plus_label(rooms)))
+  text = floor.report(floor.joined_notes(rooms, plus_label(rooms)))
   expect wall_lines(text) == (floor.removed_walls(rooms) + floor.moved_walls()).sorted()
   expect not text.contains("no moved wall explains") and not text.contains(" door")
 }
@@ -323,7 +323,7 @@ test "of the walls that moved, just the bearing ones are named so, and mark thei
   var floor = Floor(u64(each(0..300)))
   floor.move_walls()
   walls = floor.pick_bearing_walls()
-  text = floor.report_on(floor.notes(), walls)
+  text = floor.report(floor.notes(), walls)
   for wall in walls { expect text.count(wall.name()) == Int(wall.line.shift != 0) }
   expect text.count("bearing") == walls.count(wall => wall.line.shift != 0)
   for block in text.split_text("\n\n") {
@@ -348,7 +348,7 @@ test "a room that grew alone affects just the bearing walls that it grew toward"
     (wall.before == room or wall.after == room) and (wall.line.axis == axis or is_square)
   })
 
-  text = floor.report_on(notes, walls)
+  text = floor.report(notes, walls)
   expect text.count("(structural)") == Int(not affected.is_empty())
   expect text.count("bearing") == affected.size
   for wall in affected {
@@ -382,9 +382,9 @@ test "however odd the survey, bearing walls only add marks to the report, and na
     }
   }
 
-  text = floor.report_on(notes, walls)
+  text = floor.report(notes, walls)
   kept = text.lines().filter(line => not line.contains(" may be affected: ")).join("\n") + "\n"
-  expect kept.replace(" (structural)", "").replace("bearing ", "") == floor.report_on(notes)
+  expect kept.replace(" (structural)", "").replace("bearing ", "") == floor.report(notes)
   for block in text.split_text("\n\n") {
     named = walls.map(wall => {
       block.count(wall.name())

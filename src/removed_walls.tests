@@ -1,13 +1,6 @@
 // Rooms that were knocked together.
-import ./inspection { inspect }
 import ./plan { Plan }
-import ./report
-import ./sketches { bungalow, plan_of, site_of }
-
-fn report_on(approved: Plan, rooms: Str, doors: Str) -> Text {
-  site = site_of(approved, rooms, doors)
-  report.write(inspect(site))
-}
+import ./sketches { bungalow, plan_of, report_on }
 
 // The report's numbered blocks.
 fn departures(approved: Plan, rooms: Str, doors: Str) -> Text {

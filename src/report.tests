@@ -1,9 +1,6 @@
-import ./sketches { cottage, site_of }
+import ./sketches { cottage, report_on }
 
-fn on_cottage(rooms: Str, doors: Str) -> Text {
-  site = site_of(cottage(), rooms, doors)
-  write(inspection.inspect(site))
-}
+fn on_cottage(rooms: Str, doors: Str) -> Text { report_on(cottage(), rooms, doors) }
 
 test "a house that was built to its plan" {
   expect on_cottage("h 7.5 1.5, d 6.02 4, b 4 3.5, w 2 3.5", "h-d h-b b-w") == """

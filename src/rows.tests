@@ -2,10 +2,9 @@
 // so a part of one usually fits the others too.
 import random { Rng }
 import ./inspection { inspect }
-import ./lengths { Length }
 import ./report
 import ./site { Site }
-import ./sketches { plan_of, site_of }
+import ./sketches { meters, plan_of, site_of }
 
 // Widths are in millimeters. The planned rooms are P0, P1 and so on, and keep those names.
 type Row {
@@ -59,8 +58,6 @@ fn Row.divide(edit self, room: Int, opens_into: [Text]) {
   @widen(room, -width - 100)
   @add_room("X{room}", width, opens_into)
 }
-
-fn meters(millimeters: Int) -> Text { Length.units(millimeters).text() }
 
 // The inspector notes the rooms in any order.
 fn Row.site(edit self) -> Site {

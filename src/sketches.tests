@@ -1,7 +1,10 @@
 // Short ways to write a house in a test. The first room is the entrance, and doors are "a-b a-c".
+import ./bearing
+import ./inspection { inspect }
 import ./layout { Name }
 import ./lengths { Length }
 import ./plan { Drawing, Plan, Room }
+import ./report
 import ./site { Site }
 import ./survey { NotedRoom, Notes, Survey }
 import ./tolerances { Tolerances }
@@ -35,9 +38,17 @@ pub fn site_of(approved: Plan, rooms: Str, doors: Str) -> Site {
   Site(approved, Survey(notes), city)
 }
 
+// Bearing walls are written as doors are.
+pub fn report_on(approved: Plan, rooms: Str, doors: Str, bearing_walls: Str = "") -> Text {
+  site = site_of(approved, rooms, doors)
+  report.write(inspect(site), bearing.read_walls(approved, pairs_of(bearing_walls)))
+}
+
+pub fn meters(millimeters: Int) -> Text { Length.units(millimeters).text() }
+
 fn number(word: Str) -> Length { Length.read(word) else panic("a sketch has a bad number") }
 
-pub fn pairs_of(text: Str) -> List<(Name, Name)> {
+fn pairs_of(text: Str) -> List<(Name, Name)> {
   var pairs = List<(Name, Name)>()
   for pair in text.words() {
     (from, some(to)) = pair.cut('-') else panic("a pair has two rooms")
@@ -70,6 +81,18 @@ pub fn bungalow() -> Plan {
   plan_of(
     "Hall 0 0 11.3 1.2, Kitchen 0 1.3 3 4, Dining 3.1 1.3 3.6 4, Living 6.8 1.3 4.5 4, "
       + "Pantry 3.1 5.4 2 1.5",
-    "Hall-Kitchen Hall-Dining Hall-Living Kitchen-Dining Dining-Pantry",
+    bungalow_doors,
   )
+}
+
+pub const bungalow_doors = "Hall-Kitchen Hall-Dining Hall-Living Kitchen-Dining Dining-Pantry"
+
+// Reports on the bungalow, given its three rooms in a row and any new ones. The hall and the pantry
+// are as planned, and unless a test says otherwise, the two walls within the row are bearing.
+pub fn with_row(
+  row: Str,
+  doors: Str = bungalow_doors,
+  bearing_walls: Str = "Kitchen-Dining Dining-Living",
+) -> Text {
+  report_on(bungalow(), "Hall 11.3 1.2, {row}, Pantry 2 1.5", doors, bearing_walls)
 }
