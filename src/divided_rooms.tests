@@ -1,5 +1,40 @@
-// Whose part a room is, and when it's an addition.
-import ./sketches { bungalow, bungalow_doors, report_on, with_row }
+// Which rooms can be the parts of one, whose part a room is, and when it's an addition.
+import ./sketches { bungalow, bungalow_doors, on_flat, plan_of, report_on, with_row }
+
+// The study grew by 0.5 m, and then had a closet cut from it.
+test "a closet of any width is a part of a room that grew by a moved wall" {
+  doors = "Hall-Study Hall-Bedroom Study-Closet"
+  parts =
+    each("Study 2.59 4, Closet 0.81 4", "Study 2.7 4, Closet 0.7 4", "Study 3.1 4, Closet 0.3 4")
+  expect on_flat("Hall 6.7 1.2, {parts}, Bedroom 3.1 4", doors).starts_with("""
+    1 departure from the approved plan, allowing 0.05 m on each side.
+
+    1. Moved wall and divided room
+       The wall between Study and Bedroom moved 0.4 to 0.5 m east.
+    """)
+}
+
+test "and it isn't taken for a part of the neighbor that shrank" {
+  doors = "Hall-Study Hall-Bedroom Study-Closet"
+  expect on_flat("Hall 6.7 1.2, Study 3.3 4, Closet 0.7 4, Bedroom 2.5 4", doors)
+    .contains("Study (3 x 4 m) was measured as Study (3.3 x 4 m) and Closet (0.7 x 4 m).")
+}
+
+test "with no such wall, two rooms aren't the parts of one if either comes closer to the plan alone" {
+  doors = "Hall-Study Hall-Bedroom Study-Closet"
+  bedroom = each("Bedroom 3.6 4", "Bedroom 2.8 4", "Bedroom 3.9 4")
+  expect on_flat("Hall 6.7 1.2, Study 2.7 4, Closet 0.7 4, {bedroom}", doors)
+    .contains("1. Addition without a permit\n   Closet (")
+}
+
+test "a divided room may have changed on both sides, if moved walls explain both" {
+  corner = plan_of("Den 0 0 4 5, North 0 5.1 4 3, East 4.1 0 3 5", "Den-North Den-East")
+  rooms = "Den 2.5 5.4, Nook 1.9 5.4, North 4 2.6"
+  doors = "Den-North Den-East Den-Nook"
+  expect report_on(corner, "{rooms}, East 2.5 5", doors).lines()[2]
+    == "1. Moved wall and divided room"
+  expect report_on(corner, "{rooms}, East 3 5", doors).lines()[2] == "1. Addition without a permit"
+}
 
 test "a room keeps its part when its neighbor's part would have fitted it too" {
   row = "Kitchen 1.8 4, Dining 3.3 4, Living 3.6 4, Larder 1.1 4, Den 1.1 4"

@@ -1,11 +1,5 @@
 // A label that's a planned room's name is taken at its word.
-import ./sketches { plan_of, report_on }
-
-fn on_flat(rooms: Str, doors: Str = "Hall-Study Hall-Bedroom") -> Text {
-  flat =
-    plan_of("Hall 0 0 6.7 1.2, Study 0 1.3 3 4, Bedroom 3.1 1.3 3.6 4", "Hall-Study Hall-Bedroom")
-  report_on(flat, rooms, doors)
-}
+import ./sketches { on_flat, plan_of, report_on }
 
 test "labeled rooms that traded sizes have a moved wall" {
   expect on_flat("Hall 6.7 1.2, Study 3.6 4, Bedroom 3 4") == """
@@ -99,41 +93,6 @@ test "a room with another label can be a labeled room's second part" {
        Bedroom (3.6 x 4 m) was measured as Bedroom (3.6 x 4 m).
 
     """
-}
-
-// The study grew by 0.5 m, and then had a closet cut from it.
-test "a closet of any width is a part of a room that grew by a moved wall" {
-  doors = "Hall-Study Hall-Bedroom Study-Closet"
-  parts =
-    each("Study 2.59 4, Closet 0.81 4", "Study 2.7 4, Closet 0.7 4", "Study 3.1 4, Closet 0.3 4")
-  expect on_flat("Hall 6.7 1.2, {parts}, Bedroom 3.1 4", doors).starts_with("""
-    1 departure from the approved plan, allowing 0.05 m on each side.
-
-    1. Moved wall and divided room
-       The wall between Study and Bedroom moved 0.4 to 0.5 m east.
-    """)
-}
-
-test "and it isn't taken for a part of the neighbor that shrank" {
-  doors = "Hall-Study Hall-Bedroom Study-Closet"
-  expect on_flat("Hall 6.7 1.2, Study 3.3 4, Closet 0.7 4, Bedroom 2.5 4", doors)
-    .contains("Study (3 x 4 m) was measured as Study (3.3 x 4 m) and Closet (0.7 x 4 m).")
-}
-
-test "with no such wall, two rooms aren't the parts of one if either comes closer to the plan alone" {
-  doors = "Hall-Study Hall-Bedroom Study-Closet"
-  bedroom = each("Bedroom 3.6 4", "Bedroom 2.8 4", "Bedroom 3.9 4")
-  expect on_flat("Hall 6.7 1.2, Study 2.7 4, Closet 0.7 4, {bedroom}", doors)
-    .contains("1. Addition without a permit\n   Closet (")
-}
-
-test "a divided room may have changed on both sides, if moved walls explain both" {
-  corner = plan_of("Den 0 0 4 5, North 0 5.1 4 3, East 4.1 0 3 5", "Den-North Den-East")
-  rooms = "Den 2.5 5.4, Nook 1.9 5.4, North 4 2.6"
-  doors = "Den-North Den-East Den-Nook"
-  expect report_on(corner, "{rooms}, East 2.5 5", doors).lines()[2]
-    == "1. Moved wall and divided room"
-  expect report_on(corner, "{rooms}, East 3 5", doors).lines()[2] == "1. Addition without a permit"
 }
 
 test "a labeled room is neither missing nor an addition, whatever its size and doors" {

@@ -96,3 +96,10 @@ pub fn with_row(
 ) -> Text {
   report_on(bungalow(), "Hall 11.3 1.2, {row}, Pantry 2 1.5", doors, bearing_walls)
 }
+
+// Reports on a flat whose study and bedroom are side by side off a hall.
+pub fn on_flat(rooms: Str, doors: Str = "Hall-Study Hall-Bedroom") -> Text {
+  flat =
+    plan_of("Hall 0 0 6.7 1.2, Study 0 1.3 3 4, Bedroom 3.1 1.3 3.6 4", "Hall-Study Hall-Bedroom")
+  report_on(flat, rooms, doors)
+}
