@@ -1,4 +1,5 @@
-// Makes up houses, alters them in known ways, and checks that an inspection finds just those.
+// Makes up houses whose rooms line up in a grid, alters them in known ways, and checks that an
+// inspection finds just those.
 import random { Rng }
 import ./inspection { inspect }
 import ./layout { Name }
