@@ -70,6 +70,24 @@ test "a removed bearing wall is named in the plan's order, even if it's found by
     """)
 }
 
+test "a joined room that was also divided is marked for its removed wall alone" {
+  row = "Kitchen+Dining 5.6 4, Larder 1 4, Living 4.5 4"
+  doors = "Hall-Kitchen+Dining Hall-Living Kitchen+Dining-Pantry Kitchen+Dining-Larder"
+  expect with_row(row, doors, bearing_walls: "Kitchen-Dining Dining-Living") == """
+    1 departure from the approved plan, allowing 0.05 m on each side.
+
+    1. Removed wall and divided room (structural)
+       The bearing wall between Kitchen and Dining was removed.
+       Kitchen (3 x 4 m) and Dining (3.6 x 4 m) were measured as Kitchen+Dining (4 x 5.6 m) and Larder (1 x 4 m).
+
+    As approved
+       Hall (1.2 x 11.3 m) was measured as Hall (1.2 x 11.3 m).
+       Living (4 x 4.5 m) was measured as Living (4 x 4.5 m).
+       Pantry (1.5 x 2 m) was measured as Pantry (1.5 x 2 m).
+
+    """
+}
+
 test "removing another wall of a room beside a bearing wall isn't structural" {
   row = "Kitchen_+_Dining 6.7 4, Living 4.5 4"
   expect with_row(row, joined_doors, bearing_walls: "Dining-Living Hall-Kitchen")
@@ -218,6 +236,22 @@ test "a missing room and an addition aren't structural" {
   doors = "Hall-Kitchen Hall-Dining Hall-Living Kitchen-Dining Living-Shed"
   text = report_on(bungalow(), rooms, doors, bearing_walls: "Dining-Pantry Dining-Living")
   expect text.contains("1. Addition") and text.contains("2. Missing room") and marks(text) == ""
+}
+
+test "a square room only may be longer toward a bearing wall" {
+  drawn = plan_of("Den 0 0 4 4, Bath 4.1 0 2 3", "Den-Bath")
+  expect report_on(drawn, "Den 4 5, Bath 2 3", "Den-Bath", bearing_walls: "Den-Bath") == """
+    1 departure from the approved plan, allowing 0.05 m on each side.
+
+    1. Resized room (structural)
+       The bearing wall between Den and Bath may be affected: Den may be 1 m longer in the side that runs up to it.
+       Den (4 x 4 m) was measured as Den (4 x 5 m).
+         Its 4 m side is 1 m longer, and no moved wall explains that.
+
+    As approved
+       Bath (2 x 3 m) was measured as Bath (2 x 3 m).
+
+    """
 }
 
 test "a square room with one changed side may affect a bearing wall on any side" {

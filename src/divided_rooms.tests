@@ -346,6 +346,33 @@ test "a part that has the plan's door keeps its room from a porch, wherever that
   expect text.contains("(2 x 4 m) and Den (")
 }
 
+test "that porch is the addition, though it opens straight into the room" {
+  row = "Kitchen 2.94 4, Dining 2 4, Living 4.5 4, Den 1.5 4, Porch 1.2 4"
+  doors = "{other_doors} Hall-Den Kitchen-Den Dining-Porch"
+  expect with_row(row, doors, bearing_walls: "") == """
+    4 departures from the approved plan, allowing 0.05 m on each side.
+
+    1. Addition without a permit
+       Porch (1.2 x 4 m) isn't in the plan.
+
+    2. Divided room
+       Dining (3.6 x 4 m) was measured as Dining (2 x 4 m) and Den (1.5 x 4 m).
+
+    3. Resized room
+       Kitchen (3 x 4 m) was measured as Kitchen (2.94 x 4 m).
+         Its 3 m side is 0.06 m shorter, and no moved wall explains that.
+
+    4. New door
+       The door between Dining and Porch isn't in the plan.
+
+    As approved
+       Hall (1.2 x 11.3 m) was measured as Hall (1.2 x 11.3 m).
+       Living (4 x 4.5 m) was measured as Living (4 x 4.5 m).
+       Pantry (1.5 x 2 m) was measured as Pantry (1.5 x 2 m).
+
+    """
+}
+
 test "a porch behind that part doesn't make an addition of it" {
   row = "Kitchen 2.94 4, Dining 2 4, Living 4.5 4, Den 1.5 4, Porch 1.6 4"
   text = with_row(row, "{other_doors} Hall-Den Kitchen-Den Den-Porch")

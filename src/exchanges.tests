@@ -29,6 +29,27 @@ test "the report says when a departure could be in another room" {
     .ends_with("To check on site\n   Sizes and doors can't tell B2 from B0 or B1.\n")
 }
 
+test "that doubt ends the report, and leaves out a labeled lookalike" {
+  doors = "Hall-A Hall-B Hall-C"
+  row = plan_of("Hall 0 0 9.2 2, A 0 2.1 3 5, B 3.1 2.1 3 5, C 6.2 2.1 3 5", doors)
+  expect report_on(row, "Hall 9.2 2, A 3 5, R1 3 5, R2 3.6 5", "Hall-A Hall-R1 Hall-R2") == """
+    1 departure from the approved plan, allowing 0.05 m on each side.
+
+    1. Resized room
+       C (3 x 5 m) was measured as R2 (3.6 x 5 m).
+         Its 3 m side is 0.6 m longer, and no moved wall explains that.
+
+    As approved
+       Hall (2 x 9.2 m) was measured as Hall (2 x 9.2 m).
+       A (3 x 5 m) was measured as A (3 x 5 m).
+       B (3 x 5 m) was measured as R1 (3 x 5 m).
+
+    To check on site
+       Sizes and doors can't tell C from B.
+
+    """
+}
+
 test "a wall between twins could have gone either way, which is said once" {
   expect inspect(dormitory(["3.4", "2.6"], "r")).doubts == [Doubt { room: 1, lookalikes: [2] }]
 }
@@ -44,6 +65,27 @@ test "the report says when either of two rooms could be the addition" {
   flat = plan_of("Hall 0 0 9 2, Bed 0 2 3 4", "Hall-Bed")
   expect report_on(flat, "h 9 2, a 3 4, b 3 4", "h-a h-b")
     .ends_with("To check on site\n   Sizes and doors can't tell whether the addition is b or a.\n")
+}
+
+test "so it does if one of them was noted the other way round" {
+  flat = plan_of("Hall 0 0 7 1.5, Bedroom 0 1.6 3 4", "Hall-Bedroom")
+  expect report_on(flat, "Hall 7 1.5, R1 3 4, R2 4 3", "Hall-R1 Hall-R2") == """
+    2 departures from the approved plan, allowing 0.05 m on each side.
+
+    1. Addition without a permit
+       R2 (3 x 4 m) isn't in the plan.
+
+    2. New door
+       The door between Hall and R2 isn't in the plan.
+
+    As approved
+       Hall (1.5 x 7 m) was measured as Hall (1.5 x 7 m).
+       Bedroom (3 x 4 m) was measured as R1 (3 x 4 m).
+
+    To check on site
+       Sizes and doors can't tell whether the addition is R2 or R1.
+
+    """
 }
 
 test "but not if a label, a size or a door settles that" {

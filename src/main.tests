@@ -106,6 +106,72 @@ test "mixed units and missing files are refused" with scenarios {
   })
 }
 
+test "a command line that lacks a file exits with 2, and says what it needs" with scenarios {
+  with_example(() => {
+    expect run_command("plan survey") == CommandResult {
+      exit_code: 2,
+      stderr: "asbuilt: too few arguments for PLAN SURVEY TOLERANCES: expected 3 (see --help)\n",
+    }
+  })
+}
+
+const plan_in_feet = """
+  \{"unit": "ft", "wall_thickness": 0.5, "entrance": "Living", "doors": [["Living", "Bedroom"]],
+   "rooms": [\{"name": "Living", "x": 0, "y": 0, "width": 16, "length": 12},
+             \{"name": "Bedroom", "x": 16.5, "y": 0, "width": 11, "length": 12}]}
+  """
+
+const survey_in_feet = """
+  \{"unit": "ft", "entrance": "Porch", "doors": [["Porch", "Living"], ["Living", "Bedroom"]],
+   "rooms": [\{"name": "Porch", "length": 5, "width": 7},
+             \{"name": "Living", "length": 12, "width": 17.5},
+             \{"name": "Bedroom", "length": 9.25, "width": 12}]}
+  """
+
+fn with_house_in_feet(scene: fn()) {
+  with_example(() => {
+    write_file("plan", plan_in_feet)
+    write_file("survey", survey_in_feet)
+    write_file("tolerances", `{"unit":"ft","side":0.25,"gain_against_loss":0.25,"partition":0.5}`)
+    scene()
+  })
+}
+
+test "a house that was measured in feet is reported in feet" with scenarios {
+  expected = """
+    4 departures from the approved plan, allowing 0.25 ft on each side.
+
+    1. Addition without a permit
+       Porch (5 x 7 ft) isn't in the plan.
+
+    2. Moved wall
+       The wall between Living and Bedroom moved 1.5 to 1.75 ft east.
+       Living (12 x 16 ft) was measured as Living (12 x 17.5 ft).
+       Bedroom (11 x 12 ft) was measured as Bedroom (9.25 x 12 ft).
+
+    3. Moved entrance
+       It opens into Porch, and not into the plan's Living.
+
+    4. New door
+       The door between Porch and Living isn't in the plan.
+
+    """
+  with_house_in_feet(() => {
+    expect run() == CommandResult { exit_code: 1, stdout: expected }
+  })
+}
+
+test "tolerances in inches are refused for it" with scenarios {
+  units = "ft in the plan, ft in the survey and inch in the tolerances"
+  with_house_in_feet(() => {
+    edit_file("tolerances", `"ft"`, `"inch"`)
+    expect run() == CommandResult {
+      exit_code: 2,
+      stderr: "asbuilt: the files must use one unit, but it's {units}\n",
+    }
+  })
+}
+
 type Input = plan | survey | tolerances
 
 test "a damaged file gives a report or a refusal" (input: Input, position: u16, new_byte: u8?)
