@@ -24,12 +24,12 @@ pub const addition = 300
 // Pairings whose costs are this close are about equally likely.
 pub const negligible = 25
 
-// The part of the cost that doesn't depend on how other rooms are paired. It's none if the labels
-// rule the pair out, and for two rooms that can't be the parts of this one.
+// The part of the cost that doesn't depend on how other rooms are paired. It's none if a pin
+// rules the pair out, and for two rooms that can't be the parts of this one.
 pub fn of_room(site: Site, planned: RoomId, built: Built) -> Int? {
   claim if result is not none { site.allows(planned, built) }
 
-  if not site.labels_allow(planned, built) { return none }
+  if not site.pins_allow(planned, built) { return none }
 
   is_entrance = planned == site.plan.layout.entrance
   front_door = if is_entrance and not built.has(site.survey.layout.entrance) {

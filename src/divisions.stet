@@ -112,7 +112,7 @@ fn joinings(site: Site, pairing: Pairing, part: RoomId) -> List<Reading> {
 pub fn given_to(site: Site, pairing: Pairing, part: RoomId, home: Home) -> Reading? {
   claim if result is some(trial)
       and pairing.is_allowed(site)
-      and site.is_unlabeled(part)
+      and site.is_unpinned(part)
       and home.could_take(site, part) {
     trial.pairing.is_allowed(site)
   }
@@ -129,15 +129,15 @@ fn could_have_wall(site: Site, pairing: Pairing, room: RoomId) -> Bool {
   site.plan.adjacent(room).any(other => walls.could_have_moved(site, pairing, room, other))
 }
 
-// It's an addition or a part of a divided room, and no label ties it there.
+// It's an addition or a part of a divided room, and it isn't pinned there.
 pub fn could_leave(site: Site, pairing: Pairing, part: RoomId) -> Bool {
-  site.is_unlabeled(part)
+  site.is_unpinned(part)
     and (pairing.planned_as[part] is none or home_of(pairing, part) is not none)
 }
 
 // Lists the ways to put a part in this home, in place of any that it has.
 fn with_part(site: Site, pairing: Pairing, part: RoomId, home: Home) -> List<Pairing> {
-  claim if pairing.is_allowed(site) and site.is_unlabeled(part) and home.could_take(site, part) {
+  claim if pairing.is_allowed(site) and site.is_unpinned(part) and home.could_take(site, part) {
     every trial in result { trial.is_allowed(site) }
   }
 
@@ -149,7 +149,7 @@ fn with_part(site: Site, pairing: Pairing, part: RoomId, home: Home) -> List<Pai
 // part that the search passed over for this one.
 pub fn withdrawals(site: Site, pairing: Pairing, part: RoomId) -> List<Pairing> {
   claim not result.is_empty()
-  claim if pairing.is_allowed(site) and site.is_unlabeled(part) {
+  claim if pairing.is_allowed(site) and site.is_unpinned(part) {
     every trial in result { trial.is_allowed(site) }
   }
 
@@ -162,7 +162,7 @@ pub fn withdrawals(site: Site, pairing: Pairing, part: RoomId) -> List<Pairing> 
 }
 
 pub fn without_part(site: Site, pairing: Pairing, part: RoomId) -> Pairing {
-  claim if pairing.is_allowed(site) and site.is_unlabeled(part) { result.is_allowed(site) }
+  claim if pairing.is_allowed(site) and site.is_unpinned(part) { result.is_allowed(site) }
 
   home = home_of(pairing, part) else return copy pairing
   pairing.rebuilt(home.planned, :whole(home.mate))

@@ -13,7 +13,7 @@ import ./site { Site }
 pub spec fn follows_doors(site: Site, pairing: Pairing, part: RoomId) -> Bool {
   opaque
   own = divisions.home_of(pairing, part) else return true
-  if not site.is_unlabeled(part) { return true }
+  if not site.is_unpinned(part) { return true }
 
   found = site.survey.layout
   every mate, owner in pairing.planned_as {

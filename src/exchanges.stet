@@ -34,13 +34,13 @@ pub fn improve(site: Site, take pairing: Pairing) -> Pairing {
 // A planned room's departure could just as well be in one of its lookalikes.
 pub data Doubt { room: RoomId, lookalikes: List<RoomId> }
 
-pub spec fn is_about_unlabeled_rooms(site: Site, doubt: Doubt) -> Bool {
-  not site.has_label(doubt.room) and every room in doubt.lookalikes { not site.has_label(room) }
+pub spec fn is_about_unpinned_rooms(site: Site, doubt: Doubt) -> Bool {
+  not site.has_pin(doubt.room) and every room in doubt.lookalikes { not site.has_pin(room) }
 }
 
 pub fn doubts(site: Site, pairing: Pairing, departed: [RoomId]) -> List<Doubt> {
   proved require pairing.is_allowed(site)
-  claim every doubt in result { is_about_unlabeled_rooms(site, doubt) }
+  claim every doubt in result { is_about_unpinned_rooms(site, doubt) }
 
   chosen = scoring.of_house(site, pairing)
   var found = List<Doubt>()
@@ -48,7 +48,7 @@ pub fn doubts(site: Site, pairing: Pairing, departed: [RoomId]) -> List<Doubt> {
     var lookalikes = List<RoomId>()
     for other in 0..pairing.built.size {
       invariant every lookalike in lookalikes {
-        not site.has_label(room) and not site.has_label(lookalike)
+        not site.has_pin(room) and not site.has_pin(lookalike)
       }
 
       if departed[..index].has(other) or pairing.built[other] == pairing.built[room] { continue }
@@ -91,7 +91,7 @@ pub fn doubted_additions(site: Site, pairing: Pairing) -> List<DoubtedAddition> 
 // Once rooms are found to be joined, no other measured room has a cost as them. So this compares
 // the addition's size and doors with those of the unlabeled room that was taken.
 fn could_be_joined_instead(site: Site, pairing: Pairing, addition: RoomId, other: RoomId) -> Bool {
-  planned = site.named_after[other] else return false
+  planned = site.pinned_to[other] else return false
   found = site.survey.layout
   site.labeled_as[other].is_empty()
     and sizing.has_planned_size(
@@ -117,12 +117,11 @@ fn plausible_stand_in(site: Site, pairing: Pairing, addition: RoomId, other: Roo
   if is_plausible(site, pairing, trial, [planned]) { trial } else { none }
 }
 
-// A room that's labeled with the plan's name is never exchanged, since it has no cost as any other
-// room.
+// A pinned room is never exchanged, since it has no cost as any other room.
 fn plausible_exchange(site: Site, pairing: Pairing, a: RoomId, b: RoomId) -> Pairing? {
   proved require pairing.is_allowed(site)
   claim if result is some(trial) {
-    trial.is_allowed(site) and (a == b or not (site.has_label(a) or site.has_label(b)))
+    trial.is_allowed(site) and (a == b or not (site.has_pin(a) or site.has_pin(b)))
   }
 
   trial = pairing.exchanged(a, b)

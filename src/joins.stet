@@ -110,7 +110,7 @@ fn of_joined_size(site: Site) -> List<Join> {
       if not sizing.has_planned_size(outline, sizes[measured], site.tolerances) { continue }
 
       join = Join { rooms, measured }
-      if site.labels_allow_join(join) { fits.push(join) }
+      if site.pins_allow_join(join) { fits.push(join) }
     }
   }
 
@@ -171,7 +171,7 @@ fn are_vacant(site: Site, vacant: [RoomId], rooms: [RoomId]) -> Bool {
   rooms.all(room => {
     needed = rooms.count(other => are_alike(site, room, other))
     needed <= vacant.count(other => {
-      are_alike(site, room, other) and (site.bearer_of[other] is none or rooms.has(other))
+      are_alike(site, room, other) and (site.pin_of[other] is none or rooms.has(other))
     })
   })
 }

@@ -13,11 +13,11 @@ const misplaced = 100
 pub type Lookahead { estimates: List<List<Int>> }
 
 pub fn Lookahead.new(site: Site, joins: [Join]) -> Lookahead {
-  // A label settles which room is which even if it's too many doors ahead to be seen. So a pair
-  // should also be equally far from each room that has the plan's name.
-  labeled = site.named_after.filter_map(planned => planned)
-  drawn = site.plan.layout.doors_away(labeled)
-  found = site.survey.layout.doors_away(labeled.filter_map(planned => site.bearer_of[planned]))
+  // A pin says which room is which even if it's too many doors ahead to be seen. So a pair should
+  // also be equally far from each pinned room.
+  pinned = site.pinned_to.filter_map(planned => planned)
+  drawn = site.plan.layout.doors_away(pinned)
+  found = site.survey.layout.doors_away(pinned.filter_map(planned => site.pin_of[planned]))
   var own = for_each_pair(site, (planned, measured) => {
     cost = costs.of_room(site, planned, :whole(measured)) else return no_match
     if drawn[planned] == found[measured] { cost } else { cost + misplaced }

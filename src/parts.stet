@@ -144,7 +144,7 @@ fn handed_on(
   entered: [Home],
   needs_door: Bool,
 ) -> Reading? {
-  proved require pairing.is_allowed(site) and site.is_unlabeled(part)
+  proved require pairing.is_allowed(site) and site.is_unpinned(part)
   proved require every home in homes { home.could_take(site, part) }
   claim if result is some(trial) { trial.pairing.is_allowed(site) }
 
@@ -194,9 +194,7 @@ fn weakest(site: Site, pairing: Pairing, part: RoomId, homes: [Home], entered: [
 // Makes a room a part at this home, unless it would be an addition there. If that pushes out a part
 // that has a bond, that one has to find another home, unless the newcomer can't stay where it is.
 fn moved_in(site: Site, pairing: Pairing, part: RoomId, home: Home, must_leave: Bool) -> Reading? {
-  proved require pairing.is_allowed(site)
-    and site.is_unlabeled(part)
-    and home.could_take(site, part)
+  proved require pairing.is_allowed(site) and site.is_unpinned(part) and home.could_take(site, part)
   claim if result is some(trial) { trial.pairing.is_allowed(site) }
 
   holder = divisions.home_of(pairing, home.mate)?.mate
@@ -232,7 +230,7 @@ fn rehoused(site: Site, pairing: Pairing, part: RoomId) -> Reading? {
   proved require pairing.is_allowed(site)
   claim if result is some(trial) { trial.pairing.is_allowed(site) }
 
-  if not site.is_unlabeled(part) { return none }
+  if not site.is_unpinned(part) { return none }
 
   entered = entered_homes(site, pairing, part)
   homes = other_homes(site, pairing, part).filter(
@@ -254,7 +252,7 @@ fn across_door(site: Site, reading: Reading, part: RoomId) -> Reading? {
 
   pairing = reading.pairing
   own = try divisions.home_of(pairing, part)
-  if not site.is_unlabeled(part) { return none }
+  if not site.is_unpinned(part) { return none }
 
   // A part that keeps the plan's door, in a room that's explained, can't do better.
   if not own.has_door(site, part) and reading.explains(site, own.planned) { return none }
@@ -287,7 +285,7 @@ fn undivided(site: Site, reading: Reading, planned: RoomId) -> Reading? {
   for part in [a, b] {
     invariant every trial in trials { trial.pairing.is_allowed(site) }
 
-    if not site.is_unlabeled(part) { continue }
+    if not site.is_unpinned(part) { continue }
 
     if not reading.bears_out(site, planned) {
       trials.push(Reading(site, divisions.without_part(site, reading.pairing, part)))
@@ -301,7 +299,7 @@ fn undivided(site: Site, reading: Reading, planned: RoomId) -> Reading? {
 
 // Takes a part for an addition, if a moved wall then explains more than the division does.
 fn as_addition(site: Site, divided: Reading, part: RoomId) -> Reading? {
-  proved require divided.pairing.is_allowed(site) and site.is_unlabeled(part)
+  proved require divided.pairing.is_allowed(site) and site.is_unpinned(part)
   claim if result is some(trial) { trial.pairing.is_allowed(site) }
 
   planned = try divided.pairing.planned_as[part]

@@ -50,7 +50,7 @@ fn could_be(site: Site, planned: RoomId, measured: RoomId) -> Bool {
   (drawn, found) = (site.plan.layout, site.survey.layout)
   (planned == drawn.entrance) == (measured == found.entrance)
     and drawn.neighbors[planned].size == found.neighbors[measured].size
-    and site.labels_allow(planned, :whole(measured))
+    and site.pins_allow(planned, :whole(measured))
     and sizing.has_planned_size(
       site.plan.rooms[planned],
       site.survey.rooms[measured],

@@ -1,4 +1,7 @@
 // One inspection's plan, survey and tolerances, and what a planned room may have been built as.
+//
+// A measured room is "pinned" to a planned one if no pairing may separate them. Either its label
+// names that room, or it was found by its size to be that room's drawn rooms joined.
 import system
 import ./joined_plan { DrawnId, JoinedPlan }
 import ./labels
@@ -15,22 +18,22 @@ pub type Site {
   pub readonly tolerances: Tolerances,
   // By measured room: the drawn rooms that its label names.
   pub readonly labeled_as: List<List<DrawnId>>,
-  // By planned room: the measured room that's labeled as it, or was found to be its rooms joined.
-  pub readonly bearer_of: List<RoomId?>,
-  // By measured room: the planned room that it's the bearer of.
-  pub readonly named_after: List<RoomId?>,
+  // By planned room: the measured room that's pinned to it.
+  pub readonly pin_of: List<RoomId?>,
+  // By measured room: the planned room that it's pinned to.
+  pub readonly pinned_to: List<RoomId?>,
 }
   claim @plan.drawn.unit == @survey.unit and @plan.drawn.unit == @tolerances.unit
   claim are_labels_read(@plan.drawn, @survey, @labeled_as)
-  claim @bearer_of.size == @plan.rooms.size and @named_after.size == @survey.rooms.size
+  claim @pin_of.size == @plan.rooms.size and @pinned_to.size == @survey.rooms.size
   // Every label is taken at its word.
   claim every measured, rooms in @labeled_as {
-    every drawn in rooms { @bearer_of[@plan.room_of[drawn]] == measured }
+    every drawn in rooms { @pin_of[@plan.room_of[drawn]] == measured }
   }
-  claim every planned, bearer in @bearer_of {
-    match bearer {
+  claim every planned, pin in @pin_of {
+    match pin {
       some(measured) => measured < @survey.rooms.size
-        and @named_after[measured] == planned
+        and @pinned_to[measured] == planned
         and bears_out(@plan, planned, @labeled_as[measured], @survey.rooms[measured], @tolerances)
       none => not @plan.is_joined(planned)
     }
@@ -69,7 +72,7 @@ pub fn Site.new(take plan: Plan, take survey: Survey, tolerances: Tolerances) ->
 pub fn Site.with_joins(take self, joins: [Join]) -> Site {
   claim result.is_same_house(old self)
 
-  var holder_of = @plan.room_of.map(planned => @bearer_of[planned])
+  var holder_of = @plan.room_of.map(planned => @pin_of[planned])
   for join in joins {
     for planned in join.rooms {
       for drawn in @plan.members[planned] { holder_of[drawn] = join.measured }
@@ -97,25 +100,22 @@ fn assemble(
   claim (result.plan.drawn, result.survey, result.tolerances) == (old plan, old survey, tolerances)
 
   joined = JoinedPlan(plan, holder_of)
-  bearer_of = joined.members.map(rooms => holder_of[rooms[0]])
-  prove every planned, bearer in bearer_of {
-    bearer is not none or not joined.is_joined(planned)
-  } by {
+  pin_of = joined.members.map(rooms => holder_of[rooms[0]])
+  prove every planned, pin in pin_of { pin is not none or not joined.is_joined(planned) } by {
     members = joined.members[planned]
     prove if members.size > 1 {
       members.has(members[0]) and members.has(members[1]) and members[0] != members[1]
     }
   }
 
-  named_after: List<RoomId?> =
-    List.filled_by(survey.rooms.size, measured => bearer_of.find(measured))
+  pinned_to: List<RoomId?> = List.filled_by(survey.rooms.size, measured => pin_of.find(measured))
 
   keeps_labels = survey.layout.rooms().all(measured => {
-    labeled_as[measured].all(drawn => bearer_of[joined.room_of[drawn]] == measured)
+    labeled_as[measured].all(drawn => pin_of[joined.room_of[drawn]] == measured)
   })
 
   is_borne_out = joined.layout.rooms().all(planned => {
-    measured = bearer_of[planned] else return true
+    measured = pin_of[planned] else return true
     bears_out(joined, planned, labeled_as[measured], survey.rooms[measured], tolerances)
   })
 
@@ -123,7 +123,7 @@ fn assemble(
     panic("rooms are only joined by a label, or by a size that no label contradicts")
   }
 
-  Site { plan: joined, survey, tolerances, labeled_as, bearer_of, named_after }
+  Site { plan: joined, survey, tolerances, labeled_as, pin_of, pinned_to }
 }
 
 // A measured room only stands for more than its label names if that's two or three rooms whose
@@ -166,16 +166,14 @@ pub fn Built.any(self, test: fn(RoomId) -> Bool) -> Bool {
 
 pub fn Built.has(self, measured: RoomId) -> Bool { @any(room => room == measured) }
 
-pub spec fn Site.has_label(self, planned: RoomId) -> Bool {
-  @bearer_of.get(planned) is some(some(_))
-}
+pub spec fn Site.has_pin(self, planned: RoomId) -> Bool { @pin_of.get(planned) is some(some(_)) }
 
 // No planned room has to include this measured one.
-pub fn Site.is_unlabeled(self, measured: RoomId) -> Bool { @named_after[measured] is none }
+pub fn Site.is_unpinned(self, measured: RoomId) -> Bool { @pinned_to[measured] is none }
 
-// If a room is labeled with this planned room's name, it's in `built`.
-spec fn Site.keeps_label(self, planned: RoomId, built: Built) -> Bool {
-  if @bearer_of.get(planned) is some(some(measured)) { built.has(measured) }
+// If a room is pinned to this planned one, it's in `built`.
+spec fn Site.keeps_pin(self, planned: RoomId, built: Built) -> Bool {
+  if @pin_of.get(planned) is some(some(measured)) { built.has(measured) }
 }
 
 // The measured room is within tolerance of the planned one.
@@ -194,14 +192,13 @@ pub spec fn Site.hides_no_addition(self, planned: RoomId, built: Built) -> Bool 
 
 // The rules that bind the search, whatever a pairing costs.
 pub spec fn Site.allows(self, planned: RoomId, built: Built) -> Bool {
-  @keeps_label(planned, built) and @hides_no_addition(planned, built)
+  @keeps_pin(planned, built) and @hides_no_addition(planned, built)
 }
 
-// A label that's a planned room's name is taken at its word. That planned room has to include the
-// labeled room, and no other may.
-pub fn Site.labels_allow(self, planned: RoomId, built: Built) -> Bool {
-  if @bearer_of[planned] is some(measured) and not built.has(measured) { return false }
-  not built.any(measured => @named_after[measured] is some(named) and named != planned)
+// A planned room has to include the room that's pinned to it, and no other planned room may.
+pub fn Site.pins_allow(self, planned: RoomId, built: Built) -> Bool {
+  if @pin_of[planned] is some(measured) and not built.has(measured) { return false }
+  not built.any(measured => @pinned_to[measured] is some(own) and own != planned)
 }
 
 // Planned rooms that one measured room stands for.
@@ -209,22 +206,22 @@ pub data Join { rooms: List<RoomId>, measured: RoomId }
 
 // A room that has a planned room's name and size is that room alone, and a plus label is complete.
 pub spec fn Site.is_settled(self, measured: RoomId) -> Bool {
-  @named_after.get(measured) is some(some(planned))
+  @pinned_to.get(measured) is some(some(planned))
     and (@plan.is_joined(planned) or @has_size_of(planned, measured))
 }
 
 pub fn Site.may_be_joined(self, measured: RoomId) -> Bool {
   claim result == not @is_settled(measured)
 
-  planned = @named_after[measured] else return true
+  planned = @pinned_to[measured] else return true
   not @plan.is_joined(planned)
     and not sizing.has_planned_size(@plan.rooms[planned], @survey.rooms[measured], @tolerances)
 }
 
-// The measured room may bear the name of one of its rooms. No other room may.
-pub fn Site.labels_allow_join(self, join: Join) -> Bool {
-  if @named_after[join.measured] is some(named) and not join.rooms.has(named) { return false }
-  join.rooms.all(room => @bearer_of[room] is none or @bearer_of[room] == join.measured)
+// The measured room may be pinned to one of the join's rooms. No other room may.
+pub fn Site.pins_allow_join(self, join: Join) -> Bool {
+  if @pinned_to[join.measured] is some(own) and not join.rooms.has(own) { return false }
+  join.rooms.all(room => @pin_of[room] is none or @pin_of[room] == join.measured)
 }
 
 // Whether the inspector found a door from one to the other.

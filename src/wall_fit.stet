@@ -57,7 +57,7 @@ pub fn find(site: Site, likely: Pairing) -> Pairing? {
   for place in (try search.best).taken { pairing.pair(place.flank.room, :whole(place.measured)) }
 
   is_allowed = drawn.rooms().all(planned => {
-    pairing.built[planned] is :whole(measured) and site.labels_allow(planned, :whole(measured))
+    pairing.built[planned] is :whole(measured) and site.pins_allow(planned, :whole(measured))
   })
 
   if not is_allowed { panic("each room takes a place that its label allows") }

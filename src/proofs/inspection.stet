@@ -54,10 +54,10 @@ proof fn doors_pass_if_planned(site: Site, pairing: Pairing, changes: [DoorChang
   }
 }
 
-proof fn labels_give_the_bearers(site: Site, truth: Pairing) {
+proof fn labels_give_the_pins(site: Site, truth: Pairing) {
   require truth.covers(site) and is_by_label(site, truth)
   claim every planned, built in truth.built {
-    built is :whole(measured) and site.bearer_of[planned] == measured
+    built is :whole(measured) and site.pin_of[planned] == measured
   } by {
     first = site.plan.members[planned][0]
     prove site.plan.members[planned].has(first) and site.plan.room_of[first] == planned
@@ -70,7 +70,7 @@ proof fn labels_settle_a_match(site: Site, chosen: Pairing) {
   claim every truth: Pairing {
     if matches_plan(site, truth) and is_by_label(site, truth) { matches_plan(site, chosen) }
   } by {
-    labels_give_the_bearers(site, truth)
+    labels_give_the_pins(site, truth)
     prove every measured, owner in truth.planned_as { chosen.planned_as[measured] == owner } by {
       prove owner is some(planned)
         and truth.built[planned].has(measured)
@@ -84,7 +84,7 @@ proof fn labels_leave_nothing_to_join(site: Site) {
   claim every truth: Pairing {
     if matches_plan(site, truth) and is_by_label(site, truth) { not joins.has_room_to_join(site) }
   } by {
-    labels_give_the_bearers(site, truth)
+    labels_give_the_pins(site, truth)
     prove every measured, owner in truth.planned_as { site.is_settled(measured) } by {
       prove owner is some(planned) and truth.built[planned].has(measured)
     }
@@ -103,7 +103,7 @@ proof fn labels_share_findings(site: Site, pairing: Pairing, found: [Finding]) {
   }
 }
 
-// A joined room has a bearer, which is in its finding.
+// A joined room has a pinned room, which is in its finding.
 proof fn joins_have_evidence(site: Site, pairing: Pairing, found: [Finding]) {
   require pairing.is_allowed(site)
   require every finding in found { findings.is_sound(site, pairing, finding) }
@@ -117,7 +117,7 @@ proof fn joins_have_evidence(site: Site, pairing: Pairing, found: [Finding]) {
   } by {
     planned = site.plan.room_of[a]
     prove site.plan.members[planned].has(a) and site.plan.members[planned].has(b)
-    prove site.bearer_of[planned] is some(measured)
+    prove site.pin_of[planned] is some(measured)
       and pairing.built[planned].has(measured)
       and finding.measured.has(measured)
   }
