@@ -69,15 +69,15 @@ pub fn are_borne_out(site: Site, pairing: Pairing) -> Bool {
     or Reading(site, pairing).baseless_divisions(site) == 0
 }
 
-pub fn join_parts(site: Site, take pairing: Pairing) -> Pairing {
+pub fn find_beside_moved_walls(site: Site, take pairing: Pairing) -> Pairing {
   proved require pairing.is_allowed(site)
   claim result.is_allowed(site)
 
   var best = pairing
   for part in 0..site.survey.rooms.size {
-    trials = joinings(site, best, part)
-    trial = trials.min_by(joined => {
-      (loose_ends(site, joined), scoring.of_house(site, joined.pairing))
+    trials = divisions_with(site, best, part)
+    trial = trials.min_by(divided => {
+      (loose_ends(site, divided), scoring.of_house(site, divided.pairing))
     }) else continue
 
     if loose_ends(site, trial) < loose_ends(site, Reading(site, copy best)) {
@@ -89,7 +89,7 @@ pub fn join_parts(site: Site, take pairing: Pairing) -> Pairing {
 }
 
 // Lists the ways to make this measured room the second part of a room that has a moved wall.
-fn joinings(site: Site, pairing: Pairing, part: RoomId) -> List<Reading> {
+fn divisions_with(site: Site, pairing: Pairing, part: RoomId) -> List<Reading> {
   proved require pairing.is_allowed(site)
   claim every trial in result { trial.pairing.is_allowed(site) }
 
@@ -100,7 +100,7 @@ fn joinings(site: Site, pairing: Pairing, part: RoomId) -> List<Reading> {
     home = Home { planned, mate }
     if not costs.are_near(site, mate, part) or not home.could_take(site, part) { return none }
 
-    trials = with_part(site, pairing, part, home)
+    trials = placements(site, pairing, part, home)
       .filter(trial => could_have_wall(site, trial, planned))
       .map(trial => Reading(site, trial))
       .filter(trial => trial.has_moved_wall(planned) and trial.baseless_divisions(site) == 0)
@@ -118,7 +118,7 @@ pub fn given_to(site: Site, pairing: Pairing, part: RoomId, home: Home) -> Readi
   }
 
   needs_walls = site.needs_walls(home.planned, home.with_part(part))
-  trials = with_part(site, pairing, part, home)
+  trials = placements(site, pairing, part, home)
     .filter(trial => not needs_walls or could_have_wall(site, trial, home.planned))
     .map(trial => Reading(site, trial))
     .filter(trial => trial.bears_out(site, home.planned))
@@ -136,7 +136,7 @@ pub fn could_leave(site: Site, pairing: Pairing, part: RoomId) -> Bool {
 }
 
 // Lists the ways to put a part in this home, in place of any that it has.
-fn with_part(site: Site, pairing: Pairing, part: RoomId, home: Home) -> List<Pairing> {
+fn placements(site: Site, pairing: Pairing, part: RoomId, home: Home) -> List<Pairing> {
   claim if pairing.is_allowed(site) and site.is_unpinned(part) and home.could_take(site, part) {
     every trial in result { trial.is_allowed(site) }
   }

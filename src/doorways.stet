@@ -43,7 +43,7 @@ spec fn may_pass(site: Site, pairing: Pairing, part: RoomId, near: Home, far: Ho
       and third != far.planned
   }
 
-  (fills_near, fills_far) = (has_planned_size(site, part, near), has_planned_size(site, part, far))
+  (fills_near, fills_far) = (fills(site, part, near), fills(site, part, far))
   site.plan.layout.is_door(near.planned, far.planned)
     and lacks_the_door(site, pairing, near, far)
     and if fills_near == fills_far { has_third_room } else { fills_far }
@@ -67,13 +67,13 @@ spec fn must_pass(site: Site, pairing: Pairing, part: RoomId, near: Home, far: H
   opaque
   found = site.survey.layout
   site.plan.layout.is_door(near.planned, far.planned)
-    and has_planned_size(site, part, far)
-    and not has_planned_size(site, part, near)
+    and fills(site, part, far)
+    and not fills(site, part, near)
     and every room, owner in pairing.planned_as {
       if owner == far.planned {
         not found.is_door(near.mate, room)
           and not found.is_door(part, room)
-          and (room == far.mate or not has_planned_size(site, room, far))
+          and (room == far.mate or not fills(site, room, far))
       }
     }
 }
@@ -89,7 +89,7 @@ spec fn has_second_home(site: Site, pairing: Pairing, part: RoomId, own: Home) -
 }
 
 // Any moved walls that it would take to be a part here are there.
-pub fn could_join(site: Site, pairing: Pairing, part: RoomId, home: Home) -> Bool {
+pub fn could_be_part(site: Site, pairing: Pairing, part: RoomId, home: Home) -> Bool {
   not site.needs_walls(home.planned, home.with_part(part))
     or divisions.home_of(pairing, part) == home
     or divisions.given_to(site, pairing, part, home) is not none
@@ -121,7 +121,8 @@ pub fn all_give_way(site: Site, pairing: Pairing, part: RoomId, own: Home) -> Bo
 pub fn entered_homes(site: Site, pairing: Pairing, part: RoomId) -> List<Home> {
   claim if pairing.covers(site)
       and divisions.home_of(pairing, part) is some(own)
-      and (result.has(own) or every home in result { not could_join(site, pairing, part, home) }) {
+      and (result.has(own)
+        or every home in result { not could_be_part(site, pairing, part, home) }) {
     follows_doors(site, pairing, part)
   }
 
@@ -129,38 +130,35 @@ pub fn entered_homes(site: Site, pairing: Pairing, part: RoomId) -> List<Home> {
   beyond = homes_beyond(site, pairing, part, direct)
   proof excused_doors_are_followed(site, pairing, part, direct)
   proof a_door_holds_unless_outranked(site, pairing, part, direct)
-  is_size_first = beyond.any(home => has_planned_size(site, part, home))
+  is_size_first = beyond.any(home => fills(site, part, home))
   prove if divisions.home_of(pairing, part) is some(own)
       and (every home in direct { home == own })
       and direct.has(own) {
     every far: Home {
       if is_held_back(site, pairing, part, own, far) {
-        beyond.has(far) and is_size_first and not has_planned_size(site, part, own)
+        beyond.has(far) and is_size_first and not fills(site, part, own)
       }
     }
   }
 
-  entered = (direct[..] + beyond[..]).filter(
-    home => not is_size_first or has_planned_size(site, part, home)
-  )
+  entered = (direct[..] + beyond[..]).filter(home => not is_size_first or fills(site, part, home))
   prove every home: Home {
     entered.has(home)
-      == ((direct.has(home) or beyond.has(home))
-        and (not is_size_first or has_planned_size(site, part, home)))
+      == ((direct.has(home) or beyond.has(home)) and (not is_size_first or fills(site, part, home)))
   }
 
   prove if is_size_first {
-    any home in entered { could_join(site, pairing, part, home) }
+    any home in entered { could_be_part(site, pairing, part, home) }
   }
 
   entered
 }
 
 // Lists the homes that a room has no door to, but that each of its direct homes gives way to. Only
-// a home that it could join counts, and that's slow to find out.
+// a home that it could be a part at counts, and that's slow to find out.
 fn homes_beyond(site: Site, pairing: Pairing, part: RoomId, direct: [Home]) -> List<Home> {
   proved require every home in direct { is_home(pairing, home) }
-  claim every far in result { could_join(site, pairing, part, far) }
+  claim every far in result { could_be_part(site, pairing, part, far) }
   claim if divisions.home_of(pairing, part) is some(own)
       and pairing.covers(site)
       and result.has(own) {
@@ -181,13 +179,13 @@ fn homes_beyond(site: Site, pairing: Pairing, part: RoomId, direct: [Home]) -> L
 
   homes_next_to(site, pairing, direct).filter(far => {
     direct.any(
-      near => gives_way(site, pairing, part, near, far) and could_join(site, pairing, part, near)
+      near => gives_way(site, pairing, part, near, far) and could_be_part(site, pairing, part, near)
     )
       and direct.all(
         near => gives_way(site, pairing, part, near, far)
-          or not could_join(site, pairing, part, near)
+          or not could_be_part(site, pairing, part, near)
       )
-      and could_join(site, pairing, part, far)
+      and could_be_part(site, pairing, part, far)
   })
 }
 
@@ -238,13 +236,12 @@ fn gives_way(site: Site, pairing: Pairing, part: RoomId, near: Home, far: Home) 
   if size_favors(site, part, far, near) {
     prove if is_held_back(site, pairing, part, near, far) {
       every room in pairing.built[far.planned].rooms() {
-        pairing.planned_as[room] == far.planned
-          and (room == far.mate or not has_planned_size(site, room, far))
+        pairing.planned_as[room] == far.planned and (room == far.mate or not fills(site, room, far))
       }
     }
 
     return not pairing.built[far.planned].any(room => {
-      room != part and room != far.mate and has_planned_size(site, room, far)
+      room != part and room != far.mate and fills(site, room, far)
     })
   }
 
@@ -254,7 +251,7 @@ fn gives_way(site: Site, pairing: Pairing, part: RoomId, near: Home, far: Home) 
 }
 
 pub fn size_favors(site: Site, part: RoomId, home: Home, other: Home) -> Bool {
-  has_planned_size(site, part, home) and not has_planned_size(site, part, other)
+  fills(site, part, home) and not fills(site, part, other)
 }
 
 // The survey has a door between the two rooms, apart from this part's way into the near one.
@@ -311,9 +308,10 @@ fn is_in_doubt(
     and not own.has_door(site, second)
     and (has_favored_rival or size_favors(site, second, own, other))
     and other.could_take(site, second)
-    and could_join(site, pairing, second, other)
+    and could_be_part(site, pairing, second, other)
 }
 
-pub fn has_planned_size(site: Site, part: RoomId, home: Home) -> Bool {
+// The part brings this home's room to its planned size.
+pub fn fills(site: Site, part: RoomId, home: Home) -> Bool {
   site.simplest_overlay(home.planned, home.with_part(part))?.changed_sides(site.tolerances) == 0
 }

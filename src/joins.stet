@@ -34,7 +34,7 @@ pub fn join_and_pair(site: Site) -> (Site, Pairing) {
 }
 
 pub spec fn has_room_to_join(site: Site) -> Bool {
-  any measured in 0..site.survey.rooms.size { not site.is_settled(measured) }
+  any measured in 0..site.survey.rooms.size { not site.is_past_joining(measured) }
 }
 
 // `pairing` is the best one that makes no more joins.

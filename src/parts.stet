@@ -1,7 +1,7 @@
 // Settles whose part a room is, or that it's an addition. The search only weighs doors and moved
 // walls against everything else, and these rules outrank its costs.
 import ./divisions { Home, Reading }
-import ./doorways { could_join, entered_homes, follows_doors, has_planned_size }
+import ./doorways { could_be_part, entered_homes, follows_doors, fills }
 import ./layout { RoomId }
 import ./pairing { Pairing }
 import ./site { Site }
@@ -14,7 +14,7 @@ pub spec fn follow_doors(site: Site, pairing: Pairing) -> Bool {
 
 // Corrects one room at a time, until none needs it. A room is only handed on once from each owner,
 // and every other correction undoes a division, so that comes to an end.
-pub fn settle(site: Site, take pairing: Pairing) -> Pairing {
+pub fn apply_rules(site: Site, take pairing: Pairing) -> Pairing {
   proved require pairing.is_allowed(site)
   claim result.is_allowed(site) and follow_doors(site, result)
 
@@ -97,9 +97,9 @@ fn reassigned(site: Site, pairing: Pairing, part: RoomId, may_hand_on: Bool) -> 
 
   entered = entered_homes(site, pairing, part)
   opens_elsewhere = not (own is some(home) and entered.has(home))
-    and entered.any(home => could_join(site, pairing, part, home))
+    and entered.any(home => could_be_part(site, pairing, part, home))
   if may_hand_on
-      and handed_on(site, pairing, part, homes, entered, opens_elsewhere) is some(trial) {
+      and given_to_best(site, pairing, part, homes, entered, opens_elsewhere) is some(trial) {
     return trial
   }
 
@@ -132,11 +132,11 @@ fn other_homes(site: Site, pairing: Pairing, part: RoomId) -> List<Home> {
 
 // How strongly a room is tied to a home. A door counts for more than giving it its planned size.
 fn bond(site: Site, part: RoomId, entered: [Home], home: Home) -> Int {
-  2 * Int(entered.has(home)) + Int(has_planned_size(site, part, home))
+  2 * Int(entered.has(home)) + Int(fills(site, part, home))
 }
 
 // Gives a room to the home that it has the strongest bond with, of those that will have it.
-fn handed_on(
+fn given_to_best(
   site: Site,
   pairing: Pairing,
   part: RoomId,
@@ -188,7 +188,7 @@ fn weakest(site: Site, pairing: Pairing, part: RoomId, homes: [Home], entered: [
 
   homes
     .sorted_by(home => bond(site, part, entered, home))
-    .first_where(home => could_join(site, pairing, part, home))
+    .first_where(home => could_be_part(site, pairing, part, home))
 }
 
 // Makes a room a part at this home, unless it would be an addition there. If that pushes out a part
@@ -220,7 +220,7 @@ fn hold(site: Site, pairing: Pairing, part: RoomId, home: Home) -> (Bool, Bool, 
   others = entered.filter(other => other.planned != home.planned)
   (
     entered.has(home) and others.is_empty(),
-    has_planned_size(site, part, home),
+    fills(site, part, home),
     home.has_door(site, part) and not others.any(other => other.has_door(site, part)),
   )
 }
@@ -332,7 +332,7 @@ fn as_addition(site: Site, divided: Reading, part: RoomId) -> Reading? {
 fn fills_past_its_door(site: Site, pairing: Pairing, part: RoomId) -> Bool {
   own = divisions.home_of(pairing, part) else return false
   not own.has_door(site, part)
-    and has_planned_size(site, part, own)
+    and fills(site, part, own)
     and entered_homes(site, pairing, part).has(own)
 }
 

@@ -1,7 +1,7 @@
 // Finds a pairing in which nothing has changed, if there is one. The beam search can miss it among
 // many rooms of nearly one size, and would then accuse a house that was built to its plan.
 //
-// This search leaves nothing out. It stays quick because settling a room, such as a hall, cuts the
+// This search leaves nothing out. It stays quick because fixing a room, such as a hall, cuts the
 // rest into wings with no door between them, and each wing can be fitted by itself.
 import graph { Network }
 import ./doors
@@ -58,11 +58,11 @@ fn could_be(site: Site, planned: RoomId, measured: RoomId) -> Bool {
     )
 }
 
-// Pairs off all of these rooms, in a way that agrees with the settled pairs.
+// Pairs off all of these rooms, in a way that agrees with the fixed pairs.
 fn fit_rooms(
   site: Site,
   distances: Distances,
-  settled: [Pair],
+  fixed: [Pair],
   planned: [RoomId],
   measured: [RoomId],
 ) -> List<Pair>? {
@@ -74,7 +74,7 @@ fn fit_rooms(
   var fits = Map<(Int, Int), List<Pair>>()
   for a, drawn_wing in drawn {
     for b, found_wing in found {
-      if fit_wing(site, distances, settled, drawn_wing, found_wing) is some(pairs) {
+      if fit_wing(site, distances, fixed, drawn_wing, found_wing) is some(pairs) {
         fits[(a, drawn.size + b)] = pairs
       }
     }
@@ -90,27 +90,27 @@ fn fit_rooms(
   pairs
 }
 
-// Settles the room with the fewest candidates in each possible way, until the rest fit too.
+// Fixes the room with the fewest candidates in each possible way, until the rest fit too.
 fn fit_wing(
   site: Site,
   distances: Distances,
-  settled: [Pair],
+  fixed: [Pair],
   planned: [RoomId],
   measured: [RoomId],
 ) -> List<Pair>? {
   if planned.size != measured.size { return none }
 
   next = planned.min_by(room => {
-    count = candidates(site, distances, settled, room, measured).size
+    count = candidates(site, distances, fixed, room, measured).size
     (count, -site.plan.layout.neighbors[room].size)
   }) else panic("a wing has a room")
 
-  for candidate in candidates(site, distances, settled, next, measured) {
+  for candidate in candidates(site, distances, fixed, next, measured) {
     pair = Pair { planned: next, measured: candidate }
     rest = fit_rooms(
       site,
       distances,
-      settled + [pair],
+      fixed + [pair],
       planned.filter(room => room != next),
       measured.filter(room => room != candidate),
     )
@@ -120,16 +120,16 @@ fn fit_wing(
   none
 }
 
-// The two rooms have to be equally far from each settled pair, so they have the same doors to it.
+// The two rooms have to be equally far from each fixed pair, so they have the same doors to it.
 fn candidates(
   site: Site,
   distances: Distances,
-  settled: [Pair],
+  fixed: [Pair],
   planned: RoomId,
   measured: [RoomId],
 ) -> List<RoomId> {
   measured.filter(room => {
-    settled.all(pair => {
+    fixed.all(pair => {
       distances.drawn[planned][pair.planned] == distances.found[room][pair.measured]
     }) and could_be(site, planned, room)
   })

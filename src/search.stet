@@ -1,6 +1,6 @@
 // Pairs rooms by size and connection. It's a beam search: it walks through the plan from the
 // entrance, and after each room keeps the cheapest few hundred pairings so far. So a choice between
-// rooms of one size can still be settled by what's found behind them.
+// rooms of one size can still be decided by what's found behind them.
 import ./costs
 import ./divisions
 import ./exchanges
@@ -44,7 +44,10 @@ fn cheapest_found(site: Site) -> Pairing {
   // Moved walls only show once the rooms on both sides are paired, so they're weighed last.
   best = attempts(site, []).min_by(attempt => scoring.of_house(site, attempt.pairing))
     else panic("any room may be missing or be the room with its name, so the beam is never empty")
-  parts.settle(site, divisions.join_parts(site, exchanges.improve(site, best.pairing)))
+  parts.apply_rules(
+    site,
+    divisions.find_beside_moved_walls(site, exchanges.improve(site, best.pairing)),
+  )
 }
 
 // Returns the cheapest ways to pair the whole plan, which may use any of these joins.
@@ -181,21 +184,22 @@ fn next_beam(
   kept
 }
 
-// What a measured room still means for the rest of the search.
-type Role = free | settled | stands_for(RoomId) | joins(Size)
+// What a measured room still means for the rest of the search. It's spent if it has the size of its
+// planned room, and all of that room's doors have been tried.
+type Role = free | spent | stands_for(RoomId) | joins(Size)
 
 fn roles(site: Site, attempt: Attempt, is_finished: [Bool]) -> List<Role> {
   List.filled_by(site.survey.rooms.size, measured => {
     planned = attempt.pairing.planned_as[measured] else return Role.free
     if attempt.join_of[planned] is some(join) { return Role.joins(join) }
 
-    is_settled = is_finished[planned]
+    is_spent = is_finished[planned]
       and sizing.has_planned_size(
         site.plan.rooms[planned],
         site.survey.rooms[measured],
         site.tolerances,
       )
-    if is_settled { Role.settled } else { Role.stands_for(planned) }
+    if is_spent { Role.spent } else { Role.stands_for(planned) }
   })
 }
 

@@ -204,14 +204,14 @@ pub fn Site.pins_allow(self, planned: RoomId, built: Built) -> Bool {
 // Planned rooms that one measured room stands for.
 pub data Join { rooms: List<RoomId>, measured: RoomId }
 
-// A room that has a planned room's name and size is that room alone, and a plus label is complete.
-pub spec fn Site.is_settled(self, measured: RoomId) -> Bool {
+// A room that has a planned room's name and size is that room alone, and a joined room is complete.
+pub spec fn Site.is_past_joining(self, measured: RoomId) -> Bool {
   @pinned_to.get(measured) is some(some(planned))
     and (@plan.is_joined(planned) or @has_size_of(planned, measured))
 }
 
 pub fn Site.may_be_joined(self, measured: RoomId) -> Bool {
-  claim result == not @is_settled(measured)
+  claim result == not @is_past_joining(measured)
 
   planned = @pinned_to[measured] else return true
   not @plan.is_joined(planned)

@@ -85,7 +85,7 @@ proof fn labels_leave_nothing_to_join(site: Site) {
     if matches_plan(site, truth) and is_by_label(site, truth) { not joins.has_room_to_join(site) }
   } by {
     labels_give_the_pins(site, truth)
-    prove every measured, owner in truth.planned_as { site.is_settled(measured) } by {
+    prove every measured, owner in truth.planned_as { site.is_past_joining(measured) } by {
       prove owner is some(planned) and truth.built[planned].has(measured)
     }
   }
