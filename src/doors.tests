@@ -1,9 +1,9 @@
-import ./search
 import ./sketches { cottage, site_of }
+import ./stages
 
 fn in_cottage(rooms: Str, doors: Str) -> List<DoorChange> {
   site = site_of(cottage(), rooms, doors)
-  changes(site, search.pair_rooms(site))
+  changes(site, stages.pair_rooms(site))
 }
 
 test "a door that was moved to another room is one added and one removed" {

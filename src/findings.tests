@@ -1,10 +1,10 @@
-import ./search
 import ./sketches { cottage, site_of }
+import ./stages
 
 // Lists the cottage's departures, each as its kind and its rooms.
 fn departures(rooms: Str, doors: Str = "h-d h-b b-w") -> Text {
   site = site_of(cottage(), "h 1.5 7.5, {rooms}", doors)
-  found = explain(site, search.pair_rooms(site)).filter(finding => finding.is_departure())
+  found = explain(site, stages.pair_rooms(site)).filter(finding => finding.is_departure())
   summaries = found.map(finding => {
     planned = finding.planned.map(room => site.plan.layout.names[room])
     measured = finding.measured.map(room => site.survey.layout.names[room])

@@ -12,6 +12,7 @@ import ./pairing { Pairing }
 import ./parts
 import ./site { Site }
 import ./sizing
+import ./stages
 import ./walls
 
 pub data Inspection {
@@ -158,7 +159,7 @@ pub fn inspect(given: Site) -> Inspection {
     }
   }
 
-  (site, pairs) = joins.join_and_pair(given)
+  (site, pairs) = stages.join_and_pair(given)
   found = findings.explain(site, pairs).sorted_by(finding => Int(finding.kind))
   door_changes = doors.changes(site, pairs)
   proof rooms_pass_if_planned(site, pairs, found)

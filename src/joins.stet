@@ -1,44 +1,22 @@
-// Finds the rooms that were knocked together, where no label says so.
+// Finds the rooms that were knocked together, where no label says so. It lists the joins that sizes
+// allow, and runs the beam search again to choose among them. stages.stet makes those joins.
 import ./costs
 import ./joined_plan { JoinedPlan }
 import ./layout { RoomId }
 import ./lengths { Length }
 import ./pairing { Pairing }
-import ./parts
 import ./scoring
 import ./search { Attempt }
 import ./site { Join, Site }
 import ./sizing
-import ./wall_fit
 import ./walls { Flank }
-
-// Returns the site with those rooms joined, and its pairing.
-pub fn join_and_pair(site: Site) -> (Site, Pairing) {
-  claim result.0.is_same_house(site) and result.1.is_allowed(result.0)
-  claim parts.follow_doors(result.0, result.1)
-  claim identical(result.0, site) or has_room_to_join(site)
-
-  var joined = site
-  loop {
-    pairing = search.pair_rooms(joined)
-    joins = likeliest_joins(joined, pairing)
-
-    // Moved walls alone are a likelier story than a join, a missing room or a changed door. They
-    // don't replace resized rooms, or one that's a little off would trade widths with its neighbor.
-    is_rearranged = not joins.is_empty() or not wall_fit.keeps_layout(joined, pairing)
-    if is_rearranged and wall_fit.find(joined, pairing) is some(moved) { return (joined, moved) }
-    if joins.is_empty() { return (joined, pairing) }
-
-    joined = joined.with_joins(joins)
-  }
-}
 
 pub spec fn has_room_to_join(site: Site) -> Bool {
   any measured in 0..site.survey.rooms.size { not site.is_past_joining(measured) }
 }
 
-// `pairing` is the best one that makes no more joins.
-fn likeliest_joins(site: Site, pairing: Pairing) -> List<Join> {
+// Lists the joins to make. `pairing` is the best one that makes no more of them.
+pub fn likeliest(site: Site, pairing: Pairing) -> List<Join> {
   claim result.is_empty() or has_room_to_join(site)
 
   fits = of_joined_size(site)

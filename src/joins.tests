@@ -1,11 +1,12 @@
 import ./plan { Plan }
 import ./sketches { cottage, plan_of, site_of }
+import ./stages
 
 // Each join is its planned rooms, and then its measured one.
 fn possible(approved: Plan, rooms: Str, doors: Str) -> Text {
   site = site_of(approved, rooms, doors)
   fits = of_joined_size(site)
-  vacant = vacant_rooms(site, search.pair_rooms(site), fits)
+  vacant = vacant_rooms(site, stages.pair_rooms(site), fits)
   fits
     .filter(join => are_vacant(site, vacant, join.rooms))
     .map(join => {

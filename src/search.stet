@@ -1,14 +1,11 @@
 // Pairs rooms by size and connection. It's a beam search: it walks through the plan from the
 // entrance, and after each room keeps the cheapest few hundred pairings so far. So a choice between
-// rooms of one size can still be decided by what's found behind them.
+// rooms of one size can still be decided by what's found behind them. It's the first of the
+// stages in stages.stet, and runs none of the others.
 import ./costs
-import ./divisions
-import ./exchanges
 import ./layout { RoomId }
 import ./lookahead { Lookahead }
 import ./pairing { Pairing }
-import ./parts
-import ./perfect_fit
 import ./scoring { Score }
 import ./site { Built, Join, Site }
 import ./sizing
@@ -29,25 +26,14 @@ pub type Attempt {
 // An attempt with one more room paired, which is only copied out if it stays in the beam.
 data Extension { attempt: Size, built: Built, join: Size?, score: Score }
 
-pub fn pair_rooms(site: Site) -> Pairing {
-  claim result.is_allowed(site) and parts.follow_doors(site, result)
-
-  // The beam can miss things, so no house is accused until it's sure that no perfect fit exists.
-  cheapest = cheapest_found(site)
-  if perfect_fit.is_perfect(site, cheapest) { return cheapest }
-  perfect_fit.find(site) else cheapest
-}
-
-fn cheapest_found(site: Site) -> Pairing {
-  claim result.is_allowed(site) and parts.follow_doors(site, result)
+// Returns the cheapest pairing that the beam finds without making a join.
+pub fn cheapest(site: Site) -> Pairing {
+  claim result.is_allowed(site)
 
   // Moved walls only show once the rooms on both sides are paired, so they're weighed last.
   best = attempts(site, []).min_by(attempt => scoring.of_house(site, attempt.pairing))
     else panic("any room may be missing or be the room with its name, so the beam is never empty")
-  parts.apply_rules(
-    site,
-    divisions.find_beside_moved_walls(site, exchanges.improve(site, best.pairing)),
-  )
+  best.pairing
 }
 
 // Returns the cheapest ways to pair the whole plan, which may use any of these joins.
