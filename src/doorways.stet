@@ -2,9 +2,10 @@
 // door between two rooms wasn't found, a part's door to one of them may be that door.
 part proofs/doorways
 
-import ./divisions { Home }
+import ./homes { Home, fills, home_of, size_favors }
 import ./layout { RoomId }
 import ./pairing { Pairing }
+import ./placing { could_be_part }
 import ./site { Site }
 
 // This covers each other room that could take a part by size alone. If the part opens into that
@@ -12,7 +13,7 @@ import ./site { Site }
 // that it must pass to the other.
 pub spec fn follows_doors(site: Site, pairing: Pairing, part: RoomId) -> Bool {
   opaque
-  own = divisions.home_of(pairing, part) else return true
+  own = home_of(pairing, part) else return true
   if not site.is_unpinned(part) { return true }
 
   found = site.survey.layout
@@ -88,18 +89,11 @@ spec fn has_second_home(site: Site, pairing: Pairing, part: RoomId, own: Home) -
   }
 }
 
-// Any moved walls that it would take to be a part here are there.
-pub fn could_be_part(site: Site, pairing: Pairing, part: RoomId, home: Home) -> Bool {
-  not site.needs_walls(home.planned, home.with_part(part))
-    or divisions.home_of(pairing, part) == home
-    or divisions.given_to(site, pairing, part, home) is not none
-}
-
 // Lists the homes that a room has a door to, and is in or could be in.
 fn homes_with_door(site: Site, pairing: Pairing, part: RoomId) -> List<Home> {
   claim are_direct(site, pairing, part, result)
 
-  own = divisions.home_of(pairing, part)
+  own = home_of(pairing, part)
   site.survey.layout.neighbors[part].filter_map(mate => {
     home = Home { planned: try pairing.planned_as[mate], mate }
     if home == own or home.could_take(site, part) { home } else { none }
@@ -108,7 +102,7 @@ fn homes_with_door(site: Site, pairing: Pairing, part: RoomId) -> List<Home> {
 
 // A part has no door to its own home, and none of the doors that it has keeps it from there.
 pub fn all_give_way(site: Site, pairing: Pairing, part: RoomId, own: Home) -> Bool {
-  proved require pairing.covers(site) and divisions.home_of(pairing, part) == own
+  proved require pairing.covers(site) and home_of(pairing, part) == own
   claim if result { follows_doors(site, pairing, part) }
 
   direct = homes_with_door(site, pairing, part)
@@ -120,7 +114,7 @@ pub fn all_give_way(site: Site, pairing: Pairing, part: RoomId, own: Home) -> Bo
 // the room beyond it too, and for that room alone if size favors it.
 pub fn entered_homes(site: Site, pairing: Pairing, part: RoomId) -> List<Home> {
   claim if pairing.covers(site)
-      and divisions.home_of(pairing, part) is some(own)
+      and home_of(pairing, part) is some(own)
       and (result.has(own)
         or every home in result { not could_be_part(site, pairing, part, home) }) {
     follows_doors(site, pairing, part)
@@ -131,7 +125,7 @@ pub fn entered_homes(site: Site, pairing: Pairing, part: RoomId) -> List<Home> {
   proof excused_doors_are_followed(site, pairing, part, direct)
   proof a_door_holds_unless_outranked(site, pairing, part, direct)
   is_size_first = beyond.any(home => fills(site, part, home))
-  prove if divisions.home_of(pairing, part) is some(own)
+  prove if home_of(pairing, part) is some(own)
       and (every home in direct { home == own })
       and direct.has(own) {
     every far: Home {
@@ -159,9 +153,7 @@ pub fn entered_homes(site: Site, pairing: Pairing, part: RoomId) -> List<Home> {
 fn homes_beyond(site: Site, pairing: Pairing, part: RoomId, direct: [Home]) -> List<Home> {
   proved require every home in direct { is_home(pairing, home) }
   claim every far in result { could_be_part(site, pairing, part, far) }
-  claim if divisions.home_of(pairing, part) is some(own)
-      and pairing.covers(site)
-      and result.has(own) {
+  claim if home_of(pairing, part) is some(own) and pairing.covers(site) and result.has(own) {
     every near in direct {
       near != own
         and (site.needs_walls(near.planned, near.with_part(part))
@@ -169,7 +161,7 @@ fn homes_beyond(site: Site, pairing: Pairing, part: RoomId, direct: [Home]) -> L
     }
   }
 
-  claim if divisions.home_of(pairing, part) is some(own)
+  claim if home_of(pairing, part) is some(own)
       and (every home in direct { home == own })
       and direct.has(own) {
     every far: Home {
@@ -218,7 +210,7 @@ fn gives_way(site: Site, pairing: Pairing, part: RoomId, near: Home, far: Home) 
   claim if result { site.plan.layout.is_door(near.planned, far.planned) }
   claim if result
       and is_home(pairing, near)
-      and divisions.home_of(pairing, part) == far
+      and home_of(pairing, part) == far
       and pairing.covers(site) {
     may_pass(site, pairing, part, near, far)
   }
@@ -250,16 +242,12 @@ fn gives_way(site: Site, pairing: Pairing, part: RoomId, near: Home, far: Home) 
   })
 }
 
-pub fn size_favors(site: Site, part: RoomId, home: Home, other: Home) -> Bool {
-  fills(site, part, home) and not fills(site, part, other)
-}
-
 // The survey has a door between the two rooms, apart from this part's way into the near one.
 fn has_other_door(site: Site, pairing: Pairing, part: RoomId, near: Home, far: Home) -> Bool {
   claim if is_held_back(site, pairing, part, near, far) { not result }
   claim if not result
       and is_home(pairing, near)
-      and divisions.home_of(pairing, part) == far
+      and home_of(pairing, part) == far
       and near.planned != far.planned
       and far.mate != part {
     lacks_the_door(site, pairing, near, far)
@@ -309,9 +297,4 @@ fn is_in_doubt(
     and (has_favored_rival or size_favors(site, second, own, other))
     and other.could_take(site, second)
     and could_be_part(site, pairing, second, other)
-}
-
-// The part brings this home's room to its planned size.
-pub fn fills(site: Site, part: RoomId, home: Home) -> Bool {
-  site.simplest_overlay(home.planned, home.with_part(part))?.changed_sides(site.tolerances) == 0
 }

@@ -1,8 +1,8 @@
 // Tries a finished pairing with two rooms the other way around.
 import ./costs
-import ./divisions
 import ./layout { RoomId }
 import ./pairing { Pairing }
+import ./readings
 import ./scoring
 import ./site { Built, Site }
 import ./sizing
@@ -142,7 +142,7 @@ fn is_plausible(site: Site, pairing: Pairing, trial: Pairing, changed: [RoomId])
     extra += after - before
   }
 
-  extra <= 2 * costs.explained_side_refund and divisions.are_borne_out(site, trial)
+  extra <= 2 * costs.explained_side_refund and readings.are_borne_out(site, trial)
 }
 
 fn cost_with_doors(site: Site, pairing: Pairing, planned: RoomId) -> Int? {

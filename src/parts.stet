@@ -1,9 +1,11 @@
 // Settles whose part a room is, or that it's an addition. The search only weighs doors and moved
 // walls against everything else, and these rules outrank its costs.
-import ./divisions { Home, Reading }
-import ./doorways { could_be_part, entered_homes, follows_doors, fills }
+import ./doorways { entered_homes, follows_doors }
+import ./homes { Home, could_leave, fills, home_of, other_homes, size_favors }
 import ./layout { RoomId }
 import ./pairing { Pairing }
+import ./placing { could_be_part }
+import ./readings { Reading, likeliest }
 import ./site { Site }
 import ./walls
 
@@ -18,9 +20,7 @@ pub fn apply_rules(site: Site, take pairing: Pairing) -> Pairing {
   proved require pairing.is_allowed(site)
   claim result.is_allowed(site) and follow_doors(site, result)
 
-  if not site.survey.layout.rooms().any(room => divisions.could_leave(site, pairing, room)) {
-    return pairing
-  }
+  if not site.survey.layout.rooms().any(room => could_leave(site, pairing, room)) { return pairing }
 
   var best = Reading(site, pairing), handed_on = Set<(RoomId, RoomId?)>()
   loop {
@@ -70,9 +70,9 @@ fn corrected(site: Site, pairing: Pairing, part: RoomId, may_hand_on: Bool) -> R
   }
 
   trial = try reassigned(site, pairing, part, may_hand_on)
-  own = divisions.home_of(pairing, part) else return trial
+  own = home_of(pairing, part) else return trial
   other = reassigned(site, pairing, own.mate, may_hand_on) else return trial
-  divisions.likeliest(site, [trial, other])
+  likeliest(site, [trial, other])
 }
 
 // Takes a room from one that it doesn't belong to. It's none if nothing has to change.
@@ -83,15 +83,15 @@ fn reassigned(site: Site, pairing: Pairing, part: RoomId, may_hand_on: Bool) -> 
     none => follows_doors(site, pairing, part)
   }
 
-  if not divisions.could_leave(site, pairing, part) { return none }
+  if not could_leave(site, pairing, part) { return none }
 
   homes = other_homes(site, pairing, part)
-  own = divisions.home_of(pairing, part)
+  own = home_of(pairing, part)
 
   // Moved walls are slow to find, and whatever they showed, this part would have no better home.
   if own is some(home)
       and doorways.all_give_way(site, pairing, part, home)
-      and not homes.any(other => doorways.size_favors(site, part, other, home)) {
+      and not homes.any(other => size_favors(site, part, other, home)) {
     return none
   }
 
@@ -106,28 +106,11 @@ fn reassigned(site: Site, pairing: Pairing, part: RoomId, may_hand_on: Bool) -> 
   // A part that can't go to the room that it opens into still can't stay in one that it doesn't.
   if own is none or not opens_elsewhere { return none }
   if not may_hand_on {
-    return Reading(site, divisions.without_part(site, pairing, part))
+    return Reading(site, placing.without_part(site, pairing, part))
   }
 
-  trials = divisions.withdrawals(site, pairing, part)
-  divisions.likeliest(site, trials.map(trial => Reading(site, trial)))
-}
-
-// Lists the other rooms that could take this one as a part, if need be in place of their own.
-fn other_homes(site: Site, pairing: Pairing, part: RoomId) -> List<Home> {
-  claim every home in result { home.could_take(site, part) }
-  claim every mate, owner in pairing.planned_as {
-    if owner is some(planned) and owner != pairing.owner(part) {
-      home = Home { planned, mate }
-      result.has(home) or not home.could_take(site, part)
-    }
-  }
-
-  owner = pairing.planned_as[part]
-  site.survey.layout.rooms().filter_map(mate => {
-    home = Home { planned: try pairing.planned_as[mate], mate }
-    if home.planned != owner and home.could_take(site, part) { home } else { none }
-  })
+  trials = placing.withdrawals(site, pairing, part)
+  likeliest(site, trials.map(trial => Reading(site, trial)))
 }
 
 // How strongly a room is tied to a home. A door counts for more than giving it its planned size.
@@ -148,7 +131,7 @@ fn given_to_best(
   proved require every home in homes { home.could_take(site, part) }
   claim if result is some(trial) { trial.pairing.is_allowed(site) }
 
-  rival = try (divisions.home_of(pairing, part) else weakest(site, pairing, part, homes, entered))
+  rival = try (home_of(pairing, part) else weakest(site, pairing, part, homes, entered))
 
   // Of the rooms on both sides of a door that may be the plan's, the likelier one gets it.
   has_choice = entered.any(home => not home.has_door(site, part))
@@ -176,7 +159,7 @@ fn given_to_best(
       }
     }
 
-    if divisions.likeliest(site, trials) is some(trial) { return trial }
+    if likeliest(site, trials) is some(trial) { return trial }
   }
 
   none
@@ -197,12 +180,12 @@ fn moved_in(site: Site, pairing: Pairing, part: RoomId, home: Home, must_leave: 
   proved require pairing.is_allowed(site) and site.is_unpinned(part) and home.could_take(site, part)
   claim if result is some(trial) { trial.pairing.is_allowed(site) }
 
-  holder = divisions.home_of(pairing, home.mate)?.mate
+  holder = home_of(pairing, home.mate)?.mate
   if holder is some(held) and hold(site, pairing, held, home) >= hold(site, pairing, part, home) {
     return none
   }
 
-  trial = try divisions.given_to(site, pairing, part, home)
+  trial = try placing.given_to(site, pairing, part, home)
   if as_addition(site, trial, part) is not none { return none }
 
   pushed_out = holder else return trial
@@ -237,7 +220,7 @@ fn rehoused(site: Site, pairing: Pairing, part: RoomId) -> Reading? {
     home => pairing.built[home.planned] is :whole(_) and bond(site, part, entered, home) > 0
   )
   for home in homes.sorted_by(home => -bond(site, part, entered, home)) {
-    trial = divisions.given_to(site, pairing, part, home) else continue
+    trial = placing.given_to(site, pairing, part, home) else continue
     if as_addition(site, trial, part) is none { return trial }
   }
 
@@ -251,7 +234,7 @@ fn across_door(site: Site, reading: Reading, part: RoomId) -> Reading? {
   claim if result is some(trial) { trial.pairing.is_allowed(site) }
 
   pairing = reading.pairing
-  own = try divisions.home_of(pairing, part)
+  own = try home_of(pairing, part)
   if not site.is_unpinned(part) { return none }
 
   // A part that keeps the plan's door, in a room that's explained, can't do better.
@@ -270,7 +253,7 @@ fn across_door(site: Site, reading: Reading, part: RoomId) -> Reading? {
     }
   }
 
-  trial = try divisions.likeliest(site, trials)
+  trial = try likeliest(site, trials)
   if trial.pairing == pairing { none } else { trial }
 }
 
@@ -288,13 +271,13 @@ fn undivided(site: Site, reading: Reading, planned: RoomId) -> Reading? {
     if not site.is_unpinned(part) { continue }
 
     if not reading.bears_out(site, planned) {
-      trials.push(Reading(site, divisions.without_part(site, reading.pairing, part)))
+      trials.push(Reading(site, placing.without_part(site, reading.pairing, part)))
     } else if as_addition(site, reading, part) is some(trial) {
       trials.push(trial)
     }
   }
 
-  divisions.likeliest(site, trials)
+  likeliest(site, trials)
 }
 
 // Takes a part for an addition, if a moved wall then explains more than the division does.
@@ -303,14 +286,14 @@ fn as_addition(site: Site, divided: Reading, part: RoomId) -> Reading? {
   claim if result is some(trial) { trial.pairing.is_allowed(site) }
 
   planned = try divided.pairing.planned_as[part]
-  alone = divisions.without_part(site, divided.pairing, part)
+  alone = placing.without_part(site, divided.pairing, part)
   for neighbor in site.plan.adjacent(planned) {
     var trials: List<Pairing> = [alone]
 
     // The neighbor's own part may have been called an addition for want of this very wall.
     if alone.built[neighbor] is :whole(mate) {
       home = Home { planned: neighbor, mate }
-      if divisions.spare_for(site, divided.pairing, home) is some(spare)
+      if placing.spare_for(site, divided.pairing, home) is some(spare)
           and not fills_past_its_door(site, divided.pairing, part) {
         trials.push(alone.rebuilt(neighbor, home.with_part(spare)))
       }
@@ -330,7 +313,7 @@ fn as_addition(site: Site, divided: Reading, part: RoomId) -> Reading? {
 // The part gives its room its planned size, and has the plan's door from another. That door mustn't
 // cost it its place by bringing some addition behind it within the other room's reach.
 fn fills_past_its_door(site: Site, pairing: Pairing, part: RoomId) -> Bool {
-  own = divisions.home_of(pairing, part) else return false
+  own = home_of(pairing, part) else return false
   not own.has_door(site, part)
     and fills(site, part, own)
     and entered_homes(site, pairing, part).has(own)

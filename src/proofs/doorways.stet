@@ -4,7 +4,7 @@ part of doorways
 // The part is in the near home, though it must pass to the far one.
 spec fn is_held_back(site: Site, pairing: Pairing, part: RoomId, near: Home, far: Home) -> Bool {
   pairing.covers(site)
-    and divisions.home_of(pairing, part) == near
+    and home_of(pairing, part) == near
     and is_home(pairing, near)
     and is_home(pairing, far)
     and far.could_take(site, part)
@@ -17,7 +17,7 @@ spec fn are_direct(site: Site, pairing: Pairing, part: RoomId, homes: [Home]) ->
     homes.has(home)
       == (is_home(pairing, home)
         and site.survey.layout.is_door(part, home.mate)
-        and (home == divisions.home_of(pairing, part) or home.could_take(site, part)))
+        and (home == home_of(pairing, part) or home.could_take(site, part)))
   }
 }
 
@@ -26,7 +26,7 @@ spec fn is_home(pairing: Pairing, home: Home) -> Bool { pairing.owner(home.mate)
 proof fn excused_doors_are_followed(site: Site, pairing: Pairing, part: RoomId, direct: [Home]) {
   require are_direct(site, pairing, part, direct)
   claim if pairing.covers(site)
-      and divisions.home_of(pairing, part) is some(own)
+      and home_of(pairing, part) is some(own)
       and (every near in direct {
         near != own
           and (site.needs_walls(near.planned, near.with_part(part))
@@ -47,14 +47,14 @@ proof fn excused_doors_are_followed(site: Site, pairing: Pairing, part: RoomId, 
 proof fn a_door_holds_unless_outranked(site: Site, pairing: Pairing, part: RoomId, direct: [Home]) {
   require are_direct(site, pairing, part, direct)
   claim if pairing.covers(site)
-      and divisions.home_of(pairing, part) is some(own)
+      and home_of(pairing, part) is some(own)
       and direct.has(own)
       and ((any home in direct { home != own })
         or every far: Home { not is_held_back(site, pairing, part, own, far) }) {
     follows_doors(site, pairing, part)
   }
 
-  own = divisions.home_of(pairing, part) else return
+  own = home_of(pairing, part) else return
   prove is_home(pairing, own)
   if any home in direct { home != own } {
     prove has_second_home(site, pairing, part, own)
