@@ -7,6 +7,7 @@ import ./pairing { Pairing }
 import ./placing { could_be_part }
 import ./readings { Reading, likeliest }
 import ./site { Site }
+import ./ties { Part }
 import ./walls
 
 // Each part is where its doors put it, unless they may be the plan's own.
@@ -95,11 +96,10 @@ fn reassigned(site: Site, pairing: Pairing, part: RoomId, may_hand_on: Bool) -> 
     return none
   }
 
-  entered = entered_homes(site, pairing, part)
-  opens_elsewhere = not (own is some(home) and entered.has(home))
-    and entered.any(home => could_be_part(site, pairing, part, home))
-  if may_hand_on
-      and given_to_best(site, pairing, part, homes, entered, opens_elsewhere) is some(trial) {
+  tied = Part(site, pairing, part)
+  opens_elsewhere = not (own is some(home) and tied.entered.has(home))
+    and tied.entered.any(home => could_be_part(site, pairing, part, home))
+  if may_hand_on and given_to_best(site, pairing, tied, homes, opens_elsewhere) is some(trial) {
     return trial
   }
 
@@ -113,45 +113,41 @@ fn reassigned(site: Site, pairing: Pairing, part: RoomId, may_hand_on: Bool) -> 
   likeliest(site, trials.map(trial => Reading(site, trial)))
 }
 
-// How strongly a room is tied to a home. A door counts for more than giving it its planned size.
-fn bond(site: Site, part: RoomId, entered: [Home], home: Home) -> Int {
-  2 * Int(entered.has(home)) + Int(fills(site, part, home))
-}
-
-// Gives a room to the home that it has the strongest bond with, of those that will have it.
+// Gives a room to the home that it has the strongest tie to, of those that will have it.
 fn given_to_best(
   site: Site,
   pairing: Pairing,
-  part: RoomId,
+  part: Part,
   homes: [Home],
-  entered: [Home],
   needs_door: Bool,
 ) -> Reading? {
-  proved require pairing.is_allowed(site) and site.is_unpinned(part)
-  proved require every home in homes { home.could_take(site, part) }
+  proved require pairing.is_allowed(site) and site.is_unpinned(part.room)
+  proved require every home in homes { home.could_take(site, part.room) }
   claim if result is some(trial) { trial.pairing.is_allowed(site) }
 
-  rival = try (home_of(pairing, part) else weakest(site, pairing, part, homes, entered))
+  rival = try (home_of(pairing, part.room) else weakest(site, pairing, part, homes))
 
   // Of the rooms on both sides of a door that may be the plan's, the likelier one gets it.
-  has_choice = entered.any(home => not home.has_door(site, part))
+  may_have_planned_door = part.may_have_planned_door(site)
   better = homes.filter(home => {
-    if has_choice and pairing.planned_as[part] is none { return entered.has(home) }
+    if may_have_planned_door and pairing.planned_as[part.room] is none {
+      return part.entered.has(home)
+    }
 
     home.planned != rival.planned
-      and bond(site, part, entered, home) > bond(site, part, entered, rival)
-      and (entered.has(home) or not needs_door)
+      and part.tie(site, home) > part.tie(site, rival)
+      and (part.entered.has(home) or not needs_door)
   })
 
-  must_leave = needs_door and pairing.planned_as[part] is not none
+  must_leave = needs_door and pairing.planned_as[part.room] is not none
 
-  // A large building can have many homes with equal bonds, so the rival's neighbors go first.
+  // A large building can have many homes with equal ties, so the rival's neighbors go first.
   adjacent = site.plan.adjacent(rival.planned)
   ranks = better.map(home => {
-    (-bond(site, part, entered, home), not has_choice and not adjacent.has(home.planned))
+    (part.tie(site, home), may_have_planned_door or adjacent.has(home.planned))
   })
 
-  for rank in Set.of(ranks).keys().sorted() {
+  for rank in Set.of(ranks).keys().sorted().reversed() {
     var trials = List<Reading>()
     for index, home in better {
       if ranks[index] == rank and moved_in(site, pairing, part, home, must_leave) is some(trial) {
@@ -165,63 +161,50 @@ fn given_to_best(
   none
 }
 
-// Bonds only choose between two homes, so an addition needs one to turn down.
-fn weakest(site: Site, pairing: Pairing, part: RoomId, homes: [Home], entered: [Home]) -> Home? {
-  if homes.all(home => bond(site, part, entered, home) == 0) { return none }
+// Ties only choose between two homes, so an addition needs one to turn down.
+fn weakest(site: Site, pairing: Pairing, part: Part, homes: [Home]) -> Home? {
+  if homes.all(home => not part.is_tied_to(site, home)) { return none }
 
   homes
-    .sorted_by(home => bond(site, part, entered, home))
-    .first_where(home => could_be_part(site, pairing, part, home))
+    .sorted_by(home => part.tie(site, home))
+    .first_where(home => could_be_part(site, pairing, part.room, home))
 }
 
 // Makes a room a part at this home, unless it would be an addition there. If that pushes out a part
-// that has a bond, that one has to find another home, unless the newcomer can't stay where it is.
-fn moved_in(site: Site, pairing: Pairing, part: RoomId, home: Home, must_leave: Bool) -> Reading? {
-  proved require pairing.is_allowed(site) and site.is_unpinned(part) and home.could_take(site, part)
+// that has a tie, that one has to find another home, unless the newcomer can't stay where it is.
+fn moved_in(site: Site, pairing: Pairing, part: Part, home: Home, must_leave: Bool) -> Reading? {
+  proved require pairing.is_allowed(site)
+    and site.is_unpinned(part.room)
+    and home.could_take(site, part.room)
   claim if result is some(trial) { trial.pairing.is_allowed(site) }
 
-  holder = home_of(pairing, home.mate)?.mate
-  if holder is some(held) and hold(site, pairing, held, home) >= hold(site, pairing, part, home) {
-    return none
-  }
+  holder = home_of(pairing, home.mate).map(shared => Part(site, pairing, shared.mate))
+  if holder is some(held) and not part.goes_before(site, held, home) { return none }
 
-  trial = try placing.given_to(site, pairing, part, home)
-  if as_addition(site, trial, part) is not none { return none }
+  trial = try placing.given_to(site, pairing, part.room, home)
+  if as_addition(site, trial, part.room) is not none { return none }
 
   pushed_out = holder else return trial
-  if trial.pairing.planned_as[pushed_out] is not none { return trial }
-  if rehoused(site, trial.pairing, pushed_out) is some(after) { return after }
+  if trial.pairing.planned_as[pushed_out.room] is not none { return trial }
+  if rehoused(site, trial.pairing, pushed_out.room) is some(after) { return after }
 
-  entered = entered_homes(site, pairing, pushed_out)
-  if must_leave or bond(site, pushed_out, entered, home) == 0 { trial } else { none }
+  if must_leave or not pushed_out.is_tied_to(site, home) { trial } else { none }
 }
 
-// Of two rooms that could be a home's part, one that counts as opening into it and into no other
-// home goes first, then one that gives it its planned size, and then one whose own door is to it.
-fn hold(site: Site, pairing: Pairing, part: RoomId, home: Home) -> (Bool, Bool, Bool) {
-  entered = entered_homes(site, pairing, part)
-  others = entered.filter(other => other.planned != home.planned)
-  (
-    entered.has(home) and others.is_empty(),
-    fills(site, part, home),
-    home.has_door(site, part) and not others.any(other => other.has_door(site, part)),
-  )
-}
-
-// Gives a room that was pushed out to an undivided room that it has a bond with.
-fn rehoused(site: Site, pairing: Pairing, part: RoomId) -> Reading? {
+// Gives a room that was pushed out to an undivided room that it has a tie to.
+fn rehoused(site: Site, pairing: Pairing, room: RoomId) -> Reading? {
   proved require pairing.is_allowed(site)
   claim if result is some(trial) { trial.pairing.is_allowed(site) }
 
-  if not site.is_unpinned(part) { return none }
+  if not site.is_unpinned(room) { return none }
 
-  entered = entered_homes(site, pairing, part)
-  homes = other_homes(site, pairing, part).filter(
-    home => pairing.built[home.planned] is :whole(_) and bond(site, part, entered, home) > 0
-  )
-  for home in homes.sorted_by(home => -bond(site, part, entered, home)) {
-    trial = placing.given_to(site, pairing, part, home) else continue
-    if as_addition(site, trial, part) is none { return trial }
+  part = Part(site, pairing, room)
+  var homes = other_homes(site, pairing, room)
+    .filter(home => pairing.built[home.planned] is :whole(_) and part.is_tied_to(site, home))
+  homes.sort_with((a, b) => part.tie(site, a) > part.tie(site, b))
+  for home in homes {
+    trial = placing.given_to(site, pairing, room, home) else continue
+    if as_addition(site, trial, room) is none { return trial }
   }
 
   none
@@ -229,25 +212,25 @@ fn rehoused(site: Site, pairing: Pairing, part: RoomId) -> Reading? {
 
 // Where neither size nor its door settles whose part a room is, gives it to the room on the other
 // side of that door if less has then changed.
-fn across_door(site: Site, reading: Reading, part: RoomId) -> Reading? {
+fn across_door(site: Site, reading: Reading, room: RoomId) -> Reading? {
   proved require reading.pairing.is_allowed(site)
   claim if result is some(trial) { trial.pairing.is_allowed(site) }
 
   pairing = reading.pairing
-  own = try home_of(pairing, part)
-  if not site.is_unpinned(part) { return none }
+  own = try home_of(pairing, room)
+  if not site.is_unpinned(room) { return none }
 
   // A part that keeps the plan's door, in a room that's explained, can't do better.
-  if not own.has_door(site, part) and reading.explains(site, own.planned) { return none }
+  if not own.has_door(site, room) and reading.explains(site, own.planned) { return none }
 
-  entered = entered_homes(site, pairing, part)
-  if entered.all(home => home.has_door(site, part)) { return none }
+  part = Part(site, pairing, room)
+  if not part.may_have_planned_door(site) { return none }
 
   var trials: List<Reading> = [copy reading]
-  for home in other_homes(site, pairing, part) {
+  for home in other_homes(site, pairing, room) {
     invariant every trial in trials { trial.pairing.is_allowed(site) }
 
-    if bond(site, part, entered, home) == bond(site, part, entered, own)
+    if part.tie(site, home) == part.tie(site, own)
         and moved_in(site, pairing, part, home, false) is some(trial) {
       trials.push(trial)
     }
