@@ -1,5 +1,6 @@
-// Which rooms a part's doors tie it to. A door usually says whose part a room is. But if the plan's
-// door between two rooms wasn't found, a part's door to one of them may be that door.
+// Which rooms a part counts as opening into, for rules 1 and 2 of README.md's "Parts and
+// additions". A door usually says whose part a room is. But if the plan's door between two rooms
+// wasn't found, a part's door to one of them may be that door.
 part proofs/doorways
 
 import ./homes { Home, fills, home_of, size_favors }
@@ -146,6 +147,11 @@ pub fn entered_homes(site: Site, pairing: Pairing, part: RoomId) -> List<Home> {
   }
 
   entered
+}
+
+// A part counts as opening into this home, though it has no door to it.
+pub fn passes_door_to(site: Site, pairing: Pairing, part: RoomId, home: Home) -> Bool {
+  not home.has_door(site, part) and entered_homes(site, pairing, part).has(home)
 }
 
 // Lists the homes that a room has no door to, but that each of its direct homes gives way to. Only

@@ -1,12 +1,15 @@
-// Settles whose part a room is, or that it's an addition. The search only weighs doors and moved
-// walls against everything else, and these rules outrank its costs.
-import ./doorways { entered_homes, follows_doors }
+// Decides whose part a room is, or that it's an addition, by the rules in README.md's "Parts and
+// additions". They're below in the same order, under the same numbers.
+//
+// This is the second of two passes over the parts. The search and divisions.stet only weigh doors
+// and moved walls against everything else, and these rules outrank what they found likeliest.
+import ./doorways { follows_doors }
 import ./homes { Home, could_leave, fills, home_of, other_homes, size_favors }
 import ./layout { RoomId }
 import ./pairing { Pairing }
 import ./placing { could_be_part }
 import ./readings { Reading, likeliest }
-import ./site { Site }
+import ./site { Built, Site }
 import ./ties { Part }
 import ./walls
 
@@ -30,7 +33,13 @@ pub fn apply_rules(site: Site, take pairing: Pairing) -> Pairing {
       invariant has_changed or every done in 0..part { follows_doors(site, best.pairing, done) }
 
       from = (RoomId(part), best.pairing.planned_as[part])
-      best = corrected(site, best.pairing, part, not handed_on.has(from)) else continue
+      trial = if handed_on.has(from) {
+        for_either_part(site, best.pairing, part, room => evicted(site, best.pairing, room))
+      } else {
+        for_either_part(site, best.pairing, part, room => by_ties(site, best.pairing, room))
+      }
+
+      best = trial else continue
       handed_on.add(from)
       has_changed = true
     }
@@ -44,7 +53,7 @@ pub fn apply_rules(site: Site, take pairing: Pairing) -> Pairing {
       from = (RoomId(part), best.pairing.planned_as[part])
       if handed_on.has(from) { continue }
 
-      best = across_door(site, best, part) else continue
+      best = by_least_change(site, best, part) else continue
       handed_on.add(from)
       has_changed = true
     }
@@ -54,7 +63,7 @@ pub fn apply_rules(site: Site, take pairing: Pairing) -> Pairing {
     for planned in 0..site.plan.rooms.size {
       invariant has_changed or follow_doors(site, best.pairing)
 
-      best = undivided(site, best, planned) else continue
+      best = by_moved_walls(site, best, planned) else continue
       has_changed = true
     }
 
@@ -62,95 +71,143 @@ pub fn apply_rules(site: Site, take pairing: Pairing) -> Pairing {
   }
 }
 
-// Without a label, either of a divided room's parts may be the one that's out of place.
-fn corrected(site: Site, pairing: Pairing, part: RoomId, may_hand_on: Bool) -> Reading? {
-  proved require pairing.is_allowed(site)
-  claim match result {
-    some(trial) => trial.pairing.is_allowed(site)
-    none => follows_doors(site, pairing, part)
-  }
-
-  trial = try reassigned(site, pairing, part, may_hand_on)
-  own = home_of(pairing, part) else return trial
-  other = reassigned(site, pairing, own.mate, may_hand_on) else return trial
+// Without a label, either of a divided room's parts may be the one that's out of place. So if this
+// one needs correcting and so does the other, the likelier correction is made.
+fn for_either_part(
+  site: Site,
+  pairing: Pairing,
+  room: RoomId,
+  corrected: fn(RoomId) -> Reading?,
+) -> Reading? {
+  trial = try corrected(room)
+  own = home_of(pairing, room) else return trial
+  other = corrected(own.mate) else return trial
   likeliest(site, [trial, other])
 }
 
-// Takes a room from one that it doesn't belong to. It's none if nothing has to change.
-fn reassigned(site: Site, pairing: Pairing, part: RoomId, may_hand_on: Bool) -> Reading? {
+// Applies rules 1 to 3 to a room. It's none if they leave it where it is.
+fn by_ties(site: Site, pairing: Pairing, room: RoomId) -> Reading? {
   proved require pairing.is_allowed(site)
   claim match result {
     some(trial) => trial.pairing.is_allowed(site)
-    none => follows_doors(site, pairing, part)
+    none => follows_doors(site, pairing, room)
   }
 
-  if not could_leave(site, pairing, part) { return none }
+  part = try movable_part(site, pairing, room)
+  own = part.own else return addition_by_ties(site, pairing, part)
+  if is_misplaced(site, pairing, part, own) {
+    by_door(site, pairing, part, own)
+  } else {
+    by_size(site, pairing, part, own)
+  }
+}
 
-  homes = other_homes(site, pairing, part)
-  own = home_of(pairing, part)
+// It's none for a room that can't move, or that plainly has no better home.
+fn movable_part(site: Site, pairing: Pairing, room: RoomId) -> Part? {
+  if not could_leave(site, pairing, room) { return none }
 
-  // Moved walls are slow to find, and whatever they showed, this part would have no better home.
-  if own is some(home)
-      and doorways.all_give_way(site, pairing, part, home)
-      and not homes.any(other => size_favors(site, part, other, home)) {
+  // A part's ties depend on moved walls, which are slow to find. These tests don't.
+  if home_of(pairing, room) is some(own)
+      and doorways.all_give_way(site, pairing, room, own)
+      and not other_homes(site, pairing, room).any(other => size_favors(site, room, other, own)) {
     return none
   }
 
-  tied = Part(site, pairing, part)
-  opens_elsewhere = not (own is some(home) and tied.entered.has(home))
-    and tied.entered.any(home => could_be_part(site, pairing, part, home))
-  if may_hand_on and given_to_best(site, pairing, tied, homes, opens_elsewhere) is some(trial) {
-    return trial
-  }
-
-  // A part that can't go to the room that it opens into still can't stay in one that it doesn't.
-  if own is none or not opens_elsewhere { return none }
-  if not may_hand_on {
-    return Reading(site, placing.without_part(site, pairing, part))
-  }
-
-  trials = placing.withdrawals(site, pairing, part)
-  likeliest(site, trials.map(trial => Reading(site, trial)))
+  Part(site, pairing, room)
 }
 
-// Gives a room to the home that it has the strongest tie to, of those that will have it.
-fn given_to_best(
-  site: Site,
-  pairing: Pairing,
-  part: Part,
-  homes: [Home],
-  needs_door: Bool,
-) -> Reading? {
+// Rule 1: a part belongs to the room that it opens into, and is never given to another.
+// Rule 2, about a door that may be the plan's own, changes which rooms it counts as opening into.
+// doorways.stet works that out, so `Part.entered` allows for it.
+fn is_misplaced(site: Site, pairing: Pairing, part: Part, own: Home) -> Bool {
+  not part.entered.has(own) and opens_into_a_home(site, pairing, part)
+}
+
+fn opens_into_a_home(site: Site, pairing: Pairing, part: Part) -> Bool {
+  part.entered.any(home => could_be_part(site, pairing, part.room, home))
+}
+
+// Gives a misplaced part to a room that it opens into. If none will have it, it's an addition.
+fn by_door(site: Site, pairing: Pairing, part: Part, own: Home) -> Reading {
+  proved require pairing.is_allowed(site) and site.is_unpinned(part.room)
+  claim result.pairing.is_allowed(site)
+
+  entered = other_homes(site, pairing, part.room).filter(home => part.entered.has(home))
+  if given_to_best(site, pairing, part, entered, own) is some(trial) { return trial }
+
+  trials = placing.withdrawals(site, pairing, part.room).map(trial => Reading(site, trial))
+  likeliest(site, trials) else panic("any part can be made an addition")
+}
+
+// Makes a misplaced part an addition, without looking for another home. It's none for any other.
+fn evicted(site: Site, pairing: Pairing, room: RoomId) -> Reading? {
+  proved require pairing.is_allowed(site)
+  claim match result {
+    some(trial) => trial.pairing.is_allowed(site)
+    none => follows_doors(site, pairing, room)
+  }
+
+  part = try movable_part(site, pairing, room)
+  if not is_misplaced(site, pairing, part, try part.own) { return none }
+
+  Reading(site, placing.without_part(site, pairing, room))
+}
+
+// Rule 3: where its doors don't decide, a part belongs to the room that it brings to its planned
+// size. Since this part isn't misplaced, only size can tie it more strongly to another home.
+fn by_size(site: Site, pairing: Pairing, part: Part, own: Home) -> Reading? {
+  proved require pairing.is_allowed(site) and site.is_unpinned(part.room)
+  claim if result is some(trial) { trial.pairing.is_allowed(site) }
+
+  own_tie = part.tie(site, own)
+  better = other_homes(site, pairing, part.room).filter(home => part.tie(site, home) > own_tie)
+  given_to_best(site, pairing, part, better, own)
+}
+
+// Rules 1 to 3 for a room that was taken for an addition. They only choose between two homes, so it
+// needs a rival to turn down, which is the one that it's most weakly tied to.
+fn addition_by_ties(site: Site, pairing: Pairing, part: Part) -> Reading? {
+  proved require pairing.is_allowed(site) and site.is_unpinned(part.room)
+  claim if result is some(trial) { trial.pairing.is_allowed(site) }
+
+  all = other_homes(site, pairing, part.room)
+  tied = all.filter(home => part.is_tied_to(site, home))
+  if tied.is_empty() { return none }
+
+  weakest_first = all.sorted_by(home => part.tie(site, home))
+  rival = try weakest_first.first_where(home => could_be_part(site, pairing, part.room, home))
+  entered = tied.filter(home => part.entered.has(home))
+
+  // By rule 2, it may go to either side of a door that may be the plan's own, even to the rival.
+  if part.may_have_planned_door(site) { return given_to_best(site, pairing, part, entered, rival) }
+
+  allowed = if opens_into_a_home(site, pairing, part) { entered } else { tied }
+  better = allowed.filter(home => {
+    home.planned != rival.planned and part.tie(site, home) > part.tie(site, rival)
+  })
+
+  given_to_best(site, pairing, part, better, rival)
+}
+
+// Gives a part to the home that it's most strongly tied to, of those that will have it. Among equal
+// ties, it goes to the likeliest.
+fn given_to_best(site: Site, pairing: Pairing, part: Part, homes: [Home], rival: Home) -> Reading? {
   proved require pairing.is_allowed(site) and site.is_unpinned(part.room)
   proved require every home in homes { home.could_take(site, part.room) }
   claim if result is some(trial) { trial.pairing.is_allowed(site) }
 
-  rival = try (home_of(pairing, part.room) else weakest(site, pairing, part, homes))
-
-  // Of the rooms on both sides of a door that may be the plan's, the likelier one gets it.
-  may_have_planned_door = part.may_have_planned_door(site)
-  better = homes.filter(home => {
-    if may_have_planned_door and pairing.planned_as[part.room] is none {
-      return part.entered.has(home)
-    }
-
-    home.planned != rival.planned
-      and part.tie(site, home) > part.tie(site, rival)
-      and (part.entered.has(home) or not needs_door)
-  })
-
-  must_leave = needs_door and pairing.planned_as[part.room] is not none
-
-  // A large building can have many homes with equal ties, so the rival's neighbors go first.
+  // A large building can have many equal ties, so the homes near the rival go first. The two sides
+  // of a door that may be the plan's own have to be weighed together, so they all count as near.
   adjacent = site.plan.adjacent(rival.planned)
-  ranks = better.map(home => {
-    (part.tie(site, home), may_have_planned_door or adjacent.has(home.planned))
+  ranks = homes.map(home => {
+    is_near = part.may_have_planned_door(site) or adjacent.has(home.planned)
+    (part.tie(site, home), is_near)
   })
 
   for rank in Set.of(ranks).keys().sorted().reversed() {
     var trials = List<Reading>()
-    for index, home in better {
-      if ranks[index] == rank and moved_in(site, pairing, part, home, must_leave) is some(trial) {
+    for index, home in homes {
+      if ranks[index] == rank and moved_in(site, pairing, part, home) is some(trial) {
         trials.push(trial)
       }
     }
@@ -161,58 +218,9 @@ fn given_to_best(
   none
 }
 
-// Ties only choose between two homes, so an addition needs one to turn down.
-fn weakest(site: Site, pairing: Pairing, part: Part, homes: [Home]) -> Home? {
-  if homes.all(home => not part.is_tied_to(site, home)) { return none }
-
-  homes
-    .sorted_by(home => part.tie(site, home))
-    .first_where(home => could_be_part(site, pairing, part.room, home))
-}
-
-// Makes a room a part at this home, unless it would be an addition there. If that pushes out a part
-// that has a tie, that one has to find another home, unless the newcomer can't stay where it is.
-fn moved_in(site: Site, pairing: Pairing, part: Part, home: Home, must_leave: Bool) -> Reading? {
-  proved require pairing.is_allowed(site)
-    and site.is_unpinned(part.room)
-    and home.could_take(site, part.room)
-  claim if result is some(trial) { trial.pairing.is_allowed(site) }
-
-  holder = home_of(pairing, home.mate).map(shared => Part(site, pairing, shared.mate))
-  if holder is some(held) and not part.goes_before(site, held, home) { return none }
-
-  trial = try placing.given_to(site, pairing, part.room, home)
-  if as_addition(site, trial, part.room) is not none { return none }
-
-  pushed_out = holder else return trial
-  if trial.pairing.planned_as[pushed_out.room] is not none { return trial }
-  if rehoused(site, trial.pairing, pushed_out.room) is some(after) { return after }
-
-  if must_leave or not pushed_out.is_tied_to(site, home) { trial } else { none }
-}
-
-// Gives a room that was pushed out to an undivided room that it has a tie to.
-fn rehoused(site: Site, pairing: Pairing, room: RoomId) -> Reading? {
-  proved require pairing.is_allowed(site)
-  claim if result is some(trial) { trial.pairing.is_allowed(site) }
-
-  if not site.is_unpinned(room) { return none }
-
-  part = Part(site, pairing, room)
-  var homes = other_homes(site, pairing, room)
-    .filter(home => pairing.built[home.planned] is :whole(_) and part.is_tied_to(site, home))
-  homes.sort_with((a, b) => part.tie(site, a) > part.tie(site, b))
-  for home in homes {
-    trial = placing.given_to(site, pairing, room, home) else continue
-    if as_addition(site, trial, room) is none { return trial }
-  }
-
-  none
-}
-
-// Where neither size nor its door settles whose part a room is, gives it to the room on the other
-// side of that door if less has then changed.
-fn across_door(site: Site, reading: Reading, room: RoomId) -> Reading? {
+// Rule 4: where neither doors nor size decide, the least changed pairing is taken. The earlier
+// stages saw to that, except for the two sides of a door that may be the plan's own.
+fn by_least_change(site: Site, reading: Reading, room: RoomId) -> Reading? {
   proved require reading.pairing.is_allowed(site)
   claim if result is some(trial) { trial.pairing.is_allowed(site) }
 
@@ -231,7 +239,7 @@ fn across_door(site: Site, reading: Reading, room: RoomId) -> Reading? {
     invariant every trial in trials { trial.pairing.is_allowed(site) }
 
     if part.tie(site, home) == part.tie(site, own)
-        and moved_in(site, pairing, part, home, false) is some(trial) {
+        and moved_in(site, pairing, part, home) is some(trial) {
       trials.push(trial)
     }
   }
@@ -240,22 +248,22 @@ fn across_door(site: Site, reading: Reading, room: RoomId) -> Reading? {
   if trial.pairing == pairing { none } else { trial }
 }
 
-// Makes one of a divided room's parts an addition, if moved walls call for that, or if the division
-// has lost the walls that it needed.
-fn undivided(site: Site, reading: Reading, planned: RoomId) -> Reading? {
+// Rule 5: one of a divided room's parts is an addition, if a moved wall then explains more. It's
+// also one if the division has lost the walls that it needed.
+fn by_moved_walls(site: Site, reading: Reading, planned: RoomId) -> Reading? {
   proved require reading.pairing.is_allowed(site)
   claim if result is some(trial) { trial.pairing.is_allowed(site) }
 
   :divided(a, b) = reading.pairing.built[planned] else return none
   var trials = List<Reading>()
-  for part in [a, b] {
+  for room in [a, b] {
     invariant every trial in trials { trial.pairing.is_allowed(site) }
 
-    if not site.is_unpinned(part) { continue }
+    if not site.is_unpinned(room) { continue }
 
     if not reading.bears_out(site, planned) {
-      trials.push(Reading(site, placing.without_part(site, reading.pairing, part)))
-    } else if as_addition(site, reading, part) is some(trial) {
+      trials.push(Reading(site, placing.without_part(site, reading.pairing, room)))
+    } else if as_addition(site, reading, room) is some(trial) {
       trials.push(trial)
     }
   }
@@ -264,42 +272,47 @@ fn undivided(site: Site, reading: Reading, planned: RoomId) -> Reading? {
 }
 
 // Takes a part for an addition, if a moved wall then explains more than the division does.
-fn as_addition(site: Site, divided: Reading, part: RoomId) -> Reading? {
-  proved require divided.pairing.is_allowed(site) and site.is_unpinned(part)
+fn as_addition(site: Site, divided: Reading, room: RoomId) -> Reading? {
+  proved require divided.pairing.is_allowed(site) and site.is_unpinned(room)
   claim if result is some(trial) { trial.pairing.is_allowed(site) }
 
-  planned = try divided.pairing.planned_as[part]
-  alone = placing.without_part(site, divided.pairing, part)
-  for neighbor in site.plan.adjacent(planned) {
+  own = try home_of(divided.pairing, room)
+  alone = placing.without_part(site, divided.pairing, room)
+  for neighbor in site.plan.adjacent(own.planned) {
     var trials: List<Pairing> = [alone]
-
-    // The neighbor's own part may have been called an addition for want of this very wall.
-    if alone.built[neighbor] is :whole(mate) {
-      home = Home { planned: neighbor, mate }
-      if placing.spare_for(site, divided.pairing, home) is some(spare)
-          and not fills_past_its_door(site, divided.pairing, part) {
-        trials.push(alone.rebuilt(neighbor, home.with_part(spare)))
-      }
+    if neighbor_divided(site, divided.pairing, room, own, neighbor) is some(built) {
+      trials.push(alone.rebuilt(neighbor, built))
     }
 
     for pairing in trials {
-      if not walls.could_have_moved(site, pairing, planned, neighbor) { continue }
+      if not walls.could_have_moved(site, pairing, own.planned, neighbor) { continue }
 
       trial = Reading(site, pairing)
-      if explains_more(site, trial, divided, planned) { return trial }
+      if explains_more(site, trial, divided, own.planned) { return trial }
     }
   }
 
   none
 }
 
-// The part gives its room its planned size, and has the plan's door from another. That door mustn't
-// cost it its place by bringing some addition behind it within the other room's reach.
-fn fills_past_its_door(site: Site, pairing: Pairing, part: RoomId) -> Bool {
-  own = home_of(pairing, part) else return false
-  not own.has_door(site, part)
-    and fills(site, part, own)
-    and entered_homes(site, pairing, part).has(own)
+// The neighbor's own part may have been called an addition for want of the very wall that rule 5
+// looks for, so this gives it the likeliest addition. But rule 2 keeps a part in the room that it
+// fills from behind the plan's door, whatever additions that door brings within a neighbor's reach.
+fn neighbor_divided(
+  site: Site,
+  pairing: Pairing,
+  room: RoomId,
+  own: Home,
+  neighbor: RoomId,
+) -> Built? {
+  claim if result is some(built) { site.allows(neighbor, built) }
+
+  :whole(mate) = pairing.built[neighbor] else return none
+  home = Home { planned: neighbor, mate }
+  spare = try placing.spare_for(site, pairing, home)
+  if fills(site, room, own) and doorways.passes_door_to(site, pairing, room, own) { return none }
+
+  home.with_part(spare)
 }
 
 // This room has a moved wall, and nothing is left unexplained in it or across those walls. Some
@@ -310,4 +323,48 @@ fn explains_more(site: Site, trial: Reading, before: Reading, planned: RoomId) -
   not own_walls.is_empty()
     and left.size < left_before.size
     and left.all(room => left_before.has(room) and own_walls.all(wall => wall.flank(room) is none))
+}
+
+// Rule 6: a room keeps its part, unless another goes before it. This makes a room the part at a
+// home, and is none if that rule or rule 5 is against it.
+fn moved_in(site: Site, pairing: Pairing, part: Part, home: Home) -> Reading? {
+  proved require pairing.is_allowed(site)
+    and site.is_unpinned(part.room)
+    and home.could_take(site, part.room)
+  claim if result is some(trial) { trial.pairing.is_allowed(site) }
+
+  holder = home_of(pairing, home.mate).map(shared => Part(site, pairing, shared.mate))
+  if holder is some(held) and not part.goes_before(site, held, home) { return none }
+
+  trial = try placing.given_to(site, pairing, part.room, home)
+  if as_addition(site, trial, part.room) is not none { return none }
+
+  pushed_out = holder else return trial
+  if trial.pairing.planned_as[pushed_out.room] is not none { return trial }
+  if rehoused(site, trial.pairing, pushed_out.room) is some(after) { return after }
+
+  // A part that's tied to its room only becomes an addition for one that rule 1 sends there.
+  is_sent_by_door = part.own is some(own) and not part.entered.has(own) and part.entered.has(home)
+  if is_sent_by_door or not pushed_out.is_tied_to(site, home) { trial } else { none }
+}
+
+// Gives a room that was pushed out to an undivided room that it's tied to.
+fn rehoused(site: Site, pairing: Pairing, room: RoomId) -> Reading? {
+  proved require pairing.is_allowed(site)
+  claim if result is some(trial) { trial.pairing.is_allowed(site) }
+
+  if not site.is_unpinned(room) { return none }
+
+  part = Part(site, pairing, room)
+  var homes = other_homes(site, pairing, room).filter(home => {
+    pairing.built[home.planned] is :whole(_) and part.is_tied_to(site, home)
+  })
+
+  homes.sort_with((a, b) => part.tie(site, a) > part.tie(site, b))
+  for home in homes {
+    trial = placing.given_to(site, pairing, room, home) else continue
+    if as_addition(site, trial, room) is none { return trial }
+  }
+
+  none
 }
