@@ -18,57 +18,86 @@ pub spec fn follow_doors(site: Site, pairing: Pairing) -> Bool {
   every part in 0..site.survey.rooms.size { follows_doors(site, pairing, part) }
 }
 
-// Corrects one room at a time, until none needs it. A room is only handed on once from each owner,
-// and every other correction undoes a division, so that comes to an end.
+// Corrects one room at a time, until none needs it. After any change it starts again from rule 1,
+// since the later rules can't be judged until every part is in its own room.
 pub fn apply_rules(site: Site, take pairing: Pairing) -> Pairing {
   proved require pairing.is_allowed(site)
   claim result.is_allowed(site) and follow_doors(site, result)
 
   if not site.survey.layout.rooms().any(room => could_leave(site, pairing, room)) { return pairing }
 
-  var best = Reading(site, pairing), handed_on = Set<(RoomId, RoomId?)>()
+  var draft = Draft { reading: Reading(site, pairing) }
   loop {
-    var has_changed = false
-    for part in 0..site.survey.rooms.size {
-      invariant has_changed or every done in 0..part { follows_doors(site, best.pairing, done) }
-
-      from = (RoomId(part), best.pairing.planned_as[part])
-      trial = if handed_on.has(from) {
-        for_either_part(site, best.pairing, part, room => evicted(site, best.pairing, room))
-      } else {
-        for_either_part(site, best.pairing, part, room => by_ties(site, best.pairing, room))
-      }
-
-      best = trial else continue
-      handed_on.add(from)
-      has_changed = true
-    }
-
-    // Moved walls can't be judged until every part is in its own room.
-    if has_changed { continue }
-
-    for part in 0..site.survey.rooms.size {
-      invariant has_changed or follow_doors(site, best.pairing)
-
-      from = (RoomId(part), best.pairing.planned_as[part])
-      if handed_on.has(from) { continue }
-
-      best = by_least_change(site, best, part) else continue
-      handed_on.add(from)
-      has_changed = true
-    }
-
-    if has_changed { continue }
-
-    for planned in 0..site.plan.rooms.size {
-      invariant has_changed or follow_doors(site, best.pairing)
-
-      best = by_moved_walls(site, best, planned) else continue
-      has_changed = true
-    }
-
-    if not has_changed { return best.pairing }
+    has_changed =
+      draft.follow_ties(site) or draft.take_least_changed(site) or draft.follow_moved_walls(site)
+    if not has_changed { return draft.reading.pairing }
   }
+}
+
+// A pairing that's being corrected. `moves` has each measured room that was corrected, with the
+// planned room that it was in. It's only offered to other homes once from each, and every other
+// correction undoes a division, so the corrections come to an end.
+data Draft { reading: Reading, moves: Set<(RoomId, RoomId?)> = Set() }
+
+// Applies rules 1 to 3 to every measured room, and returns whether that changed anything.
+fn Draft.follow_ties(edit self, site: Site) -> Bool {
+  proved require @reading.pairing.is_allowed(site)
+  claim @reading.pairing.is_allowed(site) and (result or follow_doors(site, @reading.pairing))
+
+  var has_changed = false
+  for room in 0..site.survey.rooms.size {
+    invariant has_changed or every done in 0..room { follows_doors(site, @reading.pairing, done) }
+
+    pairing = @reading.pairing
+    move = (RoomId(room), pairing.planned_as[room])
+    trial = if @moves.has(move) {
+      for_either_part(site, pairing, room, part => evicted(site, pairing, part))
+    } else {
+      for_either_part(site, pairing, room, part => by_ties(site, pairing, part))
+    }
+
+    @reading = trial else continue
+    @moves.add(move)
+    has_changed = true
+  }
+
+  has_changed
+}
+
+// The same for rule 4.
+fn Draft.take_least_changed(edit self, site: Site) -> Bool {
+  proved require @reading.pairing.is_allowed(site)
+  claim @reading.pairing.is_allowed(site) and (result or identical(@reading, old @reading))
+
+  var has_changed = false
+  for room in 0..site.survey.rooms.size {
+    invariant has_changed or identical(@reading, old @reading)
+
+    move = (RoomId(room), @reading.pairing.planned_as[room])
+    if @moves.has(move) { continue }
+
+    @reading = by_least_change(site, @reading, room) else continue
+    @moves.add(move)
+    has_changed = true
+  }
+
+  has_changed
+}
+
+// The same for rule 5, which is about each planned room.
+fn Draft.follow_moved_walls(edit self, site: Site) -> Bool {
+  proved require @reading.pairing.is_allowed(site)
+  claim @reading.pairing.is_allowed(site) and (result or identical(@reading, old @reading))
+
+  var has_changed = false
+  for planned in 0..site.plan.rooms.size {
+    invariant has_changed or identical(@reading, old @reading)
+
+    @reading = by_moved_walls(site, @reading, planned) else continue
+    has_changed = true
+  }
+
+  has_changed
 }
 
 // Without a label, either of a divided room's parts may be the one that's out of place. So if this
@@ -104,6 +133,8 @@ fn by_ties(site: Site, pairing: Pairing, room: RoomId) -> Reading? {
 
 // It's none for a room that can't move, or that plainly has no better home.
 fn movable_part(site: Site, pairing: Pairing, room: RoomId) -> Part? {
+  proved require pairing.covers(site)
+
   if not could_leave(site, pairing, room) { return none }
 
   // A part's ties depend on moved walls, which are slow to find. These tests don't.
@@ -117,6 +148,7 @@ fn movable_part(site: Site, pairing: Pairing, room: RoomId) -> Part? {
 }
 
 // Rule 1: a part belongs to the room that it opens into, and is never given to another.
+//
 // Rule 2, about a door that may be the plan's own, changes which rooms it counts as opening into.
 // doorways.stet works that out, so `Part.entered` allows for it.
 fn is_misplaced(site: Site, pairing: Pairing, part: Part, own: Home) -> Bool {
@@ -170,20 +202,22 @@ fn addition_by_ties(site: Site, pairing: Pairing, part: Part) -> Reading? {
   proved require pairing.is_allowed(site) and site.is_unpinned(part.room)
   claim if result is some(trial) { trial.pairing.is_allowed(site) }
 
-  all = other_homes(site, pairing, part.room)
-  tied = all.filter(home => part.is_tied_to(site, home))
-  if tied.is_empty() { return none }
+  homes = other_homes(site, pairing, part.room)
+  if not homes.any(home => part.is_tied_to(site, home)) { return none }
 
-  weakest_first = all.sorted_by(home => part.tie(site, home))
+  weakest_first = homes.sorted_by(home => part.tie(site, home))
   rival = try weakest_first.first_where(home => could_be_part(site, pairing, part.room, home))
-  entered = tied.filter(home => part.entered.has(home))
 
   // By rule 2, it may go to either side of a door that may be the plan's own, even to the rival.
-  if part.may_have_planned_door(site) { return given_to_best(site, pairing, part, entered, rival) }
+  if part.may_have_planned_door(site) {
+    return given_to_best(site, pairing, part, homes.filter(home => part.entered.has(home)), rival)
+  }
 
-  allowed = if opens_into_a_home(site, pairing, part) { entered } else { tied }
-  better = allowed.filter(home => {
-    home.planned != rival.planned and part.tie(site, home) > part.tie(site, rival)
+  is_bound_by_door = opens_into_a_home(site, pairing, part)
+  better = homes.filter(home => {
+    home.planned != rival.planned
+      and part.tie(site, home) > part.tie(site, rival)
+      and (part.entered.has(home) or not is_bound_by_door)
   })
 
   given_to_best(site, pairing, part, better, rival)
@@ -356,12 +390,11 @@ fn rehoused(site: Site, pairing: Pairing, room: RoomId) -> Reading? {
   if not site.is_unpinned(room) { return none }
 
   part = Part(site, pairing, room)
-  var homes = other_homes(site, pairing, room).filter(home => {
+  homes = other_homes(site, pairing, room).filter(home => {
     pairing.built[home.planned] is :whole(_) and part.is_tied_to(site, home)
   })
 
-  homes.sort_with((a, b) => part.tie(site, a) > part.tie(site, b))
-  for home in homes {
+  for home in part.strongest_first(site, homes) {
     trial = placing.given_to(site, pairing, room, home) else continue
     if as_addition(site, trial, room) is none { return trial }
   }

@@ -30,6 +30,14 @@ pub fn Part.is_tied_to(self, site: Site, home: Home) -> Bool {
   @entered.has(home) or fills(site, @room, home)
 }
 
+// Homes with equal ties keep their order.
+pub fn Part.strongest_first(self, site: Site, take homes: List<Home>) -> List<Home> {
+  claim every home in result { (old homes).has(home) }
+
+  homes.sort_with((a, b) => @tie(site, a) > @tie(site, b))
+  homes
+}
+
 // It counts as opening into a home that it has no door to, since its door may be the plan's own.
 pub fn Part.may_have_planned_door(self, site: Site) -> Bool {
   @entered.any(home => not home.has_door(site, @room))
