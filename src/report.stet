@@ -7,10 +7,9 @@ import ./inspection { Inspection }
 import ./joined_plan { DrawnId }
 import ./layout { RoomId }
 import ./lengths { Length }
-import ./pairing { Pairing }
 import ./site { Site }
 import ./sizing { Change }
-import ./structure { Resize }
+import ./structure { Building, Resize }
 import ./survey { Sides }
 import ./walls { Flank, MovedWall }
 
@@ -20,19 +19,18 @@ pub fn write(inspection: Inspection, bearing_walls: [BearingWall] = []) -> Text 
   claim result.starts_with("No departures") == (inspection.departure_count() == 0)
 
   site = inspection.site
+  building = Building { site, pairing: inspection.pairing, bearing_walls }
   var departures = List<List<Text>>(), approved = List<Text>()
   for finding in inspection.findings {
-    lines = finding_lines(site, inspection.pairing, bearing_walls, finding)
+    lines = finding_lines(building, finding)
     if finding.is_departure() {
-      departures.push([title(site, inspection.pairing, bearing_walls, finding)] + lines)
+      departures.push([title(building, finding)] + lines)
     } else {
       approved += lines
     }
   }
 
-  departures += inspection.door_changes.map(
-    change => door_lines(site, inspection.pairing, bearing_walls, change)
-  )
+  departures += inspection.door_changes.map(change => door_lines(building, change))
 
   var blocks: List<Text> = [verdict(site, inspection.departure_count())]
   for index, lines in departures { blocks.push("{index + 1}. {lines.join("\n   ")}") }
@@ -55,36 +53,31 @@ fn verdict(site: Site, departures: Int) -> Text {
 }
 
 // A room is in only one finding, so that finding may cover several kinds of change.
-fn title(site: Site, pairing: Pairing, bearing_walls: [BearingWall], finding: Finding) -> Text {
+fn title(building: Building, finding: Finding) -> Text {
   claim result.ends_with(" (structural)")
-    == any wall in bearing_walls { structure.affects(site, pairing, finding, wall) }
+    == any wall in building.bearing_walls { building.affects(finding, wall) }
 
   var text = "{finding.kind.title}"
   if finding.kind is :removed_wall and not finding.walls.is_empty() { text += " and moved wall" }
 
   is_also_divided = finding.kind is not :divided
-    and finding.planned.any(room => pairing.built[room] is :divided(_, _))
+    and finding.planned.any(room => building.pairing.built[room] is :divided(_, _))
   if is_also_divided { text += " and divided room" }
 
-  is_structural =
-    bearing_walls.any(wall => structure.effect_on(site, pairing, finding, wall) is not none)
+  is_structural = building.bearing_walls.any(wall => building.effect_on(finding, wall) is not none)
   if is_structural { text += structural }
   text
 }
 
-fn finding_lines(
-  site: Site,
-  pairing: Pairing,
-  bearing_walls: [BearingWall],
-  finding: Finding,
-) -> List<Text> {
+fn finding_lines(building: Building, finding: Finding) -> List<Text> {
+  site = building.site
   if finding.kind is :addition {
     return finding.measured.map(room => "{measured_room(site, room)} isn't in the plan.")
   }
 
-  var lines = wall_lines(site, pairing, bearing_walls, finding)
+  var lines = wall_lines(building, finding)
   for room in finding.planned {
-    built = pairing.built[room]
+    built = building.pairing.built[room]
     if built is :missing {
       lines.push("{planned_room(site, room)} wasn't found.")
       continue
@@ -93,85 +86,81 @@ fn finding_lines(
     parts = built.rooms().map(part => measured_room(site, part)).join(" and ")
     verb = if site.plan.is_joined(room) { "were" } else { "was" }
     lines.push("{planned_room(site, room)} {verb} measured as {parts}.")
-    lines += unexplained_changes(site, pairing, finding, room)
+    lines += unexplained_changes(building, finding, room)
   }
 
   lines
 }
 
-fn wall_lines(
-  site: Site,
-  pairing: Pairing,
-  bearing_walls: [BearingWall],
-  finding: Finding,
-) -> List<Text> {
+fn wall_lines(building: Building, finding: Finding) -> List<Text> {
   // Each bearing wall that the finding affects has a line.
-  claim every wall in bearing_walls {
-    if wall.is_in(site.plan.drawn) and structure.affects(site, pairing, finding, wall) {
+  claim every wall in building.bearing_walls {
+    if wall.is_in(building.site.plan.drawn) and building.affects(finding, wall) {
       any line in result {
-        line.starts_with(wall_name(site, bearing_walls, wall.before, wall.after))
-          or line.starts_with(wall_name(site, bearing_walls, wall.after, wall.before))
+        line.starts_with(wall_name(building, wall.before, wall.after))
+          or line.starts_with(wall_name(building, wall.after, wall.before))
       }
     }
   }
 
-  removed = site.plan.removed_walls(finding.planned)
-    .map(((a, b)) => { "{wall_name(site, bearing_walls, a, b)} was removed." })
+  removed = building.site.plan.removed_walls(finding.planned)
+    .map(((a, b)) => { "{wall_name(building, a, b)} was removed." })
 
-  moved = finding.walls.flat_map(wall => moved_wall_lines(site, bearing_walls, wall))
-  beside_resized = bearing_walls.filter_map(wall => {
-    some(:resized(rooms)) = structure.effect_on(site, pairing, finding, wall) else return none
-    name = wall_name(site, bearing_walls, wall.before, wall.after)
-    "{name} may be affected: {resizes_text(site, rooms)}."
+  moved = finding.walls.flat_map(wall => moved_wall_lines(building, wall))
+  beside_resized = building.bearing_walls.filter_map(wall => {
+    some(:resized(rooms)) = building.effect_on(finding, wall) else return none
+    name = wall_name(building, wall.before, wall.after)
+    "{name} may be affected: {resizes_text(building.site, rooms)}."
   })
 
   // Each of the three effects has its line in one of those lists.
   prove every found in finding.walls {
-    every line in moved_wall_lines(site, bearing_walls, found) { moved.has(line) }
+    every line in moved_wall_lines(building, found) { moved.has(line) }
   }
 
-  prove every wall in bearing_walls {
-    if wall.is_in(site.plan.drawn)
-        and structure.effect_on(site, pairing, finding, wall) is some(:removed) {
+  prove every wall in building.bearing_walls {
+    if wall.is_in(building.site.plan.drawn)
+        and building.effect_on(finding, wall) is some(:removed) {
       any line in removed {
         line.starts_with(
-          wall_name(site, bearing_walls, min(wall.before, wall.after), max(wall.before, wall.after))
+          wall_name(building, min(wall.before, wall.after), max(wall.before, wall.after))
         )
       }
     }
   } by {
-    prove site.plan.removed_walls(finding.planned)
+    prove building.site.plan.removed_walls(finding.planned)
       .has((min(wall.before, wall.after), max(wall.before, wall.after)))
   }
 
-  prove every wall in bearing_walls {
-    if wall.is_in(site.plan.drawn)
-        and structure.effect_on(site, pairing, finding, wall) is some(:moved) {
+  prove every wall in building.bearing_walls {
+    if wall.is_in(building.site.plan.drawn) and building.effect_on(finding, wall) is some(:moved) {
       any line in moved {
-        line.starts_with(wall_name(site, bearing_walls, wall.before, wall.after))
+        line.starts_with(wall_name(building, wall.before, wall.after))
       }
     }
   } by {
-    (before, after) = (site.plan.room_of[wall.before], site.plan.room_of[wall.after])
-    prove site.plan.members[before].has(wall.before) and site.plan.members[after].has(wall.after)
-    prove site.plan.stretches(before, after, wall.axis).has((wall.before, wall.after))
+    (before, after) =
+      (building.site.plan.room_of[wall.before], building.site.plan.room_of[wall.after])
+    prove building.site.plan.members[before].has(wall.before)
+      and building.site.plan.members[after].has(wall.after)
+    prove building.site.plan.stretches(before, after, wall.axis).has((wall.before, wall.after))
     prove any found in finding.walls {
       found.axis == wall.axis and found.before.room == before and found.after.room == after
     }
 
     prove every found in finding.walls {
       if found.axis == wall.axis and found.before.room == before and found.after.room == after {
-        any line in moved_wall_lines(site, bearing_walls, found) {
-          line.starts_with(wall_name(site, bearing_walls, wall.before, wall.after))
+        any line in moved_wall_lines(building, found) {
+          line.starts_with(wall_name(building, wall.before, wall.after))
         }
       }
     }
   }
 
-  prove every wall in bearing_walls {
-    if structure.effect_on(site, pairing, finding, wall) is some(:resized(_)) {
+  prove every wall in building.bearing_walls {
+    if building.effect_on(finding, wall) is some(:resized(_)) {
       any line in beside_resized {
-        line.starts_with(wall_name(site, bearing_walls, wall.before, wall.after))
+        line.starts_with(wall_name(building, wall.before, wall.after))
       }
     }
   }
@@ -179,24 +168,24 @@ fn wall_lines(
   removed + moved + beside_resized
 }
 
-fn wall_name(site: Site, bearing_walls: [BearingWall], a: DrawnId, b: DrawnId) -> Text {
-  claim (result
-      == "The bearing wall between {site.plan.drawn.layout.names[a]} and {site.plan.drawn.layout.names[b]}")
-    == any wall in bearing_walls {
+fn wall_name(building: Building, a: DrawnId, b: DrawnId) -> Text {
+  spec drawn = building.site.plan.drawn.layout
+  claim (result == "The bearing wall between {drawn.names[a]} and {drawn.names[b]}")
+    == any wall in building.bearing_walls {
       (wall.before, wall.after) == (a, b) or (wall.before, wall.after) == (b, a)
     }
 
-  names = site.plan.drawn.layout.names
-  noun = if bearing_walls.any(wall => wall.is_between(a, b)) { "bearing wall" } else { "wall" }
+  names = building.site.plan.drawn.layout.names
+  noun = if building.is_bearing(a, b) { "bearing wall" } else { "wall" }
   "The {noun} between {names[a]} and {names[b]}"
 }
 
 // Beside a joined room, one wall can run along several of the plan's rooms.
-fn moved_wall_lines(site: Site, bearing_walls: [BearingWall], wall: MovedWall) -> List<Text> {
-  claim every stretch in site.plan.stretches(wall.before.room, wall.after.room, wall.axis) {
-    any line in result {
-      line.starts_with(wall_name(site, bearing_walls, stretch.0, stretch.1))
-    }
+fn moved_wall_lines(building: Building, wall: MovedWall) -> List<Text> {
+  claim every stretch in building.site.plan.stretches(
+    wall.before.room, wall.after.room, wall.axis,
+  ) {
+    any line in result { line.starts_with(wall_name(building, stretch.0, stretch.1)) }
   }
 
   before = wall.before.overlay.along(wall.axis)
@@ -208,8 +197,8 @@ fn moved_wall_lines(site: Site, bearing_walls: [BearingWall], wall: MovedWall) -
   most = max(before.distance(), after.distance())
   from = if least == most { "" } else { "{number_text(least)} to " }
 
-  site.plan.stretches(wall.before.room, wall.after.room, wall.axis).map(((a, b)) => {
-    "{wall_name(site, bearing_walls, a, b)} moved {from}{length_text(site, most)} {direction}."
+  building.site.plan.stretches(wall.before.room, wall.after.room, wall.axis).map(((a, b)) => {
+    "{wall_name(building, a, b)} moved {from}{length_text(building.site, most)} {direction}."
   })
 }
 
@@ -226,8 +215,9 @@ fn resizes_text(site: Site, resizes: [Resize]) -> Text {
 }
 
 // Describes each side of a planned room that's out of tolerance, unless a moved wall covers it.
-fn unexplained_changes(site: Site, pairing: Pairing, finding: Finding, room: RoomId) -> List<Text> {
-  overlay = walls.overlay_of(site, pairing, finding.walls, room)
+fn unexplained_changes(building: Building, finding: Finding, room: RoomId) -> List<Text> {
+  site = building.site
+  overlay = walls.overlay_of(site, building.pairing, finding.walls, room)
     else panic("rooms are only paired if they have an overlay")
 
   walls.unexplained_axes(site, finding.walls, Flank { room, overlay }).map(axis => {
@@ -241,25 +231,20 @@ fn change_text(site: Site, change: Change) -> Text {
   "{length_text(site, change.distance())} {way}"
 }
 
-fn door_lines(
-  site: Site,
-  pairing: Pairing,
-  bearing_walls: [BearingWall],
-  change: DoorChange,
-) -> List<Text> {
+fn door_lines(building: Building, change: DoorChange) -> List<Text> {
   claim result[0].ends_with(" (structural)")
     == (change is :added(a, b)
-      and any wall in bearing_walls { structure.lies_between(site, pairing, wall, a, b) })
+      and any wall in building.bearing_walls { building.lies_between(wall, a, b) })
 
-  drawn = site.plan.drawn.layout
-  found = site.survey.layout
+  drawn = building.site.plan.drawn.layout
+  found = building.site.survey.layout
   match change {
     :moved_entrance => [
       "Moved entrance",
       "It opens into {found.names[found.entrance]}, and not into the plan's {drawn.names[drawn.entrance]}.",
     ]
     :added(a, b) => {
-      is_structural = bearing_walls.any(wall => structure.separates(site, pairing, wall, a, b))
+      is_structural = building.bearing_walls.any(wall => building.separates(wall, a, b))
       [
         "New door{if is_structural { structural } else { "" }}",
         "The door between {found.names[a]} and {found.names[b]} isn't in the plan.",

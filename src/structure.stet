@@ -11,6 +11,13 @@ import ./sizing { Change, Overlay }
 import ./survey { Sides }
 import ./walls { Flank, MovedWall }
 
+// The house as it was paired with its plan, and the plan's bearing walls.
+pub data Building { site: read Site, pairing: read Pairing, bearing_walls: [BearingWall] }
+
+pub fn Building.is_bearing(self, a: DrawnId, b: DrawnId) -> Bool {
+  @bearing_walls.any(wall => wall.is_between(a, b))
+}
+
 // What a finding has to say about a bearing wall.
 pub type Effect = removed | moved | resized(List<Resize>)
 
@@ -18,17 +25,15 @@ pub type Effect = removed | moved | resized(List<Resize>)
 // isn't certain if the room's other side could just as well be the one that changed.
 pub data Resize { room: DrawnId, change: Change, is_certain: Bool }
 
-pub spec fn affects(site: Site, pairing: Pairing, finding: Finding, wall: BearingWall) -> Bool {
-  before = site.plan.room_of.get(wall.before) else return false
-  after = site.plan.room_of.get(wall.after) else return false
+pub spec fn Building.affects(self, finding: Finding, wall: BearingWall) -> Bool {
+  before = @site.plan.room_of.get(wall.before) else return false
+  after = @site.plan.room_of.get(wall.after) else return false
   if not finding.planned.has(before) and not finding.planned.has(after) { return false }
 
   before == after
     or has_moved_between(finding, before, after, wall.axis)
-    or (is_resized(site, pairing, finding, before, wall.axis)
-      and not has_moved_start(finding, before, wall.axis))
-    or (is_resized(site, pairing, finding, after, wall.axis)
-      and not has_moved_end(finding, after, wall.axis))
+    or (@is_resized(finding, before, wall.axis) and not has_moved_start(finding, before, wall.axis))
+    or (@is_resized(finding, after, wall.axis) and not has_moved_end(finding, after, wall.axis))
 }
 
 spec fn has_moved_between(finding: Finding, before: RoomId, after: RoomId, axis: Axis) -> Bool {
@@ -47,40 +52,34 @@ pub spec fn has_moved_end(finding: Finding, room: RoomId, axis: Axis) -> Bool {
   any moved in finding.walls { moved.axis == axis and moved.before.room == room }
 }
 
-spec fn is_resized(
-  site: Site,
-  pairing: Pairing,
-  finding: Finding,
-  room: RoomId,
-  axis: Axis,
-) -> Bool {
+spec fn Building.is_resized(self, finding: Finding, room: RoomId, axis: Axis) -> Bool {
   finding.planned.has(room) and any overlay: Overlay {
-    may_lie(site, pairing, finding.walls, Flank { room, overlay })
-      and overlay.along(axis).exceeds(site.tolerances)
+    @may_lie(finding.walls, Flank { room, overlay })
+      and overlay.along(axis).exceeds(@site.tolerances)
   }
 }
 
 // A room lies as its moved walls need it to. With none, it may lie in any way that changes the
 // fewest sides.
-spec fn may_lie(site: Site, pairing: Pairing, moved: [MovedWall], flank: Flank) -> Bool {
+spec fn Building.may_lie(self, moved: [MovedWall], flank: Flank) -> Bool {
   if any wall in moved { wall.borders(flank.room) } {
     return any wall in moved { wall.flank(flank.room) == flank }
   }
 
-  if flank.room >= site.plan.rooms.size { return false }
+  if flank.room >= @site.plan.rooms.size { return false }
 
-  built = pairing.built.get(flank.room) else return false
-  overlays = site.overlays(flank.room, built)
+  built = @pairing.built.get(flank.room) else return false
+  overlays = @site.overlays(flank.room, built)
   overlays.has(flank.overlay) and every other in overlays {
-    (flank.overlay.needs_walls, flank.overlay.changed_sides(site.tolerances))
-      <= (other.needs_walls, other.changed_sides(site.tolerances))
+    (flank.overlay.needs_walls, flank.overlay.changed_sides(@site.tolerances))
+      <= (other.needs_walls, other.changed_sides(@site.tolerances))
   }
 }
 
-pub fn effect_on(site: Site, pairing: Pairing, finding: Finding, wall: BearingWall) -> Effect? {
-  claim (result is not none) == affects(site, pairing, finding, wall)
+pub fn Building.effect_on(self, finding: Finding, wall: BearingWall) -> Effect? {
+  claim (result is not none) == @affects(finding, wall)
 
-  (before, after) = (site.plan.room_of[wall.before], site.plan.room_of[wall.after])
+  (before, after) = (@site.plan.room_of[wall.before], @site.plan.room_of[wall.after])
   if not finding.planned.has(before) and not finding.planned.has(after) { return none }
   if before == after { return :removed }
 
@@ -94,82 +93,75 @@ pub fn effect_on(site: Site, pairing: Pairing, finding: Finding, wall: BearingWa
   if not parallel.any(moved => moved.after.room == before) { suspects.push(wall.before) }
   if not parallel.any(moved => moved.before.room == after) { suspects.push(wall.after) }
 
-  resizes = suspects.filter_map(room => resize_of(site, pairing, finding, room, wall.axis))
+  resizes = suspects.filter_map(room => @resize_of(finding, room, wall.axis))
   if resizes.is_empty() { none } else { :resized(resizes) }
 }
 
-fn resize_of(site: Site, pairing: Pairing, finding: Finding, room: DrawnId, axis: Axis) -> Resize? {
-  claim (result is not none) == is_resized(site, pairing, finding, site.plan.room_of[room], axis)
+fn Building.resize_of(self, finding: Finding, room: DrawnId, axis: Axis) -> Resize? {
+  claim (result is not none) == @is_resized(finding, @site.plan.room_of[room], axis)
 
-  planned = site.plan.room_of[room]
+  planned = @site.plan.room_of[room]
   if not finding.planned.has(planned) { return none }
 
-  changes = ways_to_lie(site, pairing, finding.walls, planned).map(overlay => overlay.along(axis))
-  change = try changes.first_where(change => change.exceeds(site.tolerances))
-  Resize { room, change, is_certain: changes.all(other => other.exceeds(site.tolerances)) }
+  changes = @ways_to_lie(finding.walls, planned).map(overlay => overlay.along(axis))
+  change = try changes.first_where(change => change.exceeds(@site.tolerances))
+  Resize { room, change, is_certain: changes.all(other => other.exceeds(@site.tolerances)) }
 }
 
 // The first way is the one that the report describes. Unless a moved wall settles it, any way that
 // changes no more sides is as likely, since nothing says which side of a square room grew.
-fn ways_to_lie(site: Site, pairing: Pairing, moved: [MovedWall], room: RoomId) -> List<Overlay> {
+fn Building.ways_to_lie(self, moved: [MovedWall], room: RoomId) -> List<Overlay> {
   claim every overlay: Overlay {
-    result.has(overlay) == may_lie(site, pairing, moved, Flank { room, overlay })
+    result.has(overlay) == @may_lie(moved, Flank { room, overlay })
   }
 
   flanks = moved.filter_map(wall => wall.flank(room))
   if not flanks.is_empty() { return flanks.map(flank => flank.overlay) }
 
-  reported = site.simplest_overlay(room, pairing.built[room]) else return []
-  [reported] + site.overlays(room, pairing.built[room]).filter(other => {
+  reported = @site.simplest_overlay(room, @pairing.built[room]) else return []
+  [reported] + @site.overlays(room, @pairing.built[room]).filter(other => {
     other.needs_walls == reported.needs_walls
-      and other.changed_sides(site.tolerances) == reported.changed_sides(site.tolerances)
+      and other.changed_sides(@site.tolerances) == reported.changed_sides(@site.tolerances)
   })
 }
 
 // Each of the wall's rooms is, includes or is a part of one of these two measured rooms.
-pub spec fn lies_between(
-  site: Site,
-  pairing: Pairing,
-  wall: BearingWall,
-  a: RoomId,
-  b: RoomId,
-) -> Bool {
-  (stands_for(site, pairing, a, wall.before) and stands_for(site, pairing, b, wall.after))
-    or (stands_for(site, pairing, b, wall.before) and stands_for(site, pairing, a, wall.after))
+pub spec fn Building.lies_between(self, wall: BearingWall, a: RoomId, b: RoomId) -> Bool {
+  (@stands_for(a, wall.before) and @stands_for(b, wall.after))
+    or (@stands_for(b, wall.before) and @stands_for(a, wall.after))
 }
 
-spec fn stands_for(site: Site, pairing: Pairing, measured: RoomId, drawn: DrawnId) -> Bool {
-  site.plan.room_of.get(drawn) is some(planned)
-    and pairing.built.get(planned) is some(built)
+spec fn Building.stands_for(self, measured: RoomId, drawn: DrawnId) -> Bool {
+  @site.plan.room_of.get(drawn) is some(planned)
+    and @pairing.built.get(planned) is some(built)
     and built.has(measured)
 }
 
 // Whether a bearing wall separates the planned rooms that these two measured rooms stand for.
-pub fn separates(site: Site, pairing: Pairing, wall: BearingWall, a: RoomId, b: RoomId) -> Bool {
-  claim result == lies_between(site, pairing, wall, a, b)
+pub fn Building.separates(self, wall: BearingWall, a: RoomId, b: RoomId) -> Bool {
+  claim result == @lies_between(wall, a, b)
 
-  (before, after) = (site.plan.room_of[wall.before], site.plan.room_of[wall.after])
-  (from, to) = (pairing.planned_as[a], pairing.planned_as[b])
+  (before, after) = (@site.plan.room_of[wall.before], @site.plan.room_of[wall.after])
+  (from, to) = (@pairing.planned_as[a], @pairing.planned_as[b])
   (from == before and to == after) or (from == after and to == before)
 }
 
 // What `inspect` claims of each of its findings, and `read_walls` of each wall.
-spec fn are_well_formed(site: Site, pairing: Pairing, finding: Finding, wall: BearingWall) -> Bool {
-  findings.is_sound(site, pairing, finding)
-    and findings.has_its_kind(site, pairing, finding)
-    and wall.is_in(site.plan.drawn)
+spec fn Building.are_well_formed(self, finding: Finding, wall: BearingWall) -> Bool {
+  findings.is_sound(@site, @pairing, finding)
+    and findings.has_its_kind(@site, @pairing, finding)
+    and wall.is_in(@site.plan.drawn)
 }
 
 // No engineer is sent for a room that's as approved, missing or an addition.
 pub proof fn only_changed_rooms_are_marked(
-  site: Site,
-  pairing: Pairing,
+  building: Building,
   finding: Finding,
   wall: BearingWall,
 ) {
-  require are_well_formed(site, pairing, finding, wall)
+  require building.are_well_formed(finding, wall)
   require finding.kind is :as_approved | :missing | :addition
-  claim not affects(site, pairing, finding, wall)
+  claim not building.affects(finding, wall)
 }
 
 spec fn has_side_of(sides: Sides, planned: Length, tolerance: Allowance) -> Bool {
@@ -180,46 +172,42 @@ spec fn has_side_of(sides: Sides, planned: Length, tolerance: Allowance) -> Bool
 // The measurements alone point to a change along this axis of an undivided room. No measured side
 // has that planned length. Or else the room is out of tolerance and has no moved wall, and a
 // measured side has the other planned length.
-spec fn has_plainly_changed(
-  site: Site,
-  pairing: Pairing,
-  finding: Finding,
-  room: RoomId,
-  axis: Axis,
-) -> Bool {
-  outline = site.plan.rooms.get(room) else return false
-  some(:whole(measured)) = pairing.built.get(room) else return false
-  sides = site.survey.rooms.get(measured) else return false
-  not has_side_of(sides, outline.side(axis), site.tolerances.side)
-    or (not site.has_size_of(room, measured)
+spec fn Building.has_plainly_changed(self, finding: Finding, room: RoomId, axis: Axis) -> Bool {
+  outline = @site.plan.rooms.get(room) else return false
+  some(:whole(measured)) = @pairing.built.get(room) else return false
+  sides = @site.survey.rooms.get(measured) else return false
+  not has_side_of(sides, outline.side(axis), @site.tolerances.side)
+    or (not @site.has_size_of(room, measured)
       and finding.walls.is_empty()
-      and has_side_of(sides, outline.side(axis.other()), site.tolerances.side))
+      and has_side_of(sides, outline.side(axis.other()), @site.tolerances.side))
 }
 
 // However the room is taken to lie, such a change is never missed at a bearing wall, unless a wall
 // moved at the room's other end.
 pub proof fn no_plain_change_is_missed(
-  site: Site,
-  pairing: Pairing,
+  building: Building,
   finding: Finding,
   wall: BearingWall,
   room: RoomId,
 ) {
-  require are_well_formed(site, pairing, finding, wall) and finding.planned.has(room)
-  require has_plainly_changed(site, pairing, finding, room, wall.axis)
-  require (site.plan.room_of[wall.before] == room and not has_moved_start(finding, room, wall.axis))
-    or (site.plan.room_of[wall.after] == room and not has_moved_end(finding, room, wall.axis))
-  claim affects(site, pairing, finding, wall)
+  require building.are_well_formed(finding, wall) and finding.planned.has(room)
+  require building.has_plainly_changed(finding, room, wall.axis)
+  require (building.site.plan.room_of[wall.before] == room
+      and not has_moved_start(finding, room, wall.axis))
+    or (building.site.plan.room_of[wall.after] == room
+      and not has_moved_end(finding, room, wall.axis))
+  claim building.affects(finding, wall)
 
-  :whole(measured) = pairing.built[room] else return
+  (site, built) = (building.site, building.pairing.built[room])
+  :whole(measured) = built else return
   if finding.walls.find_where(moved => moved.borders(room)) is some(at) {
     flank = finding.walls[at].flank(room) else return
-    prove site.is_overlay(room, pairing.built[room], flank.overlay)
-    prove may_lie(site, pairing, finding.walls, Flank { room, overlay: flank.overlay })
+    prove site.is_overlay(room, built, flank.overlay)
+    prove building.may_lie(finding.walls, Flank { room, overlay: flank.overlay })
   } else {
     [a, b] = sizing.whole_overlays(site.plan.rooms[room], site.survey.rooms[measured])
     (sides_a, sides_b) = (a.changed_sides(site.tolerances), b.changed_sides(site.tolerances))
-    prove may_lie(site, pairing, finding.walls, Flank { room, overlay: a }) == (sides_a <= sides_b)
-    prove may_lie(site, pairing, finding.walls, Flank { room, overlay: b }) == (sides_b <= sides_a)
+    prove building.may_lie(finding.walls, Flank { room, overlay: a }) == (sides_a <= sides_b)
+    prove building.may_lie(finding.walls, Flank { room, overlay: b }) == (sides_b <= sides_a)
   }
 }
