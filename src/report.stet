@@ -1,4 +1,6 @@
 // Writes an inspection up for the inspector.
+part proofs/report
+
 import ./bearing { BearingWall }
 import ./doors { DoorChange }
 import ./exchanges { Doubt, DoubtedAddition }
@@ -96,97 +98,29 @@ fn wall_lines(building: Building, finding: Finding) -> List<Text> {
   // Each bearing wall that the finding affects has a line.
   claim every wall in building.bearing_walls {
     if wall.is_in(building.site.plan.drawn) and building.affects(finding, wall) {
-      any line in result {
-        line.starts_with(wall_name(building, wall.before, wall.after))
-          or line.starts_with(wall_name(building, wall.after, wall.before))
-      }
+      names_wall(building, result, wall.before, wall.after)
+        or names_wall(building, result, wall.after, wall.before)
     }
   }
 
-  removed = building.site.plan.removed_walls(finding.planned)
-    .map(((a, b)) => { "{wall_name(building, a, b)} was removed." })
-
+  removed = removed_wall_lines(building, finding)
   moved = finding.walls.flat_map(wall => moved_wall_lines(building, wall))
-  beside_resized = building.bearing_walls.filter_map(wall => {
-    some(:resized(rooms)) = building.effect_on(finding, wall) else return none
-    name = wall_name(building, wall.before, wall.after)
-    "{name} may be affected: {resizes_text(building.site, rooms)}."
-  })
-
-  // Each of the three effects has its line in one of those lists.
-  prove every found in finding.walls {
-    every line in moved_wall_lines(building, found) { moved.has(line) }
-  }
-
-  prove every wall in building.bearing_walls {
-    if wall.is_in(building.site.plan.drawn)
-        and building.effect_on(finding, wall) is some(:removed) {
-      any line in removed {
-        line.starts_with(
-          wall_name(building, min(wall.before, wall.after), max(wall.before, wall.after))
-        )
-      }
-    }
-  } by {
-    prove building.site.plan.removed_walls(finding.planned)
-      .has((min(wall.before, wall.after), max(wall.before, wall.after)))
-  }
-
-  prove every wall in building.bearing_walls {
-    if wall.is_in(building.site.plan.drawn) and building.effect_on(finding, wall) is some(:moved) {
-      any line in moved {
-        line.starts_with(wall_name(building, wall.before, wall.after))
-      }
-    }
-  } by {
-    (before, after) =
-      (building.site.plan.room_of[wall.before], building.site.plan.room_of[wall.after])
-    prove building.site.plan.members[before].has(wall.before)
-      and building.site.plan.members[after].has(wall.after)
-    prove building.site.plan.stretches(before, after, wall.axis).has((wall.before, wall.after))
-    prove any found in finding.walls {
-      found.axis == wall.axis and found.before.room == before and found.after.room == after
-    }
-
-    prove every found in finding.walls {
-      if found.axis == wall.axis and found.before.room == before and found.after.room == after {
-        any line in moved_wall_lines(building, found) {
-          line.starts_with(wall_name(building, wall.before, wall.after))
-        }
-      }
-    }
-  }
-
-  prove every wall in building.bearing_walls {
-    if building.effect_on(finding, wall) is some(:resized(_)) {
-      any line in beside_resized {
-        line.starts_with(wall_name(building, wall.before, wall.after))
-      }
-    }
-  }
-
+  beside_resized = resized_wall_lines(building, finding)
+  proof removed_walls_are_named(building, finding, removed)
+  proof moved_walls_are_named(building, finding, moved)
   removed + moved + beside_resized
 }
 
-fn wall_name(building: Building, a: DrawnId, b: DrawnId) -> Text {
-  spec drawn = building.site.plan.drawn.layout
-  claim (result == "The bearing wall between {drawn.names[a]} and {drawn.names[b]}")
-    == any wall in building.bearing_walls {
-      (wall.before, wall.after) == (a, b) or (wall.before, wall.after) == (b, a)
-    }
+fn removed_wall_lines(building: Building, finding: Finding) -> List<Text> {
+  claim names_removed_walls(building, finding, result)
 
-  names = building.site.plan.drawn.layout.names
-  noun = if building.is_bearing(a, b) { "bearing wall" } else { "wall" }
-  "The {noun} between {names[a]} and {names[b]}"
+  building.site.plan.removed_walls(finding.planned)
+    .map(((a, b)) => { "{wall_name(building, a, b)} was removed." })
 }
 
 // Beside a joined room, one wall can run along several of the plan's rooms.
 fn moved_wall_lines(building: Building, wall: MovedWall) -> List<Text> {
-  claim every stretch in building.site.plan.stretches(
-    wall.before.room, wall.after.room, wall.axis,
-  ) {
-    any line in result { line.starts_with(wall_name(building, stretch.0, stretch.1)) }
-  }
+  claim names_stretches(building, wall, result)
 
   before = wall.before.overlay.along(wall.axis)
   after = wall.after.overlay.along(wall.axis)
@@ -200,6 +134,38 @@ fn moved_wall_lines(building: Building, wall: MovedWall) -> List<Text> {
   building.site.plan.stretches(wall.before.room, wall.after.room, wall.axis).map(((a, b)) => {
     "{wall_name(building, a, b)} moved {from}{length_text(building.site, most)} {direction}."
   })
+}
+
+// Has a line for each bearing wall that a resized room runs up to.
+fn resized_wall_lines(building: Building, finding: Finding) -> List<Text> {
+  claim every wall in building.bearing_walls {
+    if building.effect_on(finding, wall) is some(:resized(_)) {
+      names_wall(building, result, wall.before, wall.after)
+    }
+  }
+
+  building.bearing_walls.filter_map(wall => {
+    some(:resized(rooms)) = building.effect_on(finding, wall) else return none
+    name = wall_name(building, wall.before, wall.after)
+    "{name} may be affected: {resizes_text(building.site, rooms)}."
+  })
+}
+
+// One of these lines is about the wall between the two rooms.
+spec fn names_wall(building: Building, lines: [Text], a: DrawnId, b: DrawnId) -> Bool {
+  any line in lines { line.starts_with(wall_name(building, a, b)) }
+}
+
+fn wall_name(building: Building, a: DrawnId, b: DrawnId) -> Text {
+  spec drawn = building.site.plan.drawn.layout
+  claim (result == "The bearing wall between {drawn.names[a]} and {drawn.names[b]}")
+    == any wall in building.bearing_walls {
+      (wall.before, wall.after) == (a, b) or (wall.before, wall.after) == (b, a)
+    }
+
+  names = building.site.plan.drawn.layout.names
+  noun = if building.is_bearing(a, b) { "bearing wall" } else { "wall" }
+  "The {noun} between {names[a]} and {names[b]}"
 }
 
 fn resizes_text(site: Site, resizes: [Resize]) -> Text {

@@ -36,7 +36,7 @@ pub spec fn Building.affects(self, finding: Finding, wall: BearingWall) -> Bool 
     or (@is_resized(finding, after, wall.axis) and not has_moved_end(finding, after, wall.axis))
 }
 
-spec fn has_moved_between(finding: Finding, before: RoomId, after: RoomId, axis: Axis) -> Bool {
+pub spec fn has_moved_between(finding: Finding, before: RoomId, after: RoomId, axis: Axis) -> Bool {
   any moved in finding.walls {
     moved.axis == axis and moved.before.room == before and moved.after.room == after
   }
