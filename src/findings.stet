@@ -1,4 +1,6 @@
 // Sorts all the planned and measured rooms into findings.
+part proofs/findings
+
 import graph { UnionFind }
 import ./layout { RoomId }
 import ./pairing { Pairing }
@@ -145,17 +147,12 @@ pub fn explain(site: Site, pairing: Pairing) -> List<Finding> {
     if planned.is_empty() and measured.is_empty() { continue }
 
     own_walls = moved.filter(wall => planned.has(wall.before.room))
-    prove if planned.size > 0 {
-      planned.has(planned[0]) and groups.of_planned[planned[0]] == group
-    }
-
-    prove if planned.size == 0 { own_walls.is_empty() }
-    prove if planned.size >= 2 { planned.has(planned[1]) and not own_walls.is_empty() }
+    proof only_walls_group_rooms(planned, own_walls, moved)
     kind = kind_of(site, planned, measured, own_walls)
     finding = Finding { kind, planned, measured, walls: own_walls }
     proof counts_give_the_kind(site, pairing, finding)
     proof walls_bring_their_rooms(finding, moved)
-    prove is_sound(site, pairing, finding) and walls.are_consistent(finding.walls)
+    proof fewer_walls_stay_consistent(finding.walls, moved)
     findings.push(finding)
   }
 
@@ -214,65 +211,6 @@ fn group_rooms(site: Site, pairing: Pairing, moved: [MovedWall]) -> Groups {
   })
 
   Groups { count: of_planned.size + of_measured.size, of_planned, of_measured }
-}
-
-proof fn walls_bring_their_rooms(finding: Finding, moved: [MovedWall]) {
-  require every wall in finding.walls { moved.has(wall) and finding.planned.has(wall.before.room) }
-  require every wall in moved {
-    finding.planned.has(wall.before.room) == finding.planned.has(wall.after.room)
-      and if finding.planned.has(wall.before.room) { finding.walls.has(wall) }
-  }
-
-  require every room in finding.planned {
-    every other in finding.planned {
-      room == other or any wall in moved { wall.borders(room) }
-    }
-  }
-
-  claim finding.has_its_walls_rooms()
-}
-
-// What the numbers of rooms say about a finding that has no moved wall.
-spec fn suits_counts(site: Site, kind: Kind, planned: [RoomId], measured: [RoomId]) -> Bool {
-  planned.size <= 1
-    and measured.size <= planned.size + 1
-    and kind is not :moved_wall
-    and kind is not :removed_wall
-    and (kind is :addition) == (planned.size == 0)
-    and (kind is :missing) == (measured.size == 0)
-    and (kind is :divided) == (measured.size == 2)
-    and (kind is :as_approved) == is_one_room_of_planned_size(site, planned, measured)
-}
-
-proof fn counts_give_the_kind(site: Site, pairing: Pairing, finding: Finding) {
-  require pairing.is_allowed(site) and follows_pairing(site, pairing, finding)
-  require finding.walls.size > 0
-    or if has_joined_room(site, finding.planned) {
-      finding.kind is :removed_wall and finding.planned.size == 1
-    } else {
-      suits_counts(site, finding.kind, finding.planned, finding.measured)
-    }
-
-  claim has_its_kind(site, pairing, finding)
-
-  parts = finding.measured
-  prove if parts.size >= 1 { parts.has(parts[0]) }
-  prove if parts.size >= 2 { parts.has(parts[1]) and parts[0] != parts[1] }
-  if finding.walls.size == 0 and finding.planned is [planned] and not site.plan.is_joined(planned) {
-    prove every room in 0..site.survey.rooms.size {
-      pairing.built[planned].has(room) == parts.has(room)
-    }
-
-    match pairing.built[planned] {
-      :missing => {}
-      :whole(room) => {
-        prove parts.has(room) and parts.size == 1 and parts[0] == room
-      }
-      :divided(a, b) => {
-        prove a < site.survey.rooms.size and b < site.survey.rooms.size
-      }
-    }
-  }
 }
 
 // Without a moved wall, a finding has at most one planned room.
