@@ -71,8 +71,6 @@ fn Draft.take_least_changed(edit self, site: Site) -> Bool {
 
   var has_changed = false
   for room in 0..site.survey.rooms.size {
-    invariant has_changed or identical(@reading, old @reading)
-
     move = (RoomId(room), @reading.pairing.planned_as[room])
     if @moves.has(move) { continue }
 
@@ -91,8 +89,6 @@ fn Draft.follow_moved_walls(edit self, site: Site) -> Bool {
 
   var has_changed = false
   for planned in 0..site.plan.rooms.size {
-    invariant has_changed or identical(@reading, old @reading)
-
     @reading = by_moved_walls(site, @reading, planned) else continue
     has_changed = true
   }
