@@ -23,12 +23,14 @@ There are none.
 - A difference that equals a tolerance is within it.
 - No permits are supplied, so any room that isn't in the approved plan is an addition without a permit, whatever its size. Work under a later permit has to be drawn into the plan.
 - A room that no door leads to, such as a garage, is paired by its label or its size.
+- "To check on site" never names a room that has the plan's name, or planned rooms that were joined.
 - The report gives each room's shorter side first.
 
 ### Moved walls
 - A wall is the stretch that two planned rooms share, with or without a door. A long wall that moved is reported once for each pair of changed rooms along it.
 - Moved walls that share a room are one finding. It also gives any change in those rooms that the walls don't explain.
-- A change in one side of a room is put down to only one of its two ends. Where moved walls could explain the changes in more than one way, the way that leaves the fewest sides unexplained is preferred.
+- A change in one side of a room is put down to only one of its two ends. Where moved walls could explain the changes in more than one way, the way that leaves the fewest sides unexplained is preferred, and then the wall to the west or south.
+- Moved walls that explain every side don't replace a report that only has resized rooms. Without the plan's names, any room that's 6 cm off could be said to have traded widths with its neighbor, which would invent a moved wall.
 - A room whose changes amount to a quarter turn, as from 3.1 x 3.7 m to 3.7 x 3.1 m, has its planned size. Its neighbors are reported as resized.
 - A wall that moved by less than a new partition's allowance can go unseen beside that divided room. The neighbor is then reported as resized.
 
@@ -43,7 +45,7 @@ There are none.
 
 ### Joined rooms
 - Joined rooms are one "Removed wall" finding, which comes before all other kinds. It lists the walls that they share, then any moved walls, then any other bearing walls that it affects, and then the rooms. The removed walls and the rooms are in the plan's order. Its title gains " and moved wall" and then " and divided room", as they apply.
-- A plus label is cut at every plus sign, so a planned room with one in its name can't be one of its pieces.
+- A label that's wholly a planned room's name is that room. Any other is cut at every plus sign, and is an ordinary label unless each piece names a planned room. So a planned room with a plus sign in its name can't be a piece.
 - A wall beside a joined room can only have moved if it's on the edge of the joined rectangle, and is reported for each two planned rooms that share it.
 - An unlabeled room counts as measured on its own if it has its planned size, or a moved wall or a division explains it in full, unless it has a door but has lost most of the plan's. Otherwise sizes and doors decide whether it's that room or an addition beside a joined one.
 - Of two sets that could be joined, the one that better fits the doors and the other rooms is taken, then the closer in size, and then the first in the plan.
@@ -51,11 +53,10 @@ There are none.
 ### Doors
 - A changed door is a departure, and sets the exit code. Doors are listed after the findings about rooms, and naming a room there doesn't count as a second finding for it.
 - A door in a new partition, a planned door between joined rooms and the doors of a missing room aren't listed. A door into an addition is.
-- If both parts of a divided room have a door to a room that the plan joins it to, neither door is new.
 - A joined room may have any door that one of its rooms has in the plan, and one door serves for all their doors to the same neighbor. If there's none, each of those is missing. The entrance hasn't moved if it opens into a joined room that includes the plan's entrance.
 
 ### Bearing walls
-- A square room's changed side affects a bearing wall on any side only if no moved wall settles how the room lies. A room counts as square if it fits either way with just one side changed.
+- A square room's changed side affects a bearing wall on any side only if no moved wall settles how the room lies, and the line says that it "may be" longer or shorter. A room counts as square if it fits either way with just one side changed.
 - A bearing wall in the inner corner of an L-shaped joined room counts as if it were on the edge that faces the same way.
 - A moved wall at the same end of a room excuses nothing. If a hall grew into one neighbor, its bearing wall with the next neighbor along is affected too.
 - A bearing wall that's affected, but isn't reported as removed or moved, has one line in each finding that affects it. Those lines follow the moved walls, in the order of `bearing_walls`, and name the west or south room first.
