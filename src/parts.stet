@@ -18,8 +18,8 @@ pub spec fn follow_doors(site: Site, pairing: Pairing) -> Bool {
   every part in 0..site.survey.rooms.size { follows_doors(site, pairing, part) }
 }
 
-// Corrects one room at a time, until none needs it. After any change it starts again from rule 1,
-// since the later rules can't be judged until every part is in its own room.
+// Corrects one room at a time, until none needs it. After a sweep that changes anything, it starts
+// again from rule 1, since the later rules can't be judged until every part is in its own room.
 pub fn apply_rules(site: Site, take pairing: Pairing) -> Pairing {
   proved require pairing.is_allowed(site)
   claim result.is_allowed(site) and follow_doors(site, result)
